@@ -1,0 +1,83 @@
+// The network of wetlands, and the changes that people can make to it.
+import ./marsh { Marsh, MarshId, Places, Spot, distance, most_marshes }
+import ./species { Species }
+
+pub const most_protected = 5
+
+// A new marsh has to be this many kilometers from every other, so that each can be told apart.
+pub const least_spacing = 200
+const dug_places: Places = 700
+
+pub type Heading = south | north
+
+pub data Grounds { breeding: MarshId, wintering: MarshId }
+
+pub fn Grounds.goal(self, heading: Heading) -> MarshId {
+  if heading == :south { @wintering } else { @breeding }
+}
+
+pub type Change =
+  | dig(spot: Spot, name: Text)
+  | drain(MarshId)
+  | refill(MarshId)
+  | protect(MarshId)
+  | unprotect(MarshId)
+
+pub type Refusal = too_close | map_full | is_protected | is_refuge | is_dry | no_protection_left
+
+// Marshes are never removed or moved, so an id stays good. A drained one leaves its dry bed.
+pub type Flyway { pub readonly marshes: List<Marsh>, all_grounds: List<Grounds> }
+  where marshes.size <= most_marshes and all_grounds.size == Species.all.size
+
+// `all_grounds` has an entry for each species, in order.
+pub fn Flyway.new(take marshes: List<Marsh>, take all_grounds: List<Grounds>) -> Flyway {
+  Flyway { marshes, all_grounds }
+}
+
+pub fn Flyway.grounds(self, species: Species) -> Grounds { @all_grounds[Int(species)] }
+
+pub fn Flyway.km_between(self, from: MarshId, to: MarshId) -> species.Km {
+  distance(@marshes[from].spot, @marshes[to].spot)
+}
+
+pub fn Flyway.protections_left(self) -> Int {
+  most_protected - @marshes.count(marsh => marsh.status == :protected)
+}
+
+pub fn Flyway.has_room_at(self, spot: Spot) -> Bool {
+  @marshes.all(marsh => distance(marsh.spot, spot) >= least_spacing)
+}
+
+pub fn Flyway.apply(edit self, change: Change) fails Refusal {
+  claim if fails { identical(self, old self) }
+  claim @marshes.size == old @marshes.size + (if succeeds and change is :dig(_, _) { 1 } else { 0 })
+  claim every id, before in old @marshes { @marshes[id].spot == before.spot }
+
+  // A marsh only dries up if it's the one that's drained, and never if it's under protection.
+  claim every id, before in old @marshes {
+    if before.status != :drained and @marshes[id].status == :drained {
+      before.status == :open and change is :drain(target) and target == id
+    }
+  }
+
+  match change {
+    :dig(spot, name) => {
+      if @marshes.size == most_marshes { fail Refusal.map_full }
+      if not @has_room_at(spot) { fail Refusal.too_close }
+      @marshes.push(Marsh { name, spot, places: dug_places })
+    }
+    :drain(id) => match @marshes[id].status {
+      :protected => fail Refusal.is_protected
+      :refuge => fail Refusal.is_refuge
+      :open | :drained => @marshes[id].status = :drained
+    }
+    :protect(id) => match @marshes[id].status {
+      :drained => fail Refusal.is_dry
+      :refuge => fail Refusal.is_refuge
+      :open if @protections_left() <= 0 => fail Refusal.no_protection_left
+      :open | :protected => @marshes[id].status = :protected
+    }
+    :refill(id) => if @marshes[id].status == :drained { @marshes[id].status = :open }
+    :unprotect(id) => if @marshes[id].status == :protected { @marshes[id].status = :open }
+  }
+}

@@ -1,0 +1,34 @@
+// One wetland, and how far it is from another.
+import ./species { Km }
+
+// The map is this many kilometers on each side.
+pub const map_km = 16_000
+pub const most_marshes = 96
+
+pub type MarshId = Int where 0 <= it < most_marshes
+pub type Coordinate = Int where 0 <= it <= map_km
+
+// A place on the map, in kilometers from its top left corner.
+pub data Spot { x: Coordinate, y: Coordinate }
+
+// How many birds can feed at once.
+pub type Places = Int where 1 <= it <= 10_000
+
+// A refuge is a breeding or wintering ground, which nobody can change.
+pub type Status = open | protected | refuge | drained
+
+pub data Marsh { name: Text, spot: Spot, places: Places, status: Status = :open }
+
+pub fn Marsh.is_wet(self) -> Bool { @status != :drained }
+
+// The straight line between two spots. It's rounded up, so that no hop is longer than it seems.
+pub fn distance(a: Spot, b: Spot) -> Km {
+  spec exact_square = (a.x - b.x) * (a.x - b.x) + (a.y - b.y) * (a.y - b.y)
+  claim result * result >= exact_square
+  claim result == 0 or (result - 1) * (result - 1) < exact_square
+
+  (across, down) = (Int(a.x) - b.x, Int(a.y) - b.y)
+  square = across * across + down * down
+  root = square.isqrt()
+  if root * root == square { root } else { root + 1 }
+}
