@@ -1,0 +1,129 @@
+// One bird, and what it does in an hour.
+import ./flyway { Heading }
+import ./larder { Larder }
+import ./marsh { Marsh, MarshId, distance }
+import ./queue { Queue }
+import ./species { Km, Milligrams, Species }
+
+// Where there's food, a bird puts on enough to go this much farther than its next stop. That can
+// save it if it lands on a drained marsh that has another close by.
+pub const spare_km = 300
+
+pub data Flight { from: MarshId, length: Km, left: Km }
+
+// A bird rests once it has reached its goal, and is stranded while it has no hop that it can make.
+pub type Activity = resting | landed | queuing(ticket: Int) | feeding | flying(Flight) | stranded
+
+// `marsh` is where the bird is, or where it's flying to. `burned` is all the fat that it has spent.
+pub type Bird {
+  pub readonly species: Species,
+  pub readonly heading: Heading,
+  pub readonly marsh: MarshId,
+  pub readonly activity: Activity = :resting,
+  pub readonly fat: Milligrams = 0,
+  pub readonly burned: Int = 0,
+}
+  // A bird in the air always has the fat for the rest of its hop.
+  claim if @activity is :flying(flight) { @fat >= flight.left * @species.burn }
+  claim @fat <= @species.range * @species.burn
+
+// A lean bird that has come north to its breeding ground.
+pub fn Bird.new(species: Species, home: MarshId) -> Bird {
+  Bird { species, heading: :north, marsh: home }
+}
+
+pub fn Bird.fat_gained(self) -> Int { @burned + @fat }
+
+// A resting bird begins its next journey.
+pub fn Bird.set_off(edit self, heading: Heading) {
+  if @activity is :resting { (@heading, @activity) = (heading, :landed) }
+}
+
+// Flies for an hour, or for as much of it as is needed.
+pub fn Bird.fly(edit self) {
+  claim @fat_gained() == old @fat_gained() and @marsh == old @marsh
+
+  // Every kilometer is paid for.
+  claim if old @activity is :flying(before) {
+    left = if @activity is :flying(after) { after.left } else { 0 }
+    old @fat - @fat == (before.left - left) * @species.burn
+  }
+
+  :flying(flight) = @activity else return
+  covered = min(flight.left, Km(@species.speed))
+  spent = @species.fat_for(covered)
+  @fat -= spent
+  @burned += spent
+  @activity = if covered == flight.left {
+    :landed
+  } else {
+    :flying(Flight { ..flight, left: flight.left - covered })
+  }
+}
+
+// Where a bird on the ground should go next.
+pub type Way = arrived | hop(MarshId) | blocked
+
+// Spends an hour at a marsh, whose larder and queue these are.
+pub fn Bird.stop_over(
+  edit self,
+  way: Way,
+  marshes: [Marsh],
+  edit larder: Larder,
+  edit queue: Queue,
+) {
+  proved require @activity is not :flying(_)
+
+  // Food eaten equals fat gained, exactly.
+  claim @fat - old @fat == old larder.food - larder.food
+  claim @fat - old @fat == larder.eaten - old larder.eaten and @burned == old @burned
+
+  // Flying is the only way to move, and no bird starts a hop without the fat to finish it.
+  claim if @activity is :flying(flight) {
+    km = distance(marshes[old @marsh].spot, marshes[@marsh].spot)
+    flight == Flight { from: old @marsh, length: km, left: km }
+      and @fat >= km * @species.burn
+      and km <= @species.range
+  } else {
+    @marsh == old @marsh
+  }
+
+  if @activity is :queuing(ticket) {
+    if not queue.has_called(ticket) { return }
+    @activity = :feeding
+  }
+
+  was_feeding = @activity is :feeding
+  match way {
+    :arrived => @activity = :resting
+    :blocked => @activity = :stranded
+    :hop(to) => @prepare_hop(to, marshes, edit larder, edit queue)
+  }
+
+  if was_feeding and @activity is not :feeding { queue.leave() }
+}
+
+fn Bird.prepare_hop(
+  edit self,
+  to: MarshId,
+  marshes: [Marsh],
+  edit larder: Larder,
+  edit queue: Queue,
+) {
+  here = marshes[@marsh]
+  length = distance(here.spot, marshes[to].spot)
+  spare = if here.is_wet() { spare_km } else { 0 }
+  wanted = @species.fat_for(min(Int(length) + spare, @species.range))
+  if length > @species.range {
+    @activity = :stranded
+  } else if @fat >= wanted {
+    @activity = :flying(Flight { from: @marsh, length, left: length })
+    @marsh = to
+  } else if not here.is_wet() {
+    @activity = :stranded
+  } else if @activity is :feeding {
+    @fat += larder.serve(wanted - @fat)
+  } else {
+    @activity = :queuing(queue.join())
+  }
+}
