@@ -32,7 +32,7 @@ pub fn Bird.new(species: Species, home: MarshId) -> Bird {
   Bird { species, heading: :north, marsh: home }
 }
 
-pub fn Bird.fat_gained(self) -> Int { @burned + @fat }
+pub spec fn Bird.fat_gained(self) -> Int { @burned + @fat }
 
 // A resting bird begins its next journey.
 pub fn Bird.set_off(edit self, heading: Heading) {
