@@ -1,0 +1,136 @@
+// All the birds and all the marshes, an hour at a time.
+import ./bird { Bird }
+import ./calendar { Date, date_at, departure_hour }
+import ./flyway { Change, Flyway, Heading }
+import ./larder { Larder }
+import ./marsh { MarshId, distance }
+import ./queue { Queue }
+import ./routes { Chart, Stop }
+import ./signposts { Signpost, Whim, signposts_to, whims }
+import ./species { Species }
+
+pub type BirdCount = Int where 0 <= it <= 1_000_000
+
+// This is only for guessing how long a queue will take.
+const usual_meal = 20_000
+const longest_wait = 1000
+
+// One species, going one way.
+data Journey { species: Species, heading: Heading }
+
+const journeys: List<Journey> =
+  Species.all.flat_map(species => Heading.all.map(heading => Journey { species, heading }))
+
+fn Journey.index(self) -> Size { Int(@species) * Heading.all.size + Int(@heading) }
+
+// Each marsh has a larder and a queue, and a signpost for each journey.
+pub type Migration {
+  pub readonly flyway: Flyway,
+  pub readonly birds: List<Bird>,
+  pub readonly larders: List<Larder>,
+  pub readonly queues: List<Queue>,
+  pub readonly hours: Size = 0,
+  signposts: List<List<Signpost>>,
+}
+  // All the food that was ever eaten is fat on some bird, or has been burned in flight.
+  claim @larders.sum(larder => larder.eaten) == @birds.sum(bird => bird.fat + bird.burned)
+  // Every hop is as long as the map says.
+  claim every bird in @birds {
+    if bird.activity is :flying(flight) {
+      flight.from < @flyway.marshes.size
+        and bird.marsh < @flyway.marshes.size
+        and flight.length
+          == distance(@flyway.marshes[flight.from].spot, @flyway.marshes[bird.marsh].spot)
+    }
+  }
+
+// It's the first hour of autumn, and every bird is on its breeding ground.
+pub fn Migration.new(take flyway: Flyway, bird_count: BirdCount) -> Migration {
+  birds = List.filled_by(bird_count, number => {
+    species = Species.all[number % Species.all.size]
+    Bird(species, flyway.grounds(species).breeding)
+  })
+
+  larders = flyway.marshes.map(marsh => Larder(marsh))
+  queues = flyway.marshes.map(_ => Queue())
+  var migration = Migration { flyway, birds, larders, queues, signposts: [] }
+  migration.plan_all()
+  migration
+}
+
+pub fn Migration.date(self) -> Date { date_at(@hours) }
+
+pub fn Migration.apply(edit self, change: Change) {
+  // Changing the map never moves, feeds or removes a bird.
+  claim identical(@birds, old @birds)
+
+  @flyway.apply(change)
+  if change is :dig(_, _) {
+    @larders.push(Larder(@flyway.marshes[@larders.size]))
+    @queues.push(Queue())
+  }
+
+  @plan_all()
+}
+
+pub fn Migration.pass_hour(edit self) {
+  // No bird is ever lost.
+  claim @birds.size == old @birds.size
+
+  @hours += 1
+  @tend_marshes()
+
+  // Routes follow the queues and the food. They're planned in turn, so that the species don't all
+  // rush to the same quiet marsh.
+  journey = journeys[@hours % journeys.size]
+  @signposts[journey.index()] = @plan(journey)
+  @move_birds()
+}
+
+fn Migration.tend_marshes(edit self) {
+  for id, marsh in @flyway.marshes {
+    @larders[id].grow(marsh)
+    if marsh.is_wet() { @queues[id].call_next(marsh.places) } else { @queues[id].call_all() }
+  }
+}
+
+fn Migration.move_birds(edit self) {
+  date = @date()
+  for index, edit bird in @birds {
+    number = u32(index)
+    match bird.activity {
+      :flying(_) => bird.fly()
+      :resting => {
+        is_due = bird.heading != date.heading and date.hour >= departure_hour(bird.species, number)
+        if is_due { bird.set_off(date.heading) }
+      }
+      else => {
+        (here, journey) = (bird.marsh, Journey { species: bird.species, heading: bird.heading })
+        way = @signposts[journey.index()][here].way(whim_of(number, here))
+        bird.stop_over(way, @flyway.marshes, edit @larders[here], edit @queues[here])
+      }
+    }
+  }
+}
+
+// A bird keeps to its whim while it's at a marsh, and has another at the next.
+fn whim_of(number: u32, marsh: MarshId) -> Whim {
+  ((number *% (2 * u32(marsh) + 1) *% 2_654_435_761) >> 24) % whims
+}
+
+// What a bird could expect at each marsh if it landed now.
+pub fn Migration.stops(self) -> List<Stop> {
+  List.filled_by(@flyway.marshes.size, id => {
+    ration = @larders[id].ration
+    wait = @queues[id].waiting() * usual_meal / (Int(ration) * @flyway.marshes[id].places)
+    Stop { wait: min(wait, longest_wait), ration }
+  })
+}
+
+fn Migration.plan(self, journey: Journey) -> List<Signpost> {
+  stops = @stops()
+  goal = @flyway.grounds(journey.species).goal(journey.heading)
+  signposts_to(goal, Chart { species: journey.species, marshes: @flyway.marshes, stops })
+}
+
+fn Migration.plan_all(edit self) { @signposts = journeys.map(journey => @plan(journey)) }

@@ -1,0 +1,72 @@
+import ./bird { Activity }
+import ./calendar { season_hours }
+import ./marsh { Spot }
+import ./samples { chain }
+
+fn Migration.pass_hours(edit self, hours: Int) {
+  for _ in 0..hours { @pass_hour() }
+}
+
+fn Migration.count_at(self, marsh: MarshId, activity: Activity) -> Int {
+  @birds.count(bird => bird.marsh == marsh and bird.activity == activity)
+}
+
+test "every bird flies south in autumn, and home again in spring" {
+  var migration = Migration(chain([0, 800, 1600, 2400], places: 50), 500)
+  migration.pass_hours(season_hours - 1)
+  expect migration.count_at(3, :resting) == 500
+  migration.pass_hours(season_hours)
+  expect migration.count_at(0, :resting) == 500
+}
+
+test "birds pile up at a gap, stay there, and go on once a new marsh bridges it" {
+  var migration = Migration(chain([0, 800, 2000], places: 50), 500)
+  migration.pass_hours(2 * season_hours - 1)
+  expect migration.count_at(1, :stranded) == 200
+  expect migration.birds.all(
+    bird => (bird.activity == :stranded) == (bird.species is :sora | :teal)
+  )
+
+  migration.apply(:dig(Spot { x: 0, y: 1400 }, "Bridge"))
+  migration.pass_hours(season_hours)
+  expect migration.count_at(2, :resting) == 500
+}
+
+test "a small marsh holds birds up, and feeds them in the order that they came" {
+  var migration = Migration(chain([0, 800, 1600], places: 2), 500)
+  migration.pass_hours(400)
+  tickets = migration.birds.filter_map(bird => {
+    if bird.marsh == 0 and bird.activity is :queuing(ticket) { ticket } else { none }
+  })
+
+  queue = migration.queues[0]
+  expect tickets.size > 100
+  expect tickets.sorted() == List.filled_by(queue.waiting(), place => queue.called + place)
+}
+
+type Meddling { change: Int where 0 <= it < 4, marsh: u8, x: u8, y: u8, hours: u8 }
+
+fn Meddling.on(self, flyway: Flyway) -> Change {
+  id = MarshId(@marsh % flyway.marshes.size)
+  match @change {
+    0 | 1 => :drain(id)
+    2 => :refill(id)
+    else => :dig(Spot { x: Int(@x) * 4, y: Int(@y) * 12 }, "Dug")
+  }
+}
+
+test "whatever visitors do, the queues match the birds in them" (meddlings: [Meddling; 8]) {
+  var migration = Migration(chain([0, 700, 1400, 2100, 2800], places: 3), 60)
+  for meddling in meddlings {
+    // A change that's refused leaves the map as it was, and is just a pause.
+    migration.apply(meddling.on(migration.flyway)) catch _ {}
+    migration.pass_hours(Int(meddling.hours) + 1)
+    for id, marsh in migration.flyway.marshes {
+      queue = migration.queues[id]
+      expect queue.feeding() == migration.count_at(id, :feeding)
+      expect queue.feeding() <= (if marsh.is_wet() { marsh.places } else { 0 })
+      expect queue.waiting()
+        == migration.birds.count(bird => bird.marsh == id and bird.activity is :queuing(_))
+    }
+  }
+}
