@@ -1,0 +1,56 @@
+// Counts the birds, for the page to show.
+import ./bird { Activity, Bird }
+import ./marsh { most_marshes }
+import ./species { Species }
+
+// A bird that has only just landed counts as queuing.
+pub data Tally {
+  resting: Int = 0,
+  flying: Int = 0,
+  queuing: Int = 0,
+  feeding: Int = 0,
+  stranded: Int = 0,
+}
+
+spec fn Tally.total(self) -> Int { @resting + @flying + @queuing + @feeding + @stranded }
+
+fn Tally.add(edit self, activity: Activity) {
+  match activity {
+    :resting => @resting += 1
+    :flying(_) => @flying += 1
+    :landed | :queuing(_) => @queuing += 1
+    :feeding => @feeding += 1
+    :stranded => @stranded += 1
+  }
+}
+
+// A bird in flight is counted at the marsh that it's flying to.
+pub data Census {
+  all: Tally = Tally {},
+  by_species: List<Tally> = List.filled(Species.all.size, Tally {}),
+  by_marsh: List<Tally> = List.filled(most_marshes, Tally {}),
+} where by_species.size == Species.all.size and by_marsh.size == most_marshes
+
+pub fn Census.of(birds: [Bird]) -> Census {
+  // Every bird is counted once, and every stranded bird is counted as stranded, where it is.
+  claim result.all.total() == birds.size
+  claim result.all.stranded == birds.count(bird => bird.activity is :stranded)
+  claim every kind in 0..Species.all.size {
+    result.by_species[kind].stranded
+      == birds.count(bird => bird.activity is :stranded and Int(bird.species) == kind)
+  }
+
+  claim every id in 0..most_marshes {
+    result.by_marsh[id].stranded
+      == birds.count(bird => bird.activity is :stranded and bird.marsh == id)
+  }
+
+  var census = Census {}
+  for bird in birds {
+    census.all.add(bird.activity)
+    census.by_species[Int(bird.species)].add(bird.activity)
+    census.by_marsh[bird.marsh].add(bird.activity)
+  }
+
+  census
+}
