@@ -2,7 +2,7 @@
 import ./flyway { Heading }
 import ./species { Species }
 
-pub const season_hours = 28 * 24
+pub const season_hours = 24 * 24
 
 // A species' departures are spread over twice this many hours, and most come in the middle.
 const half_spread = 150
@@ -40,6 +40,6 @@ pub fn departure_hour(species: Species, number: u32) -> HourOfSeason {
 }
 
 expect date_at(0).text() == "Autumn of year 1, day 1"
-expect date_at(671).text() == "Autumn of year 1, day 28"
-expect date_at(672).text() == "Spring of year 1, day 1"
-expect date_at(1344 + 24).text() == "Autumn of year 2, day 2"
+expect date_at(575).text() == "Autumn of year 1, day 24"
+expect date_at(576).text() == "Spring of year 1, day 1"
+expect date_at(1152 + 24).text() == "Autumn of year 2, day 2"

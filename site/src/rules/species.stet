@@ -10,10 +10,10 @@ pub type MilligramsPerKm = Int where 1 <= it <= 100
 pub table Species | title: Str | plural: Str | range: Km | speed: KmPerHour
     | burn: MilligramsPerKm {
   sora      | "Sora"       | "soras"      | 850  | 42 | 14
-  teal      | "Teal"       | "teal"       | 1150 | 50 | 18
+  teal      | "Teal"       | "teal"       | 1100 | 50 | 18
   sandpiper | "Sandpiper"  | "sandpipers" | 1400 | 66 | 11
-  goose     | "Snow goose" | "snow geese" | 1700 | 48 | 24
-  knot      | "Red knot"   | "red knots"  | 2300 | 56 | 15
+  knot      | "Red knot"   | "red knots"  | 1600 | 56 | 15
+  goose     | "Snow goose" | "snow geese" | 1900 | 48 | 24
 }
 
 // The fat that it takes to fly this far.
