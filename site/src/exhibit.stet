@@ -1,0 +1,40 @@
+// The page's state, and the loop that moves and draws the world.
+import browser
+import gpu
+import ./scene/lens { Lens }
+import ./scene/scene { Scene }
+
+pub var has_gpu: Bool? = none
+pub var lens = Lens {}
+var screen: HTMLCanvasElement? = none
+
+pub fn draw_on(canvas: HTMLCanvasElement) { @screen = canvas }
+
+// A browser may take its GPU away, as after a long sleep, and then have none for a while.
+task find_gpu {
+  loop {
+    @has_gpu = await gpu.start()
+    if @has_gpu == true {
+      await gpu.lost()
+      @has_gpu = none
+    }
+
+    await sleep(2s)
+  }
+}
+
+task play {
+  run while @has_gpu == true and @screen is some(canvas)
+
+  var scene = Scene()
+  loop {
+    _ = await Window.next_frame()
+    fit_lens(canvas)
+    scene.draw(canvas, @lens)
+  }
+}
+
+fn fit_lens(canvas: HTMLCanvasElement) {
+  (width, height) = (F64(max(canvas.client_width, 1)), F64(max(canvas.client_height, 1)))
+  if (width, height) != (@lens.width, @lens.height) { @lens = Lens { ..@lens, width, height } }
+}
