@@ -3,6 +3,10 @@ import browser
 import gpu
 import ./scene/lens { Lens }
 import ./scene/scene { Scene }
+import ./world { World }
+
+const hours_a_second = 7.0
+const longest_frame_seconds = 0.25
 
 pub var has_gpu: Bool? = none
 pub var lens = Lens {}
@@ -26,11 +30,17 @@ task find_gpu {
 task play {
   run while @has_gpu == true and @screen is some(canvas)
 
-  var scene = Scene()
+  var world = World(), scene = Scene()
+  var last_frame = await Window.next_frame()
   loop {
-    _ = await Window.next_frame()
+    now = await Window.next_frame()
+
+    // A hidden tab gets no frames, so the gap is limited.
+    seconds = min((now - last_frame) / 1000.0, longest_frame_seconds)
+    last_frame = now
+    world.advance(seconds * hours_a_second)
     fit_lens(canvas)
-    scene.draw(canvas, @lens)
+    scene.draw(canvas, world, @lens, F32(seconds))
   }
 }
 

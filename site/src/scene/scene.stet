@@ -1,15 +1,24 @@
 // Draws the picture, a layer at a time.
 import browser
+import gpu
 import graphics { Frame, Sampler, Texture }
-import shading { Camera2d, black, transparent }
+import shading { Camera2d, black, modulo, transparent }
+import ../world { World }
 import ./lens { Lens }
+import ./pools { Pool, ease_pools }
 import ./relief { Relief }
 import ./terrain { ground_color }
 
 const unrepeated = Sampler { repeats: false, mipmaps: false }
 
 // All that's kept on the GPU. It can be made again at any time.
-pub type Scene { relief: Relief, ground: Texture, painted_for: Camera2d? = none }
+pub type Scene {
+  relief: Relief,
+  ground: Texture,
+  painted_for: Camera2d? = none,
+  pools: List<Pool> = [],
+  seconds: F32 = 0,
+}
 
 pub fn Scene.new() -> Scene { Scene { relief: Relief(), ground: blank_texture(1, 1) } }
 
@@ -23,12 +32,31 @@ fn blank_texture(width: graphics.Extent, height: graphics.Extent) -> Texture {
   )
 }
 
-pub fn Scene.draw(edit self, canvas: HTMLCanvasElement, lens: Lens) {
+// `elapsed` is the seconds since the last frame.
+pub fn Scene.draw(edit self, canvas: HTMLCanvasElement, world: World, lens: Lens, elapsed: F32) {
+  // An exhibit runs for days, and an F32 that counted them all would be too coarse.
+  @seconds = modulo(@seconds + elapsed, 3600)
+  ease_pools(edit @pools, world, elapsed)
+  (pools, seconds, pixel_km) = (gpu.Buffer.of(@pools), @seconds, lens.km_per_pixel())
+
   graphics.resize_to_display(canvas)
   frame = Frame.new(canvas)
   @paint_ground(frame, lens.camera())
   frame.render_to_screen(black, (edit pass) => {
+    pass.camera = lens.camera()
     pass.fill(pixel => @ground.sample(pixel.uv).rgb())
+    pass.draw_quads(
+      pools,
+      :premultiplied,
+      pool => pool.quad(),
+      (pixel, pool) => pool.bed_color(pixel.position_2d(), seconds, pixel_km),
+    )
+    pass.draw_quads(
+      pools,
+      :premultiplied,
+      pool => pool.quad(),
+      (pixel, pool) => pool.ring_color(pixel.position_2d(), seconds, pixel_km),
+    )
   })
 }
 

@@ -1,0 +1,100 @@
+// How the marshes look.
+import math { tau }
+import shading {
+  Quad, Rgb, Rgba, Vec2, abs, exp, mix, noise, rgb, sin, smoothstep, sqrt, transparent, vec2,
+}
+import ../atlas/geography { point_of }
+import ../rules/larder { capacity }
+import ../rules/marsh { Marsh, MarshId }
+import ../world { World }
+
+const deep_water = rgb(0.015, 0.15, 0.3)
+const bright_water = rgb(0.12, 0.46, 0.6)
+const lush_reeds = rgb(0.06, 0.27, 0.08)
+const grazed_reeds = rgb(0.2, 0.15, 0.05)
+const mud = rgb(0.27, 0.17, 0.1)
+const essential_orange = rgb(1, 0.4, 0.05)
+const protected_green = rgb(0.2, 0.95, 0.3)
+const refuge_white = rgb(0.45, 0.52, 0.6)
+
+// A marsh, as the shaders see it. The fields from `wet` on run from 0 to 1.
+pub data Pool {
+  center: Vec2,
+  radius: F32,
+  wet: F32,
+  lush: F32,
+  essential: F32,
+  protected: F32,
+  refuge: F32,
+}
+
+pub Pool is vector
+
+// Marshes are drawn far larger than life, or nobody could see them.
+pub fn radius_of(marsh: Marsh) -> F32 { 28 + sqrt(F32(marsh.places)) * 1.7 }
+
+pub fn Pool.of(world: World, id: MarshId) -> Pool {
+  marsh = world.migration.flyway.marshes[id]
+  Pool {
+    center: point_of(marsh.spot),
+    radius: radius_of(marsh),
+    wet: one_if(marsh.is_wet()),
+    lush: F32(world.migration.larders[id].food) / F32(capacity(marsh)),
+    essential: one_if(not world.dependents(id).is_empty()),
+    protected: one_if(marsh.status == :protected),
+    refuge: one_if(marsh.status == :refuge),
+  }
+}
+
+fn one_if(condition: Bool) -> F32 {
+  if condition { 1 } else { 0 }
+}
+
+// Moves the pools part of the way to how the marshes are, so that water ebbs and rings fade.
+pub fn ease_pools(edit pools: List<Pool>, world: World, seconds: F32) {
+  count = world.migration.flyway.marshes.size
+  pools.truncate(count)
+  for id in 0..count {
+    goal = Pool.of(world, id)
+    if id == pools.size { pools.push(Pool { ..goal, wet: 0 }) }
+    pools[id] += (goal - pools[id]) * (1 - exp(seconds * -5))
+  }
+}
+
+pub fn Pool.quad(self) -> Quad { Quad.square(@center, @radius + 130) }
+
+// The colors here are premultiplied.
+pub fn Pool.bed_color(self, point: Vec2, seconds: F32, pixel_km: F32) -> Rgba {
+  out = (point - @center).length() / @radius
+    + (noise(point / 48) - 0.5) * 0.42
+    + (noise(point / 13) - 0.5) * 0.16
+  blur = pixel_km / @radius
+
+  cracks = smoothstep(0.1, 0, abs(noise(point / 15) - noise(point / 11 + 7)))
+  reeds = grazed_reeds.mix(lush_reeds, @lush) * (0.55 + noise(point / vec2(2, 6)) * 0.9)
+  bank = (mud * (1 - cracks * 0.7)).mix(reeds, @wet)
+
+  islets = smoothstep(0.6, 0.9, noise(point / 17 + 3)) * 0.5
+  depth = @wet * 1.1 - 0.32 - out - islets
+  glints = noise(point / vec2(14, 3) + vec2(0, seconds)) * noise(point / 9 - seconds * 0.4)
+  water = bright_water.mix(deep_water, smoothstep(0, 0.5, depth) * 0.9 - glints * 0.5)
+
+  ground = over(transparent, bank, smoothstep(1.2, 0.95, out))
+  over(ground, water, smoothstep(-blur, blur, depth))
+}
+
+// The rings that say what a marsh is. They're drawn over the birds, so that no crowd can hide them.
+pub fn Pool.ring_color(self, point: Vec2, seconds: F32, pixel_km: F32) -> Rgba {
+  offset = point - @center
+  beyond = offset.length() - @radius
+  dashes = smoothstep(-0.4, 0.4, sin(offset.y.atan2(offset.x) * 18))
+  halo = smoothstep(45, 0, abs(beyond - 50)) * (0.1 + 0.07 * sin(seconds * tau / 3))
+
+  var color = over(transparent, refuge_white, line(beyond - 30, pixel_km) * dashes * @refuge * 0.6)
+  color = over(color, essential_orange, max(line(beyond - 50, pixel_km), halo) * @essential)
+  over(color, protected_green, line(beyond - 22, pixel_km) * @protected)
+}
+
+fn line(km_away: F32, pixel_km: F32) -> F32 { smoothstep(1.4, 0.4, abs(km_away) / pixel_km) }
+
+fn over(under: Rgba, color: Rgb, cover: F32) -> Rgba { under.mix(color.opaque(), cover) }

@@ -1,0 +1,57 @@
+// The migration as it runs in the page, with what's been worked out about it for showing.
+import ./atlas/wetlands { starting_flyway }
+import ./rules/census { Census }
+import ./rules/essential { essential_marshes }
+import ./rules/flyway { Change, Flyway }
+import ./rules/marsh { MarshId }
+import ./rules/migration { BirdCount, Migration }
+import ./rules/species { Species }
+
+// The first picture is of a sky that's already full.
+const opening_hour = 230
+
+// `part_hour` is how much of the next hour has gone by, which keeps the picture smooth.
+pub type World {
+  pub readonly migration: Migration,
+  pub readonly census: Census,
+  pub readonly part_hour: F64 = 0.0,
+  essentials: List<List<MarshId>>,
+}
+
+pub fn World.new(bird_count: BirdCount = 100_000) -> World {
+  flyway = starting_flyway()
+  var world = World {
+    essentials: essentials_of(flyway),
+    migration: Migration(flyway, bird_count),
+    census: Census {},
+  }
+
+  world.advance(opening_hour)
+  world
+}
+
+fn essentials_of(flyway: Flyway) -> List<List<MarshId>> {
+  Species.all.map(species => essential_marshes(flyway, species))
+}
+
+pub fn World.advance(edit self, hours: F64) {
+  @part_hour += hours
+  if @part_hour < 1.0 { return }
+  while @part_hour >= 1.0 {
+    @part_hour -= 1.0
+    @migration.pass_hour()
+  }
+
+  @census = Census.of(@migration.birds)
+}
+
+pub fn World.apply(edit self, change: Change) {
+  @migration.apply(change)
+  @essentials = essentials_of(@migration.flyway)
+}
+
+// The species for which a marsh is marked essential. A refuge can't be lost, so it gets no mark.
+pub fn World.dependents(self, id: MarshId) -> List<Species> {
+  if @migration.flyway.marshes[id].status == :refuge { return [] }
+  Species.all.filter(species => @essentials[Int(species)].has(id))
+}

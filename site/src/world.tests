@@ -1,0 +1,16 @@
+import ./atlas/geography { project, spot_at }
+import ./atlas/wetlands { Wetland }
+
+test "a second marsh beside an essential one takes away its mark" {
+  var world = World(bird_count: 50)
+  expect world.dependents(Wetland.platte.id()) == [:sora]
+  expect world.dependents(Wetland.centla.id()).is_empty()
+  world.apply(:dig(spot_at(project(42, 102)), "Spare"))
+  expect world.dependents(Wetland.platte.id()).is_empty()
+}
+
+test "parts of an hour add up" {
+  var world = World(bird_count: 50)
+  for _ in 0..3 { world.advance(0.75) }
+  expect world.migration.hours == opening_hour + 2 and world.part_hour == 0.25
+}
