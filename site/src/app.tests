@@ -8,6 +8,7 @@ import ./scene/pools { radius_of }
 
 with test_tabs
 
+// The test's GPU is drawn in software, so there are only a few frames in each second.
 fn open_with_gpu() -> BrowserTab {
   tab = open_blank_tab()
   tab.add_gpu()
@@ -25,9 +26,11 @@ fn color_at(tab: BrowserTab, point: Vec2) -> TestColor {
 test "the sea and the lakes are blue, the desert is red, and the jungle is green" {
   set_time_limit(120s)
   tab = open_with_gpu()
-  for water in [project(30, 135), project(59, 86), project(47.6, 87)].map(
-    point => color_at(tab, point)
-  ) {
+
+  // No birds fly over these.
+  (pacific, hudson_bay, erie) = (project(30, 135), project(59, 80), project(42.2, 81.3))
+  for point in [pacific, hudson_bay, erie] {
+    water = color_at(tab, point)
     expect water.b > water.g > water.r
   }
 
@@ -55,6 +58,34 @@ test "a marsh has water, and only an essential one has an orange ring" {
   set_time_limit(120s)
   tab = open_with_gpu()
   expect colors_around(tab, :mingan, -50).count(is_water) >= 8
-  expect colors_around(tab, :platte, 50).all(is_orange)
-  expect not colors_around(tab, :salt_lake, 50).any(is_orange)
+  expect colors_around(tab, :platte, 52).all(is_orange)
+  expect not colors_around(tab, :salt_lake, 52).any(is_orange)
+}
+
+// Twelve colors from the middle of the hop between two wetlands.
+fn colors_between(tab: BrowserTab, from: Wetland, to: Wetland) -> List<TestColor> {
+  (start, end) = (project(from.north, from.west), project(to.north, to.west))
+  List.filled_by(12, k => color_at(tab, start.mix(end, 0.35 + F32(k) * 0.025)))
+}
+
+fn is_pink(color: TestColor) -> Bool { min(color.r, color.b) > color.g + 25 }
+
+fn is_yellow(color: TestColor) -> Bool { color.r > color.g > 150 and color.g > color.b + 50 }
+
+fn is_white(color: TestColor) -> Bool { min(color.r, min(color.g, color.b)) > 110 }
+
+fn is_teal(color: TestColor) -> Bool { color.g > color.b > color.r + 40 }
+
+fn is_blue(color: TestColor) -> Bool { color.b > 110 and color.b > color.g + 20 }
+
+test "each species streams along its own hops in its own color, and a queue wheels over its marsh" {
+  set_time_limit(120s)
+  tab = open_with_gpu()
+  expect colors_between(tab, :southampton, :james_bay).count(is_pink) >= 6
+  expect colors_between(tab, :banks_island, :mills_lake).count(is_white) >= 6
+  expect colors_between(tab, :platte, :salt_plains).count(is_yellow) >= 6
+  expect colors_between(tab, :old_crow, :ramparts).count(is_teal) >= 6
+  expect colors_between(tab, :yukon_delta, :copper_river).count(is_blue) >= 6
+  expect not colors_between(tab, :mingan, :bigi_pan).any(color => color.g > 80)
+  expect colors_around(tab, :platte, 130).count(is_yellow) >= 6
 }

@@ -30,7 +30,7 @@ task find_gpu {
 task play {
   run while @has_gpu == true and @screen is some(canvas)
 
-  var world = World(), scene = Scene()
+  var world = World(), scene = Scene(world)
   var last_frame = await Window.next_frame()
   loop {
     now = await Window.next_frame()

@@ -8,7 +8,7 @@ import ./rules/migration { BirdCount, Migration }
 import ./rules/species { Species }
 
 // The first picture is of a sky that's already full.
-const opening_hour = 230
+const opening_hour = 270
 
 // `part_hour` is how much of the next hour has gone by, which keeps the picture smooth.
 pub type World {
@@ -55,3 +55,5 @@ pub fn World.dependents(self, id: MarshId) -> List<Species> {
   if @migration.flyway.marshes[id].status == :refuge { return [] }
   Species.all.filter(species => @essentials[Int(species)].has(id))
 }
+
+pub fn World.hours(self) -> F64 { F64(@migration.hours) + @part_hour }

@@ -1,7 +1,9 @@
 // How the marshes look.
+import gpu
+import graphics { RenderPass }
 import math { tau }
 import shading {
-  Quad, Rgb, Rgba, Vec2, abs, exp, mix, noise, rgb, sin, smoothstep, sqrt, transparent, vec2,
+  Quad, Rgb, Rgba, Vec2, abs, black, exp, mix, noise, rgb, sin, smoothstep, sqrt, transparent, vec2,
 }
 import ../atlas/geography { point_of }
 import ../rules/larder { capacity }
@@ -13,14 +15,17 @@ const bright_water = rgb(0.12, 0.46, 0.6)
 const lush_reeds = rgb(0.06, 0.27, 0.08)
 const grazed_reeds = rgb(0.2, 0.15, 0.05)
 const mud = rgb(0.27, 0.17, 0.1)
-const essential_orange = rgb(1, 0.4, 0.05)
+const essential_orange = rgb(1, 0.33, 0.03)
 const protected_green = rgb(0.2, 0.95, 0.3)
 const refuge_white = rgb(0.45, 0.52, 0.6)
 
-// A marsh, as the shaders see it. The fields from `wet` on run from 0 to 1.
+// A marsh, as the shaders see it. `resting` and `stranded` count birds, and the fields after them
+// run from 0 to 1.
 pub data Pool {
   center: Vec2,
   radius: F32,
+  resting: F32,
+  stranded: F32,
   wet: F32,
   lush: F32,
   essential: F32,
@@ -38,6 +43,8 @@ pub fn Pool.of(world: World, id: MarshId) -> Pool {
   Pool {
     center: point_of(marsh.spot),
     radius: radius_of(marsh),
+    resting: F32(world.census.by_marsh[id].resting),
+    stranded: F32(world.census.by_marsh[id].stranded),
     wet: one_if(marsh.is_wet()),
     lush: F32(world.migration.larders[id].food) / F32(capacity(marsh)),
     essential: one_if(not world.dependents(id).is_empty()),
@@ -61,10 +68,34 @@ pub fn ease_pools(edit pools: List<Pool>, world: World, seconds: F32) {
   }
 }
 
-pub fn Pool.quad(self) -> Quad { Quad.square(@center, @radius + 130) }
+pub fn draw_beds(
+  edit pass: RenderPass,
+  pools: gpu.Buffer<Pool>,
+  seconds: F32,
+  pixel_km: F32,
+  opacity: F32 = 1,
+) {
+  pass.draw_quads(
+    pools,
+    :premultiplied,
+    pool => pool.quad(),
+    (pixel, pool) => pool.bed_color(pixel.position_2d(), seconds, pixel_km) * opacity,
+  )
+}
+
+pub fn draw_rings(edit pass: RenderPass, pools: gpu.Buffer<Pool>, seconds: F32, pixel_km: F32) {
+  pass.draw_quads(
+    pools,
+    :premultiplied,
+    pool => pool.quad(),
+    (pixel, pool) => pool.ring_color(pixel.position_2d(), seconds, pixel_km),
+  )
+}
+
+fn Pool.quad(self) -> Quad { Quad.square(@center, @radius + 130) }
 
 // The colors here are premultiplied.
-pub fn Pool.bed_color(self, point: Vec2, seconds: F32, pixel_km: F32) -> Rgba {
+fn Pool.bed_color(self, point: Vec2, seconds: F32, pixel_km: F32) -> Rgba {
   out = (point - @center).length() / @radius
     + (noise(point / 48) - 0.5) * 0.42
     + (noise(point / 13) - 0.5) * 0.16
@@ -84,17 +115,20 @@ pub fn Pool.bed_color(self, point: Vec2, seconds: F32, pixel_km: F32) -> Rgba {
 }
 
 // The rings that say what a marsh is. They're drawn over the birds, so that no crowd can hide them.
-pub fn Pool.ring_color(self, point: Vec2, seconds: F32, pixel_km: F32) -> Rgba {
+fn Pool.ring_color(self, point: Vec2, seconds: F32, pixel_km: F32) -> Rgba {
   offset = point - @center
   beyond = offset.length() - @radius
   dashes = smoothstep(-0.4, 0.4, sin(offset.y.atan2(offset.x) * 18))
-  halo = smoothstep(45, 0, abs(beyond - 50)) * (0.1 + 0.07 * sin(seconds * tau / 3))
+  pulse = 1.15 + 0.25 * sin(seconds * tau / 3)
 
-  var color = over(transparent, refuge_white, line(beyond - 30, pixel_km) * dashes * @refuge * 0.6)
-  color = over(color, essential_orange, max(line(beyond - 50, pixel_km), halo) * @essential)
-  over(color, protected_green, line(beyond - 22, pixel_km) * @protected)
+  var color = over(transparent, refuge_white, line(beyond - 30, pixel_km * 0.8) * dashes * @refuge)
+
+  // A dark edge keeps a ring clear against a bright crowd.
+  color = over(color, black, line(beyond - 52, pixel_km * 2.6) * @essential * 0.8)
+  color = over(color, essential_orange, line(beyond - 52, pixel_km * pulse) * @essential)
+  over(color, protected_green, line(beyond - 20, pixel_km * 1.3) * @protected)
 }
 
-fn line(km_away: F32, pixel_km: F32) -> F32 { smoothstep(1.4, 0.4, abs(km_away) / pixel_km) }
+fn line(km_away: F32, half_width: F32) -> F32 { smoothstep(1.4, 0.6, abs(km_away) / half_width) }
 
 fn over(under: Rgba, color: Rgb, cover: F32) -> Rgba { under.mix(color.opaque(), cover) }

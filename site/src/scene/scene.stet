@@ -2,25 +2,34 @@
 import browser
 import gpu
 import graphics { Frame, Sampler, Texture }
-import shading { Camera2d, black, modulo, transparent }
+import shading { Camera2d, Rgb, Rgba, black, exp, modulo, transparent }
 import ../world { World }
+import ./flock { Flock, closeness }
 import ./lens { Lens }
-import ./pools { Pool, ease_pools }
+import ./pools { Pool, draw_beds, draw_rings, ease_pools }
 import ./relief { Relief }
 import ./terrain { ground_color }
 
 const unrepeated = Sampler { repeats: false, mipmaps: false }
 
-// All that's kept on the GPU. It can be made again at any time.
+// A trail fades to about a third in this long.
+const trail_hours = 4
+
+// All that's kept from frame to frame. It can be made again at any time. `camera` and `hours` are
+// the last frame's.
 pub type Scene {
   relief: Relief,
   ground: Texture,
-  painted_for: Camera2d? = none,
+  flock: Flock,
   pools: List<Pool> = [],
+  camera: Camera2d? = none,
+  hours: F64,
   seconds: F32 = 0,
 }
 
-pub fn Scene.new() -> Scene { Scene { relief: Relief(), ground: blank_texture(1, 1) } }
+pub fn Scene.new(world: World) -> Scene {
+  Scene { relief: Relief(), ground: blank_texture(1, 1), flock: Flock(world), hours: world.hours() }
+}
 
 fn blank_texture(width: graphics.Extent, height: graphics.Extent) -> Texture {
   graphics.create_texture_by_drawing(
@@ -36,41 +45,75 @@ fn blank_texture(width: graphics.Extent, height: graphics.Extent) -> Texture {
 pub fn Scene.draw(edit self, canvas: HTMLCanvasElement, world: World, lens: Lens, elapsed: F32) {
   // An exhibit runs for days, and an F32 that counted them all would be too coarse.
   @seconds = modulo(@seconds + elapsed, 3600)
+  hours = F32(world.hours() - @hours)
   ease_pools(edit @pools, world, elapsed)
-  (pools, seconds, pixel_km) = (gpu.Buffer.of(@pools), @seconds, lens.km_per_pixel())
+  pools = gpu.Buffer.of(@pools)
+  @flock.follow(world, pools, hours)
 
   graphics.resize_to_display(canvas)
-  frame = Frame.new(canvas)
+  var frame = Frame.new(canvas)
   @paint_ground(frame, lens.camera())
-  frame.render_to_screen(black, (edit pass) => {
-    pass.camera = lens.camera()
-    pass.fill(pixel => @ground.sample(pixel.uv).rgb())
-    pass.draw_quads(
-      pools,
-      :premultiplied,
-      pool => pool.quad(),
-      (pixel, pool) => pool.bed_color(pixel.position_2d(), seconds, pixel_km),
-    )
-    pass.draw_quads(
-      pools,
-      :premultiplied,
-      pool => pool.quad(),
-      (pixel, pool) => pool.ring_color(pixel.position_2d(), seconds, pixel_km),
-    )
-  })
+  trails = @extend_trails(edit frame, lens.camera(), hours)
+  @draw_layers(frame, lens, pools, trails)
+  (@camera, @hours) = (lens.camera(), world.hours())
 }
 
 // The ground is costly to paint, so that's only done when the view has changed.
 fn Scene.paint_ground(edit self, frame: Frame, camera: Camera2d) {
   is_resized = @ground.width != frame.width or @ground.height != frame.height
-  if @painted_for == camera and not is_resized { return }
+  if @camera == camera and not is_resized { return }
   if is_resized { @ground = blank_texture(frame.width, frame.height) }
 
-  @painted_for = camera
   pixel_km = camera.size.x / F32(frame.width)
   relief = @relief
   @ground.redraw(none, (edit pass) => {
     pass.camera = camera
     pass.fill_with_alpha(:replace, pixel => ground_color(relief, pixel.position_2d(), pixel_km))
   })
+}
+
+// The old trails are faded, and moved with the camera so that they stay on the map.
+fn Scene.extend_trails(self, edit frame: Frame, camera: Camera2d, hours: F32) -> Texture {
+  last = @camera else camera
+  kept = if @camera is none { 0 } else { exp(-hours / trail_hours) }
+
+  // Fewer birds cross a smaller pixel, so each has to leave more light in it.
+  brightness = min(1.1 * F32(frame.width) / camera.size.x, 0.3)
+  frame.render_to_persistent_texture(0, frame.width, frame.height, (edit pass, before) => {
+    pass.camera = camera
+    pass.fill(pixel => {
+      if last == camera { return before.load(pixel.column(), pixel.row()).rgb() * kept }
+      uv = (pixel.position_2d() - last.top_left) / last.size
+      if 0 < uv.x < 1 and 0 < uv.y < 1 { before.sample(uv).rgb() * kept } else { black }
+    })
+
+    @flock.draw_trails(edit pass, brightness)
+  })
+}
+
+fn Scene.draw_layers(
+  self,
+  take frame: Frame,
+  lens: Lens,
+  pools: gpu.Buffer<Pool>,
+  trails: Texture,
+) {
+  (seconds, pixel_km) = (@seconds, lens.km_per_pixel())
+  frame.render_to_screen(black, (edit pass) => {
+    pass.camera = lens.camera()
+    pass.fill(pixel => @ground.sample(pixel.uv).rgb())
+    pass.fill_with_alpha(:premultiplied, pixel => trail_color(trails.sample(pixel.uv).rgb()))
+    draw_beds(edit pass, pools, seconds, pixel_km)
+    @flock.draw_birds(edit pass, pixel_km, F32(@hours * 2.0 % 6283.0))
+
+    // From far off, a busy marsh would be lost under its own birds, so it shows through them.
+    draw_beds(edit pass, pools, seconds, pixel_km, opacity: 0.88 * (1 - closeness(pixel_km)))
+    draw_rings(edit pass, pools, seconds, pixel_km)
+  })
+}
+
+// However many trails overlap, they keep their hue and never burn out to white.
+fn trail_color(light: Rgb) -> Rgba {
+  strongest = max(light.r, max(light.g, light.b))
+  light.with_alpha(strongest) / (1.2 + strongest)
 }
