@@ -12,6 +12,10 @@ pub type Heading = south | north
 
 pub data Grounds { breeding: MarshId, wintering: MarshId }
 
+pub fn Grounds.start(self, heading: Heading) -> MarshId {
+  if heading == :south { @breeding } else { @wintering }
+}
+
 pub fn Grounds.goal(self, heading: Heading) -> MarshId {
   if heading == :south { @wintering } else { @breeding }
 }

@@ -127,6 +127,13 @@ pub fn Migration.stops(self) -> List<Stop> {
   })
 }
 
+// How long this season's journey would take a bird that set off now, or none if it has no route.
+pub fn Migration.trip_hours(self, species: Species) -> Int? {
+  (grounds, heading, stops) = (@flyway.grounds(species), @date().heading, @stops())
+  hours = Chart { species, marshes: @flyway.marshes, stops }.hours_to(grounds.goal(heading))
+  hours[grounds.start(heading)]
+}
+
 fn Migration.plan(self, journey: Journey) -> List<Signpost> {
   stops = @stops()
   goal = @flyway.grounds(journey.species).goal(journey.heading)

@@ -1,0 +1,65 @@
+// The counts of birds, in all and for each species.
+import fields
+import extra/data_table
+import ../report { Report, SpeciesReport }
+import ../rules/census { Tally }
+import ../rules/species { Species }
+
+pub view Scoreboard(report: Report) {
+  <Counts birds={report.birds}/>
+  <SpeciesTable reports={report.species}/>
+  <p class="ledger">
+    "{kilograms(report.food_eaten)} of food eaten, {kilograms(report.fat_gained)} of fat gained"
+  </p>
+}
+
+fn kilograms(milligrams: Int) -> Text { "{(milligrams / 1_000_000).with_commas()} kg" }
+
+view Counts(birds: Tally) {
+  <dl class="counts">
+    <Count label="Resting" birds={birds.resting}/>
+    <Count label="Flying" birds={birds.flying}/>
+    <Count label="Queuing" birds={birds.queuing}/>
+    <Count label="Feeding" birds={birds.feeding}/>
+    <Count label="Stranded" birds={birds.stranded} class.alarm={birds.stranded > 0}/>
+  </dl>
+}
+
+view Count(label: Str, birds: Int, ...div) {
+  <div ...><dt>{label}</dt><dd>{birds.with_commas()}</dd></div>
+}
+
+data Row { species: Species, range: Text, trip: Text, stranded: Text, is_cut_off: Bool }
+Row is fields.Fields
+
+fn Row.of(report: SpeciesReport) -> Row {
+  Row {
+    species: report.species,
+    range: "{Int(report.species.range).with_commas()} km",
+    trip: report.trip_hours.map(hours => hours.ceil_div(24).with_noun("day", "days"))
+      else "No route",
+    stranded: report.birds.stranded.with_commas(),
+    is_cut_off: report.trip_hours is none,
+  }
+}
+
+view SpeciesTable(reports: List<SpeciesReport>) {
+  live columns = [
+    data_table.column("species", "Species", sortable: false),
+    data_table.column("range", "Range", sortable: false, numeric: true),
+    data_table.column("trip", "Trip", sortable: false, numeric: true),
+    data_table.column("stranded", "Stranded", sortable: false, numeric: true),
+  ]
+  live table =
+    data_table.table(reports.map(report => Row.of(report)), row => row.species.name, @columns)
+
+  <data_table.Table table={@table} label="Species" cards={false} class="species-table">
+    view cell(row, field) {
+      match field {
+        "species" => <span class="species {row.species.name}">{row.species.title}</span>
+        "range" => "{row.range}"
+        else => <span class.alarm={row.is_cut_off}>{@table.cell_text(row, field)}</span>
+      }
+    }
+  </data_table.Table>
+}

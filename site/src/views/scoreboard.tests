@@ -1,0 +1,29 @@
+import test_tabs { css, open_tab, wait }
+import ../world { World }
+
+expect kilograms(1_234_999_999) == "1,234 kg"
+
+test "the scoreboard accounts for every bird, even with no GPU to draw them" with test_tabs {
+  set_time_limit(120s)
+  tab = open_tab("/")
+  expect tab.is_visible("The map needs a browser that has WebGPU.")
+  expect tab.texts(css(".board h2")) == ["Autumn of year 1, day 12"]
+
+  world = World()
+  birds = world.census.all
+  expect birds.resting + birds.flying + birds.queuing + birds.feeding == 100_000
+  expect tab.texts(css(".counts div")) == [
+    "Resting {birds.resting.with_commas()}",
+    "Flying {birds.flying.with_commas()}",
+    "Queuing {birds.queuing.with_commas()}",
+    "Feeding {birds.feeding.with_commas()}",
+    "Stranded 0",
+  ]
+
+  days = (world.migration.trip_hours(:teal) else 0).ceil_div(24)
+  expect tab.texts(css("tbody tr"))[1] == "Teal 1,100 km {days} days 0" and 10 <= days <= 20
+  eaten = kilograms(world.migration.larders.sum(larder => larder.eaten))
+  expect tab.texts(css(".ledger")) == ["{eaten} of food eaten, {eaten} of fat gained"]
+  wait(3s)
+  expect tab.texts(css(".board h2")) == ["Autumn of year 1, day 13"]
+}
