@@ -65,3 +65,29 @@ main { display: grid; grid-template-columns: repeat(auto-fit, minmax(min(100%, 2
 .species.sandpiper { color: #86a8ff; }
 .species.knot { color: #f58fe8; }
 .species.goose { color: #f2f4f8; }
+
+/* The tools */
+.tools { display: grid; grid-template-columns: repeat(4, 1fr); width: 100%; background: #13233a; }
+.tools button { flex-direction: column; gap: 0.15rem; height: auto; padding: 0.45rem 0; }
+.tools button[aria-pressed="true"] { color: var(--sea); background: #f6ecd9; }
+.hint { min-height: 2lh; font-size: 0.85rem; color: var(--muted-foreground); }
+.toasts { --toasts-inset: auto 4.5rem 1rem auto; }
+.tool-add canvas { cursor: crosshair; }
+.on-marsh canvas { cursor: pointer; }
+
+/* Labels on the map */
+.marker { position: absolute; aspect-ratio: 1; translate: -50% -50%; pointer-events: none; }
+.marker button { position: absolute; inset: 0; width: 100%; min-height: 0; border-radius: 50%; }
+.tags { position: absolute; right: 100%; top: 50%; translate: 0 -50%; display: grid; gap: 2px; }
+.tag {
+  justify-self: end;
+  padding: 0 0.4em;
+  border-radius: 0.4em;
+  background: var(--glass);
+  font-size: clamp(8px, 1.4vw, 11px);
+  white-space: nowrap;
+}
+.tag.stranded { color: white; background: #b81f16; font-weight: 600; }
+.marker:has(.stranded) { z-index: 1; }
+.essential { color: var(--essential); }
+.protected { color: var(--protected); }

@@ -1,29 +1,24 @@
 // The page: a map, with a panel on each side of it.
-import browser
+import widgets/toasts
+import ./views/map { FlywayMap }
+import ./views/toolbox { Toolbox }
 import ./exhibit
 import ./views/scoreboard { Scoreboard }
 
 view Page() {
   <main class="dark">
-    <div class="map">
-      <canvas
-        role="img"
-        aria-label="A map of the Americas"
-        on.mount={exhibit.draw_on(element)}
-      ></canvas>
-      if exhibit.has_gpu == false {
-        <p class="no-gpu">"The map needs a browser that has WebGPU."</p>
-      }
-    </div>
-    <section class="controls">
-      <h1>"Stepping Stones South"</h1>
-      <p class="muted">"A bird can only fly as far as its last meal will carry it."</p>
-    </section>
+    <FlywayMap/>
     if exhibit.report is some(report) {
+      <section class="controls">
+        <h1>"Stepping Stones South"</h1>
+        <p class="muted">"A bird can only fly as far as its last meal will carry it."</p>
+        <Toolbox protections_left={report.flyway.protections_left()}/>
+      </section>
       <section class="board">
         <header><h2>{report.date.text()}</h2></header>
         <Scoreboard report={report}/>
       </section>
     }
+    <toasts.ToastList/>
   </main>
 }

@@ -1,22 +1,13 @@
 // These tests run the shaders, and look at what they draw.
 import shading { Vec2, direction }
-import test_tabs { BrowserTab, TestColor, css, open_blank_tab, wait }
+import test_tabs { BrowserTab, TestColor, css, wait }
 import ./atlas/geography { point_of, project }
 import ./atlas/wetlands { Wetland, starting_flyway }
 import ./scene/lens { Lens }
 import ./scene/pools { radius_of }
+import ./visits { open_exhibit, place_of, touch }
 
 with test_tabs
-
-// The test's GPU is drawn in software, so there are only a few frames in each second.
-fn open_with_gpu() -> BrowserTab {
-  tab = open_blank_tab()
-  tab.add_gpu()
-  tab.set_frame_rate(4)
-  tab.visit("/")
-  wait(1500ms)
-  tab
-}
 
 fn color_at(tab: BrowserTab, point: Vec2) -> TestColor {
   (x, y) = Lens {}.pixel_of(point)
@@ -25,7 +16,7 @@ fn color_at(tab: BrowserTab, point: Vec2) -> TestColor {
 
 test "the sea and the lakes are blue, the desert is red, and the jungle is green" {
   set_time_limit(120s)
-  tab = open_with_gpu()
+  tab = open_exhibit(has_gpu: true)
 
   // No birds fly over these.
   (pacific, hudson_bay, erie) = (project(30, 135), project(59, 80), project(42.2, 81.3))
@@ -56,7 +47,7 @@ fn is_orange(color: TestColor) -> Bool { color.r > 220 and 140 < color.g < 190 a
 
 test "a marsh has water, and only an essential one has an orange ring" {
   set_time_limit(120s)
-  tab = open_with_gpu()
+  tab = open_exhibit(has_gpu: true)
   expect colors_around(tab, :mingan, -50).count(is_water) >= 8
   expect colors_around(tab, :platte, 52).all(is_orange)
   expect not colors_around(tab, :salt_lake, 52).any(is_orange)
@@ -64,7 +55,7 @@ test "a marsh has water, and only an essential one has an orange ring" {
 
 // Twelve colors from the middle of the hop between two wetlands.
 fn colors_between(tab: BrowserTab, from: Wetland, to: Wetland) -> List<TestColor> {
-  (start, end) = (project(from.north, from.west), project(to.north, to.west))
+  (start, end) = (place_of(from), place_of(to))
   List.filled_by(12, k => color_at(tab, start.mix(end, 0.35 + F32(k) * 0.025)))
 }
 
@@ -80,7 +71,7 @@ fn is_blue(color: TestColor) -> Bool { color.b > 110 and color.b > color.g + 20 
 
 test "each species streams along its own hops in its own color, and a queue wheels over its marsh" {
   set_time_limit(120s)
-  tab = open_with_gpu()
+  tab = open_exhibit(has_gpu: true)
   expect colors_between(tab, :southampton, :james_bay).count(is_pink) >= 6
   expect colors_between(tab, :banks_island, :mills_lake).count(is_white) >= 6
   expect colors_between(tab, :platte, :salt_plains).count(is_yellow) >= 6
@@ -88,4 +79,39 @@ test "each species streams along its own hops in its own color, and a queue whee
   expect colors_between(tab, :yukon_delta, :copper_river).count(is_blue) >= 6
   expect not colors_between(tab, :mingan, :bigi_pan).any(color => color.g > 80)
   expect colors_around(tab, :platte, 130).count(is_yellow) >= 6
+}
+
+fn is_red(color: TestColor) -> Bool { color.r > 190 and max(color.g, color.b) < 110 }
+
+fn is_mud(color: TestColor) -> Bool { color.r > color.g > color.b }
+
+fn is_green(color: TestColor) -> Bool { color.g > 220 and color.g > max(color.r, color.b) + 50 }
+
+test "the picture shows what each tool has done, and the stranded birds" {
+  set_time_limit(180s)
+  tab = open_exhibit(has_gpu: true)
+  ohio = project(40, 83)
+  expect not is_water(color_at(tab, ohio)) and not colors_around(tab, :platte, 60).any(is_red)
+  touch(tab, place_of(:platte))
+  touch(tab, place_of(:mingan))
+  tab.click("Add")
+  touch(tab, ohio)
+  tab.click("Protect")
+  touch(tab, place_of(:chapala))
+  wait(1s)
+
+  expect colors_around(tab, :platte, 60).count(is_red) >= 9
+  expect colors_around(tab, :mingan, -50).all(is_mud)
+  expect is_water(color_at(tab, ohio))
+  expect colors_around(tab, :chapala, 20).all(is_green)
+}
+
+test "the map comes back as it was after the GPU has been lost" {
+  set_time_limit(180s)
+  tab = open_exhibit(has_gpu: true)
+  touch(tab, place_of(:mingan))
+  tab.lose_gpu(missing_for: 1s)
+  wait(3s)
+  expect colors_around(tab, :mingan, -50).all(is_mud)
+  expect colors_around(tab, :orinoco, 52).all(is_orange)
 }

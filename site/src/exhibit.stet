@@ -1,23 +1,48 @@
 // The page's state, and the loop that moves and draws the world.
 import browser
 import gpu
+import widgets/toasts
 import ./report { Report }
+import ./rules/flyway { Refusal, least_spacing }
 import ./scene/lens { Lens }
 import ./scene/scene { Scene }
+import ./tools { NotOnLand, Target, Tool, explain, target_at }
 import ./world { World }
 
 const hours_a_second = 7.0
 const longest_frame_seconds = 0.25
+const fingertip_pixels = 22
 
 pub var has_gpu: Bool? = none
 pub var report: Report? = none
 pub var lens = Lens {}
+pub var tool = Tool.drain
+pub var pointed_at: Target? = none
 var screen: HTMLCanvasElement? = none
+
+// Touches wait here for the next frame.
+var touches: List<(Tool, Target)> = []
 
 // This counts the GPUs that have been lost, each of which took a scene with it.
 var gpu_losses = 0
 
 pub fn draw_on(canvas: HTMLCanvasElement) { @screen = canvas }
+
+pub fn choose(chosen: Tool) { @tool = chosen }
+
+pub fn point_at(target: Target?) { @pointed_at = target }
+
+pub fn point_at_pixel(x: F64, y: F64) {
+  latest = @report else return
+
+  // On a small map, a near miss counts, unless there's room to dig there.
+  slack = if @tool == :add { 0 } else { @lens.km_per_pixel() * fingertip_pixels }
+  @pointed_at = target_at(@lens.point_under(x, y), max(F32(least_spacing), slack), latest.flyway)
+}
+
+pub fn use_tool() {
+  if @pointed_at is some(target) { @touches.push((@tool, target)) }
+}
 
 // A browser may take its GPU away, as after a long sleep, and then have none for a while.
 task find_gpu {
@@ -51,15 +76,27 @@ task play {
 }
 
 fn update(edit world: World, seconds: F64) {
-  hour = world.migration.hours
+  (hour, waiting) = (world.migration.hours, replace(edit @touches, []))
+  for (used, target) in waiting { touch(edit world, used, target) }
   world.advance(seconds * hours_a_second)
-  if world.migration.hours != hour { @report = Report.of(world) }
+  if world.migration.hours != hour or not waiting.is_empty() { @report = Report.of(world) }
+}
+
+fn touch(edit world: World, used: Tool, target: Target) {
+  {
+    if used.change(target, world.migration.flyway) is some(change) { world.apply(change) }
+  } catch failure {
+    toasts.show(match failure {
+      Refusal(refusal) => explain(refusal)
+      NotOnLand(_) => "A marsh has to be dug on land."
+    })
+  }
 }
 
 fn draw(edit scene: Scene?, world: World, seconds: F32) {
   canvas = @screen else return
-  if @has_gpu != true { return }
   fit_lens(canvas)
+  if @has_gpu != true { return }
   if scene is none { scene = Scene(world) }
   if edit scene is some(ready) { ready.draw(canvas, world, @lens, seconds) }
 }

@@ -2,11 +2,20 @@
 import ./rules/calendar { Date }
 import ./rules/census { Tally }
 import ./rules/flyway { Flyway }
+import ./rules/marsh { Marsh, MarshId }
 import ./rules/species { Species }
 import ./world { World }
 
 // `trip_hours` is for the quickest route as things stand, and is none if there's no route.
 pub data SpeciesReport { key species: Species, birds: Tally, trip_hours: Int? }
+
+// `dependents` are the species that would have no route without it.
+pub data MarshReport { key id: MarshId, marsh: Marsh, birds: Tally, dependents: List<Species> }
+
+fn MarshReport.of(world: World, id: MarshId) -> MarshReport {
+  marsh = world.migration.flyway.marshes[id]
+  MarshReport { id, marsh, birds: world.census.by_marsh[id], dependents: world.dependents(id) }
+}
 
 // The marshes keep the total of food eaten, and the birds that of fat gained. Both are in
 // milligrams.
@@ -15,6 +24,7 @@ pub data Report {
   flyway: Flyway,
   birds: Tally,
   species: List<SpeciesReport>,
+  marshes: List<MarshReport>,
   food_eaten: Int,
   fat_gained: Int,
 }
@@ -30,6 +40,7 @@ pub fn Report.of(world: World) -> Report {
       birds: world.census.by_species[Int(species)],
       trip_hours: migration.trip_hours(species),
     }),
+    marshes: List.filled_by(migration.flyway.marshes.size, id => MarshReport.of(world, id)),
     food_eaten: migration.larders.sum(larder => larder.eaten),
     fat_gained: migration.birds.sum(bird => bird.fat + bird.burned),
   }

@@ -1,0 +1,58 @@
+// What a visitor's touch does to the flyway.
+import shading { Vec2 }
+import ./atlas/geography { is_land, point_of, spot_at }
+import ./atlas/wetlands { Wetland }
+import ./rules/flyway { Change, Flyway, Refusal, most_protected }
+import ./rules/marsh { MarshId }
+
+pub table Tool | label: Str | hint: Str {
+  look         | "Look"     | "Touch a marsh to see who's there."
+  drain        | "Drain"    | "Touch a marsh to drain it, and again to refill it."
+  add          | "Add"      | "Touch land to dig a marsh, or a dry bed to refill it."
+  protect      | "Protect"  | "Touch a marsh to protect it, and again to stop."
+}
+
+pub type Target = marsh(MarshId) | ground(Vec2)
+
+// A touch counts for the nearest marsh, if that's within `reach` kilometers.
+pub fn target_at(point: Vec2, reach: F32, flyway: Flyway) -> Target {
+  gaps = flyway.marshes.map(marsh => (point_of(marsh.spot) - point).length())
+  var target = Target.ground(point), least = reach
+  for id, gap in gaps {
+    if gap < least { (target, least) = (:marsh(id), gap) }
+  }
+
+  target
+}
+
+pub data NotOnLand {}
+
+// Returns none if the touch has nothing to change.
+pub fn Tool.change(self, target: Target, flyway: Flyway) -> Change? {
+  match target {
+    :marsh(id) => match (self, flyway.marshes[id].status) {
+      (:look, _) => none
+      (:drain | :add, :drained) => :refill(id)
+      (:drain, _) => :drain(id)
+      (:add, _) => fail Refusal.too_close
+      (:protect, :protected) => :unprotect(id)
+      (:protect, _) => :protect(id)
+    }
+    :ground(point) => {
+      if self != :add { return none }
+      if not is_land(point) { fail NotOnLand {} }
+      :dig(spot_at(point), "New Marsh {flyway.marshes.size - Wetland.all.size + 1}")
+    }
+  }
+}
+
+pub fn explain(refusal: Refusal) -> Text {
+  match refusal {
+    :too_close => "That's too close to another marsh."
+    :map_full => "The map has no room for more marshes."
+    :is_protected => "That marsh is protected."
+    :is_refuge => "Breeding and wintering grounds are always protected."
+    :is_dry => "Refill that marsh before you protect it."
+    :no_protection_left => "Only {most_protected} marshes can be protected at once."
+  }
+}

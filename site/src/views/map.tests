@@ -1,0 +1,49 @@
+import test_tabs { css, wait }
+import ../atlas/geography { project }
+import ../visits { numbers_in, open_exhibit, place_of, touch }
+
+with test_tabs
+
+test "draining the Platte strands soras, who are all counted, until a new marsh bridges the gap" {
+  set_time_limit(120s)
+  tab = open_exhibit()
+  expect tab.texts(css(".tag.essential")) == [
+    "Gulf of Fonseca", "Devils Lake", "Platte River", "Aransas", "Tamiahua Lagoon", "Orinoco Delta",
+  ]
+
+  touch(tab, place_of(:platte))
+  wait(6s)
+  expect tab.texts(css("tbody tr"))[0].starts_with("Sora 850 km No route")
+  expect not tab.is_visible(css(".tag.essential", text: "Platte River"))
+  stranded = numbers_in(tab, ".counts dd")[4]
+  expect stranded > 5000 and numbers_in(tab, ".counts dd").sum() == 100_000
+  expect numbers_in(tab, ".tag.stranded").sum() == stranded
+  expect numbers_in(tab, "tbody td:last-child").sum() == stranded
+
+  tab.click("Add")
+  touch(tab, project(41.3, 96.3))
+  wait(1s)
+  expect tab.is_visible(css(".tag.essential", text: "New Marsh 1"))
+  expect not tab.has_text(css("tbody"), "No route")
+  expect numbers_in(tab, ".counts dd")[4] < stranded
+
+  // Those on the dry bed are too lean to leave it, and need its water back.
+  touch(tab, place_of(:platte))
+  wait(1s)
+  expect numbers_in(tab, ".counts dd")[4] == 0 and tab.count(css(".tag.stranded")) == 0
+}
+
+test "a touch that's refused says why, and the keyboard works as a touch does" {
+  set_time_limit(120s)
+  tab = open_exhibit()
+  tab.click("Protect")
+  tab.press_in(css(".marker [aria-label='Platte River']"), "enter")
+  wait(250ms)
+  expect tab.has_text(css(".hint"), "You have 4 left.")
+  tab.click("Drain")
+  touch(tab, place_of(:platte))
+  expect tab.is_visible("That marsh is protected.")
+  tab.click("Add")
+  touch(tab, project(30, 65))
+  expect tab.is_visible("A marsh has to be dug on land.")
+}

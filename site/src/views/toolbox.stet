@@ -1,0 +1,24 @@
+// The choice of what a touch does.
+import icons { Icon }
+import ../exhibit
+import ../tools { Tool }
+
+pub view Toolbox(protections_left: Int) {
+  <div class="segmented tools" role="group" aria-label="Tool">
+    for tool in Tool.all {
+      <button aria-pressed={tool == exhibit.tool} on.click={exhibit.choose(tool)}>
+        match tool {
+          :look => <Icon name={icons.binoculars}/>
+          :drain => <Icon name={icons.droplet_off}/>
+          :add => <Icon name={icons.shovel}/>
+          :protect => <Icon name={icons.shield}/>
+        }
+        "{tool.label}"
+      </button>
+    }
+  </div>
+  <p class="hint">
+    "{exhibit.tool.hint}"
+    if exhibit.tool == :protect { " You have {protections_left} left." }
+  </p>
+}

@@ -1,0 +1,37 @@
+// Steps that the page's tests share.
+import shading { Vec2 }
+import test_tabs { BrowserTab, css, open_blank_tab, wait }
+import ./atlas/geography { project }
+import ./atlas/wetlands { Wetland }
+import ./scene/lens { Lens }
+
+// A test's GPU is drawn in software, so there are only a few frames in each second.
+pub fn open_exhibit(has_gpu: Bool = false) -> BrowserTab {
+  tab = open_blank_tab()
+  if has_gpu { tab.add_gpu() }
+  tab.set_frame_rate(4)
+  tab.visit("/")
+  wait(1500ms)
+  tab
+}
+
+pub fn place_of(wetland: Wetland) -> Vec2 { project(wetland.north, wetland.west) }
+
+pub fn hover(tab: BrowserTab, point: Vec2) {
+  (x, y) = Lens {}.pixel_of(point)
+  tab.point_at(css("canvas"), x, y)
+}
+
+// Clicks on the map, and waits for the next frame.
+pub fn touch(tab: BrowserTab, point: Vec2) {
+  hover(tab, point)
+  tab.pointer_down()
+  tab.pointer_up()
+  wait(250ms)
+}
+
+// The number in each match, such as 1200 for "1,200 stranded".
+pub fn numbers_in(tab: BrowserTab, selector: Str) -> List<Int> {
+  tab.texts(css(selector))
+    .map(text => text.cut(' ').0.replace(",", "").to_int() else panic("no number"))
+}
