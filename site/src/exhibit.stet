@@ -76,10 +76,10 @@ task play {
 }
 
 fn update(edit world: World, seconds: F64) {
-  (hour, waiting) = (world.migration.hours, replace(edit @touches, []))
+  waiting = replace(edit @touches, [])
   for (used, target) in waiting { touch(edit world, used, target) }
-  world.advance(seconds * hours_a_second)
-  if world.migration.hours != hour or not waiting.is_empty() { @report = Report.of(world) }
+  has_new_count = world.advance(seconds * hours_a_second)
+  if has_new_count or not waiting.is_empty() { @report = Report.of(world) }
 }
 
 fn touch(edit world: World, used: Tool, target: Target) {

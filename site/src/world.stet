@@ -14,7 +14,7 @@ const opening_hour = 270
 pub type World {
   pub readonly migration: Migration,
   pub readonly census: Census,
-  pub readonly part_hour: F64 = 0.0,
+  part_hour: F64 = 0.0,
   essentials: List<List<MarshId>>,
 }
 
@@ -34,15 +34,18 @@ fn essentials_of(flyway: Flyway) -> List<List<MarshId>> {
   Species.all.map(species => essential_marshes(flyway, species))
 }
 
-pub fn World.advance(edit self, hours: F64) {
+// The birds move on the hour and are counted on the half hour, so that no frame has both jobs.
+// Returns whether there's a new count.
+pub fn World.advance(edit self, hours: F64) -> ignorable Bool {
+  is_count_due = (@hours() + hours).round() != @hours().round()
   @part_hour += hours
-  if @part_hour < 1.0 { return }
   while @part_hour >= 1.0 {
     @part_hour -= 1.0
     @migration.pass_hour()
   }
 
-  @census = Census.of(@migration.birds)
+  if is_count_due { @census = Census.of(@migration.birds) }
+  is_count_due
 }
 
 pub fn World.apply(edit self, change: Change) {

@@ -14,3 +14,9 @@ test "parts of an hour add up" {
   for _ in 0..3 { world.advance(0.75) }
   expect world.migration.hours == opening_hour + 2 and world.part_hour == 0.25
 }
+
+test "the birds are counted once an hour, on the half hour" {
+  var world = World(bird_count: 50)
+  expect List.filled_by(4, _ => world.advance(0.4)) == [false, true, false, true]
+  expect world.census == Census.of(world.migration.birds)
+}

@@ -56,11 +56,12 @@ fn sightings_of(world: World) -> gpu.Buffer<Sighting> {
 
 // `hours` is how long it's been since the last frame, in the world's time.
 pub fn Flock.follow(edit self, world: World, pools: gpu.Buffer<Pool>, hours: F32) {
-  if @seen_at != world.migration.hours {
+  // New sightings wait until a quarter past, since the frame that's on the hour is busy enough.
+  if world.hours() >= F64(@seen_at) + 1.25 {
     (@sightings, @seen_at) = (sightings_of(world), world.migration.hours)
   }
 
-  clock = Clock { hour: u16(@seen_at % 16_384), part_hour: F32(world.part_hour) }
+  clock = Clock { hour: u16(@seen_at % 16_384), part_hour: F32(world.hours() - F64(@seen_at)) }
   is_placed = replace(edit @is_placed, true)
   pull = 1 - exp(hours * -0.9)
   @gliders.each((number, edit glider) => {
