@@ -28,7 +28,7 @@ main { display: grid; grid-template-columns: repeat(auto-fit, minmax(min(100%, 2
 
 @media (min-width: 1100px) and (min-height: 600px) and (min-aspect-ratio: 3 / 2) {
   .map { position: fixed; inset: 0; height: auto; }
-  .controls { position: fixed; left: 0.5rem; bottom: 0.5rem; width: 21.5rem; }
+  .controls { position: fixed; left: 0.25rem; bottom: 0.25rem; width: 19.5rem; }
   .board { position: fixed; right: 0.75rem; top: 0.75rem; width: 23.5rem; }
   .controls, .board { border-radius: 14px; background: #07101fcc; }
 }
@@ -66,11 +66,18 @@ main { display: grid; grid-template-columns: repeat(auto-fit, minmax(min(100%, 2
 .species.knot { color: #f58fe8; }
 .species.goose { color: #f2f4f8; }
 
+.marsh-card { display: grid; gap: 0.3rem; padding-top: 0.7rem; font-size: 0.8rem; }
+.marsh-card { border-top: 1px solid var(--hairline); }
+.marsh-card label { display: flex; align-items: center; gap: 0.5rem; font: inherit; }
+.marsh-card meter { flex: 1; }
+
 /* The tools */
+.controls .muted { margin-top: -0.4rem; font-size: 0.8rem; }
+.advice { min-height: 2lh; }
 .tools { display: grid; grid-template-columns: repeat(4, 1fr); width: 100%; background: #13233a; }
 .tools button { flex-direction: column; gap: 0.15rem; height: auto; padding: 0.45rem 0; }
 .tools button[aria-pressed="true"] { color: var(--sea); background: #f6ecd9; }
-.hint { min-height: 2lh; font-size: 0.85rem; color: var(--muted-foreground); }
+.hint { font-size: 0.72rem; color: var(--muted-foreground); }
 .toasts { --toasts-inset: auto 4.5rem 1rem auto; }
 .tool-add canvas { cursor: crosshair; }
 .on-marsh canvas { cursor: pointer; }

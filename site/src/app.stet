@@ -2,7 +2,9 @@
 import widgets/toasts
 import ./views/map { FlywayMap }
 import ./views/toolbox { Toolbox }
+import ./advice { advise }
 import ./exhibit
+import ./views/marsh_card { MarshCard }
 import ./views/scoreboard { Scoreboard }
 
 view Page() {
@@ -11,12 +13,16 @@ view Page() {
     if exhibit.report is some(report) {
       <section class="controls">
         <h1>"Stepping Stones South"</h1>
-        <p class="muted">"A bird can only fly as far as its last meal will carry it."</p>
+        <p class="muted">"A bird flies only as far as its last meal allows."</p>
+        <p class="advice" role="status">{advise(report)}</p>
         <Toolbox protections_left={report.flyway.protections_left()}/>
       </section>
       <section class="board">
         <header><h2>{report.date.text()}</h2></header>
         <Scoreboard report={report}/>
+        if exhibit.pointed_at is some(:marsh(id)) and report.marshes.get(id) is some(marsh) {
+          <MarshCard report={marsh} flyway={report.flyway}/>
+        }
       </section>
     }
     <toasts.ToastList/>

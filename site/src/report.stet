@@ -2,6 +2,7 @@
 import ./rules/calendar { Date }
 import ./rules/census { Tally }
 import ./rules/flyway { Flyway }
+import ./rules/larder { capacity }
 import ./rules/marsh { Marsh, MarshId }
 import ./rules/species { Species }
 import ./world { World }
@@ -10,11 +11,25 @@ import ./world { World }
 pub data SpeciesReport { key species: Species, birds: Tally, trip_hours: Int? }
 
 // `dependents` are the species that would have no route without it.
-pub data MarshReport { key id: MarshId, marsh: Marsh, birds: Tally, dependents: List<Species> }
+pub data MarshReport {
+  key id: MarshId,
+  marsh: Marsh,
+  birds: Tally,
+  dependents: List<Species>,
+  food_percent: Int,
+  wait_hours: Int,
+}
 
 fn MarshReport.of(world: World, id: MarshId) -> MarshReport {
   marsh = world.migration.flyway.marshes[id]
-  MarshReport { id, marsh, birds: world.census.by_marsh[id], dependents: world.dependents(id) }
+  MarshReport {
+    id,
+    marsh,
+    birds: world.census.by_marsh[id],
+    dependents: world.dependents(id),
+    food_percent: 100 * Int(world.migration.larders[id].food) / capacity(marsh),
+    wait_hours: world.migration.stop_at(id).wait,
+  }
 }
 
 // The marshes keep the total of food eaten, and the birds that of fat gained. Both are in

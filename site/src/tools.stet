@@ -9,7 +9,7 @@ pub table Tool | label: Str | hint: Str {
   look         | "Look"     | "Touch a marsh to see who's there."
   drain        | "Drain"    | "Touch a marsh to drain it, and again to refill it."
   add          | "Add"      | "Touch land to dig a marsh, or a dry bed to refill it."
-  protect      | "Protect"  | "Touch a marsh to protect it, and again to stop."
+  protect      | "Protect"  | "Touch a marsh to protect it."
 }
 
 pub type Target = marsh(MarshId) | ground(Vec2)

@@ -118,14 +118,14 @@ fn whim_of(number: u32, marsh: MarshId) -> Whim {
   ((number *% (2 * u32(marsh) + 1) *% 2_654_435_761) >> 24) % whims
 }
 
-// What a bird could expect at each marsh if it landed now.
-pub fn Migration.stops(self) -> List<Stop> {
-  List.filled_by(@flyway.marshes.size, id => {
-    ration = @larders[id].ration
-    wait = @queues[id].waiting() * usual_meal / (Int(ration) * @flyway.marshes[id].places)
-    Stop { wait: min(wait, longest_wait), ration }
-  })
+// What a bird could expect at a marsh if it landed now.
+pub fn Migration.stop_at(self, id: MarshId) -> Stop {
+  ration = @larders[id].ration
+  wait = @queues[id].waiting() * usual_meal / (Int(ration) * @flyway.marshes[id].places)
+  Stop { wait: min(wait, longest_wait), ration }
 }
+
+fn Migration.stops(self) -> List<Stop> { List.filled_by(@flyway.marshes.size, id => @stop_at(id)) }
 
 // How long this season's journey would take a bird that set off now, or none if it has no route.
 pub fn Migration.trip_hours(self, species: Species) -> Int? {

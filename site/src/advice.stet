@@ -1,0 +1,34 @@
+// A sentence or two on how the flyway is doing, and what to try next.
+import ./report { Report }
+import ./rules/species { Species }
+
+pub fn advise(report: Report) -> Text {
+  cut_off = report.species.filter(row => row.trip_hours is none).map(row => row.species)
+  if not cut_off.is_empty() {
+    return "The gap is too wide for {list_species(cut_off)}. Add a marsh to bridge it."
+  }
+
+  if report.marshes.max_by(row => row.birds.stranded) is some(worst) and worst.birds.stranded > 0 {
+    remedy = if worst.marsh.is_wet() {
+      "Add a marsh within their range."
+    } else {
+      "Refill it to feed them."
+    }
+
+    return "Birds are stranded at {worst.marsh.name}. {remedy}"
+  }
+
+  at_risk =
+    report.marshes.filter(row => row.marsh.status == :open and not row.dependents.is_empty())
+  smallest = at_risk.min_by(row => row.marsh.places)
+    else return "Well done. There's no one marsh whose draining could cut a species off."
+
+  "All the {list_species(smallest.dependents)} depend on {smallest.marsh.name}. What if it were drained?"
+}
+
+// Such as "soras, teal and red knots".
+pub fn list_species(all: [Species]) -> Text {
+  names = all.map(species => Text(species.plural))
+  if names.size <= 1 { return names.join("") }
+  "{names[..names.size - 1].join(", ")} and {names[names.size - 1]}"
+}
