@@ -115,3 +115,23 @@ test "the map comes back as it was after the GPU has been lost" {
   expect colors_around(tab, :mingan, -50).all(is_mud)
   expect colors_around(tab, :orinoco, 52).all(is_orange)
 }
+
+test "zooming and dragging move the picture, the labels and the pointer together" {
+  set_time_limit(180s)
+  tab = open_exhibit(has_gpu: true)
+  tab.click("Zoom in")
+  tab.point_at(css("canvas"), 700.0, 300.0)
+  tab.pointer_down()
+  tab.point_at(css("canvas"), 500.0, 600.0)
+  tab.pointer_up()
+  wait(250ms)
+
+  (start_x, start_y) = Lens {}.pixel_of(place_of(:mingan))
+  (x, y) = (start_x * 2.0 - 640.0 - 200.0, start_y * 2.0 - 400.0 + 300.0)
+  expect is_water(tab.color_at(css("canvas"), x, y))
+  marker = tab.bounding_box(css(".marker [aria-label='Mingan Islands']"))
+  expect (marker.x + marker.width / 2.0 - x).abs() < 1.0
+    and (marker.y + marker.height / 2.0 - y).abs() < 1.0
+  tab.point_at(css("canvas"), x, y)
+  expect tab.texts(css(".marsh-card h2")) == ["Mingan Islands"]
+}

@@ -1,6 +1,7 @@
 // The page's state, and the loop that moves and draws the world.
 import browser
 import gpu
+import extra/gestures { Motion }
 import widgets/toasts
 import ./report { Report }
 import ./rules/flyway { Refusal, least_spacing }
@@ -27,6 +28,8 @@ var touches: List<(Tool, Target)> = []
 var gpu_losses = 0
 
 pub fn draw_on(canvas: HTMLCanvasElement) { @screen = canvas }
+
+pub fn move_lens(motion: Motion) { @lens.follow(motion) }
 
 pub fn choose(chosen: Tool) { @tool = chosen }
 

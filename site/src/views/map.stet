@@ -1,6 +1,8 @@
 // The canvas, and the labels that lie over it.
 import browser
-import extra/gestures
+import extra/gestures { Motion }
+import extra/zoomable/buttons { Buttons }
+import ../scene/lens { most_zoom }
 import ../atlas/geography { point_of }
 import ../exhibit
 import ../report { MarshReport }
@@ -15,7 +17,10 @@ pub view FlywayMap() {
       aria-label="A map of the Americas, with streams of birds between its wetlands"
       on.mount={exhibit.draw_on(element)}
       on.pointerdown={if event.button == 0 { @pointers.press(event) }}
-      on.pointermove={if @pointers.move(event) is none { exhibit.point_at_pixel(event.x, event.y) }}
+      on.pointermove={match @pointers.move(event) {
+        some(motion) => exhibit.move_lens(motion)
+        none => exhibit.point_at_pixel(event.x, event.y)
+      }}
       on.pointerup={
         if @pointers.lift(event) {
           exhibit.point_at_pixel(event.x, event.y)
@@ -24,7 +29,17 @@ pub view FlywayMap() {
       }
       on.pointercancel={@pointers.cancel(event)}
       on.pointerleave={if not event.touch { exhibit.point_at(none) }}
+      on.wheel.prevent={exhibit.move_lens(gestures.wheel(event, always_zooms: true))}
     ></canvas>
+    <Buttons
+      can_zoom_in={exhibit.lens.zoom.scale < most_zoom}
+      can_zoom_out={exhibit.lens.zoom.scale > 1.0}
+      on.zoom={exhibit.move_lens(Motion {
+        x: exhibit.lens.width / 2.0,
+        y: exhibit.lens.height / 2.0,
+        scale: value,
+      })}
+    />
     if exhibit.report is some(report) {
       for marsh in report.marshes { <Marker report={marsh}/> }
     }
