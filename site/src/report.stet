@@ -17,7 +17,6 @@ pub data MarshReport {
   birds: Tally,
   dependents: List<Species>,
   food_percent: Int,
-  wait_hours: Int,
 }
 
 fn MarshReport.of(world: World, id: MarshId) -> MarshReport {
@@ -28,7 +27,6 @@ fn MarshReport.of(world: World, id: MarshId) -> MarshReport {
     birds: world.census.by_marsh[id],
     dependents: world.dependents(id),
     food_percent: 100 * Int(world.migration.larders[id].food) / capacity(marsh),
-    wait_hours: world.migration.stop_at(id).wait,
   }
 }
 

@@ -119,7 +119,7 @@ fn whim_of(number: u32, marsh: MarshId) -> Whim {
 }
 
 // What a bird could expect at a marsh if it landed now.
-pub fn Migration.stop_at(self, id: MarshId) -> Stop {
+fn Migration.stop_at(self, id: MarshId) -> Stop {
   ration = @larders[id].ration
   wait = @queues[id].waiting() * usual_meal / (Int(ration) * @flyway.marshes[id].places)
   Stop { wait: min(wait, longest_wait), ration }

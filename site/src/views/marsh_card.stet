@@ -21,9 +21,7 @@ pub view MarshCard(report: MarshReport, flyway: Flyway) {
       </label>
       <p class="visitors">
         "{birds.feeding.with_commas()} of {Int(marsh.places).with_commas()} feeding places are taken. "
-        if report.wait_hours > 0 {
-          "{birds.queuing.with_commas()} birds face a wait of about {report.wait_hours.with_noun("hour", "hours")}."
-        }
+        if birds.queuing > 0 { "The queue has {birds.queuing.with_commas()} more." }
       </p>
     }
   </article>

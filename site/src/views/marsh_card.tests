@@ -8,7 +8,7 @@ test "the card describes the marsh under the pointer" with test_tabs {
   expect tab.texts(css(".marsh-card :is(h2, .role)"))
     == ["Platte River", "Essential: without it, soras have no route."]
   expect tab.has_text(css(".visitors"), "of 330 feeding places")
-    and tab.has_text(css(".visitors"), "face a wait")
+    and tab.has_text(css(".visitors"), "The queue has")
 
   hover(tab, place_of(:bigi_pan))
   expect tab.texts(css(".role")) == ["The wintering ground of the red knots."]
