@@ -49,6 +49,9 @@ main { display: grid; grid-template-columns: repeat(auto-fit, minmax(min(100%, 2
   font-size: 0.8rem;
 }
 .species-table th:not(:first-child) { width: 22%; }
+.species { width: auto; min-height: 0; padding: 0.1rem 0.6rem 0.1rem 0.4rem; border-radius: 1rem; }
+.species { background: color-mix(in srgb, currentColor 9%, transparent); }
+.species:is(:hover, [aria-pressed="true"]) { box-shadow: inset 0 0 0 1px currentColor; }
 .species::before {
   content: "";
   display: inline-block;

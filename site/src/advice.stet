@@ -3,9 +3,9 @@ import ./report { Report }
 import ./rules/species { Species }
 
 pub fn advise(report: Report) -> Text {
-  cut_off = report.species.filter(row => row.trip_hours is none).map(row => row.species)
+  cut_off = report.cut_off()
   if not cut_off.is_empty() {
-    return "The gap is too wide for {list_species(cut_off)}. Add a marsh to bridge it."
+    return "The gap is too wide for {list_species(cut_off)}. Choose Add, and bridge it."
   }
 
   if report.marshes.max_by(row => row.birds.stranded) is some(worst) and worst.birds.stranded > 0 {

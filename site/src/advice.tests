@@ -9,7 +9,7 @@ test "the advice follows a marsh's loss and the flyway's repair" {
   expect advise(Report.of(world))
     == "All the soras depend on Platte River. What if it were drained?"
   world.apply(:drain(Wetland.platte.id()))
-  expect advise(Report.of(world)) == "The gap is too wide for soras. Add a marsh to bridge it."
+  expect advise(Report.of(world)) == "The gap is too wide for soras. Choose Add, and bridge it."
 
   world.advance(20)
   world.apply(:dig(spot_at(project(42, 94)), "Bridge"))

@@ -1,5 +1,6 @@
 // The page: a map, with a panel on each side of it.
 import widgets/toasts
+import widgets/tooltips
 import ./views/map { FlywayMap }
 import ./views/toolbox { Toolbox }
 import ./advice { advise }
@@ -26,5 +27,6 @@ view Page() {
       </section>
     }
     <toasts.ToastList/>
+    <tooltips.Tooltips/>
   </main>
 }

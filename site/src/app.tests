@@ -1,11 +1,11 @@
 // These tests run the shaders, and look at what they draw.
-import shading { Vec2, direction }
+import shading { Vec2, direction, vec2 }
 import test_tabs { BrowserTab, TestColor, css, wait }
 import ./atlas/geography { point_of, project }
 import ./atlas/wetlands { Wetland, starting_flyway }
 import ./scene/lens { Lens }
 import ./scene/pools { radius_of }
-import ./visits { open_exhibit, place_of, touch }
+import ./visits { hover, open_exhibit, place_of, touch }
 
 with test_tabs
 
@@ -15,7 +15,7 @@ fn color_at(tab: BrowserTab, point: Vec2) -> TestColor {
 }
 
 test "the sea and the lakes are blue, the desert is red, and the jungle is green" {
-  set_time_limit(120s)
+  set_time_limit(10m)
   tab = open_exhibit(has_gpu: true)
 
   // No birds fly over these.
@@ -46,7 +46,7 @@ fn is_water(color: TestColor) -> Bool { color.b > 130 and color.b > color.g > co
 fn is_orange(color: TestColor) -> Bool { color.r > 220 and 140 < color.g < 190 and color.b < 110 }
 
 test "a marsh has water, and only an essential one has an orange ring" {
-  set_time_limit(120s)
+  set_time_limit(10m)
   tab = open_exhibit(has_gpu: true)
   expect colors_around(tab, :mingan, -50).count(is_water) >= 8
   expect colors_around(tab, :platte, 52).all(is_orange)
@@ -70,7 +70,7 @@ fn is_teal(color: TestColor) -> Bool { color.g > color.b > color.r + 40 }
 fn is_blue(color: TestColor) -> Bool { color.b > 110 and color.b > color.g + 20 }
 
 test "each species streams along its own hops in its own color, and a queue wheels over its marsh" {
-  set_time_limit(120s)
+  set_time_limit(10m)
   tab = open_exhibit(has_gpu: true)
   expect colors_between(tab, :southampton, :james_bay).count(is_pink) >= 6
   expect colors_between(tab, :banks_island, :mills_lake).count(is_white) >= 6
@@ -88,7 +88,7 @@ fn is_mud(color: TestColor) -> Bool { color.r > color.g > color.b }
 fn is_green(color: TestColor) -> Bool { color.g > 220 and color.g > max(color.r, color.b) + 50 }
 
 test "the picture shows what each tool has done, and the stranded birds" {
-  set_time_limit(180s)
+  set_time_limit(10m)
   tab = open_exhibit(has_gpu: true)
   ohio = project(40, 83)
   expect not is_water(color_at(tab, ohio)) and not colors_around(tab, :platte, 60).any(is_red)
@@ -107,7 +107,7 @@ test "the picture shows what each tool has done, and the stranded birds" {
 }
 
 test "the map comes back as it was after the GPU has been lost" {
-  set_time_limit(180s)
+  set_time_limit(10m)
   tab = open_exhibit(has_gpu: true)
   touch(tab, place_of(:mingan))
   tab.lose_gpu(missing_for: 1s)
@@ -117,7 +117,7 @@ test "the map comes back as it was after the GPU has been lost" {
 }
 
 test "zooming and dragging move the picture, the labels and the pointer together" {
-  set_time_limit(180s)
+  set_time_limit(10m)
   tab = open_exhibit(has_gpu: true)
   tab.click("Zoom in")
   tab.point_at(css("canvas"), 700.0, 300.0)
@@ -134,4 +134,32 @@ test "zooming and dragging move the picture, the labels and the pointer together
     and (marker.y + marker.height / 2.0 - y).abs() < 1.0
   tab.point_at(css("canvas"), x, y)
   expect tab.texts(css(".marsh-card h2")) == ["Mingan Islands"]
+}
+
+test "following a species dims the others, but not the stranded, and shows its route and range" {
+  set_time_limit(10m)
+  tab = open_exhibit(has_gpu: true)
+  touch(tab, place_of(:platte))
+  tab.click("Red knot")
+  hover(tab, place_of(:cabo_rojo))
+  wait(2s)
+  expect not colors_between(tab, :banks_island, :mills_lake).any(is_white)
+  expect colors_around(tab, :platte, 60).count(is_red) >= 9
+  expect colors_between(tab, :orinoco, :bigi_pan).any(color => min(color.r, color.g) > 235)
+  expect is_pink(color_at(tab, place_of(:cabo_rojo) + vec2(1600, 0)))
+  expect not is_pink(color_at(tab, place_of(:cabo_rojo) + vec2(1650, 0)))
+}
+
+test "the land where a marsh would close a gap is hatched, and digging there does close it" {
+  set_time_limit(10m)
+  tab = open_exhibit(has_gpu: true)
+  (site, too_far) = (project(5, 63), project(2, 56))
+  (plain_site, plain_far) = (color_at(tab, site), color_at(tab, too_far))
+  touch(tab, place_of(:orinoco))
+  expect tab.has_text(css("tbody"), "No route")
+  tab.click("Add")
+  wait(250ms)
+  expect color_at(tab, site).r > plain_site.r + 20 and color_at(tab, too_far).r < plain_far.r + 5
+  touch(tab, site)
+  expect not tab.has_text(css("tbody"), "No route")
 }

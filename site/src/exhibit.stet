@@ -6,7 +6,9 @@ import widgets/toasts
 import ./report { Report }
 import ./rules/flyway { Refusal, least_spacing }
 import ./scene/lens { Lens }
-import ./scene/scene { Scene }
+import ./scene/scene { Focus, Scene }
+import ./guide { Guide }
+import ./rules/species { Species }
 import ./tools { NotOnLand, Target, Tool, explain, target_at }
 import ./world { World }
 
@@ -18,6 +20,7 @@ pub var has_gpu: Bool? = none
 pub var report: Report? = none
 pub var lens = Lens {}
 pub var tool = Tool.drain
+pub var followed: Species? = none
 pub var pointed_at: Target? = none
 var screen: HTMLCanvasElement? = none
 
@@ -32,6 +35,10 @@ pub fn draw_on(canvas: HTMLCanvasElement) { @screen = canvas }
 pub fn move_lens(motion: Motion) { @lens.follow(motion) }
 
 pub fn choose(chosen: Tool) { @tool = chosen }
+
+pub fn toggle_following(species: Species) {
+  @followed = if @followed == species { none } else { species }
+}
 
 pub fn point_at(target: Target?) { @pointed_at = target }
 
@@ -101,7 +108,17 @@ fn draw(edit scene: Scene?, world: World, seconds: F32) {
   fit_lens(canvas)
   if @has_gpu != true { return }
   if scene is none { scene = Scene(world) }
-  if edit scene is some(ready) { ready.draw(canvas, world, @lens, seconds) }
+  if edit scene is some(ready) { ready.draw(canvas, world, focus_on(world), seconds) }
+}
+
+fn focus_on(world: World) -> Focus {
+  guided = @followed else if @tool == :add { @report?.cut_off().first() } else { none }
+  Focus {
+    lens: @lens,
+    followed: @followed,
+    guide: guided.map(species => Guide.of(species, world.migration)),
+    pointer: @pointed_at.map(target => target.point(world.migration.flyway)),
+  }
 }
 
 fn fit_lens(canvas: HTMLCanvasElement) {

@@ -58,3 +58,7 @@ pub fn Report.of(world: World) -> Report {
     fat_gained: migration.birds.sum(bird => bird.fat + bird.burned),
   }
 }
+
+pub fn Report.cut_off(self) -> List<Species> {
+  @species.filter(row => row.trip_hours is none).map(row => row.species)
+}

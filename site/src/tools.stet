@@ -14,6 +14,13 @@ pub table Tool | label: Str | hint: Str {
 
 pub type Target = marsh(MarshId) | ground(Vec2)
 
+pub fn Target.point(self, flyway: Flyway) -> Vec2 {
+  match self {
+    :marsh(id) => point_of(flyway.marshes[id].spot)
+    :ground(point) => point
+  }
+}
+
 // A touch counts for the nearest marsh, if that's within `reach` kilometers.
 pub fn target_at(point: Vec2, reach: F32, flyway: Flyway) -> Target {
   gaps = flyway.marshes.map(marsh => (point_of(marsh.spot) - point).length())

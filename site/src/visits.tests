@@ -11,7 +11,7 @@ pub fn open_exhibit(has_gpu: Bool = false) -> BrowserTab {
   if has_gpu { tab.add_gpu() }
   tab.set_frame_rate(4)
   tab.visit("/")
-  wait(1500ms)
+  wait(1s)
   tab
 }
 

@@ -125,7 +125,9 @@ fn Migration.stop_at(self, id: MarshId) -> Stop {
   Stop { wait: min(wait, longest_wait), ration }
 }
 
-fn Migration.stops(self) -> List<Stop> { List.filled_by(@flyway.marshes.size, id => @stop_at(id)) }
+pub fn Migration.stops(self) -> List<Stop> {
+  List.filled_by(@flyway.marshes.size, id => @stop_at(id))
+}
 
 // How long this season's journey would take a bird that set off now, or none if it has no route.
 pub fn Migration.trip_hours(self, species: Species) -> Int? {

@@ -7,7 +7,8 @@ import ../world { World }
 import ./formations { Clock, Pose, Quirks, Sighting }
 import ./pools { Pool }
 
-pub table plumage(species: Species) -> u32 {
+// style.css has these colors too.
+table plumage(species: Species) -> u32 {
   :sora      => 0xffdc5e
   :teal      => 0x45e6cf
   :sandpiper => 0x86a8ff
@@ -17,6 +18,8 @@ pub table plumage(species: Species) -> u32 {
 
 const plumages: List<Rgb> = Species.all.map(species => srgb(plumage(species)))
 const stranded_red = srgb(0xff3b30)
+
+pub fn color_of(species: Species) -> Rgb { plumages[Int(species)] }
 
 // How much each kind of bird stands out. The crowds on the ground would otherwise hide the marshes.
 table boldness(pose: Pose) -> F32 {
@@ -34,6 +37,7 @@ data Glider {
   facing: Vec2 = vec2(0, 1),
   color: Rgb = shading.black,
   pose: Pose = :resting,
+  emphasis: F32 = 1,
 }
 
 // `seen_at` is the hour of the sightings.
@@ -54,8 +58,15 @@ fn sightings_of(world: World) -> gpu.Buffer<Sighting> {
   gpu.Buffer.of(world.migration.birds.map(bird => Sighting.of(bird, world.migration)))
 }
 
-// `hours` is how long it's been since the last frame, in the world's time.
-pub fn Flock.follow(edit self, world: World, pools: gpu.Buffer<Pool>, hours: F32) {
+// `hours` is how long it's been since the last frame, in the world's time. While a species is
+// followed the others are dimmed, but never a bird that's stranded.
+pub fn Flock.follow(
+  edit self,
+  world: World,
+  pools: gpu.Buffer<Pool>,
+  hours: F32,
+  followed: Species?,
+) {
   // New sightings wait until a quarter past, since the frame that's on the hour is busy enough.
   if world.hours() >= F64(@seen_at) + 1.25 {
     (@sightings, @seen_at) = (sightings_of(world), world.migration.hours)
@@ -72,6 +83,8 @@ pub fn Flock.follow(edit self, world: World, pools: gpu.Buffer<Pool>, hours: F32
     glider.facing = (goal - glider.was_at).normalize() else glider.facing
     glider.color = if seen.pose == :stranded { stranded_red } else { plumages[Int(seen.species)] }
     glider.pose = seen.pose
+    is_dimmed = (followed else seen.species) != seen.species and seen.pose != :stranded
+    glider.emphasis = if is_dimmed { 0.03 } else { 1 }
   })
 }
 
@@ -92,7 +105,7 @@ pub fn Flock.draw_trails(self, edit pass: RenderPass, brightness: F32) {
 
       // A queue goes over the same ground again and again, so its trails are fainter.
       strength: F32 = if glider.pose == :flying { 0.36 } else { 0.08 }
-      (camera.project(point), glider.color.with_alpha(brightness * strength))
+      (camera.project(point), glider.color.with_alpha(brightness * strength * glider.emphasis))
     },
     (_, color, _) => color,
   )
@@ -123,7 +136,7 @@ pub fn Flock.draw_birds(self, edit pass: RenderPass, pixel_km: F32, wingbeat: F3
 
 // A stranded bird is never smaller than a few pixels, however small the map is.
 fn Glider.radius(self, pixel_km: F32) -> F32 {
-  if @pose == :stranded { max(5, pixel_km * 1.4) } else { 4.2 + pixel_km * 0.5 }
+  if @pose == :stranded { max(5, pixel_km * 1.25) } else { 4.2 + pixel_km * 0.5 }
 }
 
 // `at` runs from -1 to 1 across the bird, whose beak is at (1, 0). `spread` is 0 for folded wings.
@@ -132,7 +145,7 @@ data Corner { at: Vec2, color: Rgba, spread: F32, sweep: F32 }
 fn Glider.corner(self, at: Vec2, wingbeat: F32) -> Corner {
   Corner {
     at,
-    color: @color.with_alpha(boldness(@pose)),
+    color: @color.with_alpha(boldness(@pose) * @emphasis),
     spread: if @is_aloft() { 1 } else { 0 },
     sweep: 0.45 + sin(wingbeat + @quirks.side * 20) * 0.45,
   }

@@ -59,7 +59,7 @@ pub fn Sighting.point(self, quirks: Quirks, origin: Pool, pool: Pool, clock: Clo
     :resting => pool.center
       + in_crowd(quirks, pool.radius * 0.6, pool.radius + sqrt(pool.resting) * 1.5, clock)
     :stranded => pool.center
-      + in_crowd(quirks, pool.radius * 0.9, pool.radius + 20 + sqrt(pool.stranded) * 3.2, clock)
+      + in_crowd(quirks, pool.radius * 1.3, pool.radius + 40 + sqrt(pool.stranded) * 4.2, clock)
   }
 }
 

@@ -60,10 +60,10 @@ fn one_if(condition: Bool) -> F32 {
 // Moves the pools part of the way to how the marshes are, so that water ebbs and rings fade.
 pub fn ease_pools(edit pools: List<Pool>, world: World, seconds: F32) {
   count = world.migration.flyway.marshes.size
-  pools.truncate(count)
+  is_first_frame = pools.is_empty()
   for id in 0..count {
     goal = Pool.of(world, id)
-    if id == pools.size { pools.push(Pool { ..goal, wet: 0 }) }
+    if id == pools.size { pools.push(if is_first_frame { goal } else { Pool { ..goal, wet: 0 } }) }
     pools[id] += (goal - pools[id]) * (1 - exp(seconds * -5))
   }
 }

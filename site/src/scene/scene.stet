@@ -1,8 +1,12 @@
 // Draws the picture, a layer at a time.
 import browser
 import gpu
-import graphics { Frame, Sampler, Texture }
-import shading { Camera2d, Rgb, Rgba, black, exp, modulo, transparent }
+import graphics { Frame, RenderPass, Sampler, Texture }
+import math { tau }
+import shading { Camera2d, Rgb, Rgba, Vec2, black, exp, modulo, transparent }
+import ../guide { Guide }
+import ../rules/species { Species }
+import ./overlay { draw_bridge_sites, draw_hops, draw_range, draw_route }
 import ../world { World }
 import ./flock { Flock, closeness }
 import ./lens { Lens }
@@ -14,6 +18,10 @@ const unrepeated = Sampler { repeats: false, mipmaps: false }
 
 // A trail fades to about a third in this long.
 const trail_hours = 4
+
+// What the visitor is looking at. `guide` is for the species that's followed, or else for one
+// that needs a new marsh. Its range is drawn around `pointer`.
+pub data Focus { lens: Lens, followed: Species?, guide: Guide?, pointer: Vec2? }
 
 // All that's kept from frame to frame. It can be made again at any time. `camera` and `hours` are
 // the last frame's.
@@ -42,20 +50,21 @@ fn blank_texture(width: graphics.Extent, height: graphics.Extent) -> Texture {
 }
 
 // `elapsed` is the seconds since the last frame.
-pub fn Scene.draw(edit self, canvas: HTMLCanvasElement, world: World, lens: Lens, elapsed: F32) {
+pub fn Scene.draw(edit self, canvas: HTMLCanvasElement, world: World, focus: Focus, elapsed: F32) {
   // An exhibit runs for days, and an F32 that counted them all would be too coarse.
   @seconds = modulo(@seconds + elapsed, 3600)
   hours = F32(world.hours() - @hours)
   ease_pools(edit @pools, world, elapsed)
   pools = gpu.Buffer.of(@pools)
-  @flock.follow(world, pools, hours)
+  @flock.follow(world, pools, hours, focus.followed)
 
   graphics.resize_to_display(canvas)
   var frame = Frame.new(canvas)
-  @paint_ground(frame, lens.camera())
-  trails = @extend_trails(edit frame, lens.camera(), hours)
-  @draw_layers(frame, lens, pools, trails)
-  (@camera, @hours) = (lens.camera(), world.hours())
+  camera = focus.lens.camera()
+  @paint_ground(frame, camera)
+  trails = @extend_trails(edit frame, camera, hours)
+  frame.render_to_screen(black, (edit pass) => @draw_layers(edit pass, focus, pools, trails))
+  (@camera, @hours) = (camera, world.hours())
 }
 
 // The ground is costly to paint, so that's only done when the view has changed.
@@ -93,23 +102,33 @@ fn Scene.extend_trails(self, edit frame: Frame, camera: Camera2d, hours: F32) ->
 
 fn Scene.draw_layers(
   self,
-  take frame: Frame,
-  lens: Lens,
+  edit pass: RenderPass,
+  focus: Focus,
   pools: gpu.Buffer<Pool>,
   trails: Texture,
 ) {
-  (seconds, pixel_km) = (@seconds, lens.km_per_pixel())
-  frame.render_to_screen(black, (edit pass) => {
-    pass.camera = lens.camera()
-    pass.fill(pixel => @ground.sample(pixel.uv).rgb())
-    pass.fill_with_alpha(:premultiplied, pixel => trail_color(trails.sample(pixel.uv).rgb()))
-    draw_beds(edit pass, pools, seconds, pixel_km)
-    @flock.draw_birds(edit pass, pixel_km, F32(@hours * 2.0 % 6283.0))
+  pixel_km = focus.lens.km_per_pixel()
+  pass.camera = focus.lens.camera()
+  pass.fill(pixel => @ground.sample(pixel.uv).rgb())
+  pass.fill_with_alpha(:premultiplied, pixel => trail_color(trails.sample(pixel.uv).rgb()))
+  draw_beds(edit pass, pools, @seconds, pixel_km)
+  @flock.draw_birds(edit pass, pixel_km, F32(@hours * 2.0 % tau))
+  @draw_guide(edit pass, focus)
 
-    // From far off, a busy marsh would be lost under its own birds, so it shows through them.
-    draw_beds(edit pass, pools, seconds, pixel_km, opacity: 0.88 * (1 - closeness(pixel_km)))
-    draw_rings(edit pass, pools, seconds, pixel_km)
-  })
+  // From far off, a busy marsh would be lost under its own birds, so it shows through them.
+  draw_beds(edit pass, pools, @seconds, pixel_km, opacity: 0.88 * (1 - closeness(pixel_km)))
+  draw_rings(edit pass, pools, @seconds, pixel_km)
+}
+
+fn Scene.draw_guide(self, edit pass: RenderPass, focus: Focus) {
+  guide = focus.guide else return
+  pixel_km = focus.lens.km_per_pixel()
+  draw_bridge_sites(edit pass, guide, @ground, pixel_km, @seconds)
+  if focus.pointer is some(point) { draw_range(edit pass, guide, point, pixel_km) }
+  if focus.followed is not none {
+    draw_hops(edit pass, guide, pixel_km)
+    draw_route(edit pass, guide, pixel_km, @seconds)
+  }
 }
 
 // However many trails overlap, they keep their hue and never burn out to white.

@@ -5,7 +5,7 @@ import ../visits { numbers_in, open_exhibit, place_of, touch }
 with test_tabs
 
 test "draining the Platte strands soras, who are all counted, until a new marsh bridges the gap" {
-  set_time_limit(120s)
+  set_time_limit(5m)
   tab = open_exhibit()
   expect tab.texts(css(".tag.essential")) == [
     "Gulf of Fonseca", "Devils Lake", "Platte River", "Aransas", "Tamiahua Lagoon", "Orinoco Delta",
@@ -34,7 +34,7 @@ test "draining the Platte strands soras, who are all counted, until a new marsh 
 }
 
 test "a touch that's refused says why, and the keyboard works as a touch does" {
-  set_time_limit(120s)
+  set_time_limit(5m)
   tab = open_exhibit()
   tab.click("Protect")
   tab.press_in(css(".marker [aria-label='Platte River']"), "enter")

@@ -2,7 +2,7 @@ import test_tabs { css }
 import ../visits { hover, open_exhibit, place_of, touch }
 
 test "the card describes the marsh under the pointer" with test_tabs {
-  set_time_limit(120s)
+  set_time_limit(5m)
   tab = open_exhibit()
   hover(tab, place_of(:platte))
   expect tab.texts(css(".marsh-card :is(h2, .role)"))

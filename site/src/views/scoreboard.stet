@@ -1,6 +1,7 @@
 // The counts of birds, in all and for each species.
 import fields
 import extra/data_table
+import ../exhibit
 import ../report { Report, SpeciesReport }
 import ../rules/census { Tally }
 import ../rules/species { Species }
@@ -56,10 +57,22 @@ view SpeciesTable(reports: List<SpeciesReport>) {
   <data_table.Table table={@table} label="Species" cards={false} class="species-table">
     view cell(row, field) {
       match field {
-        "species" => <span class="species {row.species.name}">{row.species.title}</span>
+        "species" => <FollowButton species={row.species}/>
         "range" => "{row.range}"
         else => <span class.alarm={row.is_cut_off}>{@table.cell_text(row, field)}</span>
       }
     }
   </data_table.Table>
+}
+
+view FollowButton(species: Species) {
+  <button
+    class="plain species {species.name}"
+    aria-pressed={exhibit.followed == species}
+    data-tip="Follow the {species.plural}"
+    data-tip-side="left"
+    on.click={exhibit.toggle_following(species)}
+  >
+    {species.title}
+  </button>
 }

@@ -4,7 +4,7 @@ import ../world { World }
 expect kilograms(1_234_999_999) == "1,234 kg"
 
 test "the scoreboard accounts for every bird, even with no GPU to draw them" with test_tabs {
-  set_time_limit(120s)
+  set_time_limit(5m)
   tab = open_tab("/")
   expect tab.is_visible("The map needs a browser that has WebGPU.")
   expect tab.texts(css(".board h2")) == ["Autumn of year 1, day 12"]

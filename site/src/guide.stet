@@ -1,0 +1,61 @@
+// One species' view of the flyway, for drawing over the map.
+import shading { Vec2 }
+import ./atlas/geography { Segment, point_of }
+import ./rules/marsh { MarshId }
+import ./rules/migration { Migration }
+import ./rules/routes { Chart }
+import ./rules/species { Species }
+
+// `hops` are all that it can make, and `route` is the quickest way this season. If there's none,
+// `near_side` and `far_side` have the marshes that are still linked to each end of the journey.
+pub data Guide {
+  species: Species,
+  hops: List<Segment>,
+  route: List<Segment> = [],
+  near_side: List<Vec2> = [],
+  far_side: List<Vec2> = [],
+}
+
+pub fn Guide.of(species: Species, migration: Migration) -> Guide {
+  (grounds, heading) = (migration.flyway.grounds(species), migration.date().heading)
+  (start, goal, stops) = (grounds.start(heading), grounds.goal(heading), migration.stops())
+  chart = Chart { species, marshes: migration.flyway.marshes, stops }
+  hops = all_hops(chart)
+  match chart.quickest_route(start, goal) {
+    some(ids) => Guide {
+      species,
+      hops,
+      route: List.filled_by(ids.size - 1, at => hop(chart, ids[at], ids[at + 1])),
+    }
+    none => Guide {
+      species,
+      hops,
+      near_side: linked_to(start, chart),
+      far_side: linked_to(goal, chart),
+    }
+  }
+}
+
+fn hop(chart: Chart, from: MarshId, to: MarshId) -> Segment {
+  Segment { from: point_of(chart.marshes[from].spot), to: point_of(chart.marshes[to].spot) }
+}
+
+fn all_hops(chart: Chart) -> List<Segment> {
+  var hops = List<Segment>()
+  for to in 0..chart.marshes.size {
+    for from in 0..to {
+      if chart.can_hop(from, to) { hops.push(hop(chart, from, to)) }
+    }
+  }
+
+  hops
+}
+
+fn linked_to(end: MarshId, chart: Chart) -> List<Vec2> {
+  var points = List<Vec2>()
+  for id, hours in chart.hours_to(end) {
+    if hours is not none { points.push(point_of(chart.marshes[id].spot)) }
+  }
+
+  points
+}
