@@ -69,6 +69,16 @@ main { display: grid; grid-template-columns: repeat(auto-fit, minmax(min(100%, 2
 .species.knot { color: #f58fe8; }
 .species.goose { color: #f2f4f8; }
 
+.commands { display: flex; margin: -0.3rem -0.4rem -0.3rem 0; }
+.legend { display: flex; justify-content: space-between; margin: 0; padding: 0; font-size: 0.75rem; }
+.legend li { display: flex; align-items: center; gap: 0.35em; margin: 0; }
+.legend li::before { content: ""; width: 1em; height: 1em; border: 2px solid; border-radius: 50%; }
+.legend .refuge::before { border: 1px dashed; }
+.legend .alarm::before { background: currentColor; scale: 0.6; }
+
+.help[open] { display: grid; gap: 0.8rem; width: min(38rem, 92vw); }
+.help > * { margin: 0; }
+
 .marsh-card { display: grid; gap: 0.3rem; padding-top: 0.7rem; font-size: 0.8rem; }
 .marsh-card { border-top: 1px solid var(--hairline); }
 .marsh-card label { display: flex; align-items: center; gap: 0.5rem; font: inherit; }

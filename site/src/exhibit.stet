@@ -12,17 +12,24 @@ import ./rules/species { Species }
 import ./tools { NotOnLand, Target, Tool, explain, target_at }
 import ./world { World }
 
-const hours_a_second = 7.0
 const longest_frame_seconds = 0.25
 const fingertip_pixels = 22
+
+pub table Pace | hours_a_second: F64 {
+  paused       | 0.0
+  usual        | 7.0
+  fast         | 21.0
+}
 
 pub var has_gpu: Bool? = none
 pub var report: Report? = none
 pub var lens = Lens {}
+pub var pace = Pace.usual
 pub var tool = Tool.drain
 pub var followed: Species? = none
 pub var pointed_at: Target? = none
 var screen: HTMLCanvasElement? = none
+var fresh_starts = 0
 
 // Touches wait here for the next frame.
 var touches: List<(Tool, Target)> = []
@@ -31,6 +38,15 @@ var touches: List<(Tool, Target)> = []
 var gpu_losses = 0
 
 pub fn draw_on(canvas: HTMLCanvasElement) { @screen = canvas }
+
+pub fn start_over() {
+  (@touches, @pointed_at, @followed, @pace) = ([], none, none, :usual)
+  @fresh_starts += 1
+}
+
+pub fn toggle_pace(chosen: Pace) {
+  @pace = if @pace == chosen { :usual } else { chosen }
+}
 
 pub fn move_lens(motion: Motion) { @lens.follow(motion) }
 
@@ -70,6 +86,8 @@ task find_gpu {
 
 // The world belongs to this task, and goes on whether or not there's a GPU to draw it.
 task play {
+  restart on @fresh_starts
+
   var world = World(), scene: Scene? = none, losses_seen = 0
   @report = Report.of(world)
   var last_frame = await Window.next_frame()
@@ -88,7 +106,7 @@ task play {
 fn update(edit world: World, seconds: F64) {
   waiting = replace(edit @touches, [])
   for (used, target) in waiting { touch(edit world, used, target) }
-  has_new_count = world.advance(seconds * hours_a_second)
+  has_new_count = world.advance(seconds * @pace.hours_a_second)
   if has_new_count or not waiting.is_empty() { @report = Report.of(world) }
 }
 

@@ -65,7 +65,11 @@ pub fn draw_bridge_sites(
     beyond = max(km_to_nearest(near.items(), point), km_to_nearest(far.items(), point)) - range
     stripes = smoothstep(0.2, 0.9, sin((point.x + point.y) / pixel_km * 0.7 - seconds * 3))
     color.with_alpha(
-      if beyond < 0 { max(0.03 + stripes * 0.16, stroke(beyond, pixel_km * 2) * 0.6) } else { 0 }
+      if beyond < 0 {
+        max(0.03 + stripes * 0.16, stroke(beyond, pixel_km * 2) * 0.6)
+      } else {
+        0
+      }
     )
   })
 }

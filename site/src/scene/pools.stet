@@ -63,7 +63,10 @@ pub fn ease_pools(edit pools: List<Pool>, world: World, seconds: F32) {
   is_first_frame = pools.is_empty()
   for id in 0..count {
     goal = Pool.of(world, id)
-    if id == pools.size { pools.push(if is_first_frame { goal } else { Pool { ..goal, wet: 0 } }) }
+    if id == pools.size {
+      pools.push(if is_first_frame { goal } else { Pool { ..goal, wet: 0 } })
+    }
+
     pools[id] += (goal - pools[id]) * (1 - exp(seconds * -5))
   }
 }
