@@ -91,6 +91,7 @@ main { display: grid; grid-template-columns: repeat(auto-fit, minmax(min(100%, 2
 .tools button { flex-direction: column; gap: 0.15rem; height: auto; padding: 0.45rem 0; }
 .tools button[aria-pressed="true"] { color: var(--sea); background: #f6ecd9; }
 .hint { font-size: 0.72rem; color: var(--muted-foreground); }
+.droughts { font-size: 0.8rem; }
 .toasts { --toasts-inset: auto 4.5rem 1rem auto; }
 .tool-add canvas { cursor: crosshair; }
 .on-marsh canvas { cursor: pointer; }
@@ -108,6 +109,17 @@ main { display: grid; grid-template-columns: repeat(auto-fit, minmax(min(100%, 2
   white-space: nowrap;
 }
 .tag.stranded { color: white; background: #b81f16; font-weight: 600; }
+.tag.weather { color: #2a1a05; background: #f3d9a4; font-weight: 600; }
+.threatened::before {
+  content: "";
+  position: absolute;
+  inset: -25%;
+  border: 3px dotted #f3d9a4;
+  border-radius: 50%;
+  animation: closing-in 1.6s ease-out infinite;
+}
+@keyframes closing-in { from { scale: 2.2; opacity: 0; } }
+@media (prefers-reduced-motion) { .threatened::before { animation: none; } }
 .marker:has(.stranded) { z-index: 1; }
 .essential { color: var(--essential); }
 .protected { color: var(--protected); }

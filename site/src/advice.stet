@@ -3,6 +3,10 @@ import ./report { Report }
 import ./rules/species { Species }
 
 pub fn advise(report: Report) -> Text {
+  if report.drought.weather is :looming(id) and report.flyway.marshes[id].status == :open {
+    return "A drought is coming to {report.flyway.marshes[id].name}. Protect it to keep it wet."
+  }
+
   cut_off = report.cut_off()
   if not cut_off.is_empty() {
     return "The gap is too wide for {list_species(cut_off)}. Choose Add, and bridge it."

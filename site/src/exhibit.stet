@@ -25,6 +25,7 @@ pub var has_gpu: Bool? = none
 pub var report: Report? = none
 pub var lens = Lens {}
 pub var pace = Pace.usual
+pub var has_droughts = true
 pub var tool = Tool.drain
 pub var followed: Species? = none
 pub var pointed_at: Target? = none
@@ -47,6 +48,8 @@ pub fn start_over() {
 pub fn toggle_pace(chosen: Pace) {
   @pace = if @pace == chosen { :usual } else { chosen }
 }
+
+pub fn allow_droughts(is_allowed: Bool) { @has_droughts = is_allowed }
 
 pub fn move_lens(motion: Motion) { @lens.follow(motion) }
 
@@ -106,6 +109,7 @@ task play {
 fn update(edit world: World, seconds: F64) {
   waiting = replace(edit @touches, [])
   for (used, target) in waiting { touch(edit world, used, target) }
+  world.has_droughts = @has_droughts
   has_new_count = world.advance(seconds * @pace.hours_a_second)
   if has_new_count or not waiting.is_empty() { @report = Report.of(world) }
 }

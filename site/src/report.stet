@@ -1,6 +1,7 @@
 // All that the page says in words. It's small, so that the views needn't hold the birds themselves.
 import ./rules/calendar { Date }
 import ./rules/census { Tally }
+import ./rules/drought { Drought }
 import ./rules/flyway { Flyway }
 import ./rules/larder { capacity }
 import ./rules/marsh { Marsh, MarshId }
@@ -34,6 +35,7 @@ fn MarshReport.of(world: World, id: MarshId) -> MarshReport {
 // milligrams.
 pub data Report {
   date: Date,
+  drought: Drought,
   flyway: Flyway,
   birds: Tally,
   species: List<SpeciesReport>,
@@ -46,6 +48,7 @@ pub fn Report.of(world: World) -> Report {
   migration = world.migration
   Report {
     date: migration.date(),
+    drought: world.drought,
     flyway: migration.flyway,
     birds: world.census.all,
     species: Species.all.map(species => SpeciesReport {

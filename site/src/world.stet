@@ -1,6 +1,7 @@
 // The migration as it runs in the page, with what's been worked out about it for showing.
 import ./atlas/wetlands { starting_flyway }
 import ./rules/census { Census }
+import ./rules/drought { Drought }
 import ./rules/essential { essential_marshes }
 import ./rules/flyway { Change, Flyway }
 import ./rules/marsh { MarshId }
@@ -14,6 +15,8 @@ const opening_hour = 270
 pub type World {
   pub readonly migration: Migration,
   pub readonly census: Census,
+  pub readonly drought: Drought = Drought {},
+  pub has_droughts: Bool = false,
   part_hour: F64 = 0.0,
   essentials: List<List<MarshId>>,
 }
@@ -42,10 +45,18 @@ pub fn World.advance(edit self, hours: F64) -> ignorable Bool {
   while @part_hour >= 1.0 {
     @part_hour -= 1.0
     @migration.pass_hour()
+    @pass_weather()
   }
 
   if is_count_due { @census = Census.of(@migration.birds) }
   is_count_due
+}
+
+fn World.pass_weather(edit self) {
+  change = (if @has_droughts { @drought.pass_hour(@migration) } else { @drought.end() }) else return
+  @apply(change) catch _ {
+    panic("the weather only makes changes that the flyway allows")
+  }
 }
 
 pub fn World.apply(edit self, change: Change) {

@@ -20,3 +20,13 @@ test "the birds are counted once an hour, on the half hour" {
   expect List.filled_by(4, _ => world.advance(0.4)) == [false, true, false, true]
   expect world.census == Census.of(world.migration.birds)
 }
+
+test "turning droughts off brings the rain at once" {
+  var world = World(bird_count: 50)
+  world.has_droughts = true
+  while world.drought.weather is not :parched(_) { world.advance(1) }
+  expect world.migration.flyway != starting_flyway()
+  world.has_droughts = false
+  world.advance(1)
+  expect world.migration.flyway == starting_flyway()
+}

@@ -6,6 +6,7 @@ import ../scene/lens { most_zoom }
 import ../atlas/geography { point_of }
 import ../exhibit
 import ../report { MarshReport }
+import ../rules/drought { Drought }
 import ../scene/pools { radius_of }
 
 pub view FlywayMap() {
@@ -41,7 +42,7 @@ pub view FlywayMap() {
       })}
     />
     if exhibit.report is some(report) {
-      for marsh in report.marshes { <Marker report={marsh}/> }
+      for marsh in report.marshes { <Marker report={marsh} drought={report.drought}/> }
     }
     if exhibit.has_gpu == false {
       <p class="no-gpu">"The map needs a browser that has WebGPU."</p>
@@ -50,12 +51,20 @@ pub view FlywayMap() {
 }
 
 // The button is for the keyboard. The pointer goes through it to the canvas.
-view Marker(report: MarshReport) {
+view Marker(report: MarshReport, drought: Drought) {
   marsh = report.marsh
   (x, y) = exhibit.lens.pixel_of(point_of(marsh.spot))
   width = 2 * (radius_of(marsh) + 70) / exhibit.lens.km_per_pixel()
 
-  <div class="marker" style.left="{x}px" style.top="{y}px" style.width="{width}px">
+  is_threatened = drought.weather == :looming(report.id) and marsh.status == :open
+
+  <div
+    class="marker"
+    class.threatened={is_threatened}
+    style.left="{x}px"
+    style.top="{y}px"
+    style.width="{width}px"
+  >
     <button
       class="plain"
       aria-label={marsh.name}
@@ -67,6 +76,12 @@ view Marker(report: MarshReport) {
     ></button>
     <div class="tags">
       if not report.dependents.is_empty() { <span class="tag essential">{marsh.name}</span> }
+      if is_threatened {
+        <span class="tag weather">"Drought in {drought.days_left()}"</span>
+      }
+      if drought.weather == :parched(report.id) and not marsh.is_wet() {
+        <span class="tag weather">"Rain in {drought.days_left()}"</span>
+      }
       if report.birds.stranded > 0 {
         <span class="tag stranded">"{report.birds.stranded.with_commas()} stranded"</span>
       }

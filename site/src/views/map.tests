@@ -1,4 +1,4 @@
-import test_tabs { css, wait }
+import test_tabs { becomes_true, css, wait }
 import ../atlas/geography { project }
 import ../visits { numbers_in, open_exhibit, place_of, touch }
 
@@ -46,4 +46,18 @@ test "a touch that's refused says why, and the keyboard works as a touch does" {
   tab.click("Add")
   touch(tab, project(30, 65))
   expect tab.is_visible("A marsh has to be dug on land.")
+}
+
+test "a drought is announced on its marsh, dries it, and ends when droughts are turned off" {
+  set_time_limit(10m)
+  tab = open_exhibit()
+  tab.click("Fast forward")
+  expect becomes_true(20s, () => tab.is_visible("Drought in 4 days"))
+  name = tab.name_of(css(".threatened button"))
+  expect tab.texts(css(".advice")) == ["A drought is coming to {name}. Protect it to keep it wet."]
+  wait(5s)
+  expect tab.texts(css(".tag.weather")) == ["Rain in 7 days"]
+  tab.click("Droughts")
+  wait(500ms)
+  expect tab.count(css(".tag.weather")) == 0 and tab.count(css(".tag.stranded")) == 0
 }

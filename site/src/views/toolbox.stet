@@ -21,4 +21,13 @@ pub view Toolbox(protections_left: Int) {
     "{exhibit.tool.hint}"
     if exhibit.tool == :protect { " You have {protections_left} left." }
   </p>
+  <label class="droughts">
+    <input
+      type="checkbox"
+      role="switch"
+      checked={exhibit.has_droughts}
+      on.change={exhibit.allow_droughts(checked)}
+    />
+    "Droughts"
+  </label>
 }
