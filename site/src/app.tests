@@ -14,7 +14,7 @@ fn color_at(tab: BrowserTab, point: Vec2) -> TestColor {
   tab.color_at(css("canvas"), x, y)
 }
 
-test "the sea and the lakes are blue, the desert is red, and the jungle is green" {
+test "the sea and the lakes are blue, the desert red, the jungle green and the Arctic snowy" {
   set_time_limit(10m)
   tab = open_exhibit(has_gpu: true)
 
@@ -27,6 +27,8 @@ test "the sea and the lakes are blue, the desert is red, and the jungle is green
 
   (desert, jungle) = (color_at(tab, project(29, 105)), color_at(tab, project(7, 67)))
   expect desert.r > desert.g and jungle.g > max(jungle.r, jungle.b)
+  baffin = color_at(tab, project(71, 78))
+  expect baffin.b > baffin.r + 15 and baffin.r > 55
 }
 
 // Twelve colors from a circle about a wetland, this many kilometers outside its edge.

@@ -12,6 +12,7 @@ import ./flock { Flock, closeness }
 import ./lens { Lens }
 import ./pools { Pool, draw_beds, draw_rings, ease_pools }
 import ./relief { Relief }
+import ./seasons { Season }
 import ./terrain { ground_color }
 
 const unrepeated = Sampler { repeats: false, mipmaps: false }
@@ -109,7 +110,8 @@ fn Scene.draw_layers(
 ) {
   pixel_km = focus.lens.km_per_pixel()
   pass.camera = focus.lens.camera()
-  pass.fill(pixel => @ground.sample(pixel.uv).rgb())
+  (season, seconds) = (Season.at(@hours), @seconds)
+  pass.fill(pixel => season.dress(@ground.sample(pixel.uv), pixel.position_2d(), seconds))
   pass.fill_with_alpha(:premultiplied, pixel => trail_color(trails.sample(pixel.uv).rgb()))
   draw_beds(edit pass, pools, @seconds, pixel_km)
   @flock.draw_birds(edit pass, pixel_km, F32(@hours * 2.0 % tau))
