@@ -2,7 +2,7 @@
 @palette { color: #5fb8d6; gray: cool }
 
 :root {
-  --font-size: 14px;
+  --font-size: 0.875rem;
   --font-heading: "Iowan Old Style", Palatino, Georgia, serif;
   --sea: #07101f;
   --glass: #0a1526d9;
@@ -30,7 +30,8 @@ main { display: grid; grid-template-columns: repeat(auto-fit, minmax(min(100%, 2
   .map { position: fixed; inset: 0; height: auto; }
   .controls { position: fixed; left: 0.25rem; bottom: 0.25rem; width: 19.5rem; }
   .board { position: fixed; right: 0.75rem; top: 0.75rem; width: 23.5rem; }
-  .controls, .board { border-radius: 14px; background: #07101fcc; }
+  .zoomed :is(.controls, .board) { border-radius: 14px; background: var(--glass); }
+  html { font-size: max(100%, min(1.2vw, 1.9vh)); }
 }
 
 /* The scoreboard */
@@ -76,9 +77,6 @@ main { display: grid; grid-template-columns: repeat(auto-fit, minmax(min(100%, 2
 .legend .refuge::before { border: 1px dashed; }
 .legend .alarm::before { background: currentColor; scale: 0.6; }
 
-.help[open] { display: grid; gap: 0.8rem; width: min(38rem, 92vw); }
-.help > * { margin: 0; }
-
 .marsh-card { display: grid; gap: 0.3rem; padding-top: 0.7rem; font-size: 0.8rem; }
 .marsh-card { border-top: 1px solid var(--hairline); }
 .marsh-card label { display: flex; align-items: center; gap: 0.5rem; font: inherit; }
@@ -105,7 +103,7 @@ main { display: grid; grid-template-columns: repeat(auto-fit, minmax(min(100%, 2
   padding: 0 0.4em;
   border-radius: 0.4em;
   background: var(--glass);
-  font-size: clamp(8px, 1.4vw, 11px);
+  font-size: clamp(8px, 1.4vw, 0.7rem);
   white-space: nowrap;
 }
 .tag.stranded { color: white; background: #b81f16; font-weight: 600; }
@@ -123,3 +121,8 @@ main { display: grid; grid-template-columns: repeat(auto-fit, minmax(min(100%, 2
 .marker:has(.stranded) { z-index: 1; }
 .essential { color: var(--essential); }
 .protected { color: var(--protected); }
+
+/* The placard */
+.help[open] { display: grid; gap: 0.8rem; width: min(38rem, 92vw); background: #0e1b2f; }
+.help > * { margin: 0; }
+.help h2 + p { color: inherit; }

@@ -17,6 +17,7 @@ view Page() {
 
   <main
     class="dark"
+    class.zoomed={exhibit.lens.zoom.scale > 1.0}
     on.keydown={if @keys.press(event, commands.shortcut_keys) is some(order) { obey(order) }}
   >
     <FlywayMap/>

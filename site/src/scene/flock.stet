@@ -72,7 +72,7 @@ pub fn Flock.follow(
     (@sightings, @seen_at) = (sightings_of(world), world.migration.hours)
   }
 
-  clock = Clock { hour: u16(@seen_at % 16_384), part_hour: F32(world.hours() - F64(@seen_at)) }
+  clock = Clock { hour: u16.wrap(@seen_at), part_hour: F32(world.hours() - F64(@seen_at)) }
   is_placed = replace(edit @is_placed, true)
   pull = 1 - exp(hours * -0.9)
   @gliders.each((number, edit glider) => {

@@ -56,12 +56,15 @@ pub fn Sighting.point(self, quirks: Quirks, origin: Pool, pool: Pool, clock: Clo
     :flying => @in_skein(quirks, origin.center, pool.center, clock)
     :queuing => pool.center + in_gyre(quirks, pool.radius, @place, clock)
     :feeding => pool.center + in_crowd(quirks, pool.radius * 0.4, pool.radius * 1.1, clock)
-    :resting => pool.center
-      + in_crowd(quirks, pool.radius * 0.6, pool.radius + sqrt(pool.resting) * 1.5, clock)
-    :stranded => pool.center
-      + in_crowd(quirks, pool.radius * 1.3, pool.radius + 40 + sqrt(pool.stranded) * 4.2, clock)
+    :resting => pool.center + in_crowd(quirks, pool.radius * 0.6, roost_radius(pool), clock)
+    :stranded => pool.center + in_crowd(quirks, pool.radius * 1.3, pile_radius(pool), clock)
   }
 }
+
+fn roost_radius(pool: Pool) -> F32 { pool.radius + sqrt(pool.resting) * 1.5 }
+
+// A pile stops spreading before it could spill off the edge of the map.
+fn pile_radius(pool: Pool) -> F32 { pool.radius + 40 + min(sqrt(pool.stranded) * 3.8, 450) }
 
 // Birds that leave together fly in a few Vs. The Vs fan out from the straight line and gather
 // again, which gives each hop the shape of a feather.

@@ -6,8 +6,8 @@ import extra/zoomable/zoom { Extent, Zoom, point_at }
 pub const most_zoom = 8.0
 
 // The part of the map that has the flyway, in kilometers.
-const corner = vec2(2700, 2950)
-const span = vec2(10_600, 7150)
+const corner = vec2(2700, 2890)
+const span = vec2(10_600, 7350)
 
 // The width and height are the canvas's, in CSS pixels.
 pub data Lens { width: F64 = 1280.0, height: F64 = 800.0, zoom: Zoom = Zoom.new() }
@@ -50,5 +50,5 @@ test "zooming in keeps the same point under the pointer" {
   lens.follow(Motion { x: 700.0, y: 300.0, scale: 3.0 })
   (x, y) = lens.pixel_of(point)
   expect (x - 700.0).abs() < 0.1 and (y - 300.0).abs() < 0.1
-  expect (lens.km_per_pixel() - 7150.0 / 800.0 / 3.0).abs() < 0.01
+  expect (lens.km_per_pixel() - 7350.0 / 800.0 / 3.0).abs() < 0.01
 }

@@ -88,7 +88,7 @@ fn Scene.extend_trails(self, edit frame: Frame, camera: Camera2d, hours: F32) ->
   kept = if @camera is none { 0 } else { exp(-hours / trail_hours) }
 
   // Fewer birds cross a smaller pixel, so each has to leave more light in it.
-  brightness = min(1.1 * F32(frame.width) / camera.size.x, 0.3)
+  brightness = (1.1 * F32(frame.width) / camera.size.x).clamp(0.12, 0.3)
   frame.render_to_persistent_texture(0, frame.width, frame.height, (edit pass, before) => {
     pass.camera = camera
     pass.fill(pixel => {

@@ -25,8 +25,10 @@ pub fn Season.at(hours: F64) -> Season {
 pub fn Season.dress(self, ground: Rgba, point: Vec2, seconds: F32) -> Rgb {
   if ground.a == 0 { return ground.rgb() }
   frost = ground.a - @snow_line
-  leafy = ground.rgb().mix(ground.rgb() * @leaves, smoothstep(-16, -3, frost) * smoothstep(66, 56, ground.a))
+  leafy = ground.rgb()
+    .mix(ground.rgb() * @leaves, smoothstep(-16, -3, frost) * smoothstep(66, 56, ground.a))
   snowy = leafy.mix(snow * (0.4 + ground.g * 14), smoothstep(-2, 3, frost))
-  clouds = noise(point / 700 - vec2(seconds * 0.03, 0)) * noise(point / 290 - vec2(seconds * 0.06, 5))
+  clouds =
+    noise(point / 700 - vec2(seconds * 0.03, 0)) * noise(point / 290 - vec2(seconds * 0.06, 5))
   snowy * mix(1.1, 0.72, smoothstep(0.1, 0.6, clouds))
 }

@@ -83,7 +83,9 @@ view Marker(report: MarshReport, drought: Drought) {
         <span class="tag weather">"Rain in {drought.days_left()}"</span>
       }
       if report.birds.stranded > 0 {
-        <span class="tag stranded">"{report.birds.stranded.with_commas()} stranded"</span>
+        <span class="tag stranded">
+          "{report.birds.stranded.with_commas()}"<span class="wide-only">" stranded"</span>
+        </span>
       }
     </div>
   </div>
