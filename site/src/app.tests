@@ -94,13 +94,16 @@ test "the picture shows what each tool has done, and the stranded birds" {
   tab = open_exhibit(has_gpu: true)
   ohio = project(40, 83)
   expect not is_water(color_at(tab, ohio)) and not colors_around(tab, :platte, 60).any(is_red)
+  tab.set_gpu_drawing(false)
   touch(tab, place_of(:platte))
   touch(tab, place_of(:mingan))
   tab.click("Add")
   touch(tab, ohio)
   tab.click("Protect")
   touch(tab, place_of(:chapala))
-  wait(1s)
+  wait(500ms)
+  tab.set_gpu_drawing(true)
+  wait(500ms)
 
   expect colors_around(tab, :platte, 60).count(is_red) >= 9
   expect colors_around(tab, :mingan, -50).all(is_mud)

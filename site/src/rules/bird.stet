@@ -64,6 +64,13 @@ pub fn Bird.fly(edit self) {
 // Where a bird on the ground should go next.
 pub type Way = arrived | hop(MarshId) | blocked
 
+spec fn is_stuck(bird: Bird, way: Way, marshes: [Marsh]) -> Bool {
+  :hop(to) = way else return way == :blocked
+  here = marshes[bird.marsh]
+  km = distance(here.spot, marshes[to].spot)
+  km > bird.species.range or (here.status == :drained and bird.fat < km * bird.species.burn)
+}
+
 // Spends an hour at a marsh, whose larder and queue these are.
 pub fn Bird.stop_over(
   edit self,
@@ -73,6 +80,8 @@ pub fn Bird.stop_over(
   edit queue: Queue,
 ) {
   proved require @activity is not :flying(_)
+  require @marsh < marshes.size
+  require if way is :hop(next) { next < marshes.size }
 
   // Food eaten equals fat gained, exactly.
   claim @fat - old @fat == old larder.food - larder.food
@@ -87,6 +96,10 @@ pub fn Bird.stop_over(
   } else {
     @marsh == old @marsh
   }
+
+  // Unless it's still waiting for its turn, a bird is stranded just when it can't go on.
+  spec is_waiting = old @activity is :queuing(held) and not old queue.has_called(held)
+  claim (@activity is :stranded) == (is_stuck(old self, way, marshes) and not is_waiting)
 
   if @activity is :queuing(ticket) {
     if not queue.has_called(ticket) { return }

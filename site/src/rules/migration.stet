@@ -77,6 +77,9 @@ pub fn Migration.pass_hour(edit self) {
   // No bird is ever lost.
   claim @birds.size == old @birds.size
 
+  // Nor does one turn up at another marsh, except by taking off with the fat to get there.
+  claim every number, before in old @birds { is_fair_move(before, @birds[number]) }
+
   @hours += 1
   @tend_marshes()
 
@@ -87,6 +90,13 @@ pub fn Migration.pass_hour(edit self) {
   @move_birds()
 }
 
+spec fn is_fair_move(before: Bird, after: Bird) -> Bool {
+  after.marsh == before.marsh
+    or (after.activity is :flying(flight)
+      and flight.from == before.marsh
+      and before.fat >= flight.length * before.species.burn)
+}
+
 fn Migration.tend_marshes(edit self) {
   for id, marsh in @flyway.marshes {
     @larders[id].grow(marsh)
@@ -95,8 +105,13 @@ fn Migration.tend_marshes(edit self) {
 }
 
 fn Migration.move_birds(edit self) {
+  claim @birds.size == old @birds.size
+  claim every at, before in old @birds { is_fair_move(before, @birds[at]) }
+
   date = @date()
   for index, edit bird in @birds {
+    invariant every done in 0..index { is_fair_move((old @birds)[done], @birds[done]) }
+
     number = u32(index)
     match bird.activity {
       :flying(_) => bird.fly()
