@@ -37,6 +37,8 @@ fn is_on_every_route(id: MarshId, flyway: Flyway, species: Species) -> Bool {
   if id == grounds.breeding { return true }
   var without = copy flyway.marshes
   without[id].status = :drained
+
+  // The routes that are left are just those that never stopped there.
   prove every route: List<MarshId> {
     is_route(route, without, species, grounds.breeding, grounds.wintering)
       == (is_passage(route, flyway, species) and not route.has(id))

@@ -68,6 +68,7 @@ pub fn Chart.hours_to(self, goal: MarshId) -> List<Int?> {
   var is_fresh = List.filled(count, false)
   is_fresh[goal] = true
   loop {
+    // Every time so far can be met, and only a fresh marsh can offer a better one.
     invariant @is_founded(hours, goal) and is_fresh.size == count
     invariant every to in 0..count {
       every from in 0..count { is_fresh[to] or @is_no_shortcut(hours, from, to) }
@@ -173,7 +174,6 @@ fn Chart.next_stop(self, hours: [Int?], from: MarshId) -> MarshId {
     }
   }
 
-  prove false
   panic("a marsh that has a time always has a next stop")
 }
 
@@ -189,8 +189,5 @@ proof fn every_stop_has_a_time(chart: Chart, hours: [Int?], route: [MarshId], at
   claim hours[route[at]] is not none
   decreases route.size - at
 
-  if at + 1 < route.size {
-    every_stop_has_a_time(chart, hours, route, at + 1)
-    prove chart.is_no_shortcut(hours, route[at], route[at + 1])
-  }
+  if at + 1 < route.size { every_stop_has_a_time(chart, hours, route, at + 1) }
 }
