@@ -1,7 +1,11 @@
+import random
 import shading { vec2 }
 import ./atlas/geography { project }
 import ./atlas/wetlands { starting_flyway }
+import ./report { Report }
+import ./rules/marsh { most_marshes }
 import ./rules/samples { chain }
+import ./world { World }
 
 test "a touch goes to the nearest marsh that's in reach" {
   flyway = chain([0, 300, 1000])
@@ -24,4 +28,28 @@ test "only Add digs, and only on land" {
   expect Tool.add.change(:ground(ohio), flyway) == some(:dig(spot_at(ohio), "New Marsh 1"))
   expect Tool.drain.change(:ground(ohio), flyway) is none
   expect Tool.add.change(:ground(project(30, 135)), flyway) fails NotOnLand {}
+}
+
+test "after a day of careless visitors and droughts, refilling every marsh frees every bird" {
+  set_time_limit(5m)
+  var world = World(bird_count: 300), dice = random.new(7), most_stranded = 0
+  world.has_droughts = true
+  while world.migration.flyway.marshes.size < most_marshes {
+    point = project(F32(10 + dice.below(60)), F32(70 + dice.below(60)))
+    tool = [Tool.drain, :drain, :add, :protect][dice.below(4)]
+    target = target_at(point, if tool == :add { 200 } else { 900 }, world.migration.flyway)
+
+    // A touch that's refused changes nothing.
+    {
+      if tool.change(target, world.migration.flyway) is some(change) { world.apply(change) }
+    } catch _ {}
+
+    world.advance(2)
+    most_stranded = max(most_stranded, Report.of(world).birds.stranded)
+  }
+
+  world.has_droughts = false
+  for id in 0..most_marshes { world.apply(:refill(id)) }
+  world.advance(2)
+  expect most_stranded > 100 and world.census.all.stranded == 0
 }
