@@ -3,12 +3,12 @@ import browser
 import gpu
 import extra/gestures { Motion }
 import widgets/toasts
+import ./guide { Guide }
 import ./report { Report }
 import ./rules/flyway { Refusal, least_spacing }
+import ./rules/species { Species }
 import ./scene/lens { Lens }
 import ./scene/scene { Focus, Scene }
-import ./guide { Guide }
-import ./rules/species { Species }
 import ./tools { NotOnLand, Target, Tool, explain, target_at }
 import ./world { World }
 

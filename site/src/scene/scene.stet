@@ -6,10 +6,10 @@ import math { tau }
 import shading { Camera2d, Rgb, Rgba, Vec2, black, exp, modulo, transparent }
 import ../guide { Guide }
 import ../rules/species { Species }
-import ./overlay { draw_bridge_sites, draw_hops, draw_range, draw_route }
 import ../world { World }
 import ./flock { Flock, closeness }
 import ./lens { Lens }
+import ./overlay { draw_bridge_sites, draw_hops, draw_range, draw_route }
 import ./pools { Pool, draw_beds, draw_rings, ease_pools }
 import ./relief { Relief }
 import ./seasons { Season }

@@ -2,11 +2,11 @@
 import browser
 import extra/gestures { Motion }
 import extra/zoomable/buttons { Buttons }
-import ../scene/lens { most_zoom }
 import ../atlas/geography { point_of }
 import ../exhibit
 import ../report { MarshReport }
 import ../rules/drought { Drought }
+import ../scene/lens { most_zoom }
 import ../scene/pools { radius_of }
 
 pub view FlywayMap() {
