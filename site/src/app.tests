@@ -47,10 +47,11 @@ fn is_water(color: TestColor) -> Bool { color.b > 130 and color.b > color.g > co
 
 fn is_orange(color: TestColor) -> Bool { color.r > 220 and 140 < color.g < 190 and color.b < 110 }
 
-test "a marsh has water, and only an essential one has an orange ring" {
+test "an ungrazed marsh has water and green reeds, and only an essential one has an orange ring" {
   set_time_limit(10m)
   tab = open_exhibit(has_gpu: true)
   expect colors_around(tab, :mingan, -50).count(is_water) >= 8
+  expect colors_around(tab, :mingan, -6).count(reeds => reeds.g > max(reeds.r, reeds.b) + 25) >= 8
   expect colors_around(tab, :platte, 52).all(is_orange)
   expect not colors_around(tab, :salt_lake, 52).any(is_orange)
 }
