@@ -169,3 +169,16 @@ test "the land where a marsh would close a gap is hatched, and digging there doe
   touch(tab, site)
   expect not tab.has_text(css("tbody"), "No route")
 }
+
+test "stranded birds aren't hidden by another species' queue at the same marsh" {
+  set_time_limit(10m)
+  tab = open_exhibit(has_gpu: true)
+  tab.set_gpu_drawing(false)
+
+  // Teal can then get no farther than Cuba, where the sandpipers now have to feed too.
+  touch(tab, place_of(:fonseca))
+  wait(12s)
+  tab.set_gpu_drawing(true)
+  wait(500ms)
+  expect colors_around(tab, :cauto, 100).count(is_red) >= 9
+}

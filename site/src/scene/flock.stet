@@ -118,7 +118,10 @@ pub fn closeness(pixel_km: F32) -> F32 { smoothstep(4.5, 1.2, pixel_km) }
 // Each bird is cut from one triangle, which is far less work than a hundred thousand quads.
 const triangle = [vec2(2, 0), vec2(-1, 1.74), vec2(-1, -1.74)]
 
-pub fn Flock.draw_birds(self, edit pass: RenderPass, pixel_km: F32, wingbeat: F32) {
+// Stranded birds have a layer of their own, so that no others can hide them.
+pub type Layer = travelers | stranded
+
+pub fn Flock.draw_birds(self, edit pass: RenderPass, layer: Layer, pixel_km: F32, wingbeat: F32) {
   (camera, detail) = (pass.camera, closeness(pixel_km))
   pass.draw(
     :triangles,
@@ -127,6 +130,7 @@ pub fn Flock.draw_birds(self, edit pass: RenderPass, pixel_km: F32, wingbeat: F3
     :alpha,
     (number, _) => {
       (glider, at) = (@gliders.items()[number / 3], triangle[number % 3])
+      if (glider.pose == :stranded) != (layer == :stranded) { return none }
       point = glider.at + at.rotate(glider.facing) * glider.radius(pixel_km)
       (camera.project(point), glider.corner(at, wingbeat))
     },

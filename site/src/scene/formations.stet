@@ -57,14 +57,18 @@ pub fn Sighting.point(self, quirks: Quirks, origin: Pool, pool: Pool, clock: Clo
     :queuing => pool.center + in_gyre(quirks, pool.radius, @place, clock)
     :feeding => pool.center + in_crowd(quirks, pool.radius * 0.4, pool.radius * 1.1, clock)
     :resting => pool.center + in_crowd(quirks, pool.radius * 0.6, roost_radius(pool), clock)
-    :stranded => pool.center + in_crowd(quirks, pool.radius * 1.3, pile_radius(pool), clock)
+    :stranded => pool.center + in_pile(quirks, pool, clock)
   }
 }
 
 fn roost_radius(pool: Pool) -> F32 { pool.radius + sqrt(pool.resting) * 1.5 }
 
-// A pile stops spreading before it could spill off the edge of the map.
-fn pile_radius(pool: Pool) -> F32 { pool.radius + 40 + min(sqrt(pool.stranded) * 3.8, 450) }
+// A pile keeps clear of an essential marsh's ring, and stops spreading before it spills off the
+// map.
+fn in_pile(quirks: Quirks, pool: Pool, clock: Clock) -> Vec2 {
+  inner = pool.radius + 30 + pool.essential * 45
+  in_crowd(quirks, inner, inner + 10 + min(sqrt(pool.stranded) * 3.8, 450), clock)
+}
 
 // Birds that leave together fly in a few Vs. The Vs fan out from the straight line and gather
 // again, which gives each hop the shape of a feather.

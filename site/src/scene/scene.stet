@@ -114,11 +114,13 @@ fn Scene.draw_layers(
   pass.fill(pixel => season.dress(@ground.sample(pixel.uv), pixel.position_2d(), seconds))
   pass.fill_with_alpha(:premultiplied, pixel => trail_color(trails.sample(pixel.uv).rgb()))
   draw_beds(edit pass, pools, @seconds, pixel_km)
-  @flock.draw_birds(edit pass, pixel_km, F32(@hours * 2.0 % tau))
+  wingbeat = F32(@hours * 2.0 % tau)
+  @flock.draw_birds(edit pass, :travelers, pixel_km, wingbeat)
   @draw_guide(edit pass, focus)
 
   // From far off, a busy marsh would be lost under its own birds, so it shows through them.
   draw_beds(edit pass, pools, @seconds, pixel_km, opacity: 0.88 * (1 - closeness(pixel_km)))
+  @flock.draw_birds(edit pass, :stranded, pixel_km, wingbeat)
   draw_rings(edit pass, pools, @seconds, pixel_km)
 }
 
