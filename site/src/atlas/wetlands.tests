@@ -15,6 +15,20 @@ test "the map's distances are near the globe's" {
   expect (Int(km) - 4035).abs() < 40
 }
 
+test "the first wetlands are as far apart as new ones have to be" {
+  flyway = starting_flyway()
+  for to in 0..flyway.marshes.size {
+    for from in 0..to { expect flyway.km_between(from, to) >= 200 }
+  }
+}
+
+test "each species winters far south of where it breeds, and only those grounds are refuges" {
+  flyway = starting_flyway()
+  (breeding, wintering) = homes(Species.all[each(0..Species.all.size)])
+  expect breeding.north > 55 and wintering.north < 25
+  expect flyway.marshes.count(marsh => marsh.status != :open) == 2 * Species.all.size
+}
+
 test "at the start, three species each depend on some marsh" {
   flyway = starting_flyway()
   stones = Species.all.map(species => {

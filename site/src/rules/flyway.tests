@@ -17,7 +17,9 @@ test "a drained marsh can be refilled, but not protected" {
 
 test "neither a refuge nor a protected marsh can be drained" {
   var flyway = chain([0, 500, 1000])
+  expect flyway.apply(:protect(0)) fails Refusal.is_refuge
   flyway.apply(:unprotect(0))
+  flyway.apply(:refill(0))
   expect flyway.apply(:drain(0)) fails Refusal.is_refuge
   flyway.apply(:protect(1))
   expect flyway.apply(:drain(1)) fails Refusal.is_protected
