@@ -6,7 +6,7 @@ import ./rules/flyway { Flyway }
 import ./rules/larder { capacity }
 import ./rules/marsh { Marsh, MarshId }
 import ./rules/species { Species }
-import ./world { World }
+import ./world { World, are_dependents }
 
 // `trip_hours` is for the quickest route as things stand, and is none if there's no route.
 pub data SpeciesReport { key species: Species, birds: Tally, trip_hours: Int? }
@@ -45,6 +45,19 @@ pub data Report {
 }
 
 pub fn Report.of(world: World) -> Report {
+  // Each marsh has a row, which names just the species that can't do without it.
+  claim result.flyway == world.migration.flyway
+  claim result.marshes.size == result.flyway.marshes.size
+  claim every at, row in result.marshes {
+    row.id == at
+      and row.marsh == result.flyway.marshes[at]
+      and are_dependents(row.dependents, row.id, world.migration.flyway)
+  }
+
+  // The ledger balances.
+  claim result.food_eaten == result.fat_gained
+  claim result.fat_gained == world.migration.birds.sum(bird => bird.fat + bird.burned)
+
   migration = world.migration
   Report {
     date: migration.date(),

@@ -2,7 +2,7 @@
 import ./atlas/wetlands { starting_flyway }
 import ./rules/census { Census }
 import ./rules/drought { Drought }
-import ./rules/essential { essential_marshes }
+import ./rules/essential { essential_marshes, is_essential }
 import ./rules/flyway { Change, Flyway }
 import ./rules/marsh { MarshId }
 import ./rules/migration { BirdCount, Migration }
@@ -20,6 +20,16 @@ pub type World {
   part_hour: F64 = 0.0,
   essentials: List<List<MarshId>>,
 }
+  // The marks are always for the map as it is now, whoever or whatever has changed it.
+  claim are_essentials(@essentials, @migration.flyway)
+
+spec fn are_essentials(lists: [List<MarshId>], flyway: Flyway) -> Bool {
+  lists.size == Species.all.size and every species: Species {
+    every id: MarshId {
+      lists[Int(species)].has(id) == is_essential(id, flyway, species)
+    }
+  }
+}
 
 pub fn World.new(bird_count: BirdCount = 100_000) -> World {
   flyway = starting_flyway()
@@ -34,6 +44,8 @@ pub fn World.new(bird_count: BirdCount = 100_000) -> World {
 }
 
 fn essentials_of(flyway: Flyway) -> List<List<MarshId>> {
+  claim are_essentials(result, flyway)
+
   Species.all.map(species => essential_marshes(flyway, species))
 }
 
@@ -64,8 +76,19 @@ pub fn World.apply(edit self, change: Change) {
   @essentials = essentials_of(@migration.flyway)
 }
 
-// The species for which a marsh is marked essential. A refuge can't be lost, so it gets no mark.
+// These are just the species that have a route, and none without this marsh. A refuge can't be
+// lost, so it has none.
+pub spec fn are_dependents(listed: [Species], id: MarshId, flyway: Flyway) -> Bool {
+  every species: Species {
+    listed.has(species)
+      == (flyway.marshes[id].status != :refuge and is_essential(id, flyway, species))
+  }
+}
+
+// The species for which a marsh is marked essential.
 pub fn World.dependents(self, id: MarshId) -> List<Species> {
+  claim are_dependents(result, id, @migration.flyway)
+
   if @migration.flyway.marshes[id].status == :refuge { return [] }
   Species.all.filter(species => @essentials[Int(species)].has(id))
 }

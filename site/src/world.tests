@@ -30,3 +30,16 @@ test "turning droughts off brings the rain at once" {
   world.advance(1)
   expect world.migration.flyway == starting_flyway()
 }
+
+test "the marks follow the map into a drought and out of it" {
+  var world = World(bird_count: 50)
+  (platte, aransas) = (Wetland.platte.id(), Wetland.aransas.id())
+  world.has_droughts = true
+  world.drought = Drought { weather: :looming(platte), hours_left: 1 }
+  world.advance(1)
+
+  // The soras are now cut off, and so have nothing left to lose.
+  expect world.dependents(platte).is_empty() and world.dependents(aransas).is_empty()
+  world.advance(7 * 24)
+  expect world.dependents(platte) == [:sora] and world.dependents(aransas) == [:sora]
+}

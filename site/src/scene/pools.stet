@@ -6,8 +6,10 @@ import shading {
   Quad, Rgb, Rgba, Vec2, abs, black, exp, mix, noise, rgb, sin, smoothstep, sqrt, transparent, vec2,
 }
 import ../atlas/geography { point_of }
+import ../rules/essential { is_essential }
 import ../rules/larder { capacity }
 import ../rules/marsh { Marsh, MarshId }
+import ../rules/species { Species }
 import ../world { World }
 
 const deep_water = rgb(0.015, 0.15, 0.3)
@@ -39,6 +41,11 @@ pub Pool is vector
 pub fn radius_of(marsh: Marsh) -> F32 { 28 + sqrt(F32(marsh.places)) * 1.7 }
 
 pub fn Pool.of(world: World, id: MarshId) -> Pool {
+  // The shader is asked for an orange ring just where some species has no route without the marsh.
+  spec flyway = world.migration.flyway
+  spec is_needed = any species: Species { is_essential(id, flyway, species) }
+  claim result.essential == if is_needed and flyway.marshes[id].status != :refuge { 1 } else { 0 }
+
   marsh = world.migration.flyway.marshes[id]
   Pool {
     center: point_of(marsh.spot),
