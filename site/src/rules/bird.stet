@@ -36,6 +36,14 @@ pub spec fn Bird.fat_gained(self) -> Int { @burned + @fat }
 
 // A resting bird begins its next journey.
 pub fn Bird.set_off(edit self, heading: Heading) {
+  // It leaves with the fat that it has, and no bird is turned round partway.
+  claim self
+    == if old @activity is :resting {
+      Bird { ..old self, heading, activity: :landed }
+    } else {
+      old self
+    }
+
   if @activity is :resting { (@heading, @activity) = (heading, :landed) }
 }
 

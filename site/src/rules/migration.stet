@@ -3,6 +3,7 @@ import ./bird { Bird }
 import ./calendar { Date, date_at, departure_hour }
 import ./flyway { Change, Flyway, Heading }
 import ./larder { Larder }
+import ./laws { is_fair_move, pays_its_way }
 import ./marsh { MarshId, distance }
 import ./queue { Queue }
 import ./routes { Chart, Stop }
@@ -79,6 +80,8 @@ pub fn Migration.pass_hour(edit self) {
 
   // Nor does one turn up at another marsh, except by taking off with the fat to get there.
   claim every number, before in old @birds { is_fair_move(before, @birds[number]) }
+  claim every number, before in old @birds { pays_its_way(before, @birds[number]) }
+  claim identical(@flyway, old @flyway) and @hours == old @hours + 1
 
   @hours += 1
   @tend_marshes()
@@ -88,13 +91,6 @@ pub fn Migration.pass_hour(edit self) {
   journey = journeys[@hours % journeys.size]
   @signposts[journey.index()] = @plan(journey)
   @move_birds()
-}
-
-spec fn is_fair_move(before: Bird, after: Bird) -> Bool {
-  after.marsh == before.marsh
-    or (after.activity is :flying(flight)
-      and flight.from == before.marsh
-      and before.fat >= flight.length * before.species.burn)
 }
 
 fn Migration.tend_marshes(edit self) {
@@ -107,10 +103,12 @@ fn Migration.tend_marshes(edit self) {
 fn Migration.move_birds(edit self) {
   claim @birds.size == old @birds.size
   claim every at, before in old @birds { is_fair_move(before, @birds[at]) }
+  claim every at, before in old @birds { pays_its_way(before, @birds[at]) }
 
   date = @date()
   for index, edit bird in @birds {
     invariant every done in 0..index { is_fair_move((old @birds)[done], @birds[done]) }
+    invariant every done in 0..index { pays_its_way((old @birds)[done], @birds[done]) }
 
     number = u32(index)
     match bird.activity {
