@@ -29,14 +29,14 @@ pub fn Chart.hop_hours(self, from: MarshId, to: MarshId) -> Int {
 }
 
 // Going by way of `to` would be no quicker than the time that `from` already has.
-spec fn Chart.is_no_shortcut(self, hours: [Int?], from: MarshId, to: MarshId) -> Bool {
+pub spec fn Chart.is_no_shortcut(self, hours: [Int?], from: MarshId, to: MarshId) -> Bool {
   if @can_hop(from, to) and hours[to] is some(rest) {
     hours[from] is some(best) and best <= @hop_hours(from, to) + rest
   }
 }
 
 // The time that `from` has can be met by way of `to`.
-spec fn Chart.leads_on(self, hours: [Int?], from: MarshId, to: MarshId) -> Bool {
+pub spec fn Chart.leads_on(self, hours: [Int?], from: MarshId, to: MarshId) -> Bool {
   @can_hop(from, to)
     and hours[to] is some(rest)
     and hours[from] is some(best)
@@ -44,7 +44,7 @@ spec fn Chart.leads_on(self, hours: [Int?], from: MarshId, to: MarshId) -> Bool 
 }
 
 // No time is made up: each can be met by some hop.
-spec fn Chart.is_founded(self, hours: [Int?], goal: MarshId) -> Bool {
+pub spec fn Chart.is_founded(self, hours: [Int?], goal: MarshId) -> Bool {
   hours.size == @marshes.size and hours[goal] == 0 and every from in 0..hours.size {
     if hours[from] is some(best) {
       best >= 0 and (from == goal or any to in 0..hours.size { @leads_on(hours, from, to) })
@@ -131,6 +131,10 @@ pub spec fn is_route(
     }
 }
 
+pub spec fn has_route(marshes: [Marsh], species: Species, start: MarshId, goal: MarshId) -> Bool {
+  any route: List<MarshId> { is_route(route, marshes, species, start, goal) }
+}
+
 pub fn Chart.quickest_route(self, start: MarshId, goal: MarshId) -> List<MarshId>? {
   require start < @marshes.size and goal < @marshes.size
   claim if result is some(found) { is_route(found, @marshes, @species, start, goal) }
@@ -140,12 +144,7 @@ pub fn Chart.quickest_route(self, start: MarshId, goal: MarshId) -> List<MarshId
 
   hours = @hours_to(goal)
   if hours[start] is none {
-    prove every other: List<MarshId> { not is_route(other, @marshes, @species, start, goal) } by {
-      if is_route(other, @marshes, @species, start, goal) {
-        every_stop_has_a_time(self, hours, other, 0)
-      }
-    }
-
+    proof no_time_means_no_route(self, hours, start, goal)
     return none
   }
 
@@ -175,6 +174,22 @@ fn Chart.next_stop(self, hours: [Int?], from: MarshId) -> MarshId {
   }
 
   panic("a marsh that has a time always has a next stop")
+}
+
+pub proof fn no_time_means_no_route(chart: Chart, hours: [Int?], start: MarshId, goal: MarshId) {
+  require hours.size == chart.marshes.size and start < hours.size and goal < hours.size
+  require hours[goal] is not none
+  require every to in 0..hours.size {
+    every from in 0..hours.size { chart.is_no_shortcut(hours, from, to) }
+  }
+
+  claim if hours[start] is none { not has_route(chart.marshes, chart.species, start, goal) }
+
+  prove every route: List<MarshId> {
+    if is_route(route, chart.marshes, chart.species, start, goal) { hours[start] is not none }
+  } by {
+    every_stop_has_a_time(chart, hours, route, 0)
+  }
 }
 
 // By induction from the goal backward, the search misses no marsh that's on a route.

@@ -1,7 +1,8 @@
 // Turns a species' routes into advice at each marsh, for birds that can't reach their goal too.
 import ./bird { Way }
-import ./marsh { MarshId, distance }
-import ./routes { Chart }
+import ./marsh { Marsh, MarshId, distance }
+import ./routes { Chart, has_route, no_time_means_no_route }
+import ./species { Species }
 
 // Birds spread over the few quickest ways on, unless one is slower by this many hours.
 const tolerance = 12
@@ -16,39 +17,154 @@ pub type Signpost { ways: List<Way> } where 1 <= ways.size <= tolerance * most_c
 
 pub fn Signpost.way(self, whim: Whim) -> Way { @ways[whim * @ways.size / whims] }
 
+// What a signpost may say, going by the map alone.
+pub spec fn is_true_way(
+  way: Way,
+  marshes: [Marsh],
+  species: Species,
+  from: MarshId,
+  goal: MarshId,
+) -> Bool {
+  here = marshes[from]
+  if from == goal { return way == :arrived }
+  match way {
+    :arrived => false
+    :blocked => if here.status == :drained {
+      every other in marshes { other.status == :drained }
+    } else {
+      not has_route(marshes, species, from, goal)
+    }
+    :hop(to) => to < marshes.size
+      and to != from
+      and marshes[to].status != :drained
+      and if here.status == :drained {
+        is_nearest_water(to, from, marshes)
+      } else {
+        distance(here.spot, marshes[to].spot) <= species.range
+      }
+  }
+}
+
+spec fn is_nearest_water(id: MarshId, center: MarshId, marshes: [Marsh]) -> Bool {
+  spot = marshes[center].spot
+  every other in marshes {
+    other.status == :drained or distance(spot, marshes[id].spot) <= distance(spot, other.spot)
+  }
+}
+
+pub spec fn are_true(posts: [Signpost], marshes: [Marsh], species: Species, goal: MarshId) -> Bool {
+  posts.size == marshes.size and every from: MarshId {
+    if from < posts.size {
+      every way in posts[from].ways { is_true_way(way, marshes, species, from, goal) }
+    }
+  }
+}
+
 // Returns a signpost for each marsh.
 pub fn signposts_to(goal: MarshId, chart: Chart) -> List<Signpost> {
-  hours = hours_to_journeys_end(goal, chart)
-  List.filled_by(chart.marshes.size, from => {
-    if from == goal { return Signpost { ways: [:arrived] } }
-    ways = if chart.marshes[from].is_wet() {
-      ways_onward(from, hours, chart)
-    } else {
-      way_to_water(from, chart)
-    }
+  require goal < chart.marshes.size
+  claim are_true(result, chart.marshes, chart.species, goal)
 
-    Signpost { ways: if ways.is_empty() { [:blocked] } else { ways } }
-  })
+  // Where there's a route, every way that's shown is a quick one.
+  spec quickest = chart.hours_to(goal)
+  claim every id: MarshId {
+    if id < result.size and id != goal and quickest[id] is not none {
+      every way in result[id].ways { is_good_hop(way, id, quickest, chart) }
+    }
+  }
+
+  hours = hours_to_journeys_end(goal, chart)
+  List.filled_by(chart.marshes.size, from => signpost_at(from, goal, hours, chart))
+}
+
+// Wherever there's a route to the goal, some hop meets the time that's given.
+spec fn covers_routes(hours: [Int?], goal: MarshId, chart: Chart) -> Bool {
+  hours.size == chart.marshes.size and every from in 0..hours.size {
+    if from != goal and has_route(chart.marshes, chart.species, from, goal) {
+      any to in 0..hours.size { chart.leads_on(hours, from, to) }
+    }
+  }
+}
+
+fn signpost_at(from: MarshId, goal: MarshId, hours: [Int?], chart: Chart) -> Signpost {
+  proved require from < hours.size and covers_routes(hours, goal, chart)
+  claim every way in result.ways { is_true_way(way, chart.marshes, chart.species, from, goal) }
+  claim if from != goal and any to in 0..hours.size { chart.leads_on(hours, from, to) } {
+    every way in result.ways { is_good_hop(way, from, hours, chart) }
+  }
+
+  if from == goal { return Signpost { ways: [:arrived] } }
+  ways = if chart.marshes[from].is_wet() {
+    ways_onward(from, hours, chart)
+  } else {
+    way_to_water(from, chart)
+  }
+
+  Signpost { ways: if ways.is_empty() { [:blocked] } else { ways } }
 }
 
 // Birds that are cut off from their goal still get as near to it as they can, and so pile up at the
 // edge of the gap. Their times are counted back from there.
 fn hours_to_journeys_end(goal: MarshId, chart: Chart) -> List<Int?> {
+  proved require goal < chart.marshes.size
+  claim covers_routes(result, goal, chart)
+  claim keeps_times(chart.hours_to(goal), result)
+
   var hours = chart.hours_to(goal)
+  spec direct = hours
   for edge in wet_marshes_around(goal, chart) {
+    invariant keeps_times(direct, hours)
+
     if hours[edge] is not none { continue }
     for id, time in chart.hours_to(edge) {
-      if time is not none { hours[id] = time }
+      invariant keeps_times(direct, hours)
+
+      if hours[id] is none { hours[id] = time }
     }
+  }
+
+  prove every from in 0..hours.size {
+    if has_route(chart.marshes, chart.species, from, goal) { direct[from] is not none }
+  } by {
+    no_time_means_no_route(chart, direct, from, goal)
   }
 
   hours
 }
 
+spec fn keeps_times(before: [Int?], after: [Int?]) -> Bool {
+  after.size == before.size and every id, time in before { time is none or after[id] == time }
+}
+
+// The hop can be flown, brings the end nearer, and loses less than 12 hours.
+spec fn is_good_hop(way: Way, from: MarshId, hours: [Int?], chart: Chart) -> Bool {
+  way is :hop(to)
+    and to < hours.size
+    and chart.can_hop(from, to)
+    and hours[from] is some(quickest)
+    and hours[to] is some(rest)
+    and rest < quickest
+    and chart.hop_hours(from, to) + rest < quickest + 12
+}
+
+spec fn is_choice(choice: (Int, MarshId), from: MarshId, hours: [Int?], chart: Chart) -> Bool {
+  (delay, to) = choice
+  if delay < tolerance { is_good_hop(:hop(to), from, hours, chart) }
+}
+
 fn ways_onward(from: MarshId, hours: [Int?], chart: Chart) -> List<Way> {
+  proved require from < hours.size and hours.size == chart.marshes.size
+  claim every way in result { is_good_hop(way, from, hours, chart) }
+  claim if any next in 0..hours.size { chart.leads_on(hours, from, next) } { result.size > 0 }
+
   quickest = hours[from] else return []
   var choices = List<(Int, MarshId)>()
   for to, time in hours {
+    invariant every choice in choices { is_choice(choice, from, hours, chart) }
+    invariant if any next in 0..to { chart.leads_on(hours, from, next) } {
+      any choice in choices { choice.0 <= 0 }
+    }
+
     // Each hop has to bring the end nearer, or a bird could go round in circles.
     if time is some(rest) and rest < quickest and chart.can_hop(from, to) {
       choices.push((chart.hop_hours(from, to) + rest - quickest, to))
@@ -56,12 +172,37 @@ fn ways_onward(from: MarshId, hours: [Int?], chart: Chart) -> List<Way> {
   }
 
   choices.sort()
+  prove if any next in 0..hours.size { chart.leads_on(hours, from, next) } {
+    choices.size > 0 and choices[0].0 <= 0
+  }
+
   choices.truncate(most_choices)
-  choices.flat_map(((delay, to)) => List.filled(max(tolerance - delay, 0), Way.hop(to)))
+  prove every choice in choices { is_choice(choice, from, hours, chart) }
+  var ways = List<Way>()
+  for at, (delay, to) in choices {
+    invariant every way in ways { is_good_hop(way, from, hours, chart) }
+    invariant if at > 0 and choices[0].0 <= 0 { ways.size > 0 }
+
+    ways.grow_by(max(tolerance - delay, 0), :hop(to))
+  }
+
+  ways
 }
 
 // With nothing to eat, a bird's best chance is the nearest water, in whatever direction.
 fn way_to_water(from: MarshId, chart: Chart) -> List<Way> {
+  proved require from < chart.marshes.size
+  claim every way in result {
+    way is :hop(to)
+      and to < chart.marshes.size
+      and chart.marshes[to].status != :drained
+      and is_nearest_water(to, from, chart.marshes)
+  }
+
+  claim if result.is_empty() {
+    every marsh in chart.marshes { marsh.status == :drained }
+  }
+
   nearest = wet_marshes_around(from, chart).first() else return []
   [:hop(nearest)]
 }
@@ -71,5 +212,5 @@ fn wet_marshes_around(center: MarshId, chart: Chart) -> List<MarshId> {
   List
     .filled_by(chart.marshes.size, id => MarshId(id))
     .filter(id => chart.marshes[id].is_wet())
-    .sorted_by(id => distance(chart.marshes[id].spot, chart.marshes[center].spot))
+    .sorted_by(id => distance(chart.marshes[center].spot, chart.marshes[id].spot))
 }
