@@ -1,6 +1,7 @@
 // What an hour may do to a bird. Migration.pass_hour is proved to keep these for every bird, and
 // none of this runs.
 import ./bird { Bird }
+import ./flyway { Flyway }
 
 // A bird only gets to another marsh by taking off with the fat to get there.
 pub spec fn is_fair_move(before: Bird, after: Bird) -> Bool {
@@ -33,4 +34,11 @@ pub spec fn pays_its_way(before: Bird, after: Bird) -> Bool {
           begun.from == before.marsh and begun.left == begun.length
         }
     }
+}
+
+// No bird takes off for a marsh that's already dry, or for the one that it's at.
+pub spec fn heads_for_water(before: Bird, after: Bird, flyway: Flyway) -> Bool {
+  if before.activity is not :flying(_) and after.activity is :flying(_) {
+    after.marsh != before.marsh and flyway.marshes[after.marsh].status != :drained
+  }
 }

@@ -3,11 +3,11 @@ import ./bird { Bird }
 import ./calendar { Date, date_at, departure_hour }
 import ./flyway { Change, Flyway, Heading }
 import ./larder { Larder }
-import ./laws { is_fair_move, pays_its_way }
-import ./marsh { MarshId, distance }
+import ./laws { heads_for_water, is_fair_move, pays_its_way }
+import ./marsh { Marsh, MarshId, distance }
 import ./queue { Queue }
 import ./routes { Chart, Stop }
-import ./signposts { Signpost, Whim, signposts_to, whims }
+import ./signposts { Signpost, Whim, are_true, signposts_to, whims }
 import ./species { Species }
 
 pub type BirdCount = Int where 0 <= it <= 1_000_000
@@ -23,6 +23,8 @@ const journeys: List<Journey> =
   Species.all.flat_map(species => Heading.all.map(heading => Journey { species, heading }))
 
 fn Journey.index(self) -> Size { Int(@species) * Heading.all.size + Int(@heading) }
+
+fn Journey.goal(self, flyway: Flyway) -> MarshId { flyway.grounds(@species).goal(@heading) }
 
 // Each marsh has a larder and a queue, and a signpost for each journey.
 pub type Migration {
@@ -44,6 +46,14 @@ pub type Migration {
           == distance(@flyway.marshes[flight.from].spot, @flyway.marshes[bird.marsh].spot)
     }
   }
+  // The signposts are always true of the map as it is now.
+  claim are_all_true(@signposts, @flyway)
+
+spec fn are_all_true(posts: [List<Signpost>], flyway: Flyway) -> Bool {
+  posts.size == journeys.size and every journey: Journey {
+    are_true(posts[journey.index()], flyway.marshes, journey.species, journey.goal(flyway))
+  }
+}
 
 // It's the first hour of autumn, and every bird is on its breeding ground.
 pub fn Migration.new(take flyway: Flyway, bird_count: BirdCount) -> Migration {
@@ -54,9 +64,8 @@ pub fn Migration.new(take flyway: Flyway, bird_count: BirdCount) -> Migration {
 
   larders = flyway.marshes.map(marsh => Larder(marsh))
   queues = flyway.marshes.map(_ => Queue())
-  var migration = Migration { flyway, birds, larders, queues, signposts: [] }
-  migration.plan_all()
-  migration
+  posts = plan_all(flyway, stops_of(flyway, larders, queues))
+  Migration { flyway, birds, larders, queues, signposts: posts }
 }
 
 pub fn Migration.date(self) -> Date { date_at(@hours) }
@@ -71,7 +80,7 @@ pub fn Migration.apply(edit self, change: Change) {
     @queues.push(Queue())
   }
 
-  @plan_all()
+  @signposts = plan_all(@flyway, stops_of(@flyway, @larders, @queues))
 }
 
 pub fn Migration.pass_hour(edit self) {
@@ -81,6 +90,7 @@ pub fn Migration.pass_hour(edit self) {
   // Nor does one turn up at another marsh, except by taking off with the fat to get there.
   claim every number, before in old @birds { is_fair_move(before, @birds[number]) }
   claim every number, before in old @birds { pays_its_way(before, @birds[number]) }
+  claim every number, before in old @birds { heads_for_water(before, @birds[number], @flyway) }
   claim identical(@flyway, old @flyway) and @hours == old @hours + 1
 
   @hours += 1
@@ -89,7 +99,7 @@ pub fn Migration.pass_hour(edit self) {
   // Routes follow the queues and the food. They're planned in turn, so that the species don't all
   // rush to the same quiet marsh.
   journey = journeys[@hours % journeys.size]
-  @signposts[journey.index()] = @plan(journey)
+  @signposts[journey.index()] = plan(journey, @flyway, @stops())
   @move_birds()
 }
 
@@ -104,11 +114,13 @@ fn Migration.move_birds(edit self) {
   claim @birds.size == old @birds.size
   claim every at, before in old @birds { is_fair_move(before, @birds[at]) }
   claim every at, before in old @birds { pays_its_way(before, @birds[at]) }
+  claim every at, before in old @birds { heads_for_water(before, @birds[at], @flyway) }
 
   date = @date()
   for index, edit bird in @birds {
     invariant every done in 0..index { is_fair_move((old @birds)[done], @birds[done]) }
     invariant every done in 0..index { pays_its_way((old @birds)[done], @birds[done]) }
+    invariant every done in 0..index { heads_for_water((old @birds)[done], @birds[done], @flyway) }
 
     number = u32(index)
     match bird.activity {
@@ -132,15 +144,16 @@ fn whim_of(number: u32, marsh: MarshId) -> Whim {
 }
 
 // What a bird could expect at a marsh if it landed now.
-fn Migration.stop_at(self, id: MarshId) -> Stop {
-  ration = @larders[id].ration
-  wait = @queues[id].waiting() * usual_meal / (Int(ration) * @flyway.marshes[id].places)
-  Stop { wait: min(wait, longest_wait), ration }
+fn stop_at(marsh: Marsh, larder: Larder, queue: Queue) -> Stop {
+  wait = queue.waiting() * usual_meal / (Int(larder.ration) * marsh.places)
+  Stop { wait: min(wait, longest_wait), ration: larder.ration }
 }
 
-pub fn Migration.stops(self) -> List<Stop> {
-  List.filled_by(@flyway.marshes.size, id => @stop_at(id))
+fn stops_of(flyway: Flyway, larders: [Larder], queues: [Queue]) -> List<Stop> {
+  List.filled_by(flyway.marshes.size, id => stop_at(flyway.marshes[id], larders[id], queues[id]))
 }
+
+pub fn Migration.stops(self) -> List<Stop> { stops_of(@flyway, @larders, @queues) }
 
 // How long this season's journey would take a bird that set off now, or none if it has no route.
 pub fn Migration.trip_hours(self, species: Species) -> Int? {
@@ -149,10 +162,13 @@ pub fn Migration.trip_hours(self, species: Species) -> Int? {
   hours[grounds.start(heading)]
 }
 
-fn Migration.plan(self, journey: Journey) -> List<Signpost> {
-  stops = @stops()
-  goal = @flyway.grounds(journey.species).goal(journey.heading)
-  signposts_to(goal, Chart { species: journey.species, marshes: @flyway.marshes, stops })
+fn plan(journey: Journey, flyway: Flyway, stops: [Stop]) -> List<Signpost> {
+  chart = Chart { species: journey.species, marshes: flyway.marshes, stops }
+  signposts_to(journey.goal(flyway), chart)
 }
 
-fn Migration.plan_all(edit self) { @signposts = journeys.map(journey => @plan(journey)) }
+fn plan_all(flyway: Flyway, stops: [Stop]) -> List<List<Signpost>> {
+  claim are_all_true(result, flyway)
+
+  journeys.map(journey => plan(journey, flyway, stops))
+}

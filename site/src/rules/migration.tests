@@ -70,3 +70,15 @@ test "whatever visitors do, the queues match the birds in them" (meddlings: [Med
     }
   }
 }
+
+test "from the hour that a marsh is drained, no bird takes off for it" {
+  var migration = Migration(chain([0, 800, 1600], places: 500), 5000)
+  migration.pass_hours(200)
+  migration.apply(:drain(1))
+  bound_there = migration.birds.map(bird => bird.marsh == 1)
+  expect migration.count_at(0, :feeding) > 100
+  for _ in 0..20 {
+    migration.pass_hour()
+    for number, bird in migration.birds { expect bird.marsh != 1 or bound_there[number] }
+  }
+}
