@@ -1,13 +1,13 @@
 // All the birds and all the marshes, an hour at a time.
-import ./bird { Bird }
+import ./bird { Bird, Way }
 import ./calendar { Date, date_at, departure_hour }
 import ./flyway { Change, Flyway, Heading }
 import ./larder { Larder }
-import ./laws { heads_for_water, is_fair_move, pays_its_way }
+import ./laws { goal_of, is_lawful_hour }
 import ./marsh { Marsh, MarshId, distance }
 import ./queue { Queue }
 import ./routes { Chart, Stop }
-import ./signposts { Signpost, Whim, are_true, signposts_to, whims }
+import ./signposts { Signpost, Whim, are_true, is_true_way, signposts_to, whims }
 import ./species { Species }
 
 pub type BirdCount = Int where 0 <= it <= 1_000_000
@@ -37,6 +37,7 @@ pub type Migration {
 }
   // All the food that was ever eaten is fat on some bird, or has been burned in flight.
   claim @larders.sum(larder => larder.eaten) == @birds.sum(bird => bird.fat + bird.burned)
+  claim every bird in @birds { bird.marsh < @flyway.marshes.size }
   // Every hop is as long as the map says.
   claim every bird in @birds {
     if bird.activity is :flying(flight) {
@@ -44,6 +45,16 @@ pub type Migration {
         and bird.marsh < @flyway.marshes.size
         and flight.length
           == distance(@flyway.marshes[flight.from].spot, @flyway.marshes[bird.marsh].spot)
+    }
+  }
+  // A bird only rests at its goal, so none that's stuck can be counted as resting.
+  claim every bird in @birds {
+    if bird.activity is :resting { bird.marsh == goal_of(bird, @flyway) }
+  }
+  // A bird in a queue has one of its tickets, and so is called if the marsh is drained.
+  claim every bird in @birds {
+    if bird.activity is :queuing(ticket) {
+      bird.marsh < @queues.size and @queues[bird.marsh].has_issued(ticket)
     }
   }
   // The signposts are always true of the map as it is now.
@@ -87,10 +98,8 @@ pub fn Migration.pass_hour(edit self) {
   // No bird is ever lost.
   claim @birds.size == old @birds.size
 
-  // Nor does one turn up at another marsh, except by taking off with the fat to get there.
-  claim every number, before in old @birds { is_fair_move(before, @birds[number]) }
-  claim every number, before in old @birds { pays_its_way(before, @birds[number]) }
-  claim every number, before in old @birds { heads_for_water(before, @birds[number], @flyway) }
+  // Each one pays for its flying, and is stranded only if it's stuck. laws.stet has the details.
+  claim every number, before in old @birds { is_lawful_hour(before, @birds[number], @flyway) }
   claim identical(@flyway, old @flyway) and @hours == old @hours + 1
 
   @hours += 1
@@ -103,7 +112,15 @@ pub fn Migration.pass_hour(edit self) {
   @move_birds()
 }
 
+spec fn has_no_dry_queue(marshes: [Marsh], queues: [Queue]) -> Bool {
+  every id, marsh in marshes {
+    if marsh.status == :drained { id < queues.size and queues[id].has_called_all() }
+  }
+}
+
 fn Migration.tend_marshes(edit self) {
+  claim has_no_dry_queue(@flyway.marshes, @queues)
+
   for id, marsh in @flyway.marshes {
     @larders[id].grow(marsh)
     if marsh.is_wet() { @queues[id].call_next(marsh.places) } else { @queues[id].call_all() }
@@ -111,16 +128,14 @@ fn Migration.tend_marshes(edit self) {
 }
 
 fn Migration.move_birds(edit self) {
+  proved require has_no_dry_queue(@flyway.marshes, @queues)
   claim @birds.size == old @birds.size
-  claim every at, before in old @birds { is_fair_move(before, @birds[at]) }
-  claim every at, before in old @birds { pays_its_way(before, @birds[at]) }
-  claim every at, before in old @birds { heads_for_water(before, @birds[at], @flyway) }
+  claim every at, before in old @birds { is_lawful_hour(before, @birds[at], @flyway) }
 
   date = @date()
   for index, edit bird in @birds {
-    invariant every done in 0..index { is_fair_move((old @birds)[done], @birds[done]) }
-    invariant every done in 0..index { pays_its_way((old @birds)[done], @birds[done]) }
-    invariant every done in 0..index { heads_for_water((old @birds)[done], @birds[done], @flyway) }
+    invariant every done in 0..index { is_lawful_hour((old @birds)[done], @birds[done], @flyway) }
+    invariant has_no_dry_queue(@flyway.marshes, @queues)
 
     number = u32(index)
     match bird.activity {
@@ -131,11 +146,29 @@ fn Migration.move_birds(edit self) {
       }
       else => {
         (here, journey) = (bird.marsh, Journey { species: bird.species, heading: bird.heading })
-        way = @signposts[journey.index()][here].way(whim_of(number, here))
-        bird.stop_over(way, @flyway.marshes, edit @larders[here], edit @queues[here])
+        posts = @signposts[journey.index()]
+        prove are_true(posts, @flyway.marshes, bird.species, goal_of(bird, @flyway))
+        way = posts[here].way(whim_of(number, here))
+        prove is_true_way(way, @flyway.marshes, bird.species, here, goal_of(bird, @flyway))
+        follow_way(edit bird, way, @flyway, edit @larders[here], edit @queues[here])
       }
     }
+
+    prove is_lawful_hour((old @birds)[index], bird, @flyway)
   }
+}
+
+// A bird takes a signpost's word, so it keeps the laws if the signpost is true.
+fn follow_way(edit bird: Bird, way: Way, flyway: Flyway, edit larder: Larder, edit queue: Queue) {
+  proved require bird.activity is not :flying(_) and bird.marsh < flyway.marshes.size
+  proved require is_true_way(way, flyway.marshes, bird.species, bird.marsh, goal_of(bird, flyway))
+  proved require if bird.activity is :queuing(ticket) {
+    flyway.marshes[bird.marsh].is_wet() or queue.has_called(ticket)
+  }
+
+  claim is_lawful_hour(old bird, bird, flyway)
+
+  bird.stop_over(way, flyway.marshes, edit larder, edit queue)
 }
 
 // A bird keeps to its whim while it's at a marsh, and has another at the next.

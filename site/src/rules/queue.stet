@@ -18,6 +18,10 @@ pub fn Queue.join(edit self) -> Int {
 
 pub fn Queue.has_called(self, ticket: Int) -> Bool { ticket < @called }
 
+pub spec fn Queue.has_issued(self, ticket: Int) -> Bool { ticket < @issued }
+
+pub spec fn Queue.has_called_all(self) -> Bool { @called == @issued }
+
 pub fn Queue.waiting(self) -> Int { @issued - @called }
 
 pub fn Queue.feeding(self) -> Int { @called - @finished }

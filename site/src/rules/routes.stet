@@ -132,6 +132,8 @@ pub spec fn is_route(
 }
 
 pub spec fn has_route(marshes: [Marsh], species: Species, start: MarshId, goal: MarshId) -> Bool {
+  opaque
+
   any route: List<MarshId> { is_route(route, marshes, species, start, goal) }
 }
 

@@ -15,7 +15,11 @@ pub type Whim = Int where 0 <= it < whims
 // A way is listed once for each share of the birds that it gets.
 pub type Signpost { ways: List<Way> } where 1 <= ways.size <= tolerance * most_choices
 
-pub fn Signpost.way(self, whim: Whim) -> Way { @ways[whim * @ways.size / whims] }
+pub fn Signpost.way(self, whim: Whim) -> Way {
+  claim @ways.has(result)
+
+  @ways[whim * @ways.size / whims]
+}
 
 // What a signpost may say, going by the map alone.
 pub spec fn is_true_way(
