@@ -3,8 +3,8 @@ import ./atlas/wetlands { starting_flyway }
 import ./rules/census { Census }
 import ./rules/drought { Drought }
 import ./rules/essential { essential_marshes, is_essential }
-import ./rules/flyway { Change, Flyway }
-import ./rules/marsh { MarshId }
+import ./rules/flyway { Change, Flyway, allows, is_changed_by }
+import ./rules/marsh { Marsh, MarshId }
 import ./rules/migration { BirdCount, Migration }
 import ./rules/species { Species }
 
@@ -52,6 +52,9 @@ fn essentials_of(flyway: Flyway) -> List<List<MarshId>> {
 // The birds move on the hour and are counted on the half hour, so that no frame has both jobs.
 // Returns whether there's a new count.
 pub fn World.advance(edit self, hours: F64) -> ignorable Bool {
+  claim @migration.birds.size == old @migration.birds.size
+  claim spares_protected(old @migration.flyway.marshes, @migration.flyway.marshes)
+
   is_count_due = (@hours() + hours).round() != @hours().round()
   @part_hour += hours
   while @part_hour >= 1.0 {
@@ -64,6 +67,13 @@ pub fn World.advance(edit self, hours: F64) -> ignorable Bool {
   is_count_due
 }
 
+// However much time goes by, and whatever the weather, a protected marsh stays as it is.
+spec fn spares_protected(before: [Marsh], after: [Marsh]) -> Bool {
+  after.size == before.size and every id, marsh in before {
+    if marsh.status is :protected | :refuge { after[id] == marsh }
+  }
+}
+
 fn World.pass_weather(edit self) {
   change = (if @has_droughts { @drought.pass_hour(@migration) } else { @drought.end() }) else return
   @apply(change) catch _ {
@@ -72,6 +82,14 @@ fn World.pass_weather(edit self) {
 }
 
 pub fn World.apply(edit self, change: Change) {
+  claim identical(@migration.birds, old @migration.birds)
+  claim succeeds == allows(old @migration.flyway.marshes, change)
+  claim if fails {
+    identical(self, old self)
+  } else {
+    is_changed_by(change, old @migration.flyway.marshes, @migration.flyway.marshes)
+  }
+
   @migration.apply(change)
   @essentials = essentials_of(@migration.flyway)
 }

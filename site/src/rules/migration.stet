@@ -1,7 +1,7 @@
 // All the birds and all the marshes, an hour at a time.
 import ./bird { Bird, Way }
 import ./calendar { Date, date_at, departure_hour }
-import ./flyway { Change, Flyway, Heading }
+import ./flyway { Change, Flyway, Heading, allows, is_changed_by }
 import ./larder { Larder }
 import ./laws { goal_of, is_lawful_hour }
 import ./marsh { Marsh, MarshId, distance }
@@ -59,6 +59,7 @@ pub type Migration {
   }
   // The signposts are always true of the map as it is now.
   claim are_all_true(@signposts, @flyway)
+  claim every method { @birds.size == old @birds.size }
 
 spec fn are_all_true(posts: [List<Signpost>], flyway: Flyway) -> Bool {
   posts.size == journeys.size and every journey: Journey {
@@ -68,6 +69,8 @@ spec fn are_all_true(posts: [List<Signpost>], flyway: Flyway) -> Bool {
 
 // It's the first hour of autumn, and every bird is on its breeding ground.
 pub fn Migration.new(take flyway: Flyway, bird_count: BirdCount) -> Migration {
+  claim result.birds.size == bird_count and result.flyway == flyway
+
   birds = List.filled_by(bird_count, number => {
     species = Species.all[number % Species.all.size]
     Bird(species, flyway.grounds(species).breeding)
@@ -84,6 +87,12 @@ pub fn Migration.date(self) -> Date { date_at(@hours) }
 pub fn Migration.apply(edit self, change: Change) {
   // Changing the map never moves, feeds or removes a bird.
   claim identical(@birds, old @birds)
+  claim succeeds == allows(old @flyway.marshes, change)
+  claim if fails {
+    identical(self, old self)
+  } else {
+    is_changed_by(change, old @flyway.marshes, @flyway.marshes)
+  }
 
   @flyway.apply(change)
   if change is :dig(_, _) {
