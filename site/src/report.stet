@@ -54,6 +54,18 @@ pub fn Report.of(world: World) -> Report {
       and are_dependents(row.dependents, row.id, world.migration.flyway)
   }
 
+  // Once the hour's count has been taken, each figure for stranded birds is exact.
+  spec birds = world.migration.birds
+  claim if world.counted_at == world.migration.hours {
+    result.birds.stranded == birds.count(bird => bird.activity is :stranded)
+      and (every row in result.marshes {
+        row.birds.stranded == birds.count(bird => bird.activity is :stranded and bird.marsh == row.id)
+      })
+      and every row in result.species {
+        row.birds.stranded == birds.count(bird => bird.activity is :stranded and Int(bird.species) == Int(row.species))
+      }
+  }
+
   // The ledger balances.
   claim result.food_eaten == result.fat_gained
   claim result.fat_gained == world.migration.birds.sum(bird => bird.fat + bird.burned)

@@ -12,16 +12,24 @@ import ./rules/species { Species }
 const opening_hour = 270
 
 // `part_hour` is how much of the next hour has gone by, which keeps the picture smooth.
+// `counted_at` is the hour of the census.
 pub type World {
   pub readonly migration: Migration,
   pub readonly census: Census,
   pub readonly drought: Drought = Drought {},
   pub has_droughts: Bool = false,
   part_hour: F64 = 0.0,
+  pub readonly counted_at: Size = 0,
   essentials: List<List<MarshId>>,
 }
   // The marks are always for the map as it is now, whoever or whatever has changed it.
   claim are_essentials(@essentials, @migration.flyway)
+  // The census is of the birds as they are, unless they've moved since.
+  claim if @counted_at == @migration.hours {
+    @census.is_of(@migration.birds)
+  } else {
+    @counted_at < @migration.hours
+  }
 
 spec fn are_essentials(lists: [List<MarshId>], flyway: Flyway) -> Bool {
   lists.size == Species.all.size and every species: Species {
@@ -32,11 +40,11 @@ spec fn are_essentials(lists: [List<MarshId>], flyway: Flyway) -> Bool {
 }
 
 pub fn World.new(bird_count: BirdCount = 100_000) -> World {
-  flyway = starting_flyway()
+  migration = Migration(starting_flyway(), bird_count)
   var world = World {
-    essentials: essentials_of(flyway),
-    migration: Migration(flyway, bird_count),
-    census: Census {},
+    essentials: essentials_of(migration.flyway),
+    census: Census.of(migration.birds),
+    migration,
   }
 
   world.advance(opening_hour)
@@ -55,7 +63,12 @@ pub fn World.advance(edit self, hours: F64) -> ignorable Bool {
   claim @migration.birds.size == old @migration.birds.size
   claim spares_protected(old @migration.flyway.marshes, @migration.flyway.marshes)
 
-  is_count_due = (@hours() + hours).round() != @hours().round()
+  // The count only lags while the world is running, by one hour, and only until half past.
+  claim if hours == 0.0 or @part_hour >= 0.5 { @counted_at == @migration.hours }
+  claim @counted_at >= @migration.hours - 1
+  claim result == (@counted_at != old @counted_at)
+  claim result or @census == old @census
+
   @part_hour += hours
   while @part_hour >= 1.0 {
     @part_hour -= 1.0
@@ -63,8 +76,11 @@ pub fn World.advance(edit self, hours: F64) -> ignorable Bool {
     @pass_weather()
   }
 
-  if is_count_due { @census = Census.of(@migration.birds) }
-  is_count_due
+  // In a pause, the half hour would never come.
+  can_wait = 0.0 < hours < 1.0 and @part_hour < 0.5 and @counted_at + 1 == @migration.hours
+  if can_wait or @counted_at == @migration.hours { return false }
+  (@census, @counted_at) = (Census.of(@migration.birds), @migration.hours)
+  true
 }
 
 // However much time goes by, and whatever the weather, a protected marsh stays as it is.

@@ -17,7 +17,11 @@ test "parts of an hour add up" {
 
 test "the birds are counted once an hour, on the half hour" {
   var world = World(bird_count: 50)
-  expect List.filled_by(4, _ => world.advance(0.4)) == [false, true, false, true]
+
+  // The opening hour has been counted already.
+  expect world.census == Census.of(world.migration.birds)
+  expect List.filled_by(7, _ => world.advance(0.4))
+    == [false, false, false, true, false, false, true]
   expect world.census == Census.of(world.migration.birds)
 }
 
@@ -42,4 +46,14 @@ test "the marks follow the map into a drought and out of it" {
   expect world.dependents(platte).is_empty() and world.dependents(aransas).is_empty()
   world.advance(7 * 24)
   expect world.dependents(platte) == [:sora] and world.dependents(aransas) == [:sora]
+}
+
+test "birds that were stranded just before a pause are counted during it" {
+  var world = World(bird_count: 500)
+  world.apply(:drain(Wetland.platte.id()))
+  for _ in 0..13 { world.advance(0.1) }
+  stranded = world.migration.birds.count(bird => bird.activity is :stranded)
+  is_recounted = world.advance(0)
+  expect stranded > 0 and world.census.all.stranded == stranded
+  expect is_recounted and not world.advance(0)
 }

@@ -31,19 +31,21 @@ pub data Census {
   by_marsh: List<Tally> = List.filled(most_marshes, Tally {}),
 } where by_species.size == Species.all.size and by_marsh.size == most_marshes
 
-pub fn Census.of(birds: [Bird]) -> Census {
-  // Every bird is counted once, and every stranded bird is counted as stranded, where it is.
-  claim result.all.total() == birds.size
-  claim result.all.stranded == birds.count(bird => bird.activity is :stranded)
-  claim every kind in 0..Species.all.size {
-    result.by_species[kind].stranded
-      == birds.count(bird => bird.activity is :stranded and Int(bird.species) == kind)
-  }
+// Every bird is counted once, and every stranded bird is counted as stranded, where it is.
+pub spec fn Census.is_of(self, birds: [Bird]) -> Bool {
+  @all.total() == birds.size
+    and @all.stranded == birds.count(bird => bird.activity is :stranded)
+    and (every kind in 0..Species.all.size {
+      @by_species[kind].stranded
+        == birds.count(bird => bird.activity is :stranded and Int(bird.species) == kind)
+    })
+    and every id in 0..most_marshes {
+      @by_marsh[id].stranded == birds.count(bird => bird.activity is :stranded and bird.marsh == id)
+    }
+}
 
-  claim every id in 0..most_marshes {
-    result.by_marsh[id].stranded
-      == birds.count(bird => bird.activity is :stranded and bird.marsh == id)
-  }
+pub fn Census.of(birds: [Bird]) -> Census {
+  claim result.is_of(birds)
 
   var census = Census {}
   for bird in birds {
