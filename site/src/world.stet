@@ -108,6 +108,9 @@ pub fn World.apply(edit self, change: Change) {
 
   @migration.apply(change)
   @essentials = essentials_of(@migration.flyway)
+
+  // The drought only looks on the hour, and by then a visitor may have drained its marsh again.
+  if change is :refill(id) and @drought.weather == :parched(id) { @drought = Drought {} }
 }
 
 // These are just the species that have a route, and none without this marsh. A refuge can't be

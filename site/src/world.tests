@@ -35,12 +35,16 @@ test "turning droughts off brings the rain at once" {
   expect world.migration.flyway == starting_flyway()
 }
 
+fn World.parch(edit self, id: MarshId) {
+  @has_droughts = true
+  @drought = Drought { weather: :looming(id), hours_left: 1 }
+  @advance(1)
+}
+
 test "the marks follow the map into a drought and out of it" {
   var world = World(bird_count: 50)
   (platte, aransas) = (Wetland.platte.id(), Wetland.aransas.id())
-  world.has_droughts = true
-  world.drought = Drought { weather: :looming(platte), hours_left: 1 }
-  world.advance(1)
+  world.parch(platte)
 
   // The soras are now cut off, and so have nothing left to lose.
   expect world.dependents(platte).is_empty() and world.dependents(aransas).is_empty()
@@ -56,4 +60,14 @@ test "birds that were stranded just before a pause are counted during it" {
   is_recounted = world.advance(0)
   expect stranded > 0 and world.census.all.stranded == stranded
   expect is_recounted and not world.advance(0)
+}
+
+test "the rain leaves a marsh that a visitor refilled and drained again, even within the hour" {
+  var world = World(bird_count: 50)
+  platte = Wetland.platte.id()
+  world.parch(platte)
+  world.apply(:refill(platte))
+  world.apply(:drain(platte))
+  world.advance(8 * 24)
+  expect not world.migration.flyway.marshes[platte].is_wet()
 }
