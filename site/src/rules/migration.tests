@@ -1,5 +1,6 @@
 import ./bird { Activity }
 import ./calendar { season_hours }
+import ./flyway { Grounds }
 import ./marsh { Spot }
 import ./samples { chain }
 
@@ -81,4 +82,62 @@ test "from the hour that a marsh is drained, no bird takes off for it" {
     migration.pass_hour()
     for number, bird in migration.birds { expect bird.marsh != 1 or bound_there[number] }
   }
+}
+
+test "a hop takes a real bird the time that was planned, and an hour to take off" (
+  species: Species,
+  short_by: u8,
+) {
+  km = species.range - short_by
+  var migration = Migration(chain([0, km, 2 * km], places: 100), Species.all.size)
+  planned =
+    Chart { species, marshes: migration.flyway.marshes, stops: migration.stops() }.hop_hours(1, 2)
+  expect migration.trip_hours(species) == 2 * planned
+
+  // It's the second hop that's timed, since a bird puts on its spare fat before the first.
+  var landings = List<Int>()
+  for hour in 0..season_hours - 1 {
+    migration.pass_hour()
+    if migration.birds[Int(species)].activity is :landed { landings.push(hour) }
+  }
+
+  [_set_off, first, second] = landings else panic("the bird didn't make two hops")
+  expect second - first == planned + 1
+}
+
+test "the plan's wait at a marsh is a usual meal for each bird ahead, shared among its places" {
+  var queue = Queue()
+  for _ in 0..115 { _ = queue.join() }
+  queue.call_next(5)
+  marsh = chain([0, 800], places: 5).marshes[0]
+
+  // Each place has 22 birds to come, who eat 20,000 mg each, at 2,200 mg in an hour.
+  expect stop_at(marsh, Larder(marsh), queue) == Stop { wait: 200, ration: 2200 }
+  for _ in 0..1000 { _ = queue.join() }
+  expect stop_at(marsh, Larder(marsh), queue).wait == 1000
+}
+
+test "the plan knows which marsh is crowded and grazed" {
+  var migration = Migration(chain([0, 800], places: 5), 500)
+  migration.pass_hours(200)
+  stops = migration.stops()
+  expect stops[0].wait > 100 and stops[0].ration == migration.larders[0].ration < 1500
+  expect stops[1] == Stop { wait: 0, ration: 2200 }
+}
+
+test "birds take the long way round only once a queue has built up on the short one" {
+  (bird_count, is_crowded) = each((5, false), (1000, true))
+  flyway = Flyway(
+    [
+      Marsh { name: "North", spot: Spot { x: 0, y: 0 }, places: 1000, status: :refuge },
+      Marsh { name: "Small", spot: Spot { x: 0, y: 450 }, places: 1 },
+      Marsh { name: "Far", spot: Spot { x: 700, y: 450 }, places: 1000 },
+      Marsh { name: "South", spot: Spot { x: 0, y: 900 }, places: 1000, status: :refuge },
+    ],
+    List.filled(Species.all.size, Grounds { breeding: 0, wintering: 3 }),
+  )
+  var migration = Migration(flyway, bird_count)
+  migration.pass_hours(400)
+  expect migration.larders[1].eaten > 0
+  expect (migration.larders[2].eaten > 0) == is_crowded
 }

@@ -21,6 +21,12 @@ pub fn Chart.can_hop(self, from: MarshId, to: MarshId) -> Bool {
 // The hours that it takes to refuel for a hop, fly it, land, and queue at the far end.
 pub fn Chart.hop_hours(self, from: MarshId, to: MarshId) -> Int {
   claim result >= 1
+  spec length = distance(@marshes[from].spot, @marshes[to].spot)
+  claim result
+    == (length * @species.burn).ceil_div(@stops[from].ration)
+      + Int(length).ceil_div(@species.speed)
+      + 1
+      + @stops[to].wait
 
   km = distance(@marshes[from].spot, @marshes[to].spot)
   refueling = Int(@species.fat_for(km)).ceil_div(@stops[from].ration)
