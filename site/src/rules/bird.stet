@@ -109,6 +109,11 @@ pub fn Bird.stop_over(
   spec is_waiting = old @activity is :queuing(held) and not old queue.has_called(held)
   claim (@activity is :stranded) == (is_stuck(old self, way, marshes) and not is_waiting)
 
+  // It only eats where there's water, and only once its ticket has been called.
+  claim if is_waiting { self == old self }
+  claim if @activity is :feeding { old @activity is :feeding | :queuing(_) }
+  claim if @fat > old @fat { @activity is :feeding and marshes[@marsh].status != :drained }
+
   if @activity is :queuing(ticket) {
     if not queue.has_called(ticket) { return }
     @activity = :feeding

@@ -13,6 +13,7 @@ pub spec fn is_lawful_hour(before: Bird, after: Bird, flyway: Flyway) -> Bool {
     and is_fair_move(before, after)
     and pays_its_way(before, after)
     and heads_for_water(before, after, flyway)
+    and queues_to_eat(before, after, flyway)
     and keeps_its_heading(before, after)
     and is_stranded_only_if_stuck(after, flyway)
     and is_stranded_if_stuck(before, after, flyway)
@@ -61,6 +62,12 @@ spec fn heads_for_water(before: Bird, after: Bird, flyway: Flyway) -> Bool {
   if before.activity is not :flying(_) and after.activity is :flying(_) {
     after.marsh != before.marsh and flyway.marshes[after.marsh].status != :drained
   }
+}
+
+// A bird only gains fat at a feeding place in a wet marsh, and only gets one by way of the queue.
+spec fn queues_to_eat(before: Bird, after: Bird, flyway: Flyway) -> Bool {
+  if after.activity is not :feeding { return after.fat <= before.fat }
+  before.activity is :feeding | :queuing(_) and flyway.marshes[after.marsh].status != :drained
 }
 
 spec fn keeps_its_heading(before: Bird, after: Bird) -> Bool {

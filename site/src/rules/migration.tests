@@ -84,6 +84,23 @@ test "from the hour that a marsh is drained, no bird takes off for it" {
   }
 }
 
+test "the food that leaves each marsh is the fat that's gained there" (meddlings: [Meddling; 4]) {
+  var migration = Migration(chain([0, 700, 1400, 2100, 2800], places: 3), 60)
+  var gained = List.filled(marsh.most_marshes, 0)
+  for meddling in meddlings {
+    migration.apply(meddling.on(migration.flyway)) catch _ {}
+    for _ in 0..=meddling.hours {
+      fat_before = migration.birds.map(bird => bird.fat)
+      migration.pass_hour()
+      for number, bird in migration.birds {
+        gained[bird.marsh] += max(Int(bird.fat) - fat_before[number], 0)
+      }
+    }
+
+    for id, larder in migration.larders { expect larder.eaten == gained[id] }
+  }
+}
+
 test "a hop takes a real bird the time that was planned, and an hour to take off" (
   species: Species,
   short_by: u8,

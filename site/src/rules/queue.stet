@@ -28,6 +28,11 @@ pub fn Queue.feeding(self) -> Int { @called - @finished }
 
 // Calls the oldest tickets to the places that are free.
 pub fn Queue.call_next(edit self, places: Places) {
+  // No call is taken back, nobody is called without a place, and nobody waits while one is free.
+  claim @called >= old @called and self == Queue { ..old self, called: @called }
+  claim @called == old @called or @called - @finished <= places
+  claim @called == @issued or @called - @finished >= places
+
   @called = min(@issued, max(@called, @finished + places))
 }
 
