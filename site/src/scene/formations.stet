@@ -13,6 +13,10 @@ pub type Pose = resting | queuing | feeding | flying | stranded
 pub data Sighting { species: Species, pose: Pose, marsh: u8, from: u8, place: F32 }
 
 pub fn Sighting.of(bird: Bird, migration: Migration) -> Sighting {
+  // The GPU is told that a bird is stranded just when it is, and where.
+  claim (result.pose == :stranded) == (bird.activity is :stranded)
+  claim result.marsh == bird.marsh and result.species == bird.species
+
   var seen = Sighting {
     species: bird.species,
     pose: :queuing,
