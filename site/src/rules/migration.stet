@@ -168,7 +168,13 @@ fn Migration.move_birds(edit self) {
 }
 
 // A bird takes a signpost's word, so it keeps the laws if the signpost is true.
-fn follow_way(edit bird: Bird, way: Way, flyway: Flyway, edit larder: Larder, edit queue: Queue) {
+inline fn follow_way(
+  edit bird: Bird,
+  way: Way,
+  flyway: Flyway,
+  edit larder: Larder,
+  edit queue: Queue,
+) {
   proved require bird.activity is not :flying(_) and bird.marsh < flyway.marshes.size
   proved require is_true_way(way, flyway.marshes, bird.species, bird.marsh, goal_of(bird, flyway))
   proved require if bird.activity is :queuing(ticket) {
