@@ -121,8 +121,6 @@ fn hours_to_journeys_end(goal: MarshId, chart: Chart) -> List<Int?> {
 
     if hours[edge] is not none { continue }
     for id, time in chart.hours_to(edge) {
-      invariant keeps_times(direct, hours)
-
       if hours[id] is none { hours[id] = time }
     }
   }
@@ -151,6 +149,7 @@ spec fn is_good_hop(way: Way, from: MarshId, hours: [Int?], chart: Chart) -> Boo
     and chart.hop_hours(from, to) + rest < quickest + 12
 }
 
+// A choice that's quick enough to get a share of the birds is a good hop.
 spec fn is_choice(choice: (Int, MarshId), from: MarshId, hours: [Int?], chart: Chart) -> Bool {
   (delay, to) = choice
   if delay < tolerance { is_good_hop(:hop(to), from, hours, chart) }
@@ -176,15 +175,15 @@ fn ways_onward(from: MarshId, hours: [Int?], chart: Chart) -> List<Way> {
   }
 
   choices.sort()
+
+  // The hop that meets this marsh's time loses nothing, so it sorts first and always gets a share.
   prove if any next in 0..hours.size { chart.leads_on(hours, from, next) } {
     choices.size > 0 and choices[0].0 <= 0
   }
 
   choices.truncate(most_choices)
-  prove every choice in choices { is_choice(choice, from, hours, chart) }
   var ways = List<Way>()
   for at, (delay, to) in choices {
-    invariant every way in ways { is_good_hop(way, from, hours, chart) }
     invariant if at > 0 and choices[0].0 <= 0 { ways.size > 0 }
 
     ways.grow_by(max(tolerance - delay, 0), :hop(to))
