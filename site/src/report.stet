@@ -59,10 +59,13 @@ pub fn Report.of(world: World) -> Report {
   claim if world.counted_at == world.migration.hours {
     result.birds.stranded == birds.count(bird => bird.activity is :stranded)
       and (every row in result.marshes {
-        row.birds.stranded == birds.count(bird => bird.activity is :stranded and bird.marsh == row.id)
+        row.birds.stranded
+          == birds.count(bird => bird.activity is :stranded and bird.marsh == row.id)
       })
       and every row in result.species {
-        row.birds.stranded == birds.count(bird => bird.activity is :stranded and Int(bird.species) == Int(row.species))
+        row.birds.stranded == birds.count(
+          bird => bird.activity is :stranded and Int(bird.species) == Int(row.species)
+        )
       }
   }
 
