@@ -5,6 +5,7 @@ import ./rules/drought { Drought }
 import ./rules/flyway { Flyway }
 import ./rules/larder { capacity }
 import ./rules/marsh { Marsh, MarshId }
+import ./rules/routes { has_route }
 import ./rules/species { Species }
 import ./world { World, are_dependents }
 
@@ -52,6 +53,21 @@ pub fn Report.of(world: World) -> Report {
     row.id == at
       and row.marsh == result.flyway.marshes[at]
       and are_dependents(row.dependents, row.id, world.migration.flyway)
+  }
+
+  // Each species has a row, which only lacks a time if the species has no route.
+  claim result.species.size == Species.all.size
+  claim every at, row in result.species {
+    (grounds, heading) = (result.flyway.grounds(row.species), result.date.heading)
+    Int(row.species) == at
+      and if row.trip_hours is none {
+        not has_route(
+          world.migration.flyway.marshes,
+          row.species,
+          grounds.start(heading),
+          grounds.goal(heading),
+        )
+      }
   }
 
   // Once the hour's count has been taken, each figure for stranded birds is exact.
