@@ -71,3 +71,19 @@ test "the rain leaves a marsh that a visitor refilled and drained again, even wi
   world.advance(8 * 24)
   expect not world.migration.flyway.marshes[platte].is_wet()
 }
+
+test "birds that are cut off while they queue are counted as stranded within the hour" {
+  set_time_limit(2m)
+  var world = World()
+  platte = Wetland.platte.id()
+
+  // Thousands of soras are queuing at the Platte, and these are their only ways on.
+  world.apply(:drain(Wetland.salt_plains.id()))
+  world.apply(:drain(Wetland.playas.id()))
+  stuck = world.migration.birds.count(
+    bird => bird.species == :sora and bird.marsh == platte and bird.activity is not :flying(_)
+  )
+
+  world.advance(1)
+  expect stuck > 3000 and world.census.by_marsh[platte].stranded == stuck
+}
