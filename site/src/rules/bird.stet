@@ -105,12 +105,14 @@ pub fn Bird.stop_over(
     @marsh == old @marsh
   }
 
-  // Unless it's still waiting for its turn, a bird is stranded just when it can't go on.
+  // A bird is stranded just when it can't go on. One that's waiting for its turn has yet to try a
+  // hop, and so only knows that if there's none.
   spec is_waiting = old @activity is :queuing(held) and not old queue.has_called(held)
-  claim (@activity is :stranded) == (is_stuck(old self, way, marshes) and not is_waiting)
+  claim (@activity is :stranded)
+    == if is_waiting { way == :blocked } else { is_stuck(old self, way, marshes) }
 
   // It only eats where there's water, and only once its ticket has been called.
-  claim if is_waiting { self == old self }
+  claim if is_waiting and way != :blocked { self == old self }
   claim if @activity is :feeding { old @activity is :feeding | :queuing(_) }
   claim if @fat > old @fat { @activity is :feeding and marshes[@marsh].status != :drained }
 

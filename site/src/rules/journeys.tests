@@ -1,7 +1,7 @@
 // Whole journeys on generated maps, against a model that knows nothing of signposts or times.
 import ./bird { Bird }
 import ./flyway { Flyway }
-import ./marsh { MarshId, Spot }
+import ./marsh { MarshId, Places, Spot }
 import ./migration { Migration }
 import ./samples { flyway_of }
 import ./species { Species }
@@ -35,14 +35,20 @@ fn goal_for(bird: Bird) -> MarshId {
 // Each marsh is some rows south of the last. The grid is coarse, so that distances often tie.
 data Plot { column: Int where 0 <= it <= 4, rows: Int where 1 <= it <= 3, is_drained: Bool }
 
-fn lay_out(plots: [Plot]) -> Flyway {
+fn lay_out(plots: [Plot], places: Places = 10) -> Flyway {
   var spots = List<Spot>(), y = 0
   for plot in plots {
     y += plot.rows * 250
     spots.push(Spot { x: plot.column * 250, y })
   }
 
-  flyway_of(spots)
+  flyway_of(spots, places: places)
+}
+
+fn drain(edit migration: Migration, plots: [Plot]) {
+  for id in 1..marsh_count - 1 {
+    if plots[id].is_drained { migration.apply(:drain(id)) }
+  }
 }
 
 // Returns each bird as it was when it first came to rest or was stranded.
@@ -78,14 +84,30 @@ test "every bird reaches its goal, or is stranded as near to it as it can get" (
   set_time_limit(5m)
   var migration = Migration(lay_out(plots), 40)
   for _ in 0..150 + 3 * Int(delay) { migration.pass_hour() }
-  for id in 1..marsh_count - 1 {
-    if plots[id].is_drained { migration.apply(:drain(id)) }
-  }
-
+  drain(edit migration, plots)
   expect_fair_ends(migration)
   for species in Species.all {
     is_linked = reachable(0, species, migration.flyway).has(marsh_count - 1)
     expect (migration.trip_hours(species) is not none) == is_linked
+  }
+}
+
+test "a bird that can get no nearer is stranded within the hour, however long the queues are" (
+  plots: [Plot; marsh_count],
+  delay: u8,
+) {
+  set_time_limit(5m)
+  var migration = Migration(lay_out(plots, places: 1), 40)
+  for _ in 0..150 + Int(delay) { migration.pass_hour() }
+  drain(edit migration, plots)
+  before = copy migration.birds
+  migration.pass_hour()
+  for number, bird in before {
+    if bird.activity is :flying(_) or bird.marsh == goal_for(bird) { continue }
+    if migration.flyway.marshes[bird.marsh].is_wet()
+        and fair_ends(bird, migration.flyway) == [bird.marsh] {
+      expect migration.birds[number].activity == :stranded
+    }
   }
 }
 

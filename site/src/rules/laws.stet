@@ -83,13 +83,13 @@ spec fn is_stranded_only_if_stuck(bird: Bird, flyway: Flyway) -> Bool {
 }
 
 // A bird that has stopped short of its goal, and has no hop that it could make, is stranded within
-// the hour. At a wet marsh, it may first have to wait for its turn in the queue.
+// the hour.
 spec fn is_stranded_if_stuck(before: Bird, after: Bird, flyway: Flyway) -> Bool {
   if before.activity is :flying(_) or before.marsh == goal_of(before, flyway) { return true }
   if flyway.marshes[before.marsh].status == :drained {
     if is_too_lean_for_water(before, flyway) { after.activity is :stranded }
   } else if is_marooned(before, flyway) {
-    after.activity is :stranded or (before.activity is :queuing(_) and after == before)
+    after.activity is :stranded
   }
 }
 
