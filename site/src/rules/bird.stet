@@ -117,7 +117,15 @@ pub fn Bird.stop_over(
   claim if @fat > old @fat { @activity is :feeding and marshes[@marsh].status != :drained }
 
   if @activity is :queuing(ticket) {
-    if not queue.has_called(ticket) { return }
+    if not queue.has_called(ticket) {
+      if way == :blocked {
+        queue.give_up(ticket)
+        @activity = :stranded
+      }
+
+      return
+    }
+
     @activity = :feeding
   }
 

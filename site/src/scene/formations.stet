@@ -9,7 +9,7 @@ import ./pools { Pool }
 pub type Pose = resting | queuing | feeding | flying | stranded
 
 // What the GPU is told of a bird each hour. `place` is the kilometers that it has flown, or the
-// number of birds ahead of it in the queue.
+// number of tickets ahead of its own in the queue.
 pub data Sighting { species: Species, pose: Pose, marsh: u8, from: u8, place: F32 }
 
 pub fn Sighting.of(bird: Bird, migration: Migration) -> Sighting {
