@@ -87,3 +87,21 @@ test "birds that are cut off while they queue are counted as stranded within the
   world.advance(1)
   expect stuck > 3000 and world.census.by_marsh[platte].stranded == stuck
 }
+
+test "soras with the fat to reach the Platte don't turn back when Devils Lake is drained" {
+  set_time_limit(2m)
+  var world = World()
+  (devils_lake, platte) = (Wetland.devils_lake.id(), Wetland.platte.id())
+  world.apply(:drain(devils_lake))
+  needed = Species.sora.fat_for(world.migration.flyway.km_between(devils_lake, platte))
+  before = copy world.migration.birds
+  world.advance(1)
+
+  var bound_for = List<MarshId>()
+  for number, bird in before {
+    if bird.species != :sora or bird.marsh != devils_lake or bird.activity != :feeding { continue }
+    if bird.fat >= needed { bound_for.push(world.migration.birds[number].marsh) }
+  }
+
+  expect bound_for.size > 50 and bound_for.count(id => id != platte) == 0
+}
