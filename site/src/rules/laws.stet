@@ -13,6 +13,7 @@ pub spec fn is_lawful_hour(before: Bird, after: Bird, flyway: Flyway) -> Bool {
     and is_fair_move(before, after)
     and pays_its_way(before, after)
     and heads_for_water(before, after, flyway)
+    and escapes_to_a_route(before, after, flyway)
     and queues_to_eat(before, after, flyway)
     and keeps_its_heading(before, after)
     and is_stranded_only_if_stuck(after, flyway)
@@ -61,6 +62,21 @@ spec fn pays_its_way(before: Bird, after: Bird) -> Bool {
 spec fn heads_for_water(before: Bird, after: Bird, flyway: Flyway) -> Bool {
   if before.activity is not :flying(_) and after.activity is :flying(_) {
     after.marsh != before.marsh and flyway.marshes[after.marsh].status != :drained
+  }
+}
+
+// If a bird on a dry bed has the fat to reach a marsh that has a route to its goal, it takes off
+// for such a marsh, and not for a dead end.
+spec fn escapes_to_a_route(before: Bird, after: Bird, flyway: Flyway) -> Bool {
+  (here, goal) = (flyway.marshes[before.marsh], goal_of(before, flyway))
+  if before.activity is :flying(_) or here.status != :drained { return true }
+  every id: MarshId {
+    if id < flyway.marshes.size
+        and flyway.marshes[id].status != :drained
+        and before.fat >= distance(here.spot, flyway.marshes[id].spot) * before.species.burn
+        and has_route(flyway.marshes, before.species, id, goal) {
+      after.activity is :flying(_) and has_route(flyway.marshes, before.species, after.marsh, goal)
+    }
   }
 }
 
