@@ -69,11 +69,21 @@ pub fn Bird.fly(edit self) {
   }
 }
 
-// Where a bird on the ground should go next.
-pub type Way = arrived | hop(MarshId) | blocked
+// Where a bird on the ground should go next. It can't refuel on a dry bed, so it escapes to
+// `onward` if it already has the fat, and otherwise to `nearest`.
+pub type Way = arrived | hop(MarshId) | escape(onward: MarshId, nearest: MarshId) | blocked
 
 spec fn is_stuck(bird: Bird, way: Way, marshes: [Marsh]) -> Bool {
-  :hop(to) = way else return way == :blocked
+  match way {
+    :arrived => false
+    :blocked => true
+    :hop(to) => is_too_far(bird, to, marshes)
+    :escape(onward, nearest) =>
+      is_too_far(bird, onward, marshes) and is_too_far(bird, nearest, marshes)
+  }
+}
+
+spec fn is_too_far(bird: Bird, to: MarshId, marshes: [Marsh]) -> Bool {
   here = marshes[bird.marsh]
   km = distance(here.spot, marshes[to].spot)
   km > bird.species.range or (here.status == :drained and bird.fat < km * bird.species.burn)
@@ -90,6 +100,9 @@ pub fn Bird.stop_over(
   proved require @activity is not :flying(_)
   require @marsh < marshes.size
   require if way is :hop(next) { next < marshes.size }
+  require if way is :escape(first, second) {
+    max(first, second) < marshes.size and marshes[@marsh].status == :drained
+  }
 
   // Food eaten equals fat gained, exactly.
   claim @fat - old @fat == old larder.food - larder.food
@@ -134,6 +147,10 @@ pub fn Bird.stop_over(
     :arrived => @activity = :resting
     :blocked => @activity = :stranded
     :hop(to) => @prepare_hop(to, marshes, edit larder, edit queue)
+    :escape(onward, nearest) => {
+      needed = @species.fat_for(distance(marshes[@marsh].spot, marshes[onward].spot))
+      @prepare_hop(if @fat >= needed { onward } else { nearest }, marshes, edit larder, edit queue)
+    }
   }
 
   if was_feeding and @activity is not :feeding { queue.leave() }

@@ -184,6 +184,62 @@ fn Chart.next_stop(self, hours: [Int?], from: MarshId) -> MarshId {
   panic("a marsh that has a time always has a next stop")
 }
 
+// A marsh has a time just when it has a route.
+pub spec fn Chart.times_every_route(self, hours: [Int?], goal: MarshId) -> Bool {
+  hours.size == @marshes.size and every from: MarshId {
+    if from < hours.size {
+      (hours[from] is not none) == has_route(@marshes, @species, from, goal)
+    }
+  }
+}
+
+pub proof fn times_match_routes(chart: Chart, hours: [Int?], goal: MarshId) {
+  require goal < hours.size and chart.is_founded(hours, goal)
+  require every to in 0..hours.size {
+    every from in 0..hours.size { chart.is_no_shortcut(hours, from, to) }
+  }
+
+  claim chart.times_every_route(hours, goal)
+
+  prove every start in 0..hours.size {
+    (hours[start] is not none) == has_route(chart.marshes, chart.species, start, goal)
+  } by {
+    if hours[start] is none {
+      no_time_means_no_route(chart, hours, start, goal)
+    } else {
+      the_times_lead_to_the_goal(chart, hours, start, goal)
+    }
+  }
+}
+
+spec fn Chart.stop_after(self, hours: [Int?], from: MarshId) -> MarshId {
+  range_list(0, hours.size).first_where(to => @leads_on(hours, from, to)) else from
+}
+
+// Where the times lead from this marsh.
+spec fn Chart.walk(self, hours: [Int?], from: MarshId) -> [MarshId] {
+  require from < hours.size and hours.size == @marshes.size
+  decreases max(hours[from] else 0, 0)
+
+  next = @stop_after(hours, from)
+  is_nearer = 0 <= (hours[next] else 0) < (hours[from] else 0)
+  if is_nearer { [from] + @walk(hours, next) } else { [from] }
+}
+
+// Each stop has less time to go than the last, so the walk ends, and no marsh comes twice.
+proof fn the_times_lead_to_the_goal(chart: Chart, hours: [Int?], from: MarshId, goal: MarshId) {
+  require max(from, goal) < hours.size and chart.is_founded(hours, goal) and hours[from] is not none
+  claim is_route(chart.walk(hours, from), chart.marshes, chart.species, from, goal)
+  claim chart.walk(hours, from).size <= hours.count(time => (time else 0) <= (hours[from] else 0))
+  decreases hours[from] else 0
+
+  if from != goal {
+    next = chart.stop_after(hours, from)
+    prove next < hours.size and chart.leads_on(hours, from, next)
+    the_times_lead_to_the_goal(chart, hours, next, goal)
+  }
+}
+
 pub proof fn no_time_means_no_route(chart: Chart, hours: [Int?], start: MarshId, goal: MarshId) {
   require hours.size == chart.marshes.size and start < hours.size and goal < hours.size
   require hours[goal] is not none

@@ -1,7 +1,7 @@
 // Turns a species' routes into advice at each marsh, for birds that can't reach their goal too.
 import ./bird { Way }
 import ./marsh { Marsh, MarshId, distance }
-import ./routes { Chart, has_route, no_time_means_no_route }
+import ./routes { Chart, has_route, times_match_routes }
 import ./species { Species }
 
 // Birds spread over the few quickest ways on, unless one is slower by this many hours.
@@ -33,25 +33,39 @@ pub spec fn is_true_way(
   if from == goal { return way == :arrived }
   match way {
     :arrived => false
-    :blocked => if here.status == :drained {
-      every other in marshes { other.status == :drained }
-    } else {
-      not has_route(marshes, species, from, goal)
-    }
-    :hop(to) => to < marshes.size
+    :blocked => here.status != :drained and not has_route(marshes, species, from, goal)
+    :hop(to) => here.status != :drained
       and to != from
-      and marshes[to].status != :drained
-      and if here.status == :drained {
-        is_nearest_water(to, from, marshes)
-      } else {
-        distance(here.spot, marshes[to].spot) <= species.range
-      }
+      and is_water(to, marshes)
+      and distance(here.spot, marshes[to].spot) <= species.range
+    :escape(onward, nearest) => here.status == :drained
+      and is_nearest_water(nearest, from, marshes)
+      and is_nearest_on_a_route(onward, from, marshes, species, goal)
+  }
+}
+
+spec fn is_water(id: MarshId, marshes: [Marsh]) -> Bool {
+  id < marshes.size and marshes[id].status != :drained
+}
+
+spec fn is_nearest_on_a_route(
+  id: MarshId,
+  center: MarshId,
+  marshes: [Marsh],
+  species: Species,
+  goal: MarshId,
+) -> Bool {
+  spot = marshes[center].spot
+  is_water(id, marshes) and has_route(marshes, species, id, goal) and every other: MarshId {
+    if is_water(other, marshes) and has_route(marshes, species, other, goal) {
+      distance(spot, marshes[id].spot) <= distance(spot, marshes[other].spot)
+    }
   }
 }
 
 spec fn is_nearest_water(id: MarshId, center: MarshId, marshes: [Marsh]) -> Bool {
   spot = marshes[center].spot
-  every other in marshes {
+  is_water(id, marshes) and every other in marshes {
     other.status == :drained or distance(spot, marshes[id].spot) <= distance(spot, other.spot)
   }
 }
@@ -77,8 +91,10 @@ pub fn signposts_to(goal: MarshId, chart: Chart) -> List<Signpost> {
     }
   }
 
-  hours = hours_to_journeys_end(goal, chart)
-  List.filled_by(chart.marshes.size, from => signpost_at(from, goal, hours, chart))
+  direct = chart.hours_to(goal)
+  proof times_match_routes(chart, direct, goal)
+  hours = hours_to_journeys_end(goal, direct, chart)
+  List.filled_by(chart.marshes.size, from => signpost_at(from, goal, direct, hours, chart))
 }
 
 // Wherever there's a route to the goal, some hop meets the time that's given.
@@ -90,32 +106,39 @@ spec fn covers_routes(hours: [Int?], goal: MarshId, chart: Chart) -> Bool {
   }
 }
 
-fn signpost_at(from: MarshId, goal: MarshId, hours: [Int?], chart: Chart) -> Signpost {
+// `direct` has the hours to the goal, and `hours` those to wherever the journey has to end.
+fn signpost_at(
+  from: MarshId,
+  goal: MarshId,
+  direct: [Int?],
+  hours: [Int?],
+  chart: Chart,
+) -> Signpost {
   proved require from < hours.size and covers_routes(hours, goal, chart)
+  proved require chart.times_every_route(direct, goal)
   claim every way in result.ways { is_true_way(way, chart.marshes, chart.species, from, goal) }
   claim if from != goal and any to in 0..hours.size { chart.leads_on(hours, from, to) } {
     every way in result.ways { is_good_hop(way, from, hours, chart) }
   }
 
   if from == goal { return Signpost { ways: [:arrived] } }
-  ways = if chart.marshes[from].is_wet() {
-    ways_onward(from, hours, chart)
-  } else {
-    way_to_water(from, chart)
+  if not chart.marshes[from].is_wet() {
+    return Signpost { ways: [way_to_water(from, goal, direct, chart)] }
   }
 
+  ways = ways_onward(from, hours, chart)
   Signpost { ways: if ways.is_empty() { [:blocked] } else { ways } }
 }
 
 // Birds that are cut off from their goal still get as near to it as they can, and so pile up at the
 // edge of the gap. Their times are counted back from there.
-fn hours_to_journeys_end(goal: MarshId, chart: Chart) -> List<Int?> {
+fn hours_to_journeys_end(goal: MarshId, direct: [Int?], chart: Chart) -> List<Int?> {
   proved require goal < chart.marshes.size
+  proved require chart.is_founded(direct, goal) and chart.times_every_route(direct, goal)
   claim covers_routes(result, goal, chart)
-  claim keeps_times(chart.hours_to(goal), result)
+  claim keeps_times(direct, result)
 
-  var hours = chart.hours_to(goal)
-  spec direct = hours
+  var hours: List<Int?> = copy direct
   for edge in wet_marshes_around(goal, chart) {
     invariant keeps_times(direct, hours)
 
@@ -123,12 +146,6 @@ fn hours_to_journeys_end(goal: MarshId, chart: Chart) -> List<Int?> {
     for id, time in chart.hours_to(edge) {
       if hours[id] is none { hours[id] = time }
     }
-  }
-
-  prove every from in 0..hours.size {
-    if has_route(chart.marshes, chart.species, from, goal) { direct[from] is not none }
-  } by {
-    no_time_means_no_route(chart, direct, from, goal)
   }
 
   hours
@@ -192,22 +209,17 @@ fn ways_onward(from: MarshId, hours: [Int?], chart: Chart) -> List<Way> {
   ways
 }
 
-// With nothing to eat, a bird's best chance is the nearest water, in whatever direction.
-fn way_to_water(from: MarshId, chart: Chart) -> List<Way> {
-  proved require from < chart.marshes.size
-  claim every way in result {
-    way is :hop(to)
-      and to < chart.marshes.size
-      and chart.marshes[to].status != :drained
-      and is_nearest_water(to, from, chart.marshes)
-  }
+// With nothing to eat, a bird's best chance is the nearest marsh that has a route, and failing that
+// the nearest water, in whatever direction.
+fn way_to_water(from: MarshId, goal: MarshId, direct: [Int?], chart: Chart) -> Way {
+  proved require from < chart.marshes.size and chart.times_every_route(direct, goal)
+  claim result is :escape(first, second)
+    and is_nearest_on_a_route(first, from, chart.marshes, chart.species, goal)
+    and is_nearest_water(second, from, chart.marshes)
 
-  claim if result.is_empty() {
-    every marsh in chart.marshes { marsh.status == :drained }
-  }
-
-  nearest = wet_marshes_around(from, chart).first() else return []
-  [:hop(nearest)]
+  waters = wet_marshes_around(from, chart)
+  onward = waters.first_where(id => direct[id] is not none) else panic("a goal always has water")
+  :escape(onward, waters[0])
 }
 
 // The nearest comes first.

@@ -22,7 +22,13 @@ test "birds that are cut off go as far as the edge of the gap" {
 test "birds on a drained marsh make for the nearest water, even if it's behind them" {
   var flyway = chain([0, 250, 800])
   flyway.apply(:drain(1))
-  expect first_choices(flyway) == [:hop(2), :hop(0), :arrived]
+  expect first_choices(flyway) == [:hop(2), :escape(0, 0), :arrived]
+}
+
+test "if the nearest water is a dead end, it's only for birds that can't get past the gap" {
+  var flyway = chain([0, 250, 900, 1500])
+  flyway.apply(:drain(1))
+  expect first_choices(flyway) == [:blocked, :escape(2, 0), :hop(3), :arrived]
 }
 
 test "a flock divides between two good ways, and more take the quicker" {
