@@ -24,6 +24,10 @@ pub type World {
 }
   // The marks are always for the map as it is now, whoever or whatever has changed it.
   claim are_essentials(@essentials, @migration.flyway)
+  // A drought is over once its marsh has water, so draining a wet marsh is never its doing.
+  claim if @drought.weather is :parched(id) {
+    id < @migration.flyway.marshes.size and @migration.flyway.marshes[id].status == :drained
+  }
   // The census is of the birds as they are, unless they've moved since.
   claim if @counted_at == @migration.hours {
     @census.is_of(@migration.birds)
@@ -62,6 +66,7 @@ fn essentials_of(flyway: Flyway) -> List<List<MarshId>> {
 pub fn World.advance(edit self, hours: F64) -> ignorable Bool {
   claim @migration.birds.size == old @migration.birds.size
   claim spares_protected(old @migration.flyway.marshes, @migration.flyway.marshes)
+  claim is_fair_weather(old self, self)
 
   // The count only lags while the world is running, by one hour, and only until half past.
   claim if hours == 0.0 or @part_hour >= 0.5 { @counted_at == @migration.hours }
@@ -71,6 +76,8 @@ pub fn World.advance(edit self, hours: F64) -> ignorable Bool {
 
   @part_hour += hours
   while @part_hour >= 1.0 {
+    invariant is_fair_weather(old self, self)
+
     @part_hour -= 1.0
     @migration.pass_hour()
     @pass_weather()
@@ -90,11 +97,34 @@ spec fn spares_protected(before: [Marsh], after: [Marsh]) -> Bool {
   }
 }
 
-fn World.pass_weather(edit self) {
-  change = (if @has_droughts { @drought.pass_hour(@migration) } else { @drought.end() }) else return
-  @apply(change) catch _ {
-    panic("the weather only makes changes that the flyway allows")
+// The rain never undoes a visitor's draining, and nothing dries while droughts are turned off.
+spec fn is_fair_weather(before: World, after: World) -> Bool {
+  every id: MarshId {
+    (if before.is_drained_by_hand(id) { after.is_drained_by_hand(id) })
+      and if after.is_dry(id) { before.has_droughts or before.is_dry(id) }
   }
+}
+
+spec fn World.is_dry(self, id: MarshId) -> Bool {
+  id < @migration.flyway.marshes.size and @migration.flyway.marshes[id].status == :drained
+}
+
+spec fn World.is_drained_by_hand(self, id: MarshId) -> Bool {
+  @is_dry(id) and @drought.weather != :parched(id)
+}
+
+fn World.pass_weather(edit self) {
+  claim is_fair_weather(old self, self)
+
+  var drought = @drought
+  due = if @has_droughts { drought.pass_hour(@migration) } else { drought.end() }
+  if due is some(change) {
+    @apply(change) catch _ {
+      panic("the weather only makes changes that the flyway allows")
+    }
+  }
+
+  @drought = drought
 }
 
 pub fn World.apply(edit self, change: Change) {
@@ -105,6 +135,8 @@ pub fn World.apply(edit self, change: Change) {
   } else {
     is_changed_by(change, old @migration.flyway.marshes, @migration.flyway.marshes)
   }
+
+  claim @drought == old @drought or @drought == Drought {}
 
   @migration.apply(change)
   @essentials = essentials_of(@migration.flyway)
