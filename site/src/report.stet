@@ -55,19 +55,12 @@ pub fn Report.of(world: World) -> Report {
       and are_dependents(row.dependents, row.id, world.migration.flyway)
   }
 
-  // Each species has a row, which only lacks a time if the species has no route.
+  // Each species has a row, which has a time just when the species has a route.
   claim result.species.size == Species.all.size
   claim every at, row in result.species {
     (grounds, heading) = (result.flyway.grounds(row.species), result.date.heading)
     Int(row.species) == at
-      and if row.trip_hours is none {
-        not has_route(
-          world.migration.flyway.marshes,
-          row.species,
-          grounds.start(heading),
-          grounds.goal(heading),
-        )
-      }
+      and (row.trip_hours is not none) == has_route(world.migration.flyway.marshes, row.species, grounds.start(heading), grounds.goal(heading))
   }
 
   // Once the hour's count has been taken, each figure for stranded birds is exact.
@@ -107,5 +100,9 @@ pub fn Report.of(world: World) -> Report {
 }
 
 pub fn Report.cut_off(self) -> List<Species> {
+  claim every kind: Species {
+    result.has(kind) == any row in @species { row.species == kind and row.trip_hours is none }
+  }
+
   @species.filter(row => row.trip_hours is none).map(row => row.species)
 }

@@ -6,7 +6,7 @@ import ./larder { Larder }
 import ./laws { goal_of, is_lawful_hour }
 import ./marsh { Marsh, MarshId, distance }
 import ./queue { Queue }
-import ./routes { Chart, Stop, has_route, no_time_means_no_route }
+import ./routes { Chart, Stop, has_route, times_match_routes }
 import ./signposts { Signpost, Whim, are_true, is_true_way, signposts_to, whims }
 import ./species { Species }
 
@@ -205,17 +205,16 @@ pub fn Migration.stops(self) -> List<Stop> { stops_of(@flyway, @larders, @queues
 
 // How long this season's journey would take a bird that set off now, or none if it has no route.
 pub fn Migration.trip_hours(self, species: Species) -> Int? {
-  // The page never says "No route" of a species that has one.
+  // The page says "No route" just when the species has none.
   spec ends = @flyway.grounds(species)
   spec season = @date().heading
-  claim if result is none {
-    not has_route(@flyway.marshes, species, ends.start(season), ends.goal(season))
-  }
+  claim (result is not none)
+    == has_route(@flyway.marshes, species, ends.start(season), ends.goal(season))
 
   (grounds, heading, stops) = (@flyway.grounds(species), @date().heading, @stops())
   chart = Chart { species, marshes: @flyway.marshes, stops }
   hours = chart.hours_to(grounds.goal(heading))
-  proof no_time_means_no_route(chart, hours, grounds.start(heading), grounds.goal(heading))
+  proof times_match_routes(chart, hours, grounds.goal(heading))
   hours[grounds.start(heading)]
 }
 

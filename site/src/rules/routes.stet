@@ -240,7 +240,7 @@ proof fn the_times_lead_to_the_goal(chart: Chart, hours: [Int?], from: MarshId, 
   }
 }
 
-pub proof fn no_time_means_no_route(chart: Chart, hours: [Int?], start: MarshId, goal: MarshId) {
+proof fn no_time_means_no_route(chart: Chart, hours: [Int?], start: MarshId, goal: MarshId) {
   require hours.size == chart.marshes.size and start < hours.size and goal < hours.size
   require hours[goal] is not none
   require every to in 0..hours.size {
