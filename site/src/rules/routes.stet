@@ -82,7 +82,7 @@ pub fn Chart.hours_to(self, goal: MarshId) -> List<Int?> {
 
     next = nearest_fresh(hours, is_fresh) else return hours
     is_fresh[next] = false
-    rest = hours[next] else continue
+    rest = fresh_time(hours, next)
     for neighbor in 0..count {
       invariant @is_founded(hours, goal) and is_fresh.size == count and hours[next] == rest
       invariant every to in 0..count {
@@ -100,6 +100,10 @@ pub fn Chart.hours_to(self, goal: MarshId) -> List<Int?> {
   }
 }
 
+fn fresh_time(hours: [Int?], id: Size) -> Int {
+  hours[id] else panic("a marsh only becomes fresh by being given a time")
+}
+
 // Taking the nearest first means that no marsh is taken twice.
 fn nearest_fresh(hours: [Int?], is_fresh: [Bool]) -> Size? {
   claim if result is some(id) {
@@ -111,7 +115,7 @@ fn nearest_fresh(hours: [Int?], is_fresh: [Bool]) -> Size? {
   var nearest: Size? = none
   for id, flag in is_fresh {
     if not flag { continue }
-    if nearest is some(other) and (hours[other] else 0) <= (hours[id] else 0) { continue }
+    if nearest is some(other) and fresh_time(hours, other) <= fresh_time(hours, id) { continue }
     nearest = id
   }
 
