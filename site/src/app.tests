@@ -5,7 +5,7 @@ import ./atlas/geography { point_of, project }
 import ./atlas/wetlands { Wetland, starting_flyway }
 import ./scene/lens { Lens }
 import ./scene/pools { radius_of }
-import ./visits { hover, open_exhibit, place_of, touch }
+import ./visits { hover, numbers_in, open_exhibit, place_of, touch }
 
 with test_tabs
 
@@ -181,4 +181,26 @@ test "stranded birds aren't hidden by another species' queue at the same marsh" 
   tab.set_gpu_drawing(true)
   wait(500ms)
   expect colors_around(tab, :cauto, 100).count(is_red) >= 9
+}
+
+test "birds that are counted as stranded in a pause are red, even just after the hour" {
+  set_time_limit(10m)
+  tab = open_exhibit(has_gpu: true)
+  tab.set_gpu_drawing(false)
+  tab.click("Pause")
+  touch(tab, place_of(:platte))
+
+  // The world goes on a frame at a time, which is about eight of its minutes.
+  tab.set_frame_rate(50)
+  wait(250ms)
+  while numbers_in(tab, ".counts dd")[4] == 0 {
+    for _ in 0..2 {
+      tab.click("Pause")
+      wait(20ms)
+    }
+  }
+
+  tab.set_gpu_drawing(true)
+  wait(40ms)
+  expect colors_around(tab, :platte, 130).count(is_red) >= 6
 }
