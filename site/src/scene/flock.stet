@@ -58,6 +58,16 @@ fn sightings_of(world: World) -> gpu.Buffer<Sighting> {
   gpu.Buffer.of(world.migration.birds.map(bird => Sighting.of(bird, world.migration)))
 }
 
+fn Flock.catch_up(edit self, world: World) {
+  // Once an hour's birds have been counted, they're the ones that are drawn.
+  claim if world.counted_at == world.migration.hours { @seen_at == world.migration.hours }
+
+  // New sightings wait until a quarter past, since the frame that's on the hour is busy enough.
+  if world.hours() >= F64(@seen_at) + 1.25 {
+    (@sightings, @seen_at) = (sightings_of(world), world.migration.hours)
+  }
+}
+
 // `hours` is how long it's been since the last frame, in the world's time. While a species is
 // followed the others are dimmed, but never a bird that's stranded.
 pub fn Flock.follow(
@@ -67,11 +77,7 @@ pub fn Flock.follow(
   hours: F32,
   followed: Species?,
 ) {
-  // New sightings wait until a quarter past, since the frame that's on the hour is busy enough.
-  if world.hours() >= F64(@seen_at) + 1.25 {
-    (@sightings, @seen_at) = (sightings_of(world), world.migration.hours)
-  }
-
+  @catch_up(world)
   clock = Clock { hour: u16.wrap(@seen_at), part_hour: F32(world.hours() - F64(@seen_at)) }
   is_placed = replace(edit @is_placed, true)
   pull = 1 - exp(hours * -0.9)
