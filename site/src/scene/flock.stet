@@ -63,7 +63,9 @@ fn Flock.catch_up(edit self, world: World) {
   claim if world.counted_at == world.migration.hours { @seen_at == world.migration.hours }
 
   // New sightings wait until a quarter past, since the frame that's on the hour is busy enough.
-  if world.hours() >= F64(@seen_at) + 1.25 {
+  // In a pause that never comes, but the count does.
+  is_behind_count = @seen_at != world.counted_at and world.counted_at == world.migration.hours
+  if is_behind_count or world.hours() >= F64(@seen_at) + 1.25 {
     (@sightings, @seen_at) = (sightings_of(world), world.migration.hours)
   }
 }
