@@ -204,3 +204,17 @@ test "birds that are counted as stranded in a pause are red, even just after the
   wait(40ms)
   expect colors_around(tab, :platte, 130).count(is_red) >= 6
 }
+
+test "land that's too close to a marsh to dig isn't hatched" {
+  set_time_limit(10m)
+  tab = open_exhibit(has_gpu: true)
+  tab.click("Pause")
+  touch(tab, place_of(:tamiahua))
+  (site, too_close) =
+    (place_of(:tehuantepec) - vec2(350, 100), place_of(:tehuantepec) - vec2(140, 80))
+  (plain_site, plain_close) = (color_at(tab, site), color_at(tab, too_close))
+  tab.click("Add")
+  wait(250ms)
+  expect color_at(tab, site).r > plain_site.r + 15
+  expect color_at(tab, too_close).r < plain_close.r + 5
+}
