@@ -59,3 +59,14 @@ fn linked_to(end: MarshId, chart: Chart) -> List<Vec2> {
 
   points
 }
+
+// This is negative where one new marsh would close a gap, if it's on land.
+pub fn km_beyond_sites(point: Vec2, near_side: [Vec2], far_side: [Vec2], range: F32) -> F32 {
+  max(km_to_nearest(near_side, point), km_to_nearest(far_side, point)) - range
+}
+
+fn km_to_nearest(others: [Vec2], point: Vec2) -> F32 {
+  var least: F32 = 1e9
+  for other in others { least = min(least, (other - point).length()) }
+  least
+}

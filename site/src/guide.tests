@@ -1,4 +1,10 @@
+import shading { direction }
+import ./atlas/geography { is_land }
+import ./atlas/wetlands { Wetland, starting_flyway }
+import ./rules/flyway { least_spacing }
+import ./rules/marsh { Spot, most_marshes }
 import ./rules/samples { chain }
+import ./tools { Tool, target_at }
 
 test "a guide has either a route, or the two sides of the gap" {
   migration = Migration(chain([0, 800, 1800]), 0)
@@ -7,4 +13,53 @@ test "a guide has either a route, or the two sides of the gap" {
   expect sora.route.is_empty() and sora.hops.size == 1
   expect sora.near_side.map(point => point.y) == [0, 800]
     and sora.far_side.map(point => point.y) == [1800]
+}
+
+fn Guide.is_hatched(self, point: Vec2) -> Bool {
+  km_beyond_sites(point, @near_side, @far_side, F32(@species.range)) < 0 and is_land(point)
+}
+
+// The first and last kilometer of each stretch of hatching along a line.
+fn Guide.hatched_edges(self, start: Vec2, step: Vec2) -> List<Vec2> {
+  var edges = List<Vec2>()
+  for km in 0..1000 {
+    (here, next) = (start + step * F32(km), start + step * F32(km + 1))
+    if @is_hatched(here) != @is_hatched(next) {
+      edges.push(if @is_hatched(here) { here } else { next })
+    }
+  }
+
+  edges
+}
+
+test "adding a marsh anywhere that's hatched closes the gap" (others: [Wetland; 3], bearing: u8) {
+  set_time_limit(2m)
+  stone = each(Wetland.devils_lake, Wetland.platte, Wetland.aransas, Wetland.tamiahua)
+  var migration = Migration(starting_flyway(), 0)
+  migration.apply(:drain(stone.id()))
+  for wetland in others {
+    if migration.flyway.marshes[wetland.id()].status == :open {
+      migration.apply(:drain(wetland.id()))
+    }
+  }
+
+  gap = point_of(migration.flyway.marshes[stone.id()].spot)
+  for point in Guide.of(:sora, migration).hatched_edges(gap, direction(F32(bearing))) {
+    var bridged = copy migration
+    target = target_at(point, least_spacing, bridged.flyway)
+    bridged.apply(Tool.add.change(target, bridged.flyway) else panic("nothing was added"))
+    expect bridged.trip_hours(:sora) is not none
+  }
+}
+
+test "a gap is hatched until the map has no room for another marsh" {
+  var migration = Migration(starting_flyway(), 0)
+  migration.apply(:drain(Wetland.platte.id()))
+  gap = point_of(migration.flyway.marshes[Wetland.platte.id()].spot)
+  for id in Wetland.all.size..most_marshes {
+    expect not Guide.of(:sora, migration).hatched_edges(gap, direction(0)).is_empty()
+    migration.apply(:dig(Spot { x: (most_marshes - id) * 200, y: 0 }, "Far off"))
+  }
+
+  expect Guide.of(:sora, migration).hatched_edges(gap, direction(0)).is_empty()
 }

@@ -2,7 +2,7 @@
 import gpu
 import graphics { RenderPass, Texture }
 import shading { Quad, Vec2, abs, fract, sin, smoothstep, transparent, white }
-import ../guide { Guide }
+import ../guide { Guide, km_beyond_sites }
 import ./flock { color_of }
 
 pub fn draw_hops(edit pass: RenderPass, guide: Guide, pixel_km: F32) {
@@ -62,7 +62,7 @@ pub fn draw_bridge_sites(
     // Only land has any alpha.
     if ground.sample(pixel.uv).a == 0 { return transparent }
     point = pixel.position_2d()
-    beyond = max(km_to_nearest(near.items(), point), km_to_nearest(far.items(), point)) - range
+    beyond = km_beyond_sites(point, near.items(), far.items(), range)
     stripes = smoothstep(0.2, 0.9, sin((point.x + point.y) / pixel_km * 0.7 - seconds * 3))
     color.with_alpha(
       if beyond < 0 {
@@ -72,12 +72,6 @@ pub fn draw_bridge_sites(
       }
     )
   })
-}
-
-fn km_to_nearest(others: [Vec2], point: Vec2) -> F32 {
-  var least: F32 = 1e9
-  for other in others { least = min(least, (other - point).length()) }
-  least
 }
 
 fn stroke(km_away: F32, reach: F32) -> F32 { smoothstep(reach, reach * 0.3, abs(km_away)) }
