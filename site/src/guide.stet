@@ -1,19 +1,22 @@
 // One species' view of the flyway, for drawing over the map.
 import shading { Vec2 }
 import ./atlas/geography { Segment, point_of }
-import ./rules/marsh { MarshId }
+import ./rules/flyway { least_spacing }
+import ./rules/marsh { MarshId, most_marshes }
 import ./rules/migration { Migration }
 import ./rules/routes { Chart }
 import ./rules/species { Species }
 
 // `hops` are all that it can make, and `route` is the quickest way this season. If there's none,
-// `near_side` and `far_side` have the marshes that are still linked to each end of the journey.
+// `near_side` and `far_side` have the marshes that are still linked to each end of the journey,
+// and `taken` has them all. Those are for bridging the gap, and so are empty if the map is full.
 pub data Guide {
   species: Species,
   hops: List<Segment>,
   route: List<Segment> = [],
   near_side: List<Vec2> = [],
   far_side: List<Vec2> = [],
+  taken: List<Vec2> = [],
 }
 
 pub fn Guide.of(species: Species, migration: Migration) -> Guide {
@@ -27,11 +30,13 @@ pub fn Guide.of(species: Species, migration: Migration) -> Guide {
       hops,
       route: List.filled_by(ids.size - 1, at => hop(chart, ids[at], ids[at + 1])),
     }
+    none if chart.marshes.size == most_marshes => Guide { species, hops }
     none => Guide {
       species,
       hops,
       near_side: linked_to(start, chart),
       far_side: linked_to(goal, chart),
+      taken: chart.marshes.map(marsh => point_of(marsh.spot)),
     }
   }
 }
@@ -61,8 +66,18 @@ fn linked_to(end: MarshId, chart: Chart) -> List<Vec2> {
 }
 
 // This is negative where one new marsh would close a gap, if it's on land.
-pub fn km_beyond_sites(point: Vec2, near_side: [Vec2], far_side: [Vec2], range: F32) -> F32 {
-  max(km_to_nearest(near_side, point), km_to_nearest(far_side, point)) - range
+pub fn km_beyond_sites(
+  point: Vec2,
+  near_side: [Vec2],
+  far_side: [Vec2],
+  taken: [Vec2],
+  range: F32,
+) -> F32 {
+  too_far = max(km_to_nearest(near_side, point), km_to_nearest(far_side, point)) - range
+  too_close = least_spacing - km_to_nearest(taken, point)
+
+  // A marsh is dug at a whole kilometer, which may be a little way from the point.
+  max(too_far, too_close) + 1
 }
 
 fn km_to_nearest(others: [Vec2], point: Vec2) -> F32 {

@@ -16,7 +16,7 @@ test "a guide has either a route, or the two sides of the gap" {
 }
 
 fn Guide.is_hatched(self, point: Vec2) -> Bool {
-  km_beyond_sites(point, @near_side, @far_side, F32(@species.range)) < 0 and is_land(point)
+  km_beyond_sites(point, @near_side, @far_side, @taken, F32(@species.range)) < 0 and is_land(point)
 }
 
 // The first and last kilometer of each stretch of hatching along a line.

@@ -47,7 +47,7 @@ pub fn draw_range(edit pass: RenderPass, guide: Guide, around: Vec2, pixel_km: F
   )
 }
 
-// Hatches the land that's in range of both sides of a gap, where one new marsh would close it.
+// Hatches free land that's in range of both sides of a gap, where one new marsh would close it.
 pub fn draw_bridge_sites(
   edit pass: RenderPass,
   guide: Guide,
@@ -57,12 +57,13 @@ pub fn draw_bridge_sites(
 ) {
   if guide.near_side.is_empty() { return }
   (near, far) = (gpu.Buffer.of(guide.near_side), gpu.Buffer.of(guide.far_side))
+  taken = gpu.Buffer.of(guide.taken)
   (color, range) = (color_of(guide.species), F32(guide.species.range))
   pass.fill_with_alpha(:alpha, pixel => {
     // Only land has any alpha.
     if ground.sample(pixel.uv).a == 0 { return transparent }
     point = pixel.position_2d()
-    beyond = km_beyond_sites(point, near.items(), far.items(), range)
+    beyond = km_beyond_sites(point, near.items(), far.items(), taken.items(), range)
     stripes = smoothstep(0.2, 0.9, sin((point.x + point.y) / pixel_km * 0.7 - seconds * 3))
     color.with_alpha(
       if beyond < 0 {
