@@ -218,3 +218,15 @@ test "land that's too close to a marsh to dig isn't hatched" {
   expect color_at(tab, site).r > plain_site.r + 15
   expect color_at(tab, too_close).r < plain_close.r + 5
 }
+
+test "a marsh can be dug on a cape" {
+  set_time_limit(10m)
+  tab = open_exhibit(has_gpu: true)
+  cape = vec2(11_165, 8795)
+  jungle = color_at(tab, cape)
+  expect jungle.g > jungle.b
+  tab.set_gpu_drawing(false)
+  tab.click("Add")
+  touch(tab, cape)
+  expect tab.count(css(".marker [aria-label='New Marsh 1']")) == 1
+}
