@@ -1,7 +1,8 @@
 // These tests run the shaders, and look at what they draw.
 import shading { Vec2, direction, vec2 }
 import test_tabs { BrowserTab, TestColor, css, wait }
-import ./atlas/geography { point_of, project }
+import extra/gestures { Motion }
+import ./atlas/geography { is_land, point_of, project }
 import ./atlas/wetlands { Wetland, starting_flyway }
 import ./scene/lens { Lens }
 import ./scene/pools { radius_of }
@@ -229,4 +230,31 @@ test "a marsh can be dug on a cape" {
   tab.click("Add")
   touch(tab, cape)
   expect tab.count(css(".marker [aria-label='New Marsh 1']")) == 1
+}
+
+test "the coast that's drawn is the one that digging goes by, to within 6 km" {
+  set_time_limit(10m)
+  tab = open_exhibit(has_gpu: true)
+
+  // This closes in on Venezuela, which has jungle to the south and no birds overhead.
+  var lens = Lens {}
+  for _ in 0..3 { tab.click("Zoom in") }
+  for _ in 0..4 {
+    tab.point_at(css("canvas"), 880.0, 600.0)
+    tab.pointer_down()
+    tab.point_at(css("canvas"), 200.0, 100.0)
+    tab.pointer_up()
+  }
+
+  lens.follow(Motion { x: 640.0, y: 400.0, scale: 8.0 })
+  lens.follow(Motion { x: 640.0, y: 400.0, dx: 4.0 * -680.0, dy: 4.0 * -500.0 })
+  wait(500ms)
+  for x in 10_900..11_400 by 50 {
+    var coast = vec2(F32(x), 9100)
+    while is_land(coast) { coast.y -= 1 }
+    (land, sea) = (lens.pixel_of(coast + vec2(0, 6)), lens.pixel_of(coast - vec2(0, 6)))
+    (green, blue) =
+      (tab.color_at(css("canvas"), land.0, land.1), tab.color_at(css("canvas"), sea.0, sea.1))
+    expect green.g > green.b and blue.b > blue.g
+  }
 }
