@@ -1,6 +1,6 @@
 // A rough map of the Americas.
 import math { tau }
-import shading { Vec2, cos, direction, sin, sqrt, vec2 }
+import shading { Vec2, cos, direction, noise, sin, sqrt, vec2 }
 import ../rules/marsh { Spot, map_km }
 
 // In these files, each paragraph is a name and then points, as degrees north and degrees west.
@@ -38,8 +38,29 @@ pub fn spot_at(point: Vec2) -> Spot {
   }
 }
 
+// The land goes on this far beyond a shore's line.
+pub const beach_km = 10
+
 // A point is on land if an odd number of shores lie straight above it, which allows for lakes too.
-pub fn is_land(point: Vec2) -> Bool { shores.count(shore => shore.is_above(point)) % 2 == 1 }
+// This goes by the coast as it's drawn.
+pub fn is_land(point: Vec2) -> Bool {
+  frayed = fray(point)
+  shores.count(shore => shore.is_above(frayed)) % 2 == 1 or shores.any(shore => shore.distance_to(frayed) < beach_km)
+}
+
+// Looking a little to one side frays the atlas's straight shores into bays and capes.
+pub fn fray(point: Vec2) -> Vec2 {
+  point + (vec2(rough(point / 110), rough(point / 110 + 40)) - 0.5) * 85
+}
+
+// Noise that has detail at several scales, from 0 to 1.
+pub fn rough(point: Vec2) -> F32 {
+  turned = point.rotate(direction(0.7))
+  noise(turned) * 0.52
+    + noise(point * 2.3) * 0.27
+    + noise(turned * 5.1) * 0.14
+    + noise(point * 11) * 0.07
+}
 
 pub fn Segment.is_above(self, point: Vec2) -> Bool {
   (@from.x <= point.x) != (@to.x <= point.x)

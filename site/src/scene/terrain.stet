@@ -2,7 +2,7 @@
 import shading {
   Rgb, Rgba, Vec2, abs, direction, exp, fract, noise, rgb, saturate, smoothstep, sqrt, vec2,
 }
-import ../atlas/geography { project }
+import ../atlas/geography { beach_km, fray, project, rough }
 import ./relief { Relief }
 
 const deep_sea = rgb(0.002, 0.005, 0.014)
@@ -22,9 +22,8 @@ const heart_of_desert = project(33, 110)
 
 // `pixel_km` is the width of a pixel. The alpha is how cold the land is, for the snow to go by.
 pub fn ground_color(relief: Relief, point: Vec2, pixel_km: F32) -> Rgba {
-  // Looking a little to one side frays the atlas's straight shores into bays and capes.
-  frayed = point + (vec2(rough(point / 110), rough(point / 110 + 40)) - 0.5) * 85
-  inland = relief.km_inland(frayed) + 10
+  frayed = fray(point)
+  inland = relief.km_inland(frayed) + beach_km
   shoreline = surf * exp(-abs(inland) / (pixel_km * 0.9)) * 0.5
   sea = sea_color(point, max(-inland, 0), pixel_km)
   if inland < -pixel_km { return (sea + shoreline).with_alpha(0) }
@@ -70,13 +69,4 @@ fn height_at(point: Vec2, upland: F32) -> F32 {
   }
 
   sum * (0.13 + upland * 0.87)
-}
-
-// Noise that has detail at several scales, from 0 to 1.
-fn rough(point: Vec2) -> F32 {
-  turned = point.rotate(direction(0.7))
-  noise(turned) * 0.52
-    + noise(point * 2.3) * 0.27
-    + noise(turned * 5.1) * 0.14
-    + noise(point * 11) * 0.07
 }
