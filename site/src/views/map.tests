@@ -1,4 +1,4 @@
-import test_tabs { becomes_true, css, wait }
+import test_tabs { BoundingBox, BrowserTab, becomes_true, css, wait }
 import ../atlas/geography { project }
 import ../visits { numbers_in, open_exhibit, place_of, touch }
 
@@ -60,4 +60,28 @@ test "a drought is announced on its marsh, dries it, and ends when droughts are 
   tab.click("Droughts")
   wait(500ms)
   expect tab.count(css(".tag.weather")) == 0 and tab.count(css(".tag.stranded")) == 0
+}
+
+// Whether the target is in the window, and its middle is clear of the panels.
+fn is_in_sight(tab: BrowserTab, target: Str) -> Bool {
+  box = tab.bounding_box(target)
+  middle = BoundingBox {
+    x: box.x + box.width / 2.0,
+    y: box.y + box.height / 2.0,
+    width: 1.0,
+    height: 1.0,
+  }
+
+  middle.y >= 0.0
+    and middle.overlaps(tab.bounding_box(css("canvas")))
+    and not tab.bounding_boxes(css(".controls, .board")).any(panel => panel.overlaps(middle))
+}
+
+test "the keyboard can see the Orinoco Delta from close up" {
+  set_time_limit(5m)
+  tab = open_exhibit()
+  tab.press_in("Zoom in", "enter")
+  orinoco = css(".marker [aria-label='Orinoco Delta']")
+  tab.focus(orinoco)
+  expect is_in_sight(tab, orinoco)
 }
