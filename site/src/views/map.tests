@@ -85,3 +85,20 @@ test "the keyboard can see the Orinoco Delta from close up" {
   tab.focus(orinoco)
   expect is_in_sight(tab, orinoco)
 }
+
+test "whichever marsh has the focus is in sight, at any zoom and on any screen" {
+  set_time_limit(10m)
+  tab = open_exhibit()
+  (width, height) = each((1280, 800), (390, 800))
+  tab.resize(width, height)
+  tab.press("k")
+  wait(250ms)
+  for _ in 0..3 {
+    tab.press_in("Zoom in", "enter")
+    tab.focus(css(".marker [aria-label='Yukon Delta']"))
+    for _ in 0..tab.count(css(".marker")) {
+      expect is_in_sight(tab, css(".marker :focus"))
+      tab.press("tab")
+    }
+  }
+}
