@@ -1,6 +1,7 @@
 // The page's state, and the loop that moves and draws the world.
 import browser
 import gpu
+import shading { Vec2 }
 import extra/gestures { Motion }
 import widgets/toasts
 import ./guide { Guide }
@@ -52,6 +53,8 @@ pub fn toggle_pace(chosen: Pace) {
 pub fn allow_droughts(is_allowed: Bool) { @has_droughts = is_allowed }
 
 pub fn move_lens(motion: Motion) { @lens.follow(motion) }
+
+pub fn bring_into_view(point: Vec2) { @lens.bring_into_view(point) }
 
 pub fn choose(chosen: Tool) { @tool = chosen }
 

@@ -22,6 +22,13 @@ pub fn Lens.follow(edit self, motion: Motion) {
   @zoom.follow(motion, across, down, most_zoom)
 }
 
+// Pans a point to where it is when the whole map shows, and so clear of the panels.
+pub fn Lens.bring_into_view(edit self, point: Vec2) {
+  (x, y) = @pixel_of(point)
+  (home_x, home_y) = Lens { width: @width, height: @height }.pixel_of(point)
+  @follow(Motion { x: 0.0, y: 0.0, dx: home_x - x, dy: home_y - y })
+}
+
 // The point of the map that's under this pixel.
 pub fn Lens.point_under(self, x: F64, y: F64) -> Vec2 {
   (across, down) = @extents()

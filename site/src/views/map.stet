@@ -68,7 +68,10 @@ view Marker(report: MarshReport, drought: Drought) {
     <button
       class="plain"
       aria-label={marsh.name}
-      on.focus={exhibit.point_at(:marsh(report.id))}
+      on.focus={
+        exhibit.bring_into_view(point_of(marsh.spot))
+        exhibit.point_at(:marsh(report.id))
+      }
       on.click={
         exhibit.point_at(:marsh(report.id))
         exhibit.use_tool()
