@@ -102,3 +102,19 @@ test "whichever marsh has the focus is in sight, at any zoom and on any screen" 
     }
   }
 }
+
+const crosshair = "Crosshair, moved by the arrow keys"
+
+test "the keyboard alone can bridge a gap with a new marsh" {
+  set_time_limit(5m)
+  tab = open_exhibit()
+  tab.press_in(css(".marker [aria-label='Platte River']"), "enter")
+  wait(250ms)
+  expect tab.has_text(css("tbody"), "No route")
+  tab.press("a")
+  for _ in 0..7 { tab.press_in(crosshair, "left") }
+  tab.press("enter")
+  wait(250ms)
+  expect tab.is_visible(css(".tag.essential", text: "New Marsh 1"))
+  expect not tab.has_text(css("tbody"), "No route")
+}
