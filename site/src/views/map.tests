@@ -1,5 +1,6 @@
 import test_tabs { BoundingBox, BrowserTab, becomes_true, css, wait }
 import ../atlas/geography { project }
+import ../scene/lens { Lens }
 import ../visits { numbers_in, open_exhibit, place_of, touch }
 
 with test_tabs
@@ -117,4 +118,33 @@ test "the keyboard alone can bridge a gap with a new marsh" {
   wait(250ms)
   expect tab.is_visible(css(".tag.essential", text: "New Marsh 1"))
   expect not tab.has_text(css("tbody"), "No route")
+}
+
+test "each tool does the same from the keyboard as from a pointer, on land, sea or marsh" {
+  set_time_limit(10m)
+  (by_keys, by_pointer) = (open_exhibit(), open_exhibit())
+  for tab in [by_keys, by_pointer] {
+    tab.click("Start over")
+    tab.press("k")
+  }
+
+  // From the middle of the map, these go to the Atlantic, to Virginia and to Reelfoot Lake.
+  var x = 640, y = 400
+  for (across, down) in [(20, 2), (-12, 0), (-8, 4)] {
+    for _ in 0..across.abs() {
+      by_keys.press_in(crosshair, if across < 0 { "left" } else { "right" })
+    }
+
+    for _ in 0..down { by_keys.press("down") }
+    (x, y) = (x + 10 * across, y + 10 * down)
+    for key in ["l", "a", "d", "a", "p", "d"] {
+      for tab in [by_keys, by_pointer] { tab.press(key) }
+      by_keys.press("enter")
+      touch(by_pointer, Lens {}.point_under(F64(x), F64(y)))
+      expect by_keys.screen() == by_pointer.screen()
+    }
+  }
+
+  expect by_keys.count(css(".marker")) == 50
+  expect by_keys.texts(css(".marsh-card :is(h2, .protected)")) == ["Reelfoot Lake", "Protected."]
 }
