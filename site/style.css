@@ -93,6 +93,21 @@ main { display: grid; grid-template-columns: repeat(auto-fit, minmax(min(100%, 2
 .toasts { --toasts-inset: auto 4.5rem 1rem auto; }
 .tool-add canvas { cursor: crosshair; }
 .on-marsh canvas { cursor: pointer; }
+.crosshair { position: absolute; z-index: 2; display: flex; width: auto; min-height: 0; padding: 0; }
+.crosshair { translate: -50% -50%; border-radius: 50%; font-size: 1.4rem; pointer-events: none; }
+.crosshair:not(:focus) { opacity: 0; }
+.crosshair::after {
+  content: "Arrow keys, then Enter";
+  position: absolute;
+  top: 130%;
+  left: 50%;
+  translate: -50%;
+  padding: 0 0.4em;
+  border-radius: 0.4em;
+  background: var(--glass);
+  font-size: 0.7rem;
+  white-space: nowrap;
+}
 
 /* Labels on the map */
 .marker { position: absolute; aspect-ratio: 1; translate: -50% -50%; pointer-events: none; }

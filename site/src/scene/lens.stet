@@ -9,6 +9,11 @@ pub const most_zoom = 8.0
 const corner = vec2(2700, 2890)
 const span = vec2(10_600, 7350)
 
+pub const flyway_middle = corner + span * 0.5
+
+// The nearest point that's in that part.
+pub fn within_flyway(point: Vec2) -> Vec2 { point.max(corner).min(corner + span) }
+
 // The width and height are the canvas's, in CSS pixels.
 pub data Lens { width: F64 = 1280.0, height: F64 = 800.0, zoom: Zoom = Zoom.new() }
 

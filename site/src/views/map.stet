@@ -1,12 +1,14 @@
 // The canvas, and the labels that lie over it.
 import browser
+import icons { Icon }
+import shading { vec2 }
 import extra/gestures { Motion }
 import extra/zoomable/buttons { Buttons }
 import ../atlas/geography { point_of }
 import ../exhibit
 import ../report { MarshReport }
 import ../rules/drought { Drought }
-import ../scene/lens { most_zoom }
+import ../scene/lens { flyway_middle, most_zoom, within_flyway }
 import ../scene/pools { radius_of }
 
 pub view FlywayMap() {
@@ -41,6 +43,7 @@ pub view FlywayMap() {
         scale: value,
       })}
     />
+    <Crosshair/>
     if exhibit.report is some(report) {
       for marsh in report.marshes { <Marker report={marsh} drought={report.drought}/> }
     }
@@ -48,6 +51,41 @@ pub view FlywayMap() {
       <p class="no-gpu">"The map needs a browser that has WebGPU."</p>
     }
   </div>
+}
+
+const step_pixels = 10
+
+// The keyboard's pointer, which only shows while it has the focus.
+view Crosshair() {
+  var point = flyway_middle
+
+  fn aim(across: F32 = 0, down: F32 = 0) {
+    @point =
+      within_flyway(@point + vec2(across, down) * (exhibit.lens.km_per_pixel() * step_pixels))
+    exhibit.bring_into_view(@point)
+    (x, y) = exhibit.lens.pixel_of(@point)
+    exhibit.point_at_pixel(x, y)
+  }
+
+  (left, top) = exhibit.lens.pixel_of(@point)
+
+  <button
+    class="plain crosshair"
+    aria-label="Crosshair, moved by the arrow keys"
+    style.left="{left}px"
+    style.top="{top}px"
+    on.focus={aim()}
+    on.keydown.left.prevent={aim(across: -1)}
+    on.keydown.right.prevent={aim(across: 1)}
+    on.keydown.up.prevent={aim(down: -1)}
+    on.keydown.down.prevent={aim(down: 1)}
+    on.click={
+      aim()
+      exhibit.use_tool()
+    }
+  >
+    <Icon name={icons.crosshair}/>
+  </button>
 }
 
 // The button is for the keyboard. The pointer goes through it to the canvas.
