@@ -60,7 +60,12 @@ pub fn Report.of(world: World) -> Report {
   claim every at, row in result.species {
     (grounds, heading) = (result.flyway.grounds(row.species), result.date.heading)
     Int(row.species) == at
-      and (row.trip_hours is not none) == has_route(world.migration.flyway.marshes, row.species, grounds.start(heading), grounds.goal(heading))
+      and (row.trip_hours is not none) == has_route(
+        world.migration.flyway.marshes,
+        row.species,
+        grounds.start(heading),
+        grounds.goal(heading),
+      )
   }
 
   // Once the hour's count has been taken, each figure for stranded birds is exact.

@@ -45,7 +45,8 @@ pub const beach_km = 10
 // This goes by the coast as it's drawn.
 pub fn is_land(point: Vec2) -> Bool {
   frayed = fray(point)
-  shores.count(shore => shore.is_above(frayed)) % 2 == 1 or shores.any(shore => shore.distance_to(frayed) < beach_km)
+  shores.count(shore => shore.is_above(frayed)) % 2 == 1
+    or shores.any(shore => shore.distance_to(frayed) < beach_km)
 }
 
 // Looking a little to one side frays the atlas's straight shores into bays and capes.

@@ -203,7 +203,7 @@ fn stops_of(flyway: Flyway, larders: [Larder], queues: [Queue]) -> List<Stop> {
 
 pub fn Migration.stops(self) -> List<Stop> { stops_of(@flyway, @larders, @queues) }
 
-// How long this season's journey would take a bird that set off now, or none if it has no route.
+// The planner's time for this season's journey, if the queues and the food stayed as they are.
 pub fn Migration.trip_hours(self, species: Species) -> Int? {
   // The page says "No route" just when the species has none.
   spec ends = @flyway.grounds(species)
