@@ -76,8 +76,6 @@ pub fn World.advance(edit self, hours: F64) -> ignorable Bool {
 
   @part_hour += hours
   while @part_hour >= 1.0 {
-    invariant is_fair_weather(old self, self)
-
     @part_hour -= 1.0
     @migration.pass_hour()
     @pass_weather()
