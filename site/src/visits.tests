@@ -15,6 +15,17 @@ pub fn open_exhibit(has_gpu: Bool = false) -> BrowserTab {
   tab
 }
 
+// The exhibit at its opening hour, with droughts turned off.
+pub fn open_paused() -> BrowserTab {
+  tab = open_blank_tab()
+  tab.set_frame_rate(4)
+  tab.visit("/")
+  tab.click("Pause")
+  tab.click("Droughts")
+  wait(250ms)
+  tab
+}
+
 pub fn place_of(wetland: Wetland) -> Vec2 { project(wetland.north, wetland.west) }
 
 pub fn hover(tab: BrowserTab, point: Vec2) {

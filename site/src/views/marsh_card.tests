@@ -1,5 +1,6 @@
-import test_tabs { css }
-import ../visits { hover, open_exhibit, place_of, touch }
+import test_tabs { BrowserTab, css }
+import ../atlas/wetlands { Wetland }
+import ../visits { hover, open_exhibit, open_paused, place_of, touch }
 
 test "the card describes the marsh under the pointer" with test_tabs {
   set_time_limit(5m)
@@ -18,4 +19,22 @@ test "the card describes the marsh under the pointer" with test_tabs {
   touch(tab, place_of(:mingan))
   expect tab.texts(css(".marsh-card")) == ["Mingan Islands Drained. There's nothing to eat here."]
   expect tab.has_text(css(".advice"), "All the soras depend on Platte River.")
+}
+
+fn role_shown(tab: BrowserTab, wetland: Wetland) -> Text {
+  hover(tab, place_of(wetland))
+  tab.texts(css(".role"))[0]
+}
+
+test "with the Platte drained, the cards count the soras that are past the gap" with test_tabs {
+  set_time_limit(5m)
+  tab = open_paused()
+  touch(tab, place_of(:platte))
+  expect role_shown(tab, :aransas)
+    == "Soras are already cut off, but 1,273 of them are past the gap and still need this marsh."
+  expect role_shown(tab, :tamiahua)
+    == "Soras are already cut off, but 2,437 of them are past the gap and still need this marsh."
+  expect role_shown(tab, :devils_lake) == "Losing this one alone would cut off no more species."
+  expect role_shown(tab, :fonseca) == "Essential: without it, teal have no route."
+  expect tab.texts(css(".tag.essential")) == ["Gulf of Fonseca", "Orinoco Delta"]
 }
