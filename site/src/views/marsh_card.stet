@@ -1,8 +1,11 @@
 // What there is to know about the marsh that's being pointed at.
 import ../advice { list_species }
-import ../report { MarshReport }
+import ../report { MarshReport, Report }
 import ../rules/flyway { Flyway }
+import ../rules/marsh { MarshId }
+import ../rules/needs { still_needs }
 import ../rules/species { Species }
+import ../world { World }
 
 pub view MarshCard(report: MarshReport, flyway: Flyway) {
   (marsh, birds) = (report.marsh, report.birds)
@@ -37,4 +40,16 @@ fn role_of(report: MarshReport, flyway: Flyway) -> Text {
   if not report.marsh.is_wet() { return "Drained. There's nothing to eat here." }
   if report.dependents.is_empty() { return "Losing this one alone would cut off no species." }
   "Essential: without it, {list_species(report.dependents)} have no route."
+}
+
+// Once the hour's count has been taken, no card calls a marsh safe to lose while a bird needs it.
+pub proof fn no_needed_marsh_is_called_safe(world: World, id: MarshId) {
+  require world.counted_at == world.migration.hours and id < world.migration.flyway.marshes.size
+  claim if Report.of(world) returns report {
+    if role_of(report.marshes[id], report.flyway) returns role {
+      if role.starts_with("Losing this one alone") {
+        every bird in world.migration.birds { not still_needs(bird, id, world.migration.flyway) }
+      }
+    }
+  }
 }
