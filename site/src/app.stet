@@ -46,7 +46,11 @@ view Board(report: Report) {
     <Scoreboard report={report}/>
     <Legend/>
     if exhibit.pointed_at is some(:marsh(id)) and report.marshes.get(id) is some(marsh) {
-      <MarshCard report={marsh} flyway={report.flyway}/>
+      <MarshCard
+        report={marsh}
+        flyway={report.flyway}
+        is_any_cut_off={not report.cut_off().is_empty()}
+      />
     }
   </section>
 }

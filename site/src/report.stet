@@ -7,17 +7,19 @@ import ./rules/larder { capacity }
 import ./rules/marsh { Marsh, MarshId }
 import ./rules/routes { has_route }
 import ./rules/species { Species }
-import ./world { World, are_dependents }
+import ./world { World, are_dependents, are_needy_counts }
 
 // `trip_hours` is for the quickest route as things stand, and is none if there's no route.
 pub data SpeciesReport { key species: Species, birds: Tally, trip_hours: Int? }
 
-// `dependents` are the species that would have no route without it.
+// `dependents` are the species that would have no route without it. `still_needing` has, for each
+// species, the number of its birds that are past a gap and still need it.
 pub data MarshReport {
   key id: MarshId,
   marsh: Marsh,
   birds: Tally,
   dependents: List<Species>,
+  still_needing: List<Int>,
   food_percent: Int,
 }
 
@@ -28,6 +30,7 @@ fn MarshReport.of(world: World, id: MarshId) -> MarshReport {
     marsh,
     birds: world.census.by_marsh[id],
     dependents: world.dependents(id),
+    still_needing: world.still_needing(id),
     food_percent: 100 * Int(world.migration.larders[id].food) / capacity(marsh),
   }
 }
@@ -81,6 +84,11 @@ pub fn Report.of(world: World) -> Report {
           bird => bird.activity is :stranded and Int(bird.species) == Int(row.species)
         )
       }
+  }
+
+  // So is each count of the birds that still need a marsh.
+  claim if world.counted_at == world.migration.hours {
+    every row in result.marshes { are_needy_counts(row.still_needing, row.id, world.migration) }
   }
 
   // The ledger balances.

@@ -6,6 +6,7 @@ import ./rules/essential { essential_marshes, is_essential }
 import ./rules/flyway { Change, Flyway, allows, is_changed_by }
 import ./rules/marsh { Marsh, MarshId }
 import ./rules/migration { BirdCount, Migration }
+import ./rules/needs { Needs, counts_are_exact, still_needs }
 import ./rules/species { Species }
 
 // The first picture is of a sky that's already full.
@@ -21,9 +22,12 @@ pub type World {
   part_hour: F64 = 0.0,
   pub readonly counted_at: Size = 0,
   essentials: List<List<MarshId>>,
+  needs: List<Needs>,
 }
   // The marks are always for the map as it is now, whoever or whatever has changed it.
   claim are_essentials(@essentials, @migration.flyway)
+  // So are the marshes that cut-off birds still need.
+  claim are_needs(@needs, @migration.flyway)
   // A drought is over once its marsh has water, so draining a wet marsh is never its doing.
   claim if @drought.weather is :parched(id) {
     id < @migration.flyway.marshes.size and @migration.flyway.marshes[id].status == :drained
@@ -43,10 +47,16 @@ spec fn are_essentials(lists: [List<MarshId>], flyway: Flyway) -> Bool {
   }
 }
 
+spec fn are_needs(all: [Needs], flyway: Flyway) -> Bool {
+  all.size == Species.all.size
+    and every species: Species { all[Int(species)].is_of(flyway, species) }
+}
+
 pub fn World.new(bird_count: BirdCount = 100_000) -> World {
   migration = Migration(starting_flyway(), bird_count)
   var world = World {
     essentials: essentials_of(migration.flyway),
+    needs: needs_of(migration.flyway),
     census: Census.of(migration.birds),
     migration,
   }
@@ -59,6 +69,12 @@ fn essentials_of(flyway: Flyway) -> List<List<MarshId>> {
   claim are_essentials(result, flyway)
 
   Species.all.map(species => essential_marshes(flyway, species))
+}
+
+fn needs_of(flyway: Flyway) -> List<Needs> {
+  claim are_needs(result, flyway)
+
+  Species.all.map(species => Needs.of(flyway, species))
 }
 
 // The birds move on the hour and are counted on the half hour, so that no frame has both jobs.
@@ -138,6 +154,7 @@ pub fn World.apply(edit self, change: Change) {
 
   @migration.apply(change)
   @essentials = essentials_of(@migration.flyway)
+  @needs = needs_of(@migration.flyway)
 
   // The drought only looks on the hour, and by then a visitor may have drained its marsh again.
   if change is :refill(id) and @drought.weather == :parched(id) { @drought = Drought {} }
@@ -158,6 +175,30 @@ pub fn World.dependents(self, id: MarshId) -> List<Species> {
 
   if @migration.flyway.marshes[id].status == :refuge { return [] }
   Species.all.filter(species => @essentials[Int(species)].has(id))
+}
+
+// Each species has the exact number of its birds that still need this marsh.
+pub spec fn are_needy_counts(counts: [Int], id: MarshId, migration: Migration) -> Bool {
+  counts.size == Species.all.size and every species: Species {
+    counts[Int(species)] == migration.birds.count(
+      bird => bird.species == species and still_needs(bird, id, migration.flyway)
+    )
+  }
+}
+
+// This goes by the latest census, and the map as it is now.
+pub fn World.still_needing(self, id: MarshId) -> List<Int> {
+  require id < @migration.flyway.marshes.size
+  claim if @counted_at == @migration.hours { are_needy_counts(result, id, @migration) }
+
+  Species.all.map(species => {
+    needs = @needs[Int(species)]
+    if @counted_at == @migration.hours {
+      proof counts_are_exact(needs, id, @census, @migration.birds, @migration.flyway, species)
+    }
+
+    needs.count(id, @census)
+  })
 }
 
 pub fn World.hours(self) -> F64 { F64(@migration.hours) + @part_hour }

@@ -32,3 +32,11 @@ pub fn distance(a: Spot, b: Spot) -> Km {
   root = square.isqrt()
   if root * root == square { root } else { root + 1 }
 }
+
+// This needs no square root, and so is quicker than measuring the distance.
+pub fn is_within(range: Km, a: Spot, b: Spot) -> Bool {
+  claim result == (distance(a, b) <= range)
+
+  (across, down) = (Int(a.x) - b.x, Int(a.y) - b.y)
+  across * across + down * down <= Int(range) * range
+}

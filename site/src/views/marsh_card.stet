@@ -7,14 +7,14 @@ import ../rules/needs { still_needs }
 import ../rules/species { Species }
 import ../world { World }
 
-pub view MarshCard(report: MarshReport, flyway: Flyway) {
+pub view MarshCard(report: MarshReport, flyway: Flyway, is_any_cut_off: Bool) {
   (marsh, birds) = (report.marsh, report.birds)
 
   <article class="marsh-card">
     <h2>{marsh.name}</h2>
     <p class="role" class.essential={not report.dependents.is_empty()}>
       if marsh.status == :protected { <span class="protected">"Protected. "</span> }
-      "{role_of(report, flyway)}"
+      "{role_of(report, flyway, is_any_cut_off)}"
     </p>
     if marsh.is_wet() {
       <label>
@@ -30,7 +30,11 @@ pub view MarshCard(report: MarshReport, flyway: Flyway) {
   </article>
 }
 
-fn role_of(report: MarshReport, flyway: Flyway) -> Text {
+fn role_of(report: MarshReport, flyway: Flyway, is_any_cut_off: Bool) -> Text {
+  claim if result.starts_with("Losing this one alone") {
+    every birds in report.still_needing { birds == 0 }
+  }
+
   for species in Species.all {
     grounds = flyway.grounds(species)
     if grounds.breeding == report.id { return "The breeding ground of the {species.plural}." }
@@ -38,18 +42,50 @@ fn role_of(report: MarshReport, flyway: Flyway) -> Text {
   }
 
   if not report.marsh.is_wet() { return "Drained. There's nothing to eat here." }
-  if report.dependents.is_empty() { return "Losing this one alone would cut off no species." }
-  "Essential: without it, {list_species(report.dependents)} have no route."
+  if report.dependents.is_empty() and report.still_needing.all(birds => birds == 0) {
+    if is_any_cut_off {
+      return "Losing this one alone would cut off no more species."
+    }
+
+    return "Losing this one alone would cut off no species."
+  }
+
+  var sentences = List<Text>()
+  if not report.dependents.is_empty() {
+    sentences.push("Essential: without it, {list_species(report.dependents)} have no route.")
+  }
+
+  for species in Species.all {
+    birds = report.still_needing[Int(species)]
+    if birds > 0 { sentences.push(need_of(species, birds)) }
+  }
+
+  sentences.join(" ")
+}
+
+fn need_of(species: Species, birds: Int) -> Text {
+  name = species.plural.first_bytes(1).upper_ascii() + species.plural[1..]
+  (are, need) = if birds == 1 { ("is", "needs") } else { ("are", "need") }
+  "{name} are already cut off, but {birds.with_commas()} of them {are} past the gap "
+    + "and still {need} this marsh."
 }
 
 // Once the hour's count has been taken, no card calls a marsh safe to lose while a bird needs it.
-pub proof fn no_needed_marsh_is_called_safe(world: World, id: MarshId) {
+pub proof fn no_needed_marsh_is_called_safe(world: World, id: MarshId, is_any_cut_off: Bool) {
   require world.counted_at == world.migration.hours and id < world.migration.flyway.marshes.size
   claim if Report.of(world) returns report {
-    if role_of(report.marshes[id], report.flyway) returns role {
+    if role_of(report.marshes[id], report.flyway, is_any_cut_off) returns role {
       if role.starts_with("Losing this one alone") {
         every bird in world.migration.birds { not still_needs(bird, id, world.migration.flyway) }
       }
+    }
+  }
+
+  prove every bird in world.migration.birds {
+    if still_needs(bird, id, world.migration.flyway) {
+      world.migration.birds.count(
+        other => other.species == bird.species and still_needs(other, id, world.migration.flyway)
+      ) > 0
     }
   }
 }

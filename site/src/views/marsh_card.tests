@@ -1,5 +1,5 @@
 import random
-import test_tabs { BrowserTab, css }
+import test_tabs { BrowserTab, css, wait }
 import ../atlas/geography { project, spot_at }
 import ../atlas/wetlands { Wetland }
 import ../rules/flyway { Change, Heading }
@@ -42,7 +42,81 @@ test "with the Platte drained, the cards count the soras that are past the gap" 
   expect tab.texts(css(".tag.essential")) == ["Gulf of Fonseca", "Orinoco Delta"]
 }
 
-fn role_in(report: Report, id: MarshId) -> Text { role_of(report.marshes[id], report.flyway) }
+test "the cards follow a refill at once, in a pause" with test_tabs {
+  set_time_limit(5m)
+  tab = open_paused()
+  touch(tab, place_of(:platte))
+  expect role_shown(tab, :mingan) == "Losing this one alone would cut off no more species."
+  touch(tab, place_of(:platte))
+  expect role_shown(tab, :aransas) == "Essential: without it, soras have no route."
+  expect role_shown(tab, :mingan) == "Losing this one alone would cut off no species."
+}
+
+test "in spring the cards count the soras that are on their way home, protected or not"
+    with test_tabs {
+  set_time_limit(10m)
+  tab = open_paused()
+
+  // From hour 270, these frames come to just after hour 846.
+  tab.click("Fast forward")
+  wait(27s)
+  tab.click("Fast forward")
+  wait(1250ms)
+  tab.set_frame_rate(20)
+  wait(50ms)
+  tab.click("Pause")
+  expect tab.texts(css(".board header h2")) == ["Spring of year 1, day 12"]
+
+  touch(tab, place_of(:aransas))
+  devils_lake =
+    "Soras are already cut off, but 11,033 of them are past the gap and still need this marsh."
+  expect role_shown(tab, :devils_lake) == devils_lake
+  expect role_shown(tab, :platte)
+    == "Soras are already cut off, but 5,886 of them are past the gap and still need this marsh."
+  tab.click("Protect")
+  touch(tab, place_of(:devils_lake))
+  expect role_shown(tab, :devils_lake) == "Protected. {devils_lake}"
+  expect role_shown(tab, :aransas) == "Drained. There's nothing to eat here."
+}
+
+test "each species that still needs a marsh has a sentence, in the table's order" {
+  report = Report.of(World(bird_count: 0))
+  row = MarshReport { ..report.marshes[Wetland.platte.id()], still_needing: [0, 2, 20_000, 0, 1] }
+  expect role_of(row, report.flyway, true)
+    == [
+      "Essential: without it, soras have no route.",
+      "Teal are already cut off, but 2 of them are past the gap and still need this marsh.",
+      "Sandpipers are already cut off, but 20,000 of them are past the gap and still need this marsh.",
+      "Snow geese are already cut off, but 1 of them is past the gap and still needs this marsh.",
+    ].join(" ")
+}
+
+fn role_in(report: Report, id: MarshId) -> Text {
+  role_of(report.marshes[id], report.flyway, not report.cut_off().is_empty())
+}
+
+test "a marsh is no longer needed once the birds that were past the gap have gone by" {
+  set_time_limit(5m)
+  var world = World()
+  world.apply(:drain(Wetland.platte.id()))
+  world.advance(300)
+  for wetland in [Wetland.aransas, :tamiahua] {
+    expect role_in(Report.of(world), wetland.id())
+      == "Losing this one alone would cut off no more species."
+  }
+}
+
+test "a marsh can be essential to one species, and still needed by another that's cut off" {
+  set_time_limit(5m)
+  var world = World()
+  world.advance(846 - 270)
+  world.apply(:drain(Wetland.orinoco.id()))
+  world.apply(:drain(Wetland.fonseca.id()))
+  expect world.dependents(Wetland.cauto.id()) == [:sandpiper]
+  expect role_in(Report.of(world), Wetland.cauto.id())
+    == "Essential: without it, sandpipers have no route. Red knots are already cut off, "
+      + "but 2,326 of them are past the gap and still need this marsh."
+}
 
 // The wet marshes that are linked to this one, found by flooding outward. `lost` counts as dry.
 fn linked(end: MarshId, species: Species, flyway: Flyway, lost: MarshId? = none) -> List<MarshId> {
@@ -106,7 +180,7 @@ fn model_role(id: MarshId, world: World) -> Text {
 test "every card agrees with a plain model, whatever has been done and in either season" (
   seed: u32,
 ) {
-  set_time_limit(5m)
+  set_time_limit(10m)
   var world = World(bird_count: 200), dice = random.new(seed)
   world.has_droughts = true
   world.advance(F64(dice.below(1152)))
