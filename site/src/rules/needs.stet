@@ -77,13 +77,8 @@ pub proof fn counts_are_exact(
   (south, north) = (needs.behind[Int(Heading.south)][id], needs.behind[Int(Heading.north)][id])
   parties_add_up(census, birds, south, species, :south)
   parties_add_up(census, birds, north, species, :north)
-  prove every bird in birds {
-    if bird.species == species {
-      still_needs(bird, id, flyway)
-        == (if bird.heading == :south { south } else { north }).has(bird.marsh)
-    }
-  }
 
+  // Every bird has one heading or the other.
   prove birds.count(bird => bird.species == species and still_needs(bird, id, flyway))
     == birds.count(
       bird => bird.species == species and bird.heading == :south and south.has(bird.marsh)

@@ -69,7 +69,6 @@ pub fn Network.links(self, start: MarshId, goal: MarshId) -> Bool {
   require max(start, goal) < @marshes.size
   claim result == has_route(@marshes, @species, start, goal)
 
-  proof avoiding_nothing(@marshes, @species, goal)
   @search(goal, none)[start] is not none
 }
 
@@ -197,7 +196,10 @@ fn Network.search(self, goal: MarshId, avoided: MarshId?) -> List<Rank?> {
   ranks[goal] = 0
   var found: List<MarshId> = [goal], done = 0
   while done < found.size {
+    // `found` lists the marshes by rank.
     invariant done >= 0 and ranks[goal] is not none and are_ranks_of(found, ranks, avoided)
+
+    // Nothing is found that has no route, and no hop to a marsh that's done has been missed.
     invariant @leads_around(avoided, ranks, goal)
     invariant every at in 0..done { at < found.size and @is_searched(found[at], avoided, ranks) }
 
@@ -205,7 +207,6 @@ fn Network.search(self, goal: MarshId, avoided: MarshId?) -> List<Rank?> {
     for tried, from in @neighbors[next] {
       invariant done < found.size and found[done] == next
       invariant ranks[goal] is not none and are_ranks_of(found, ranks, avoided)
-      invariant @leads_around(avoided, ranks, goal)
       invariant every at in 0..done { @is_searched(found[at], avoided, ranks) }
       invariant every other in @neighbors[next][..tried] {
         avoided == other or ranks[other] is not none
