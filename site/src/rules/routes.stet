@@ -1,5 +1,5 @@
 // Routes, which are worked out backward from the goal.
-import ./marsh { Marsh, MarshId, distance, most_marshes }
+import ./marsh { Marsh, MarshId, distance, is_within, most_marshes }
 import ./species { Species }
 
 pub type Wait = Int where 0 <= it <= 1000
@@ -15,7 +15,7 @@ pub data Chart { species: Species, marshes: [Marsh], stops: [Stop] }
 // A hop needs food at one end and water at the other, and can't be longer than the bird's range.
 pub fn Chart.can_hop(self, from: MarshId, to: MarshId) -> Bool {
   (start, end) = (@marshes[from], @marshes[to])
-  start.is_wet() and end.is_wet() and distance(start.spot, end.spot) <= @species.range
+  start.is_wet() and end.is_wet() and is_within(@species.range, start.spot, end.spot)
 }
 
 // The hours that it takes to refuel for a hop, fly it, land, and queue at the far end.
