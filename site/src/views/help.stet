@@ -26,6 +26,10 @@ pub view Help(on.close) {
       "go no farther turn red, and wait for your help."
     </p>
     <p>
+      "A species' forecast is the planner's guess at its journey, from today's queues and food. "
+      "Most birds take longer."
+    </p>
+    <p>
       "Choose a species' name to follow it, and zoom in to see the skeins. When you're adding a "
       "marsh, hatching shows where just one would close a gap."
     </p>

@@ -30,14 +30,14 @@ view Count(label: Str, birds: Int, ...div) {
   <div ...><dt>{label}</dt><dd>{birds.with_commas()}</dd></div>
 }
 
-data Row { species: Species, range: Text, trip: Text, stranded: Text, is_cut_off: Bool }
+data Row { species: Species, range: Text, forecast: Text, stranded: Text, is_cut_off: Bool }
 Row is fields.Fields
 
 fn Row.of(report: SpeciesReport) -> Row {
   Row {
     species: report.species,
     range: "{Int(report.species.range).with_commas()} km",
-    trip: report.trip_hours.map(hours => hours.ceil_div(24).with_noun("day", "days"))
+    forecast: report.trip_hours.map(hours => hours.ceil_div(24).with_noun("day", "days"))
       else "No route",
     stranded: report.birds.stranded.with_commas(),
     is_cut_off: report.trip_hours is none,
@@ -48,7 +48,7 @@ view SpeciesTable(reports: List<SpeciesReport>) {
   live columns = [
     data_table.column("species", "Species", sortable: false),
     data_table.column("range", "Range", sortable: false, numeric: true),
-    data_table.column("trip", "Trip", sortable: false, numeric: true),
+    data_table.column("forecast", "Forecast", sortable: false, numeric: true),
     data_table.column("stranded", "Stranded", sortable: false, numeric: true),
   ]
   live table =

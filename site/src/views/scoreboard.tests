@@ -1,4 +1,5 @@
 import test_tabs { css, open_tab, wait }
+import ../visits { open_paused }
 import ../world { World }
 
 expect kilograms(1_234_999_999) == "1,234 kg"
@@ -26,4 +27,26 @@ test "the scoreboard accounts for every bird, even with no GPU to draw them" wit
   expect tab.texts(css(".ledger")) == ["{eaten} of food eaten, {eaten} of fat gained"]
   wait(3s)
   expect tab.texts(css(".board h2")) == ["Autumn of year 1, day 13"]
+}
+
+test "the planner's times are headed Forecast, which fits a phone and is explained" with test_tabs {
+  set_time_limit(5m)
+  tab = open_paused()
+  expect tab.texts(css("thead th")) == ["Species", "Range", "Forecast", "Stranded"]
+  expect tab.texts(css("tbody td:nth-child(3)"))
+    == ["17 days", "13 days", "9 days", "10 days", "9 days"]
+  for width in [390, 320] {
+    tab.resize(width, 800)
+    wait(250ms)
+    expect not tab.overflows_horizontally(css("html"))
+    for column in 1..=4 {
+      expect not tab.overflows_horizontally(css("thead th:nth-child({column})"))
+    }
+  }
+
+  tab.click("How it works")
+  expect tab.has_text(
+    css(".help"),
+    "the planner's guess at its journey, from today's queues and food. Most birds take longer.",
+  )
 }
