@@ -3,6 +3,7 @@ import test_tabs { BrowserTab, css, wait }
 import ../atlas/geography { project, spot_at }
 import ../atlas/wetlands { Wetland }
 import ../rules/flyway { Change, Heading }
+import ../scene/lens { Lens }
 import ../visits { hover, open_exhibit, open_paused, place_of, touch }
 
 test "the card describes the marsh under the pointer" with test_tabs {
@@ -77,6 +78,22 @@ test "in spring the cards count the soras that are on their way home, protected 
   touch(tab, place_of(:devils_lake))
   expect role_shown(tab, :devils_lake) == "Protected. {devils_lake}"
   expect role_shown(tab, :aransas) == "Drained. There's nothing to eat here."
+}
+
+test "a marsh can be touched through its own card, which covers it in a short window"
+    with test_tabs {
+  set_time_limit(5m)
+  tab = open_paused()
+  tab.resize(1100, 600)
+  wait(250ms)
+  (x, y) = Lens { width: 1100.0, height: 600.0 }.pixel_of(place_of(:cabo_rojo))
+  tab.point_at(css("canvas"), x, y)
+  expect tab.bounding_box(css(".marsh-card"))
+    .overlaps(tab.bounding_box(css(".marker [aria-label='Cabo Rojo']")))
+  tab.pointer_down()
+  tab.pointer_up()
+  wait(250ms)
+  expect tab.texts(css(".marsh-card")) == ["Cabo Rojo Drained. There's nothing to eat here."]
 }
 
 test "each species that still needs a marsh has a sentence, in the table's order" {
