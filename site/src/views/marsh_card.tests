@@ -96,6 +96,24 @@ test "a marsh can be touched through its own card, which covers it in a short wi
   expect tab.texts(css(".marsh-card")) == ["Cabo Rojo Drained. There's nothing to eat here."]
 }
 
+test "every marsh's card stays while it's pointed at, in any window" with test_tabs {
+  set_time_limit(10m)
+
+  // Without a GPU, a notice would cover some of the marshes.
+  tab = open_exhibit(has_gpu: true)
+  tab.set_gpu_drawing(false)
+  tab.click("Pause")
+  for (width, height) in [(1280, 800), (1280, 650), (1100, 600)] {
+    tab.resize(width, height)
+    wait(250ms)
+    for wetland in Wetland.all {
+      (x, y) = Lens { width: F64(width), height: F64(height) }.pixel_of(place_of(wetland))
+      tab.point_at(css("canvas"), x, y)
+      expect tab.texts(css(".marsh-card h2")) == [Text(wetland.title)]
+    }
+  }
+}
+
 test "each species that still needs a marsh has a sentence, in the table's order" {
   report = Report.of(World(bird_count: 0))
   row = MarshReport { ..report.marshes[Wetland.platte.id()], still_needing: [0, 2, 20_000, 0, 1] }
