@@ -31,6 +31,10 @@ main { display: grid; grid-template-columns: repeat(auto-fit, minmax(min(100%, 2
   .controls { position: fixed; left: 0.25rem; bottom: 0.25rem; width: 19.5rem; }
   .board { position: fixed; right: 0.75rem; top: 0.75rem; width: 23.5rem; }
   .zoomed :is(.controls, .board) { border-radius: 14px; background: var(--glass); }
+
+  /* A long card can reach its own marsh, and mustn't take the pointer away from it. */
+  main:not(.zoomed) .board { pointer-events: none; }
+  .board > :not(.marsh-card) { pointer-events: auto; }
   html { font-size: max(100%, min(1.2vw, 1.9vh)); }
 }
 
