@@ -56,7 +56,7 @@ pub fn Tool.change(self, target: Target, flyway: Flyway) -> Change? {
 pub fn explain(refusal: Refusal) -> Text {
   match refusal {
     :too_close => "That's too close to another marsh."
-    :map_full => "The map has no room for more marshes."
+    :map_full => "The map has no room for more marshes. Start over to clear it."
     :is_protected => "That marsh is protected."
     :is_refuge => "Breeding and wintering grounds are always protected."
     :is_dry => "Refill that marsh before you protect it."

@@ -1,5 +1,7 @@
 import test_tabs { css, wait }
-import ../visits { numbers_in, open_exhibit, place_of, touch }
+import ../atlas/geography { is_land, project, spot_at }
+import ../atlas/wetlands { starting_flyway }
+import ../visits { numbers_in, open_exhibit, open_paused, place_of, touch }
 
 with test_tabs
 
@@ -19,6 +21,24 @@ test "the migration can be paused, hurried and started over" {
   wait(500ms)
   expect tab.texts(css(".board header h2")) == ["Autumn of year 1, day 12"]
   expect not tab.has_text(css("tbody"), "No route")
+}
+
+test "a full map says to start over, which clears it without asking" {
+  set_time_limit(10m)
+  (tab, flyway) = (open_paused(), starting_flyway())
+  sites = [49, 52, 55, 58, 61]
+    .flat_map(north => List.filled_by(16, k => project(F32(north), F32(65 + 4 * k))))
+    .filter(point => is_land(point) and flyway.has_room_at(spot_at(point)))
+
+  refusal = "The map has no room for more marshes. Start over to clear it."
+  tab.click("Add")
+  for site in sites[..47] { touch(tab, site) }
+  expect tab.count(css(".marker")) == 96 and not tab.is_visible(refusal)
+  touch(tab, sites[47])
+  expect tab.count(css(".marker")) == 96 and tab.is_visible(refusal)
+  tab.click("Start over")
+  wait(500ms)
+  expect tab.count(css(".marker")) == 49 and tab.count(css("dialog")) == 0
 }
 
 test "keys choose a tool and open the help, and the page fits a phone" {
