@@ -88,6 +88,24 @@ test "birds that are cut off while they queue are counted as stranded within the
   expect stuck > 3000 and world.census.by_marsh[platte].stranded == stuck
 }
 
+test "a pile of stranded birds outlasts the season, and goes on south when it's helped" {
+  var world = World(bird_count: 500)
+  (salt_lake, platte) = (Wetland.salt_lake.id(), Wetland.platte.id())
+  world.apply(:drain(platte))
+  world.advance(300)
+
+  // That's as near to their wintering ground as the soras can get.
+  pile = world.census.by_marsh[salt_lake].stranded
+  world.advance(500)
+  expect world.migration.date().heading == :north
+  expect pile > 0 and world.census.by_marsh[salt_lake].stranded == pile
+
+  world.apply(:refill(platte))
+  world.advance(2)
+  expect world.census.all.stranded == 0
+    and world.census.party_size(:sora, :south, salt_lake) == pile
+}
+
 test "soras with the fat to reach the Platte don't turn back when Devils Lake is drained" {
   set_time_limit(2m)
   var world = World()
