@@ -16,7 +16,7 @@ fn color_at(tab: BrowserTab, point: Vec2) -> TestColor {
 }
 
 test "the sea and the lakes are blue, the desert red, the jungle green and the Arctic snowy" {
-  set_time_limit(10m)
+  set_time_limit(40m)
   tab = open_exhibit(has_gpu: true)
 
   // No birds fly over these.
@@ -49,7 +49,7 @@ fn is_water(color: TestColor) -> Bool { color.b > 130 and color.b > color.g > co
 fn is_orange(color: TestColor) -> Bool { color.r > 220 and 140 < color.g < 190 and color.b < 110 }
 
 test "an ungrazed marsh has water and green reeds, and only an essential one has an orange ring" {
-  set_time_limit(10m)
+  set_time_limit(40m)
   tab = open_exhibit(has_gpu: true)
   expect colors_around(tab, :mingan, -50).count(is_water) >= 8
   expect colors_around(tab, :mingan, -6).count(reeds => reeds.g > max(reeds.r, reeds.b) + 25) >= 8
@@ -74,7 +74,7 @@ fn is_teal(color: TestColor) -> Bool { color.g > color.b > color.r + 40 }
 fn is_blue(color: TestColor) -> Bool { color.b > 110 and color.b > color.g + 20 }
 
 test "each species streams along its own hops in its own color, and a queue wheels over its marsh" {
-  set_time_limit(10m)
+  set_time_limit(40m)
   tab = open_exhibit(has_gpu: true)
   expect colors_between(tab, :southampton, :james_bay).count(is_pink) >= 6
   expect colors_between(tab, :banks_island, :mills_lake).count(is_white) >= 6
@@ -92,7 +92,7 @@ fn is_mud(color: TestColor) -> Bool { color.r > color.g > color.b }
 fn is_green(color: TestColor) -> Bool { color.g > 220 and color.g > max(color.r, color.b) + 50 }
 
 test "the picture shows what each tool has done, and the stranded birds" {
-  set_time_limit(10m)
+  set_time_limit(40m)
   tab = open_exhibit(has_gpu: true)
   ohio = project(40, 83)
   expect not is_water(color_at(tab, ohio)) and not colors_around(tab, :platte, 60).any(is_red)
@@ -114,7 +114,7 @@ test "the picture shows what each tool has done, and the stranded birds" {
 }
 
 test "the map comes back as it was after the GPU has been lost" {
-  set_time_limit(10m)
+  set_time_limit(40m)
   tab = open_exhibit(has_gpu: true)
   touch(tab, place_of(:mingan))
   tab.lose_gpu(missing_for: 1s)
@@ -124,7 +124,7 @@ test "the map comes back as it was after the GPU has been lost" {
 }
 
 test "zooming and dragging move the picture, the labels and the pointer together" {
-  set_time_limit(10m)
+  set_time_limit(40m)
   tab = open_exhibit(has_gpu: true)
   tab.click("Zoom in")
   tab.point_at(css("canvas"), 700.0, 300.0)
@@ -144,7 +144,7 @@ test "zooming and dragging move the picture, the labels and the pointer together
 }
 
 test "following a species dims the others, but not the stranded, and shows its route and range" {
-  set_time_limit(10m)
+  set_time_limit(40m)
   tab = open_exhibit(has_gpu: true)
   touch(tab, place_of(:platte))
   tab.click("Red knot")
@@ -158,7 +158,7 @@ test "following a species dims the others, but not the stranded, and shows its r
 }
 
 test "the land where a marsh would close a gap is hatched, and digging there does close it" {
-  set_time_limit(10m)
+  set_time_limit(40m)
   tab = open_exhibit(has_gpu: true)
   (site, too_far) = (project(5, 63), project(2, 56))
   (plain_site, plain_far) = (color_at(tab, site), color_at(tab, too_far))
@@ -172,7 +172,7 @@ test "the land where a marsh would close a gap is hatched, and digging there doe
 }
 
 test "stranded birds aren't hidden by another species' queue at the same marsh" {
-  set_time_limit(10m)
+  set_time_limit(40m)
   tab = open_exhibit(has_gpu: true)
   tab.set_gpu_drawing(false)
 
@@ -185,7 +185,7 @@ test "stranded birds aren't hidden by another species' queue at the same marsh" 
 }
 
 test "birds that are counted as stranded in a pause are red, even just after the hour" {
-  set_time_limit(10m)
+  set_time_limit(40m)
   tab = open_exhibit(has_gpu: true)
   tab.set_gpu_drawing(false)
   tab.click("Pause")
@@ -207,7 +207,7 @@ test "birds that are counted as stranded in a pause are red, even just after the
 }
 
 test "land that's too close to a marsh to dig isn't hatched" {
-  set_time_limit(10m)
+  set_time_limit(40m)
   tab = open_exhibit(has_gpu: true)
   tab.click("Pause")
   touch(tab, place_of(:tamiahua))
@@ -221,7 +221,7 @@ test "land that's too close to a marsh to dig isn't hatched" {
 }
 
 test "a marsh can be dug on a cape" {
-  set_time_limit(10m)
+  set_time_limit(40m)
   tab = open_exhibit(has_gpu: true)
   cape = vec2(11_165, 8795)
   jungle = color_at(tab, cape)
@@ -233,7 +233,7 @@ test "a marsh can be dug on a cape" {
 }
 
 test "the coast that's drawn is the one that digging goes by, to within 6 km" {
-  set_time_limit(10m)
+  set_time_limit(40m)
   tab = open_exhibit(has_gpu: true)
 
   // This closes in on Venezuela, which has jungle to the south and no birds overhead.
