@@ -27,6 +27,9 @@ pub type Change =
   | protect(MarshId)
   | unprotect(MarshId)
 
+// Birds only notice where there's water, and know nothing of protection.
+pub fn Change.moves_water(self) -> Bool { self is :dig(_, _) | :drain(_) | :refill(_) }
+
 pub type Refusal = too_close | map_full | is_protected | is_refuge | is_dry | no_protection_left
 
 // Marshes are never removed or moved, so an id stays good. A drained one leaves its dry bed.

@@ -94,7 +94,15 @@ pub fn Migration.apply(edit self, change: Change) {
     is_changed_by(change, old @flyway.marshes, @flyway.marshes)
   }
 
+  // Protecting a marsh, or lifting that, alters no plan, queue or larder either.
+  claim if change is :protect(_) | :unprotect(_) {
+    identical(@signposts, old @signposts)
+      and identical(@queues, old @queues)
+      and identical(@larders, old @larders)
+  }
+
   @flyway.apply(change)
+  if not change.moves_water() { return }
   if change is :dig(_, _) {
     @larders.push(Larder(@flyway.marshes[@larders.size]))
     @queues.push(Queue())

@@ -2,7 +2,7 @@ import ./bird { Activity }
 import ./calendar { season_hours }
 import ./flyway { Grounds }
 import ./marsh { Spot }
-import ./samples { chain }
+import ./samples { chain, flyway_of }
 
 fn Migration.pass_hours(edit self, hours: Int) {
   for _ in 0..hours { @pass_hour() }
@@ -157,4 +157,16 @@ test "birds take the long way round only once a queue has built up on the short 
   migration.pass_hours(400)
   expect migration.larders[1].eaten > 0
   expect (migration.larders[2].eaten > 0) == is_crowded
+}
+
+test "protecting marshes, and lifting that, disturbs no bird" (meddlings: [Meddling; 8]) {
+  spots = [(0, 0), (0, 450), (300, 450), (600, 450), (0, 900)].map(((x, y)) => Spot { x, y })
+  var migration = Migration(flyway_of(spots, places: 2), 300), left_alone = copy migration
+  for meddling in meddlings {
+    id = MarshId(1 + meddling.marsh % 3)
+    migration.apply(if meddling.change < 2 { :protect(id) } else { :unprotect(id) })
+    migration.pass_hours(meddling.hours)
+    left_alone.pass_hours(meddling.hours)
+    expect migration.birds == left_alone.birds
+  }
 }
