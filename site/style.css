@@ -40,11 +40,13 @@ main { display: grid; grid-template-columns: repeat(auto-fit, minmax(min(100%, 2
 
 /* The scoreboard */
 .board header { display: flex; align-items: center; justify-content: space-between; }
-.counts { display: grid; grid-template-columns: repeat(5, 1fr); gap: 0; }
+.counts { display: grid; grid-template-columns: repeat(6, 1fr); gap: 0; }
 .counts > div { display: block; }
 .counts > div:last-child { text-align: right; }
-.counts dt, .ledger { font-size: 0.75rem; color: var(--muted-foreground); }
-.counts dd { font-size: 0.95rem; }
+.counts dt, .ledger { color: var(--muted-foreground); }
+.ledger { font-size: 0.75rem; }
+.counts dd { font-size: min(0.9rem, 4vw); }
+.counts dt { font-size: min(0.75rem, 3.3vw); }
 .species-table { --row-background: transparent; border: 0; background: none; }
 .species-table :is(th, td) {
   height: 1.8rem;

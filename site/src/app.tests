@@ -194,7 +194,7 @@ test "birds that are counted as stranded in a pause are red, even just after the
   // The world goes on a frame at a time, which is about eight of its minutes.
   tab.set_frame_rate(50)
   wait(250ms)
-  while numbers_in(tab, ".counts dd")[4] == 0 {
+  while numbers_in(tab, ".counts dd")[5] == 0 {
     for _ in 0..2 {
       tab.click("Pause")
       wait(20ms)

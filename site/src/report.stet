@@ -1,6 +1,6 @@
 // All that the page says in words. It's small, so that the views needn't hold the birds themselves.
 import ./rules/calendar { Date }
-import ./rules/census { Tally }
+import ./rules/census { Tally, has_arrived }
 import ./rules/drought { Drought }
 import ./rules/flyway { Flyway }
 import ./rules/larder { capacity }
@@ -84,6 +84,14 @@ pub fn Report.of(world: World) -> Report {
           bird => bird.activity is :stranded and Int(bird.species) == Int(row.species)
         )
       }
+  }
+
+  // So are those of the birds that have arrived, and of the others that are resting.
+  claim if world.counted_at == world.migration.hours {
+    result.birds.arrived
+      == birds.count(bird => has_arrived(bird, world.migration.flyway, result.date.heading))
+      and result.birds.arrived + result.birds.waiting
+        == birds.count(bird => bird.activity is :resting)
   }
 
   // So is each count of the birds that still need a marsh.

@@ -35,6 +35,7 @@ pub type World {
   // The census is of the birds as they are, unless they've moved since.
   claim if @counted_at == @migration.hours {
     @census.is_of(@migration.birds)
+      and @census.has_arrivals_of(@migration.birds, @migration.flyway, @migration.date().heading)
   } else {
     @counted_at < @migration.hours
   }
@@ -57,7 +58,7 @@ pub fn World.new(bird_count: BirdCount = 100_000) -> World {
   var world = World {
     essentials: essentials_of(migration.flyway),
     needs: needs_of(migration.flyway),
-    census: Census.of(migration.birds),
+    census: Census.of(migration),
     migration,
   }
 
@@ -100,7 +101,7 @@ pub fn World.advance(edit self, hours: F64) -> ignorable Bool {
   // In a pause, the half hour would never come.
   can_wait = 0.0 < hours < 1.0 and @part_hour < 0.5 and @counted_at + 1 == @migration.hours
   if can_wait or @counted_at == @migration.hours { return false }
-  (@census, @counted_at) = (Census.of(@migration.birds), @migration.hours)
+  (@census, @counted_at) = (Census.of(@migration), @migration.hours)
   true
 }
 

@@ -19,10 +19,10 @@ test "the birds are counted once an hour, on the half hour" {
   var world = World(bird_count: 50)
 
   // The opening hour has been counted already.
-  expect world.census == Census.of(world.migration.birds)
+  expect world.census == Census.of(world.migration)
   expect List.filled_by(7, _ => world.advance(0.4))
     == [false, false, false, true, false, false, true]
-  expect world.census == Census.of(world.migration.birds)
+  expect world.census == Census.of(world.migration)
 }
 
 test "turning droughts off brings the rain at once" {

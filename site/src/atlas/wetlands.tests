@@ -49,7 +49,7 @@ test "no bird is stranded in a year on the untouched flyway" {
   var migration = Migration(starting_flyway(), 2000)
   for _ in 0..2 * season_hours {
     migration.pass_hour()
-    expect Census.of(migration.birds).all.stranded == 0
+    expect Census.of(migration).all.stranded == 0
   }
 
   expect migration.birds.all(bird => bird.heading == :north and bird.burned > 0)

@@ -1,23 +1,31 @@
 // Counts the birds, for the page to show.
 import ./bird { Activity, Bird }
-import ./flyway { Heading }
+import ./flyway { Flyway, Heading }
 import ./marsh { MarshId, most_marshes }
+import ./migration { Migration }
 import ./species { Species }
 
-// A bird that has only just landed counts as queuing.
+// `waiting` is for the resting birds that haven't arrived. A bird that has only just landed counts
+// as queuing.
 pub data Tally {
-  resting: Int = 0,
+  arrived: Int = 0,
+  waiting: Int = 0,
   flying: Int = 0,
   queuing: Int = 0,
   feeding: Int = 0,
   stranded: Int = 0,
 }
 
-spec fn Tally.total(self) -> Int { @resting + @flying + @queuing + @feeding + @stranded }
+pub fn Tally.resting(self) -> Int { @arrived + @waiting }
 
-fn Tally.add(edit self, activity: Activity) {
+spec fn Tally.total(self) -> Int {
+  @arrived + @waiting + @flying + @queuing + @feeding + @stranded
+}
+
+// `is_there` is whether the bird's marsh is the ground that this season leads to.
+fn Tally.add(edit self, activity: Activity, is_there: Bool) {
   match activity {
-    :resting => @resting += 1
+    :resting => if is_there { @arrived += 1 } else { @waiting += 1 }
     :flying(_) => @flying += 1
     :landed | :queuing(_) => @queuing += 1
     :feeding => @feeding += 1
@@ -74,16 +82,35 @@ pub spec fn Census.has_parties_of(self, birds: [Bird]) -> Bool {
   }
 }
 
-pub fn Census.of(birds: [Bird]) -> Census {
-  claim result.is_of(birds)
+// The bird is resting at the ground that this season leads to.
+pub spec fn has_arrived(bird: Bird, flyway: Flyway, season: Heading) -> Bool {
+  grounds = flyway.grounds(bird.species)
+  bird.activity is :resting
+    and bird.marsh == if season == :south { grounds.wintering } else { grounds.breeding }
+}
 
+pub spec fn Census.has_arrivals_of(self, birds: [Bird], flyway: Flyway, season: Heading) -> Bool {
+  @all.arrived == birds.count(bird => has_arrived(bird, flyway, season))
+    and @all.arrived + @all.waiting == birds.count(bird => bird.activity is :resting)
+    and every kind in 0..Species.all.size {
+      @by_species[kind].arrived
+        == birds.count(bird => has_arrived(bird, flyway, season) and Int(bird.species) == kind)
+    }
+}
+
+pub fn Census.of(migration: Migration) -> Census {
+  claim result.is_of(migration.birds)
+  claim result.has_arrivals_of(migration.birds, migration.flyway, migration.date().heading)
+
+  (birds, flyway, season) = (migration.birds, migration.flyway, migration.date().heading)
   var census = Census {}
   for at, bird in birds {
-    invariant census.is_of(birds[..at])
+    invariant census.is_of(birds[..at]) and census.has_arrivals_of(birds[..at], flyway, season)
 
-    census.all.add(bird.activity)
-    census.by_species[Int(bird.species)].add(bird.activity)
-    census.by_marsh[bird.marsh].add(bird.activity)
+    is_there = bird.marsh == flyway.grounds(bird.species).goal(season)
+    census.all.add(bird.activity, is_there)
+    census.by_species[Int(bird.species)].add(bird.activity, is_there)
+    census.by_marsh[bird.marsh].add(bird.activity, is_there)
     census.by_party[party(bird.species, bird.heading, bird.marsh)] += 1
   }
 

@@ -16,7 +16,7 @@ test "draining the Platte strands soras, who are all counted, until a new marsh 
   wait(6s)
   expect tab.texts(css("tbody tr"))[0].starts_with("Sora 850 km No route")
   expect not tab.is_visible(css(".tag.essential", text: "Platte River"))
-  stranded = numbers_in(tab, ".counts dd")[4]
+  stranded = numbers_in(tab, ".counts dd")[5]
   expect stranded > 5000 and numbers_in(tab, ".counts dd").sum() == 100_000
   expect numbers_in(tab, ".tag.stranded").sum() == stranded
   expect numbers_in(tab, "tbody td:last-child").sum() == stranded
@@ -26,12 +26,12 @@ test "draining the Platte strands soras, who are all counted, until a new marsh 
   wait(1s)
   expect tab.is_visible(css(".tag.essential", text: "New Marsh 1"))
   expect not tab.has_text(css("tbody"), "No route")
-  expect numbers_in(tab, ".counts dd")[4] < stranded
+  expect numbers_in(tab, ".counts dd")[5] < stranded
 
   // Those on the dry bed are too lean to leave it, and need its water back.
   touch(tab, place_of(:platte))
   wait(1s)
-  expect numbers_in(tab, ".counts dd")[4] == 0 and tab.count(css(".tag.stranded")) == 0
+  expect numbers_in(tab, ".counts dd")[5] == 0 and tab.count(css(".tag.stranded")) == 0
 }
 
 test "a touch that's refused says why, and the keyboard works as a touch does" {

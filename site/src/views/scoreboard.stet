@@ -18,7 +18,8 @@ fn kilograms(milligrams: Int) -> Text { "{(milligrams / 1_000_000).with_commas()
 
 view Counts(birds: Tally) {
   <dl class="counts">
-    <Count label="Resting" birds={birds.resting}/>
+    <Count label="Arrived" birds={birds.arrived}/>
+    <Count label="Waiting" birds={birds.waiting}/>
     <Count label="Flying" birds={birds.flying}/>
     <Count label="Queuing" birds={birds.queuing}/>
     <Count label="Feeding" birds={birds.feeding}/>

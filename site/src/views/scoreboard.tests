@@ -12,9 +12,10 @@ test "the scoreboard accounts for every bird, even with no GPU to draw them" wit
 
   world = World()
   birds = world.census.all
-  expect birds.resting + birds.flying + birds.queuing + birds.feeding == 100_000
+  expect birds.resting() + birds.flying + birds.queuing + birds.feeding == 100_000
   expect tab.texts(css(".counts div")) == [
-    "Resting {birds.resting.with_commas()}",
+    "Arrived 2,007",
+    "Waiting 15,411",
     "Flying {birds.flying.with_commas()}",
     "Queuing {birds.queuing.with_commas()}",
     "Feeding {birds.feeding.with_commas()}",
@@ -39,6 +40,10 @@ test "the planner's times are headed Forecast, which fits a phone and is explain
     tab.resize(width, 800)
     wait(250ms)
     expect not tab.overflows_horizontally(css("html"))
+    for count in 1..=6 {
+      expect not tab.overflows_horizontally(css(".counts > div:nth-child({count})"))
+    }
+
     for column in 1..=4 {
       expect not tab.overflows_horizontally(css("thead th:nth-child({column})"))
     }
