@@ -8,12 +8,14 @@ import ./rules/marsh { Marsh, MarshId }
 import ./rules/migration { BirdCount, Migration }
 import ./rules/needs { Needs, counts_are_exact, still_needs }
 import ./rules/species { Species }
+import ./rules/untouched { News, Untouched, is_dry_only_by }
 
 // The first picture is of a sky that's already full.
 const opening_hour = 270
 
 // `part_hour` is how much of the next hour has gone by, which keeps the picture smooth.
-// `counted_at` is the hour of the census.
+// `counted_at` is the hour of the census. `parted` is the untouched flyway, once the visitor has
+// done something that a bird could notice. Until then, one flyway serves for both.
 pub type World {
   pub readonly migration: Migration,
   pub readonly census: Census,
@@ -23,6 +25,7 @@ pub type World {
   pub readonly counted_at: Size = 0,
   essentials: List<List<MarshId>>,
   needs: List<Needs>,
+  parted: Untouched? = none,
 }
   // The marks are always for the map as it is now, whoever or whatever has changed it.
   claim are_essentials(@essentials, @migration.flyway)
@@ -31,6 +34,11 @@ pub type World {
   // A drought is over once its marsh has water, so draining a wet marsh is never its doing.
   claim if @drought.weather is :parched(id) {
     id < @migration.flyway.marshes.size and @migration.flyway.marshes[id].status == :drained
+  }
+  // The two flyways keep the same time, and are only one while the visitor has drained nothing.
+  claim match @parted {
+    some(other) => other.migration.hours == @migration.hours
+    none => is_dry_only_by(@drought.weather, @migration.flyway.marshes)
   }
   // The census is of the birds as they are, unless they've moved since.
   claim if @counted_at == @migration.hours {
@@ -94,8 +102,7 @@ pub fn World.advance(edit self, hours: F64) -> ignorable Bool {
   @part_hour += hours
   while @part_hour >= 1.0 {
     @part_hour -= 1.0
-    @migration.pass_hour()
-    @pass_weather()
+    @pass_hour()
   }
 
   // In a pause, the half hour would never come.
@@ -128,20 +135,46 @@ spec fn World.is_drained_by_hand(self, id: MarshId) -> Bool {
   @is_dry(id) and @drought.weather != :parched(id)
 }
 
-fn World.pass_weather(edit self) {
-  claim is_fair_weather(old self, self)
-
-  var drought = @drought
-  due = if @has_droughts { drought.pass_hour(@migration) } else { drought.end() }
-  if due is some(change) {
-    @apply(change) catch _ {
-      panic("the weather only makes changes that the flyway allows")
-    }
-  }
-
-  @drought = drought
+// What would have happened without the visitor.
+pub fn World.untouched(self) -> read Migration {
+  if @parted is some(other) { other.migration } else { @migration }
 }
 
+fn World.is_keeping_off_drought(self) -> Bool {
+  @has_droughts
+    and @drought.weather is :looming(id)
+    and @migration.flyway.marshes[id].status == :protected
+}
+
+fn World.part_ways(edit self) {
+  if @parted is none { @parted = Untouched(@migration, @drought) }
+}
+
+fn World.pass_hour(edit self) {
+  claim is_fair_weather(old self, self)
+
+  if @is_keeping_off_drought() { @part_ways() }
+  @migration.pass_hour()
+  was_calm = @drought.weather == :calm
+  due = if @has_droughts { @drought.pass_hour(@migration) } else { @drought.end() }
+  if due is some(change) {
+    @migration.apply(change) catch _ {
+      panic("the weather only makes changes that the flyway allows")
+    }
+
+    (@essentials, @needs) = (essentials_of(@migration.flyway), needs_of(@migration.flyway))
+  }
+
+  news: News = match @drought.weather {
+    _ if not @has_droughts => :droughts_off
+    :looming(id) if was_calm => :warning(id)
+    else => :nothing
+  }
+
+  if edit @parted is some(other) { other.pass_hour(news) }
+}
+
+// Makes a visitor's change.
 pub fn World.apply(edit self, change: Change) {
   claim identical(@migration.birds, old @migration.birds)
   claim succeeds == allows(old @migration.flyway.marshes, change)
@@ -153,9 +186,12 @@ pub fn World.apply(edit self, change: Change) {
 
   claim @drought == old @drought or @drought == Drought {}
 
+  // It's tried on a spare map first, since a change that's refused mustn't part the flyways.
+  var spare = copy @migration.flyway
+  spare.apply(change)
+  if change.moves_water() { @part_ways() }
   @migration.apply(change)
-  @essentials = essentials_of(@migration.flyway)
-  @needs = needs_of(@migration.flyway)
+  (@essentials, @needs) = (essentials_of(@migration.flyway), needs_of(@migration.flyway))
 
   // The drought only looks on the hour, and by then a visitor may have drained its marsh again.
   if change is :refill(id) and @drought.weather == :parched(id) { @drought = Drought {} }

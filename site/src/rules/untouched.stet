@@ -1,0 +1,54 @@
+// What would have happened without the visitor: the same birds, on the first map, in their weather.
+import ./drought { Drought, Weather, warning_hours }
+import ./marsh { Marsh, MarshId }
+import ./migration { Migration }
+
+// What an hour has brought to the visitor's flyway.
+pub type News = nothing | warning(MarshId) | droughts_off
+
+pub type Untouched { pub readonly migration: Migration, pub readonly drought: Drought }
+  claim is_dry_only_by(@drought.weather, @migration.flyway.marshes)
+  claim every marsh in @migration.flyway.marshes { marsh.status != :protected }
+
+// A marsh is dry just while a drought has it.
+pub spec fn is_dry_only_by(weather: Weather, marshes: [Marsh]) -> Bool {
+  (if weather is :parched(id) { id < marshes.size }) and every id: MarshId {
+    if id < marshes.size { (marshes[id].status == :drained) == (weather == :parched(id)) }
+  }
+}
+
+// It begins as a copy of a flyway on which the visitor has done no more than protect.
+pub fn Untouched.new(take migration: Migration, drought: Drought) -> Untouched {
+  proved require is_dry_only_by(drought.weather, migration.flyway.marshes)
+  claim identical(result.migration.birds, migration.birds) and result.drought == drought
+  claim result.migration.hours == migration.hours
+
+  var unprotected = migration
+  for id in 0..unprotected.flyway.marshes.size {
+    unprotected.apply(:unprotect(id)) catch _ { panic("protection can always be lifted") }
+  }
+
+  Untouched { migration: unprotected, drought }
+}
+
+// A drought that has been announced runs its course here, and none begins by itself.
+pub fn Untouched.pass_hour(edit self, news: News) {
+  proved require if news is :warning(_) { @drought.weather == :calm }
+  claim @migration.hours == old @migration.hours + 1
+  claim @migration.flyway.marshes.size == old @migration.flyway.marshes.size
+
+  @migration.pass_hour()
+  due = match news {
+    :droughts_off => @drought.end()
+    :warning(id) if id < @migration.flyway.marshes.size => {
+      @drought = Drought { weather: :looming(id), hours_left: warning_hours }
+      none
+    }
+    _ if @drought.weather == :calm => none
+    else => @drought.pass_hour(@migration)
+  }
+
+  if due is some(change) {
+    @migration.apply(change) catch _ { panic("nothing is protected here") }
+  }
+}
