@@ -13,6 +13,10 @@ import ./rules/untouched { News, Untouched, is_dry_only_by }
 // The first picture is of a sky that's already full.
 const opening_hour = 270
 
+// The untouched birds move this far through the hour. Even in fast forward, that's a frame after
+// the count, and a frame before the picture next takes its sightings.
+const untouched_turn = 0.85
+
 // `part_hour` is how much of the next hour has gone by, which keeps the picture smooth.
 // `counted_at` is the hour of the census. `parted` is the untouched flyway, once the visitor has
 // done something that a bird could notice. Until then, one flyway serves for both.
@@ -37,7 +41,7 @@ pub type World {
   }
   // The two flyways keep the same time, and are only one while the visitor has drained nothing.
   claim match @parted {
-    some(other) => other.migration.hours == @migration.hours
+    some(other) => other.hours() == @migration.hours
     none => is_dry_only_by(@drought.weather, @migration.flyway.marshes)
   }
   // The census is of the birds as they are, unless they've moved since.
@@ -105,8 +109,10 @@ pub fn World.advance(edit self, hours: F64) -> ignorable Bool {
     @pass_hour()
   }
 
-  // In a pause, the half hour would never come.
-  can_wait = 0.0 < hours < 1.0 and @part_hour < 0.5 and @counted_at + 1 == @migration.hours
+  // In a pause, the rest of the hour would never come.
+  is_running = 0.0 < hours < 1.0
+  if not is_running or @part_hour >= untouched_turn { @catch_up_untouched() }
+  can_wait = is_running and @part_hour < 0.5 and @counted_at + 1 == @migration.hours
   if can_wait or @counted_at == @migration.hours { return false }
   (@census, @counted_at) = (Census.of(@migration), @migration.hours)
   true
@@ -135,7 +141,7 @@ spec fn World.is_drained_by_hand(self, id: MarshId) -> Bool {
   @is_dry(id) and @drought.weather != :parched(id)
 }
 
-// What would have happened without the visitor.
+// What would have happened without the visitor. While the world runs, it may be an hour behind.
 pub fn World.untouched(self) -> read Migration {
   if @parted is some(other) { other.migration } else { @migration }
 }
@@ -150,9 +156,14 @@ fn World.part_ways(edit self) {
   if @parted is none { @parted = Untouched(@migration, @drought) }
 }
 
+fn World.catch_up_untouched(edit self) {
+  if edit @parted is some(other) { other.catch_up() }
+}
+
 fn World.pass_hour(edit self) {
   claim is_fair_weather(old self, self)
 
+  @catch_up_untouched()
   if @is_keeping_off_drought() { @part_ways() }
   @migration.pass_hour()
   was_calm = @drought.weather == :calm
@@ -171,7 +182,7 @@ fn World.pass_hour(edit self) {
     else => :nothing
   }
 
-  if edit @parted is some(other) { other.pass_hour(news) }
+  if edit @parted is some(other) { other.put_off_hour(news) }
 }
 
 // Makes a visitor's change.

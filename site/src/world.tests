@@ -157,6 +157,20 @@ test "a drought at a dug marsh passes the untouched flyway by" {
   expect world.untouched().flyway == starting_flyway()
 }
 
+test "the untouched birds move late in the hour, or at once in a pause, and never miss an hour" {
+  var world = World(bird_count: 50)
+  world.apply(:drain(Wetland.platte.id()))
+  lags = [0.6, 0.6, 0.6, 0.1, 0.2, 0.95, 0.0].map(hours => {
+    world.advance(hours)
+    world.migration.hours - world.untouched().hours
+  })
+
+  expect lags == [0, 1, 1, 0, 1, 1, 0]
+  var left_alone = World(bird_count: 50)
+  left_alone.advance(3)
+  expect world.untouched().birds == left_alone.migration.birds
+}
+
 // The untouched flyway as the ticket words it. It runs from the first hour, and goes by the clock.
 data Model { migration: Migration, spells: List<(MarshId, Int)> = [] }
 

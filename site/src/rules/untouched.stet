@@ -6,7 +6,12 @@ import ./migration { Migration }
 // What an hour has brought to the visitor's flyway.
 pub type News = nothing | warning(MarshId) | droughts_off
 
-pub type Untouched { pub readonly migration: Migration, pub readonly drought: Drought }
+// It can put off an hour until there's time for it, and `put_off` then has that hour's news.
+pub type Untouched {
+  pub readonly migration: Migration,
+  pub readonly drought: Drought,
+  pub readonly put_off: News? = none,
+}
   claim is_dry_only_by(@drought.weather, @migration.flyway.marshes)
   claim every marsh in @migration.flyway.marshes { marsh.status != :protected }
 
@@ -31,12 +36,20 @@ pub fn Untouched.new(take migration: Migration, drought: Drought) -> Untouched {
   Untouched { migration: unprotected, drought }
 }
 
-// A drought that has been announced runs its course here, and none begins by itself.
-pub fn Untouched.pass_hour(edit self, news: News) {
-  proved require if news is :warning(_) { @drought.weather == :calm }
-  claim @migration.hours == old @migration.hours + 1
-  claim @migration.flyway.marshes.size == old @migration.flyway.marshes.size
+// The hour that it will be at, once it has caught up.
+pub spec fn Untouched.hours(self) -> Int { @migration.hours + (if @put_off is none { 0 } else { 1 }) }
 
+pub fn Untouched.put_off_hour(edit self, news: News) {
+  proved require @put_off is none
+
+  @put_off = news
+}
+
+// A drought that has been announced runs its course here, and none begins by itself.
+pub fn Untouched.catch_up(edit self) {
+  claim @put_off is none and @hours() == old @hours()
+
+  news = @put_off.take() else return
   @migration.pass_hour()
   due = match news {
     :droughts_off => @drought.end()
