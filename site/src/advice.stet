@@ -1,5 +1,6 @@
 // A sentence or two on how the flyway is doing, and what to try next.
 import ./report { Report }
+import ./rules/outcome { Outcome }
 import ./rules/species { Species }
 
 pub fn advise(report: Report) -> Text {
@@ -30,9 +31,25 @@ pub fn advise(report: Report) -> Text {
   "All the {list_species(smallest.dependents)} depend on {smallest.marsh.name}. What if it were drained?"
 }
 
+// The sentence that leads a season's report.
+pub fn sum_up(outcome: Outcome) -> Text {
+  if not outcome.is_touched { return "You left the flyway as it was." }
+  shifts = outcome.notable().map(species => {
+    birds = outcome.score(species).difference()
+    "{birds.abs().with_commas()} {if birds < 0 { "fewer" } else { "more" }} {species.plural}"
+  })
+
+  if shifts.is_empty() {
+    return "Your changes made little difference to how many birds arrived."
+  }
+
+  "With your changes, {list_of(shifts)} arrived."
+}
+
 // Such as "soras, teal and red knots".
-pub fn list_species(all: [Species]) -> Text {
-  names = all.map(species => Text(species.plural))
+pub fn list_species(all: [Species]) -> Text { list_of(all.map(species => Text(species.plural))) }
+
+fn list_of(names: [Text]) -> Text {
   if names.size <= 1 { return names.join("") }
   "{names[..names.size - 1].join(", ")} and {names[names.size - 1]}"
 }

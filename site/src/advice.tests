@@ -1,5 +1,7 @@
 import ./atlas/geography { project, spot_at }
 import ./atlas/wetlands { Wetland }
+import ./rules/calendar { date_at }
+import ./rules/outcome { Score }
 import ./world { World }
 
 expect list_species([:sora, :teal, :knot]) == "soras, teal and red knots"
@@ -24,3 +26,19 @@ test "the advice follows a marsh's loss and the flyway's repair" {
 
   expect advise(Report.of(world)).starts_with("Well done.")
 }
+
+fn sum_up_differences(differences: [Int]) -> Text {
+  scores = differences.map(more => Score { arrived: 5000 + more, untouched: 5000, stranded: 0 })
+  all = Score { arrived: 25_000 + differences.sum(), untouched: 25_000, stranded: 0 }
+  sum_up(Outcome { date: date_at(575), all, by_species: scores, is_touched: true })
+}
+
+expect sum_up_differences([999, -999, 999, 999, 0])
+  == "Your changes made little difference to how many birds arrived."
+
+expect sum_up_differences([0, 0, 0, -1000, 999])
+  == "With your changes, 1,000 fewer red knots arrived."
+
+expect sum_up_differences([1000, -2000, 2000, -1000, 2001])
+  == "With your changes, 2,001 more snow geese, 2,000 fewer teal, 2,000 more sandpipers, "
+    + "1,000 more soras and 1,000 fewer red knots arrived."

@@ -1,5 +1,6 @@
 // The migration as it runs in the page, with what's been worked out about it for showing.
 import ./atlas/wetlands { starting_flyway }
+import ./rules/calendar { date_at, season_hours }
 import ./rules/census { Census }
 import ./rules/drought { Drought }
 import ./rules/essential { essential_marshes, is_essential }
@@ -7,6 +8,7 @@ import ./rules/flyway { Change, Flyway, allows, is_changed_by }
 import ./rules/marsh { Marsh, MarshId }
 import ./rules/migration { BirdCount, Migration }
 import ./rules/needs { Needs, counts_are_exact, still_needs }
+import ./rules/outcome { Outcome }
 import ./rules/species { Species }
 import ./rules/untouched { News, Untouched, is_dry_only_by }
 
@@ -30,6 +32,8 @@ pub type World {
   essentials: List<List<MarshId>>,
   needs: List<Needs>,
   parted: Untouched? = none,
+  is_touched: Bool = false,
+  pub readonly last_season: Outcome? = none,
 }
   // The marks are always for the map as it is now, whoever or whatever has changed it.
   claim are_essentials(@essentials, @migration.flyway)
@@ -43,6 +47,12 @@ pub type World {
   claim match @parted {
     some(other) => other.hours() == @migration.hours
     none => is_dry_only_by(@drought.weather, @migration.flyway.marshes)
+  }
+  // No season goes unreported, however the hours go by.
+  claim match @last_season {
+    some(outcome) =>
+      @migration.hours >= 576 and outcome.date == date_at(@migration.hours / 576 * 576 - 1)
+    none => @migration.hours < 576
   }
   // The census is of the birds as they are, unless they've moved since.
   claim if @counted_at == @migration.hours {
@@ -164,6 +174,10 @@ fn World.pass_hour(edit self) {
   claim is_fair_weather(old self, self)
 
   @catch_up_untouched()
+  if @migration.date().hour == season_hours - 1 {
+    @last_season = Outcome.of(@migration, @untouched(), @is_touched)
+  }
+
   if @is_keeping_off_drought() { @part_ways() }
   @migration.pass_hour()
   was_calm = @drought.weather == :calm
@@ -202,6 +216,7 @@ pub fn World.apply(edit self, change: Change) {
   spare.apply(change)
   if change.moves_water() { @part_ways() }
   @migration.apply(change)
+  @is_touched = true
   (@essentials, @needs) = (essentials_of(@migration.flyway), needs_of(@migration.flyway))
 
   // The drought only looks on the hour, and by then a visitor may have drained its marsh again.

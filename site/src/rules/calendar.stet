@@ -20,10 +20,12 @@ pub fn date_at(hours: Size) -> Date {
   }
 }
 
-pub fn Date.text(self) -> Text {
+pub fn Date.season_text(self) -> Text {
   season = if @heading == :south { "Autumn" } else { "Spring" }
-  "{season} of year {@year}, day {@hour / 24 + 1}"
+  "{season} of year {@year}"
 }
+
+pub fn Date.text(self) -> Text { "{@season_text()}, day {@hour / 24 + 1}" }
 
 // The slowest travelers leave first.
 table first_departure(species: Species) -> u8 {
