@@ -28,9 +28,18 @@ main { display: grid; grid-template-columns: repeat(auto-fit, minmax(min(100%, 2
 
 @media (min-width: 1100px) and (min-height: 600px) and (min-aspect-ratio: 3 / 2) {
   .map { position: fixed; inset: 0; height: auto; }
-  .controls { position: fixed; left: 0.25rem; bottom: 0.25rem; width: 19.5rem; }
+  .west { position: fixed; inset: max(3rem, 100vh - 35.25rem) auto 0.25rem 0.25rem; }
+  .west { display: flex; flex-direction: column-reverse; pointer-events: none; }
+  .west > * { pointer-events: auto; }
+  .controls { flex: none; width: 19.5rem; }
   .board { position: fixed; right: 0.75rem; top: 0.75rem; width: 23.5rem; }
   .zoomed :is(.controls, .board) { border-radius: 14px; background: var(--glass); }
+
+  /* The report keeps to the Pacific, where no marsh can be dug, and the title makes room for it. */
+  .west .season-report { width: 14.25rem; margin: 0; font-size: 0.72rem; overflow-y: auto; }
+  .west:has(.season-report) h1 { position: fixed; top: 0.5rem; font-size: 1.4rem; pointer-events: none; }
+  .west:has(.season-report) .controls .muted { display: none; }
+  .west:has(.season-report) .controls { padding-top: 0.5rem; }
 
   /* A long card can reach its own marsh, and mustn't take the pointer away from it. */
   main:not(.zoomed) .board { pointer-events: none; }
@@ -58,7 +67,7 @@ main { display: grid; grid-template-columns: repeat(auto-fit, minmax(min(100%, 2
 .species-table th:not(:first-child) { width: 22%; }
 .species { width: auto; min-height: 0; padding: 0.1rem 0.6rem 0.1rem 0.4rem; border-radius: 1rem; }
 .species { background: color-mix(in srgb, currentColor 9%, transparent); }
-.species:is(:hover, [aria-pressed="true"]) { box-shadow: inset 0 0 0 1px currentColor; }
+button.species:is(:hover, [aria-pressed="true"]) { box-shadow: inset 0 0 0 1px currentColor; }
 .species::before {
   content: "";
   display: inline-block;
@@ -87,6 +96,32 @@ main { display: grid; grid-template-columns: repeat(auto-fit, minmax(min(100%, 2
 .marsh-card { border-top: 1px solid var(--hairline); }
 .marsh-card label { display: flex; align-items: center; gap: 0.5rem; font: inherit; }
 .marsh-card meter { flex: 1; }
+
+/* The season's report. Each species has a line for its bars, and one for its figures. */
+.season-report { margin: 0 1rem; padding: 0.4em 0.7em; font-size: 0.85rem; line-height: 1.25; }
+.season-report { border: 1px solid var(--hairline); border-radius: 10px; background: #0e1b2f; }
+.season-report { --arrived: #6fd3f2; --untouched: #a39d90; }
+.season-report header { display: flex; align-items: center; justify-content: space-between; }
+.season-report header button { margin: -0.2rem -0.4rem -0.2rem 0; }
+.season-report > p { margin: 0.1em 0 0.4em; font-size: 1.02em; }
+.scores { --row-background: transparent; border: 0; border-radius: 0; background: none; }
+.scores :is(table, thead, tbody) { display: block; font-size: inherit; }
+.scores tr { display: grid; grid-template-columns: 40fr 62fr 58fr 52fr; }
+.scores tbody tr { padding: 0.22em 0; }
+.scores tbody tr + tr { border-top: 1px solid var(--hairline); }
+.scores :is(th, td) { height: auto; padding: 0; border: 0; background: none; font-size: inherit; }
+.scores th { font-size: 0.92em; font-weight: 400; }
+.scores th:first-child { position: absolute; clip-path: inset(50%); }
+.scores td:first-child { display: flex; grid-column: 1 / -1; align-items: center; }
+.scores :is(th, td):nth-child(2) { color: var(--arrived); }
+.scores :is(th, td):nth-child(3) { color: var(--untouched); }
+.scores th:is(:nth-child(2), :nth-child(3)) { text-decoration: underline 0.4em; }
+.scores th { padding-bottom: 0.7em; text-underline-offset: 0.3em; }
+.scores .species { width: 7.8em; padding: 0; background: none; }
+.bars { display: grid; flex: 1; gap: 1px; }
+.bars > * { height: 0.5em; border-radius: 0 2px 2px 0; }
+.bars .arrived { background: var(--arrived); }
+.bars .untouched { background: var(--untouched); }
 
 /* The tools */
 .controls .muted { margin-top: -0.4rem; font-size: 0.8rem; }

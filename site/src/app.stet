@@ -10,6 +10,7 @@ import ./views/help { Help, Legend }
 import ./views/map { FlywayMap }
 import ./views/marsh_card { MarshCard }
 import ./views/scoreboard { Scoreboard }
+import ./views/season_report { SeasonReport }
 import ./views/toolbox { Toolbox }
 
 view Page() {
@@ -22,7 +23,10 @@ view Page() {
   >
     <FlywayMap/>
     if exhibit.report is some(report) {
-      <Controls report={report}/>
+      <div class="west">
+        <Controls report={report}/>
+        <SeasonReport outcome={exhibit.outcome} on.close={exhibit.close_outcome()}/>
+      </div>
       <Board report={report}/>
     }
     if commands.shows_help { <Help on.close={obey(:help)}/> }

@@ -6,7 +6,9 @@ import extra/gestures { Motion }
 import widgets/toasts
 import ./guide { Guide }
 import ./report { Report }
+import ./rules/calendar { Date }
 import ./rules/flyway { Refusal, least_spacing }
+import ./rules/outcome { Outcome }
 import ./rules/species { Species }
 import ./scene/lens { Lens }
 import ./scene/scene { Focus, Scene }
@@ -33,6 +35,15 @@ pub var pointed_at: Target? = none
 var screen: HTMLCanvasElement? = none
 var fresh_starts = 0
 
+// The latest season's outcome shows, unless it's the one that the visitor has closed.
+var closed_season: Date? = none
+
+pub live outcome: Outcome? = if @report?.last_season is some(last) and @closed_season != last.date {
+  last
+} else {
+  none
+}
+
 // Touches wait here for the next frame.
 var touches: List<(Tool, Target)> = []
 
@@ -45,6 +56,8 @@ pub fn start_over() {
   (@touches, @pointed_at, @followed, @pace) = ([], none, none, :usual)
   @fresh_starts += 1
 }
+
+pub fn close_outcome() { @closed_season = @outcome?.date }
 
 pub fn toggle_pace(chosen: Pace) {
   @pace = if @pace == chosen { :usual } else { chosen }
@@ -95,7 +108,7 @@ task play {
   restart on @fresh_starts
 
   var world = World(), scene: Scene? = none, losses_seen = 0
-  @report = Report.of(world)
+  (@report, @closed_season) = (Report.of(world), none)
   var last_frame = await Window.next_frame()
   loop {
     now = await Window.next_frame()

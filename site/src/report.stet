@@ -5,6 +5,7 @@ import ./rules/drought { Drought }
 import ./rules/flyway { Flyway }
 import ./rules/larder { capacity }
 import ./rules/marsh { Marsh, MarshId }
+import ./rules/outcome { Outcome }
 import ./rules/routes { has_route }
 import ./rules/species { Species }
 import ./world { World, are_dependents, are_needy_counts }
@@ -46,6 +47,7 @@ pub data Report {
   marshes: List<MarshReport>,
   food_eaten: Int,
   fat_gained: Int,
+  last_season: Outcome?,
 }
 
 pub fn Report.of(world: World) -> Report {
@@ -89,7 +91,7 @@ pub fn Report.of(world: World) -> Report {
   // So are those of the birds that have arrived, and of the others that are resting.
   claim if world.counted_at == world.migration.hours {
     result.birds.arrived
-      == birds.count(bird => has_arrived(bird, world.migration.flyway, result.date.heading))
+        == birds.count(bird => has_arrived(bird, world.migration.flyway, result.date.heading))
       and result.birds.arrived + result.birds.waiting
         == birds.count(bird => bird.activity is :resting)
   }
@@ -98,6 +100,8 @@ pub fn Report.of(world: World) -> Report {
   claim if world.counted_at == world.migration.hours {
     every row in result.marshes { are_needy_counts(row.still_needing, row.id, world.migration) }
   }
+
+  claim result.last_season == world.last_season
 
   // The ledger balances.
   claim result.food_eaten == result.fat_gained
@@ -117,6 +121,7 @@ pub fn Report.of(world: World) -> Report {
     marshes: List.filled_by(migration.flyway.marshes.size, id => MarshReport.of(world, id)),
     food_eaten: migration.larders.sum(larder => larder.eaten),
     fat_gained: migration.birds.sum(bird => bird.fat + bird.burned),
+    last_season: world.last_season,
   }
 }
 

@@ -46,3 +46,17 @@ pub fn numbers_in(tab: BrowserTab, selector: Str) -> List<Int> {
   tab.texts(css(selector))
     .map(text => text.cut(' ').0.replace(",", "").to_int() else panic("no number"))
 }
+
+// From a pause, this runs for so many hours and up to 21 minutes more, and pauses again.
+pub fn pass_hours(tab: BrowserTab, hours: Int) {
+  // A long frame in fast forward is 315 of the world's minutes, and a short one at the usual pace
+  // is 21.
+  tab.click("Fast forward")
+  wait(250ms * (hours * 60 / 315))
+  tab.click("Fast forward")
+  tab.set_frame_rate(20)
+  wait(50ms * ((hours * 60 % 315) / 21 + 1))
+  tab.click("Pause")
+  tab.set_frame_rate(4)
+  wait(500ms)
+}

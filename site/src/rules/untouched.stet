@@ -18,7 +18,9 @@ pub type Untouched {
 // A marsh is dry just while a drought has it.
 pub spec fn is_dry_only_by(weather: Weather, marshes: [Marsh]) -> Bool {
   (if weather is :parched(id) { id < marshes.size }) and every id: MarshId {
-    if id < marshes.size { (marshes[id].status == :drained) == (weather == :parched(id)) }
+    if id < marshes.size {
+      (marshes[id].status == :drained) == (weather == :parched(id))
+    }
   }
 }
 
@@ -37,7 +39,9 @@ pub fn Untouched.new(take migration: Migration, drought: Drought) -> Untouched {
 }
 
 // The hour that it will be at, once it has caught up.
-pub spec fn Untouched.hours(self) -> Int { @migration.hours + (if @put_off is none { 0 } else { 1 }) }
+pub spec fn Untouched.hours(self) -> Int {
+  @migration.hours + (if @put_off is none { 0 } else { 1 })
+}
 
 pub fn Untouched.put_off_hour(edit self, news: News) {
   proved require @put_off is none
