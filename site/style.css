@@ -182,3 +182,4 @@ button.species:is(:hover, [aria-pressed="true"]) { box-shadow: inset 0 0 0 1px c
 .help[open] { display: grid; gap: 0.8rem; width: min(38rem, 92vw); background: #0e1b2f; }
 .help > * { margin: 0; }
 .help h2 + p { color: inherit; }
+.help h2:focus { outline: none; }

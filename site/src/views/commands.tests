@@ -54,3 +54,18 @@ test "keys choose a tool and open the help, and the page fits a phone" {
   wait(250ms)
   expect not tab.overflows_horizontally(css("html"))
 }
+
+test "How it works explains the comparison, and opens at its top in a short window" {
+  set_time_limit(5m)
+  tab = open_paused()
+  for (width, height) in [(1100, 600), (390, 500)] {
+    tab.resize(width, height)
+    tab.click("How it works")
+    expect tab.has_text(css(".help"), "untouched flyway")
+      and tab.has_text(css(".help"), "Small differences can be chance.")
+    (help, heading) = (tab.bounding_box(css(".help")), tab.bounding_box(css(".help h2")))
+    expect 0.0 <= help.y <= heading.y and tab.bounding_box("Back to the birds").y > F64(height)
+    tab.click("Back to the birds")
+    expect tab.count(css(".help")) == 0
+  }
+}

@@ -14,7 +14,8 @@ pub view Legend() {
 
 pub view Help(on.close) {
   <Dialog aria-label="How it works" class="help" on.close={on.close()}>
-    <h2>"Why one small marsh can matter to a continent"</h2>
+    // The focus would otherwise go to the button, and scroll a short window to the end.
+    <h2 tabindex="-1" autofocus>"Why one small marsh can matter to a continent"</h2>
     <p>
       "Each speck is one of 100,000 birds. It burns fat for every kilometer, and never takes off "
       "without enough to land. At each stop it wheels in a queue until there's a place to feed. A "
@@ -28,6 +29,15 @@ pub view Help(on.close) {
     <p>
       "A species' forecast is the planner's guess at its journey, from today's queues and food. "
       "Most birds take longer."
+    </p>
+    <p>
+      "When a season turns, a report counts the birds that arrived, which are those resting where "
+      "the season leads. Beside them are those that arrived on an untouched flyway, which has the "
+      "same birds and the same droughts, but none of your changes."
+    </p>
+    <p>
+      "Small differences can be chance. Draining a marsh that no bird uses has shifted a species by "
+      "619 within three seasons, and 1,712 within six."
     </p>
     <p>
       "Choose a species' name to follow it, and zoom in to see the skeins. When you're adding a "
