@@ -1,0 +1,134 @@
+// Finds each tag a place on the map that no other has. Everything here is in whole CSS pixels.
+
+// The space that's left between tags.
+const gap = 2
+
+pub data Area { x: Int, y: Int, width: Int, height: Int }
+
+pub fn Area.right(self) -> Int { @x + @width }
+
+pub fn Area.bottom(self) -> Int { @y + @height }
+
+pub fn Area.middle(self) -> Area {
+  Area { x: @x + @width / 2, y: @y + @height / 2, width: 1, height: 1 }
+}
+
+pub fn Area.grown(self, margin: Int) -> Area {
+  Area { x: @x - margin, y: @y - margin, width: @width + 2 * margin, height: @height + 2 * margin }
+}
+
+pub fn Area.overlaps(self, other: Area) -> Bool {
+  @x < other.right() and other.x < @right() and @y < other.bottom() and other.y < @bottom()
+}
+
+fn Area.encloses(self, other: Area) -> Bool {
+  @x <= other.x and other.right() <= @right() and @y <= other.y and other.bottom() <= @bottom()
+}
+
+// A tag of this size, for the marsh that's drawn in that area.
+pub data Wish { marsh: Area, width: Int, height: Int, gives_way: Bool }
+
+// The canvas, and the panels that lie over it.
+pub data Room { canvas: Area, panels: List<Area> = [] }
+
+// A tag keeps out of whatever would hide it, unless that hides its marsh too.
+fn Room.shows(self, place: Area, marsh: Area) -> Bool {
+  middle = marsh.middle()
+  (@canvas.encloses(place) or not @canvas.encloses(middle))
+    and @panels.all(panel => not panel.overlaps(place) or panel.overlaps(middle))
+}
+
+spec fn are_apart(a: Area, b: Area) -> Bool {
+  a.x + a.width <= b.x or b.x + b.width <= a.x or a.y + a.height <= b.y or b.y + b.height <= a.y
+}
+
+// Gives a place for each wish, or none if it had to give way. The earlier ones get the better
+// places.
+pub fn arrange(wishes: [Wish], room: Room) -> List<Area?> {
+  claim result.size == wishes.size
+  claim every at, wish in wishes {
+    match result[at] {
+      some(place) => place.width == wish.width and place.height == wish.height
+      none => wish.gives_way
+    }
+  }
+
+  // No two tags overlap.
+  claim every later in 0..result.size {
+    every earlier in 0..later {
+      if result[earlier] is some(a) and result[later] is some(b) { are_apart(a, b) }
+    }
+  }
+
+  var places = List<Area?>()
+  for at, wish in wishes {
+    first = wishes[..at].find_where(other => other.marsh == wish.marsh)
+    companion = if first is some(other) { places[other] } else { none }
+    places.push(find_place(wish, companion, places, room))
+  }
+
+  places
+}
+
+// `companion` is where the same marsh's first tag is.
+fn find_place(wish: Wish, companion: Area?, taken: [Area?], room: Room) -> Area? {
+  var corners = corners_around(wish.marsh, wish), reach = 0
+  if companion is some(first) { corners = corners_beside(first, wish) + corners }
+  loop {
+    // If the whole canvas is taken, a place out of sight is all that's left.
+    is_desperate = reach > max(room.canvas.width, room.canvas.height)
+    for (x, y) in corners {
+      place = Area { x, y, width: wish.width, height: wish.height }
+      is_fit = not place.overlaps(wish.marsh) and (is_desperate or room.shows(place, wish.marsh))
+      if is_fit and is_free(place, taken) { return place }
+    }
+
+    if wish.gives_way { return none }
+    reach += wish.height + gap
+    corners = corners_around(wish.marsh.grown(reach), wish)
+  }
+}
+
+fn is_free(place: Area, taken: [Area?]) -> Bool {
+  padded = place.grown(gap)
+  not taken.any(other => other is some(area) and area.overlaps(padded))
+}
+
+// The top left corners of the places that touch an area. The middle of its left side comes first,
+// then those of its other sides, and then the places that are farther along them.
+fn corners_around(area: Area, wish: Wish) -> List<(Int, Int)> {
+  (left, top) = (area.x - wish.width, area.y - wish.height)
+  (x, y) = ((left + area.right()) / 2, (top + area.bottom()) / 2)
+  var corners: List<(Int, Int)> = [(left, y), (area.right(), y), (x, top), (x, area.bottom())]
+  step = wish.height / 2 + gap
+  var along = step
+  while along <= y - top {
+    for slide in [-along, along] {
+      corners.extend([
+        (left, y + slide),
+        (area.right(), y + slide),
+        (x + slide, top),
+        (x + slide, area.bottom()),
+      ])
+    }
+
+    along += step
+  }
+
+  corners
+}
+
+// Over or under another tag and in line with one of its ends, or else next to it.
+fn corners_beside(tag: Area, wish: Wish) -> List<(Int, Int)> {
+  (over, under, flush_right) =
+    (tag.y - gap - wish.height, tag.bottom() + gap, tag.right() - wish.width)
+  (near, far) = if tag.x < wish.marsh.x { (flush_right, tag.x) } else { (tag.x, flush_right) }
+  [
+    (near, over),
+    (near, under),
+    (far, over),
+    (far, under),
+    (tag.x - gap - wish.width, tag.y),
+    (tag.right() + gap, tag.y),
+  ]
+}

@@ -1,0 +1,41 @@
+const screen = Room { canvas: Area { x: 0, y: 0, width: 400, height: 300 } }
+
+fn count_at(x: Int, y: Int) -> Wish {
+  Wish { marsh: Area { x, y, width: 10, height: 10 }, width: 60, height: 14, gives_way: false }
+}
+
+fn name_at(x: Int, y: Int) -> Wish { Wish { ..count_at(x, y), width: 80, gives_way: true } }
+
+fn corners_of(wishes: [Wish], room: Room = screen) -> List<(Int, Int)?> {
+  arrange(wishes, room).map(place => place.map(area => (area.x, area.y)))
+}
+
+test "a tag goes to the left of its marsh, and a second one goes over it" {
+  expect corners_of([count_at(200, 100), name_at(200, 100)]) == [some((140, 98)), some((120, 82))]
+}
+
+test "a tag goes to the right if the left has another tag, a panel or the map's edge" {
+  expect corners_of([count_at(200, 100), name_at(220, 100)])[1] == some((230, 98))
+  expect corners_of([count_at(50, 100)]) == [some((60, 98))]
+  room = Room { ..screen, panels: [Area { x: 0, y: 0, width: 150, height: 300 }] }
+  expect corners_of([count_at(200, 100)], room: room) == [some((210, 98))]
+}
+
+test "a tag stays with a marsh that's out of sight" {
+  room = Room { ..screen, panels: [Area { x: 0, y: 0, width: 150, height: 300 }] }
+  expect corners_of([count_at(100, 100), count_at(900, 100)], room: room)
+    == [some((40, 98)), some((840, 98))]
+}
+
+test "in a crowd the names give way, and every count is in sight" {
+  spots = List.filled_by(49, at => (170 + at % 7 * 7, 120 + at / 7 * 7))
+  places =
+    arrange(spots.map(((x, y)) => count_at(x, y)) + spots.map(((x, y)) => name_at(x, y)), screen)
+  expect places[..49].all(place => place is some(area) and screen.canvas.encloses(area))
+  expect places[49..].has(none)
+}
+
+test "the counts all get places, even on a canvas that's too small for one" {
+  room = Room { canvas: Area { x: 0, y: 0, width: 20, height: 20 } }
+  expect not arrange(List.filled(5, count_at(5, 5)), room).has(none)
+}
