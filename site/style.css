@@ -98,7 +98,7 @@ button.species:is(:hover, [aria-pressed="true"]) { box-shadow: inset 0 0 0 1px c
 .marsh-card meter { flex: 1; }
 
 /* The season's report. Each species has a line for its bars, and one for its figures. */
-.season-report { margin: 0 1rem; padding: 0.4em 0.7em; font-size: 0.85rem; line-height: 1.25; }
+.season-report { margin: 0 1rem 0.5rem; padding: 0.4em 0.7em; font-size: 0.85rem; line-height: 1.25; }
 .season-report { border: 1px solid var(--hairline); border-radius: 10px; background: #0e1b2f; }
 .season-report { --arrived: #6fd3f2; --untouched: #a39d90; }
 .season-report header { display: flex; align-items: center; justify-content: space-between; }
@@ -153,15 +153,22 @@ button.species:is(:hover, [aria-pressed="true"]) { box-shadow: inset 0 0 0 1px c
 /* Labels on the map */
 .marker { position: absolute; aspect-ratio: 1; translate: -50% -50%; pointer-events: none; }
 .marker button { position: absolute; inset: 0; width: 100%; min-height: 0; border-radius: 50%; }
-.tags { position: absolute; right: 100%; top: 50%; translate: 0 -50%; display: grid; gap: 2px; }
+.tags > * { position: absolute; pointer-events: none; }
+.leader { height: 1px; background: #fffb; transform-origin: left; }
+
+/* tags.stet sizes each tag for this typeface, and reads the size of its letters from the canvas. */
+.tag, .map canvas { font-size: clamp(8px, 1.4vw, 0.7rem); }
 .tag {
-  justify-self: end;
-  padding: 0 0.4em;
+  z-index: 1;
+  display: grid;
+  place-content: center;
   border-radius: 0.4em;
   background: var(--glass);
-  font-size: clamp(8px, 1.4vw, 0.7rem);
+  font-family: Arial, Helvetica, "Liberation Sans", Roboto, sans-serif;
+  line-height: 1;
   white-space: nowrap;
 }
+.tag.ground, .tag.place { color: #f6ecd9; }
 .tag.stranded { color: white; background: #b81f16; font-weight: 600; }
 .tag.weather { color: #2a1a05; background: #f3d9a4; font-weight: 600; }
 .threatened::before {
@@ -174,7 +181,6 @@ button.species:is(:hover, [aria-pressed="true"]) { box-shadow: inset 0 0 0 1px c
 }
 @keyframes closing-in { from { scale: 2.2; opacity: 0; } }
 @media (prefers-reduced-motion) { .threatened::before { animation: none; } }
-.marker:has(.stranded) { z-index: 1; }
 .essential { color: var(--essential); }
 .protected { color: var(--protected); }
 

@@ -44,7 +44,7 @@ spec fn are_apart(a: Area, b: Area) -> Bool {
 
 // Gives a place for each wish, or none if it had to give way. The earlier ones get the better
 // places.
-pub fn arrange(wishes: [Wish], room: Room) -> List<Area?> {
+pub fn arrange(wishes: [Wish], marshes: [Area], room: Room) -> List<Area?> {
   claim result.size == wishes.size
   claim every at, wish in wishes {
     match result[at] {
@@ -60,33 +60,44 @@ pub fn arrange(wishes: [Wish], room: Room) -> List<Area?> {
     }
   }
 
+  middles = marshes.map(marsh => marsh.middle())
   var places = List<Area?>()
   for at, wish in wishes {
     first = wishes[..at].find_where(other => other.marsh == wish.marsh)
     companion = if first is some(other) { places[other] } else { none }
-    places.push(find_place(wish, companion, places, room))
+    places.push(find_place(wish, companion, places, middles, room))
   }
 
   places
 }
 
-// `companion` is where the same marsh's first tag is.
-fn find_place(wish: Wish, companion: Area?, taken: [Area?], room: Room) -> Area? {
-  var corners = corners_around(wish.marsh, wish), reach = 0
-  if companion is some(first) { corners = corners_beside(first, wish) + corners }
+// `companion` is where the same marsh's first tag is, and `middles` are those of all the marshes.
+fn find_place(wish: Wish, companion: Area?, taken: [Area?], middles: [Area], room: Room) -> Area? {
+  beside = if companion is some(first) { corners_beside(first, wish) } else { [] }
+  for corners in [beside, corners_around(wish.marsh, wish)] {
+    // It only hides another marsh if it has to.
+    free = free_places(corners, wish, taken).filter(place => room.shows(place, wish.marsh))
+    clear = free.first_where(place => not middles.any(middle => middle.overlaps(place)))
+    if (clear else free.first()) is some(place) { return place }
+  }
+
+  if wish.gives_way { return none }
+  var reach = 0
   loop {
+    reach += wish.height + gap
+
     // If the whole canvas is taken, a place out of sight is all that's left.
     is_desperate = reach > max(room.canvas.width, room.canvas.height)
-    for (x, y) in corners {
-      place = Area { x, y, width: wish.width, height: wish.height }
-      is_fit = not place.overlaps(wish.marsh) and (is_desperate or room.shows(place, wish.marsh))
-      if is_fit and is_free(place, taken) { return place }
+    for place in free_places(corners_around(wish.marsh.grown(reach), wish), wish, taken) {
+      if is_desperate or room.shows(place, wish.marsh) { return place }
     }
-
-    if wish.gives_way { return none }
-    reach += wish.height + gap
-    corners = corners_around(wish.marsh.grown(reach), wish)
   }
+}
+
+fn free_places(corners: [(Int, Int)], wish: Wish, taken: [Area?]) -> List<Area> {
+  corners
+    .map(((x, y)) => Area { x, y, width: wish.width, height: wish.height })
+    .filter(place => not place.overlaps(wish.marsh) and is_free(place, taken))
 }
 
 fn is_free(place: Area, taken: [Area?]) -> Bool {

@@ -7,7 +7,7 @@ fn count_at(x: Int, y: Int) -> Wish {
 fn name_at(x: Int, y: Int) -> Wish { Wish { ..count_at(x, y), width: 80, gives_way: true } }
 
 fn corners_of(wishes: [Wish], room: Room = screen) -> List<(Int, Int)?> {
-  arrange(wishes, room).map(place => place.map(area => (area.x, area.y)))
+  arrange(wishes, [], room).map(place => place.map(area => (area.x, area.y)))
 }
 
 test "a tag goes to the left of its marsh, and a second one goes over it" {
@@ -29,13 +29,21 @@ test "a tag stays with a marsh that's out of sight" {
 
 test "in a crowd the names give way, and every count is in sight" {
   spots = List.filled_by(49, at => (170 + at % 7 * 7, 120 + at / 7 * 7))
-  places =
-    arrange(spots.map(((x, y)) => count_at(x, y)) + spots.map(((x, y)) => name_at(x, y)), screen)
+  places = arrange(
+    spots.map(((x, y)) => count_at(x, y)) + spots.map(((x, y)) => name_at(x, y)),
+    [],
+    screen,
+  )
   expect places[..49].all(place => place is some(area) and screen.canvas.encloses(area))
   expect places[49..].has(none)
 }
 
 test "the counts all get places, even on a canvas that's too small for one" {
   room = Room { canvas: Area { x: 0, y: 0, width: 20, height: 20 } }
-  expect not arrange(List.filled(5, count_at(5, 5)), room).has(none)
+  expect not arrange(List.filled(5, count_at(5, 5)), [], room).has(none)
+}
+
+test "a tag keeps off another marsh if it can" {
+  other = Area { x: 150, y: 85, width: 10, height: 10 }
+  expect arrange([count_at(200, 100), name_at(200, 100)], [other], screen)[1]?.y == 114
 }

@@ -1,9 +1,11 @@
 // The page's state, and the loop that moves and draws the world.
 import browser
 import gpu
+import page
 import shading { Vec2 }
 import extra/gestures { Motion }
 import widgets/toasts
+import ./arrangement { Area, Room }
 import ./guide { Guide }
 import ./report { Report }
 import ./rules/calendar { Date }
@@ -12,6 +14,7 @@ import ./rules/outcome { Outcome }
 import ./rules/species { Species }
 import ./scene/lens { Lens }
 import ./scene/scene { Focus, Scene }
+import ./tags { Lettering, area_of }
 import ./tools { NotOnLand, Target, Tool, explain, target_at }
 import ./world { World }
 
@@ -27,6 +30,8 @@ pub table Pace | hours_a_second: F64 {
 pub var has_gpu: Bool? = none
 pub var report: Report? = none
 pub var lens = Lens {}
+pub var room = Room { canvas: Area { x: 0, y: 0, width: 1280, height: 800 } }
+pub var lettering = Lettering {}
 pub var pace = Pace.usual
 pub var has_droughts = true
 pub var tool = Tool.drain
@@ -144,6 +149,7 @@ fn touch(edit world: World, used: Tool, target: Target) {
 fn draw(edit scene: Scene?, world: World, seconds: F32) {
   canvas = @screen else return
   fit_lens(canvas)
+  fit_tags(canvas)
   if @has_gpu != true { return }
   if scene is none { scene = Scene(world) }
   if edit scene is some(ready) { ready.draw(canvas, world, focus_on(world), seconds) }
@@ -162,4 +168,22 @@ fn focus_on(world: World) -> Focus {
 fn fit_lens(canvas: HTMLCanvasElement) {
   (width, height) = (F64(max(canvas.client_width, 1)), F64(max(canvas.client_height, 1)))
   if (width, height) != (@lens.width, @lens.height) { @lens = Lens { ..@lens, width, height } }
+}
+
+// The style sheet decides how large the tags' letters are, and where the panels lie.
+fn fit_tags(canvas: HTMLCanvasElement) {
+  font_size = window.get_computed_style(canvas).get_property_value("font-size")
+  letters = Lettering {
+    window: Window.size(),
+    font_size: font_size.strip_suffix("px")?.to_float() else @lettering.font_size,
+  }
+
+  // A panel's edges can fall between pixels, so it gets a margin.
+  origin = canvas.get_bounding_client_rect()
+  panels = [".controls", ".board", ".season-report", ".zoomable-buttons"]
+    .filter_map(selector => page.rect(selector))
+    .map(box => area_of(box.x - origin.x, box.y - origin.y, box.width, box.height).grown(2))
+
+  space = Room { canvas: area_of(0.0, 0.0, @lens.width, @lens.height), panels }
+  if (letters, space) != (@lettering, @room) { (@lettering, @room) = (letters, space) }
 }

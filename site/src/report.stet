@@ -132,3 +132,8 @@ pub fn Report.cut_off(self) -> List<Species> {
 
   @species.filter(row => row.trip_hours is none).map(row => row.species)
 }
+
+// A drought is coming to this marsh, and nobody has protected or drained it.
+pub fn Report.is_threatened(self, id: MarshId) -> Bool {
+  @drought.weather == :looming(id) and @flyway.marshes[id].status == :open
+}

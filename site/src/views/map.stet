@@ -4,12 +4,13 @@ import icons { Icon }
 import shading { vec2 }
 import extra/gestures { Motion }
 import extra/zoomable/buttons { Buttons }
+import ../arrangement { Area, arrange }
 import ../atlas/geography { point_of }
 import ../exhibit
-import ../report { MarshReport }
-import ../rules/drought { Drought }
+import ../report { Report }
+import ../rules/marsh { Marsh, MarshId }
 import ../scene/lens { flyway_middle, most_zoom, within_flyway }
-import ../scene/pools { radius_of }
+import ../tags { Tag, ringed_area, ringed_width, tags_of }
 
 pub view FlywayMap() {
   var pointers = gestures.Pointers.new()
@@ -45,7 +46,7 @@ pub view FlywayMap() {
     />
     <Crosshair/>
     if exhibit.report is some(report) {
-      for marsh in report.marshes { <Marker report={marsh} drought={report.drought}/> }
+      <Markers report={report}/>
     }
     if exhibit.has_gpu == false {
       <p class="no-gpu">"The map needs a browser that has WebGPU."</p>
@@ -88,13 +89,41 @@ view Crosshair() {
   </button>
 }
 
-// The button is for the keyboard. The pointer goes through it to the canvas.
-view Marker(report: MarshReport, drought: Drought) {
-  marsh = report.marsh
-  (x, y) = exhibit.lens.pixel_of(point_of(marsh.spot))
-  width = 2 * (radius_of(marsh) + 70) / exhibit.lens.km_per_pixel()
+data PlacedTag { tag: Tag, place: Area }
 
-  is_threatened = drought.weather == :looming(report.id) and marsh.status == :open
+view Markers(report: Report) {
+  live tags = tags_of(report, exhibit.followed, exhibit.lettering)
+
+  // The counts change every hour, but seldom need more room, so their places are worked out apart.
+  live areas = report.flyway.marshes.map(marsh => ringed_area(marsh, exhibit.lens))
+  live wishes = @tags.map(tag => tag.wish(@areas[tag.marsh], exhibit.lettering))
+  live places = arrange(@wishes, @areas, exhibit.room)
+  live by_marsh = sort_out(@tags, @places, report.marshes.size)
+
+  for row in report.marshes {
+    <Marker
+      id={row.id}
+      marsh={row.marsh}
+      is_threatened={report.is_threatened(row.id)}
+      tags={@by_marsh[row.id]}
+    />
+  }
+}
+
+// Each marsh's tags, in the order that they're read out, which has its name first.
+fn sort_out(tags: [Tag], places: [Area?], marsh_count: Size) -> List<List<PlacedTag>> {
+  var by_marsh = List.filled(marsh_count, List<PlacedTag>())
+  for at, tag in reverse tags {
+    if places[at] is some(place) { by_marsh[tag.marsh].push(PlacedTag { tag, place }) }
+  }
+
+  by_marsh
+}
+
+// The button is for the keyboard. The pointer goes through it to the canvas.
+view Marker(id: MarshId, marsh: Marsh, is_threatened: Bool, tags: List<PlacedTag>) {
+  (x, y) = exhibit.lens.pixel_of(point_of(marsh.spot))
+  width = ringed_width(marsh, exhibit.lens)
 
   <div
     class="marker"
@@ -108,26 +137,46 @@ view Marker(report: MarshReport, drought: Drought) {
       aria-label={marsh.name}
       on.focus={
         exhibit.bring_into_view(point_of(marsh.spot))
-        exhibit.point_at(:marsh(report.id))
+        exhibit.point_at(:marsh(id))
       }
       on.click={
-        exhibit.point_at(:marsh(report.id))
+        exhibit.point_at(:marsh(id))
         exhibit.use_tool()
       }
     ></button>
-    <div class="tags">
-      if not report.dependents.is_empty() { <span class="tag essential">{marsh.name}</span> }
-      if is_threatened {
-        <span class="tag weather">"Drought in {drought.days_left()}"</span>
-      }
-      if drought.weather == :parched(report.id) and not marsh.is_wet() {
-        <span class="tag weather">"Rain in {drought.days_left()}"</span>
-      }
-      if report.birds.stranded > 0 {
-        <span class="tag stranded">
-          "{report.birds.stranded.with_commas()}"<span class="wide-only">" stranded"</span>
-        </span>
-      }
-    </div>
   </div>
+  <div class="tags">
+    for placed in tags key placed.tag.kind {
+      (tag, place) = (placed.tag, placed.place)
+      if not tag.kind.is_name {
+        <Leader x={x} y={y} radius={F64(width) / 2.0} place={place}/>
+      }
+      <span
+        class="tag {tag.kind.name}"
+        style.left="{place.x}px"
+        style.top="{place.y}px"
+        style.width="{place.width}px"
+        style.height="{place.height}px"
+      >
+        {tag.text}
+      </span>
+    }
+  </div>
+}
+
+// A line from a marsh to a tag that has had to stand off from it.
+view Leader(x: F64, y: F64, radius: F64, place: Area) {
+  across = x.clamp(F64(place.x), F64(place.right())) - x
+  down = y.clamp(F64(place.y), F64(place.bottom())) - y
+  length = (across * across + down * down).sqrt()
+
+  if length > radius + 3.0 {
+    <span
+      class="leader"
+      style.left="{x}px"
+      style.top="{y}px"
+      style.width="{length}px"
+      style.rotate="{down.atan2(across)}rad"
+    ></span>
+  }
 }

@@ -1,7 +1,8 @@
 import test_tabs { BoundingBox, BrowserTab, becomes_true, css, wait }
 import ../atlas/geography { project }
+import ../atlas/wetlands { Wetland }
 import ../scene/lens { Lens }
-import ../visits { numbers_in, open_exhibit, place_of, touch }
+import ../visits { numbers_in, open_exhibit, open_paused, pass_hours, place_of, touch }
 
 with test_tabs
 
@@ -147,4 +148,82 @@ test "each tool does the same from the keyboard as from a pointer, on land, sea 
 
   expect by_keys.count(css(".marker")) == 50
   expect by_keys.texts(css(".marsh-card :is(h2, .protected)")) == ["Reelfoot Lake", "Protected."]
+}
+
+fn tags_at(name: Str) -> Text { css(".marker:has([aria-label='{name}']) + .tags .tag") }
+
+// Every tag has room for its words, and lies on the canvas, clear of the others and of the panels.
+fn expect_legible_tags(tab: BrowserTab) {
+  (boxes, canvas) = (tab.bounding_boxes(css(".tag")), tab.bounding_box(css("canvas")))
+  panels = tab.bounding_boxes(css(".controls, .board, .season-report, .zoomable-buttons"))
+  for at, box in boxes {
+    expect not boxes[..at].any(other => other.overlaps(box))
+    expect not panels.any(panel => panel.overlaps(box))
+    expect canvas.x <= box.x and box.x + box.width <= canvas.x + canvas.width
+    expect canvas.y <= box.y and box.y + box.height <= canvas.y + canvas.height
+  }
+
+  for name in tab.texts(css(".tag:is(.essential, .ground, .place)")) {
+    expect not tab.overflows_horizontally(css(".tag", text: name))
+  }
+}
+
+test "a stranded count has its marsh's name with it, except on a phone" {
+  set_time_limit(10m)
+  tab = open_paused()
+  touch(tab, place_of(:platte))
+  pass_hours(tab, 575 - 270)
+  expect tab.texts(tags_at("Great Salt Lake")) == ["Great Salt Lake", "8,882 stranded"]
+  expect tab.texts(tags_at("Platte River")) == ["Platte River", "6,009 stranded"]
+  expect_legible_tags(tab)
+  for (width, height, platte) in [
+    (390, 800, "6,009"), (844, 390, "6,009 stranded"), (768, 1024, "Platte River 6,009"),
+  ] {
+    tab.resize(width, height)
+    wait(500ms)
+    expect tab.texts(tags_at("Platte River")).join(" ") == platte
+    expect_legible_tags(tab)
+  }
+}
+
+test "a new marsh's name and the count beside it can both be read, and so can a species' grounds" {
+  set_time_limit(10m)
+  tab = open_paused()
+  touch(tab, place_of(:platte))
+  pass_hours(tab, 140)
+  tab.click("Add")
+  touch(tab, project(41.5, 96))
+  expect tab.texts(tags_at("New Marsh 1")) == ["New Marsh 1"]
+  expect tab.texts(tags_at("Platte River")) == ["Platte River", "6,009 stranded"]
+  expect tab.count(css(".tag.ground")) == 0
+  expect_legible_tags(tab)
+
+  tab.click("Sora")
+  expect tab.texts(css(".tag.ground")) == ["Hay-Zama Lakes", "Centla Marshes"]
+  expect_legible_tags(tab)
+  tab.click("Teal")
+  expect tab.texts(css(".tag.ground")) == ["Old Crow Flats", "Ciénaga Grande"]
+  tab.click("Teal")
+  expect tab.count(css(".tag.ground")) == 0
+}
+
+test "with every marsh drained, each stranded bird is still in a count that can be read" {
+  set_time_limit(10m)
+  tab = open_paused()
+  for wetland in Wetland.all[10..] {
+    tab.press_in(css(".marker [aria-label='{wetland.title}']"), "enter")
+  }
+
+  pass_hours(tab, 310)
+  tab.click("Sandpiper")
+  expect tab.is_visible(css(".season-report")) and tab.count(css(".tag.stranded")) > 35
+  for width in [1280, 390, 320] {
+    tab.resize(width, 800)
+    wait(500ms)
+    expect numbers_in(tab, ".tag.stranded").sum() == numbers_in(tab, ".counts dd")[5]
+    expect_legible_tags(tab)
+  }
+
+  // Some counts have had to stand off from their marshes, and lines show which is whose.
+  expect tab.count(css(".leader")) > 0
 }

@@ -1,0 +1,105 @@
+// What the tags on the map say, and how much room each one needs.
+import ./arrangement { Area, Wish }
+import ./atlas/geography { point_of }
+import ./report { MarshReport, Report }
+import ./rules/marsh { Marsh, MarshId }
+import ./rules/species { Species }
+import ./scene/lens { Lens }
+import ./scene/pools { radius_of }
+
+// These are in the order that they get their places. The last three are a marsh's name, as one of
+// the followed species' grounds, as an essential marsh, or to go with a stranded count.
+pub table Kind | is_name: Bool {
+  stranded     | false
+  weather      | false
+  ground       | true
+  essential    | true
+  place        | true
+}
+
+pub data Tag { marsh: MarshId, kind: Kind, text: Text }
+
+// The window's size, and that of the tags' letters, in CSS pixels.
+pub data Lettering { window: (Int, Int) = (1280, 800), font_size: F64 = 11.2 }
+
+// That's whichever way up it's held.
+fn Lettering.is_on_phone(self) -> Bool { min(@window.0, @window.1) < 500 }
+
+fn Lettering.is_wide(self) -> Bool { @window.0 > 768 }
+
+pub fn tags_of(report: Report, followed: Species?, lettering: Lettering) -> List<Tag> {
+  var tags = List<Tag>()
+  for kind in Kind.all {
+    for row in report.marshes {
+      text = match kind {
+        :stranded => stranded_text(row, lettering)
+        :weather => weather_text(row, report)
+        else => if name_kind(row, report, followed, lettering) == kind { row.marsh.name } else { none }
+      }
+
+      if text is some(words) { tags.push(Tag { marsh: row.id, kind, text: words }) }
+    }
+  }
+
+  tags
+}
+
+fn stranded_text(row: MarshReport, lettering: Lettering) -> Text? {
+  if row.birds.stranded == 0 { return none }
+  "{row.birds.stranded.with_commas()}{if lettering.is_wide() { " stranded" } else { "" }}"
+}
+
+fn weather_text(row: MarshReport, report: Report) -> Text? {
+  if report.is_threatened(row.id) { return "Drought in {report.drought.days_left()}" }
+  if report.drought.weather != :parched(row.id) or row.marsh.is_wet() { return none }
+  "Rain in {report.drought.days_left()}"
+}
+
+// Why the marsh is named, if it is.
+fn name_kind(row: MarshReport, report: Report, followed: Species?, lettering: Lettering) -> Kind? {
+  if followed is some(species) {
+    grounds = report.flyway.grounds(species)
+    if row.id == grounds.breeding or row.id == grounds.wintering { return :ground }
+  }
+
+  if not row.dependents.is_empty() { return :essential }
+  if row.birds.stranded > 0 and not lettering.is_on_phone() { :place } else { none }
+}
+
+// The width in pixels of a marsh with its rings.
+pub fn ringed_width(marsh: Marsh, lens: Lens) -> F32 {
+  2 * (radius_of(marsh) + 70) / lens.km_per_pixel()
+}
+
+pub fn ringed_area(marsh: Marsh, lens: Lens) -> Area {
+  ((x, y), side) = (lens.pixel_of(point_of(marsh.spot)), F64(ringed_width(marsh, lens)))
+  area_of(x - side / 2.0, y - side / 2.0, side, side)
+}
+
+pub fn Tag.wish(self, marsh: Area, lettering: Lettering) -> Wish {
+  // Only a name ever gives way.
+  claim if @kind is :stranded | :weather { not result.gives_way }
+
+  boldness = if @kind.is_name { 1.0 } else { 1.06 }
+  Wish {
+    marsh,
+    width: whole((@text.chars.list().sum(ems_of) * boldness + 0.8) * lettering.font_size),
+    height: whole(1.4 * lettering.font_size),
+    gives_way: @kind.is_name,
+  }
+}
+
+// Roughly how wide a letter is in Arial, which style.css gives the tags.
+table ems_of(letter: Char) -> F64 {
+  'i' or 'í' or 'j' or 'l' or 't' or 'f' or 'I' or ' ' or ',' => 0.28
+  'r' or '-'                                                 => 0.34
+  'm' or 'M' or 'W'                                          => 0.87
+  'w' or 'A'..='Z'                                           => 0.72
+  else                                                       => 0.56
+}
+
+pub fn area_of(x: F64, y: F64, width: F64, height: F64) -> Area {
+  Area { x: whole(x), y: whole(y), width: whole(width), height: whole(height) }
+}
+
+fn whole(pixels: F64) -> Int { pixels.round().to_int() else panic("a length isn't a number") }
