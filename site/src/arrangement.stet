@@ -42,27 +42,35 @@ spec fn are_apart(a: Area, b: Area) -> Bool {
   a.x + a.width <= b.x or b.x + b.width <= a.x or a.y + a.height <= b.y or b.y + b.height <= a.y
 }
 
+spec fn are_all_apart(places: [Area?]) -> Bool {
+  every later in 0..places.size {
+    every earlier in 0..later {
+      if places[earlier] is some(a) and places[later] is some(b) { are_apart(a, b) }
+    }
+  }
+}
+
+// A tag has all the room that it asked for, and only goes without if it's one that gives way.
+spec fn is_granted(wish: Wish, place: Area?) -> Bool {
+  match place {
+    some(area) => area.width == wish.width and area.height == wish.height
+    none => wish.gives_way
+  }
+}
+
 // Gives a place for each wish, or none if it had to give way. The earlier ones get the better
 // places.
 pub fn arrange(wishes: [Wish], marshes: [Area], room: Room) -> List<Area?> {
   claim result.size == wishes.size
-  claim every at, wish in wishes {
-    match result[at] {
-      some(place) => place.width == wish.width and place.height == wish.height
-      none => wish.gives_way
-    }
-  }
-
-  // No two tags overlap.
-  claim every later in 0..result.size {
-    every earlier in 0..later {
-      if result[earlier] is some(a) and result[later] is some(b) { are_apart(a, b) }
-    }
-  }
+  claim every at, wish in wishes { is_granted(wish, result[at]) }
+  claim are_all_apart(result)
 
   middles = marshes.map(marsh => marsh.middle())
   var places = List<Area?>()
   for at, wish in wishes {
+    invariant places.size == at and every done in 0..at { is_granted(wishes[done], places[done]) }
+    invariant are_all_apart(places)
+
     first = wishes[..at].find_where(other => other.marsh == wish.marsh)
     companion = if first is some(other) { places[other] } else { none }
     places.push(find_place(wish, companion, places, middles, room))
@@ -73,6 +81,9 @@ pub fn arrange(wishes: [Wish], marshes: [Area], room: Room) -> List<Area?> {
 
 // `companion` is where the same marsh's first tag is, and `middles` are those of all the marshes.
 fn find_place(wish: Wish, companion: Area?, taken: [Area?], middles: [Area], room: Room) -> Area? {
+  claim is_granted(wish, result)
+  claim if result is some(found) { is_free(found, taken) }
+
   beside = if companion is some(first) { corners_beside(first, wish) } else { [] }
   for corners in [beside, corners_around(wish.marsh, wish)] {
     // It only hides another marsh if it has to.

@@ -34,7 +34,11 @@ pub fn tags_of(report: Report, followed: Species?, lettering: Lettering) -> List
       text = match kind {
         :stranded => stranded_text(row, lettering)
         :weather => weather_text(row, report)
-        else => if name_kind(row, report, followed, lettering) == kind { row.marsh.name } else { none }
+        else => if name_kind(row, report, followed, lettering) == kind {
+          row.marsh.name
+        } else {
+          none
+        }
       }
 
       if text is some(words) { tags.push(Tag { marsh: row.id, kind, text: words }) }
@@ -92,14 +96,16 @@ pub fn Tag.wish(self, marsh: Area, lettering: Lettering) -> Wish {
 // Roughly how wide a letter is in Arial, which style.css gives the tags.
 table ems_of(letter: Char) -> F64 {
   'i' or 'í' or 'j' or 'l' or 't' or 'f' or 'I' or ' ' or ',' => 0.28
-  'r' or '-'                                                 => 0.34
-  'm' or 'M' or 'W'                                          => 0.87
-  'w' or 'A'..='Z'                                           => 0.72
-  else                                                       => 0.56
+  'r' or '-'        => 0.34
+  'm' or 'M' or 'W' => 0.87
+  'w' or 'A'..='Z'  => 0.72
+  else              => 0.56
 }
 
 pub fn area_of(x: F64, y: F64, width: F64, height: F64) -> Area {
   Area { x: whole(x), y: whole(y), width: whole(width), height: whole(height) }
 }
 
-fn whole(pixels: F64) -> Int { pixels.round().to_int() else panic("a length isn't a number") }
+fn whole(pixels: F64) -> Int {
+  pixels.round().to_int() else panic("a length isn't a number")
+}

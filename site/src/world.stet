@@ -2,7 +2,7 @@
 import ./atlas/wetlands { starting_flyway }
 import ./rules/calendar { date_at, season_hours }
 import ./rules/census { Census }
-import ./rules/drought { Drought }
+import ./rules/drought { Drought, dry_hours, warning_hours }
 import ./rules/essential { essential_marshes, is_essential }
 import ./rules/flyway { Change, Flyway, allows, is_changed_by }
 import ./rules/marsh { Marsh, MarshId }
@@ -39,6 +39,7 @@ pub type World {
   claim are_essentials(@essentials, @migration.flyway)
   // So are the marshes that cut-off birds still need.
   claim are_needs(@needs, @migration.flyway)
+  claim if @drought.weather is :looming(id) { id < @migration.flyway.marshes.size }
   // A drought is over once its marsh has water, so draining a wet marsh is never its doing.
   claim if @drought.weather is :parched(id) {
     id < @migration.flyway.marshes.size and @migration.flyway.marshes[id].status == :drained
@@ -47,6 +48,12 @@ pub type World {
   claim match @parted {
     some(other) => other.hours() == @migration.hours
     none => is_dry_only_by(@drought.weather, @migration.flyway.marshes)
+  }
+  // The untouched flyway's drought is over before the visitor's next is announced.
+  claim @drought.hours_to_rain() <= warning_hours + dry_hours
+  claim if @parted is some(other) {
+    other.hours_to_rain() <= warning_hours + dry_hours
+      and if @drought.weather == :calm { other.hours_to_rain() < max(@drought.hours_left, 1) }
   }
   // No season goes unreported, however the hours go by.
   claim match @last_season {
@@ -107,6 +114,10 @@ pub fn World.advance(edit self, hours: F64) -> ignorable Bool {
   claim spares_protected(old @migration.flyway.marshes, @migration.flyway.marshes)
   claim is_fair_weather(old self, self)
 
+  // Time only parts the flyways if the visitor is keeping off a drought, and isn't a change.
+  claim if old @parted is none and not old @is_keeping_off_drought() { @parted is none }
+  claim @is_touched == old @is_touched
+
   // The count only lags while the world is running, by one hour, and only until half past.
   claim if hours == 0.0 or @part_hour >= 0.5 { @counted_at == @migration.hours }
   claim @counted_at >= @migration.hours - 1
@@ -116,6 +127,7 @@ pub fn World.advance(edit self, hours: F64) -> ignorable Bool {
   @part_hour += hours
   while @part_hour >= 1.0 {
     @part_hour -= 1.0
+    @catch_up_untouched()
     @pass_hour()
   }
 
@@ -153,6 +165,8 @@ spec fn World.is_drained_by_hand(self, id: MarshId) -> Bool {
 
 // What would have happened without the visitor. While the world runs, it may be an hour behind.
 pub fn World.untouched(self) -> read Migration {
+  claim if @parted is none { identical(result, @migration) }
+
   if @parted is some(other) { other.migration } else { @migration }
 }
 
@@ -171,14 +185,27 @@ fn World.catch_up_untouched(edit self) {
 }
 
 fn World.pass_hour(edit self) {
+  proved require if @parted is some(other) { other.put_off is none }
+  claim spares_protected(old @migration.flyway.marshes, @migration.flyway.marshes)
   claim is_fair_weather(old self, self)
+  claim if old @parted is none and not old @is_keeping_off_drought() {
+    @parted is none and not @is_keeping_off_drought()
+  }
 
-  @catch_up_untouched()
+  // An outcome is of both flyways as they are in the season's last hour, and stays until the next.
+  claim if old @migration.hours % 576 == 575 {
+    @last_season is some(outcome)
+      and outcome.is_of(old @migration, old @untouched())
+      and outcome.is_touched == @is_touched
+  } else {
+    @last_season == old @last_season
+  }
+
+  if @is_keeping_off_drought() { @part_ways() }
   if @migration.date().hour == season_hours - 1 {
     @last_season = Outcome.of(@migration, @untouched(), @is_touched)
   }
 
-  if @is_keeping_off_drought() { @part_ways() }
   @migration.pass_hour()
   was_calm = @drought.weather == :calm
   due = if @has_droughts { @drought.pass_hour(@migration) } else { @drought.end() }
@@ -210,6 +237,13 @@ pub fn World.apply(edit self, change: Change) {
   }
 
   claim @drought == old @drought or @drought == Drought {}
+  claim @is_touched == (old @is_touched or succeeds) and @last_season == old @last_season
+
+  // Protecting doesn't part the flyways, and no change reaches the untouched one.
+  claim if change is :protect(_) | :unprotect(_) { identical(@parted, old @parted) }
+  claim if old @parted is not none { identical(@parted, old @parted) }
+  claim identical(@untouched().birds, old @untouched().birds)
+  claim @untouched().flyway.marshes.size == old @untouched().flyway.marshes.size
 
   // It's tried on a spare map first, since a change that's refused mustn't part the flyways.
   var spare = copy @migration.flyway

@@ -14,6 +14,15 @@ pub data Drought { weather: Weather = :calm, hours_left: Int = calm_hours }
 
 pub fn Drought.days_left(self) -> Text { @hours_left.ceil_div(24).with_noun("day", "days") }
 
+// How long it will be until the rain, if nobody steps in.
+pub spec fn Drought.hours_to_rain(self) -> Int {
+  match @weather {
+    :calm => 0
+    :looming(_) => max(@hours_left, 1) + dry_hours
+    :parched(_) => max(@hours_left, 1)
+  }
+}
+
 // Returns the change that the weather makes in this hour, which the flyway never refuses.
 pub fn Drought.pass_hour(edit self, migration: Migration) -> Change? {
   // A marsh only dries after a warning, and never while it's protected.

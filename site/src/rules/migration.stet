@@ -6,7 +6,7 @@ import ./larder { Larder }
 import ./laws { goal_of, is_lawful_hour }
 import ./marsh { Marsh, MarshId, distance }
 import ./queue { Queue }
-import ./routes { Chart, Stop, has_route, times_match_routes }
+import ./routes { Chart, Stop, has_route, have_same_water, routes_go_by_water, times_match_routes }
 import ./signposts { Signpost, Whim, are_true, is_true_way, signposts_to, whims }
 import ./species { Species }
 
@@ -102,13 +102,29 @@ pub fn Migration.apply(edit self, change: Change) {
   }
 
   @flyway.apply(change)
-  if not change.moves_water() { return }
+  if not change.moves_water() {
+    proof signposts_stay_true(@signposts, old @flyway, @flyway)
+    return
+  }
+
   if change is :dig(_, _) {
     @larders.push(Larder(@flyway.marshes[@larders.size]))
     @queues.push(Queue())
   }
 
   @signposts = plan_all(@flyway, stops_of(@flyway, @larders, @queues))
+}
+
+proof fn signposts_stay_true(posts: [List<Signpost>], before: Flyway, after: Flyway) {
+  require are_all_true(posts, before) and have_same_water(before.marshes, after.marshes)
+  require every species: Species { before.grounds(species) == after.grounds(species) }
+  claim are_all_true(posts, after)
+
+  prove every journey: Journey {
+    are_true(posts[journey.index()], after.marshes, journey.species, journey.goal(after))
+  } by {
+    routes_go_by_water(before.marshes, after.marshes, journey.species, journey.goal(after))
+  }
 }
 
 pub fn Migration.pass_hour(edit self) {

@@ -274,3 +274,17 @@ proof fn every_stop_has_a_time(chart: Chart, hours: [Int?], route: [MarshId], at
 
   if at + 1 < route.size { every_stop_has_a_time(chart, hours, route, at + 1) }
 }
+
+// The maps differ, if at all, only in which marshes are protected.
+pub spec fn have_same_water(a: [Marsh], b: [Marsh]) -> Bool {
+  a.size == b.size and every id, marsh in a {
+    b[id].spot == marsh.spot and (b[id].status == :drained) == (marsh.status == :drained)
+  }
+}
+
+pub proof fn routes_go_by_water(a: [Marsh], b: [Marsh], species: Species, goal: MarshId) {
+  require have_same_water(a, b)
+  claim every from: MarshId {
+    has_route(a, species, from, goal) == has_route(b, species, from, goal)
+  }
+}

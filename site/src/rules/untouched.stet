@@ -1,5 +1,5 @@
 // What would have happened without the visitor: the same birds, on the first map, in their weather.
-import ./drought { Drought, Weather, warning_hours }
+import ./drought { Drought, Weather, dry_hours, warning_hours }
 import ./marsh { Marsh, MarshId }
 import ./migration { Migration }
 
@@ -14,6 +14,8 @@ pub type Untouched {
 }
   claim is_dry_only_by(@drought.weather, @migration.flyway.marshes)
   claim every marsh in @migration.flyway.marshes { marsh.status != :protected }
+  // No drought is cut short by the next.
+  claim if @put_off is some(:warning(_)) { @drought.weather == :calm }
 
 // A marsh is dry just while a drought has it.
 pub spec fn is_dry_only_by(weather: Weather, marshes: [Marsh]) -> Bool {
@@ -28,7 +30,8 @@ pub spec fn is_dry_only_by(weather: Weather, marshes: [Marsh]) -> Bool {
 pub fn Untouched.new(take migration: Migration, drought: Drought) -> Untouched {
   proved require is_dry_only_by(drought.weather, migration.flyway.marshes)
   claim identical(result.migration.birds, migration.birds) and result.drought == drought
-  claim result.migration.hours == migration.hours
+  claim result.migration.hours == migration.hours and result.put_off is none
+  claim result.migration.flyway.marshes.size == migration.flyway.marshes.size
 
   var unprotected = migration
   for id in 0..unprotected.flyway.marshes.size {
@@ -43,8 +46,18 @@ pub spec fn Untouched.hours(self) -> Int {
   @migration.hours + (if @put_off is none { 0 } else { 1 })
 }
 
+// That's once it has caught up, too.
+pub spec fn Untouched.hours_to_rain(self) -> Int {
+  match @put_off {
+    none => @drought.hours_to_rain()
+    some(:nothing) => max(@drought.hours_to_rain() - 1, 0)
+    some(:warning(_)) => warning_hours + dry_hours
+    some(:droughts_off) => 0
+  }
+}
+
 pub fn Untouched.put_off_hour(edit self, news: News) {
-  proved require @put_off is none
+  proved require @put_off is none and if news is :warning(_) { @drought.weather == :calm }
 
   @put_off = news
 }
@@ -52,6 +65,8 @@ pub fn Untouched.put_off_hour(edit self, news: News) {
 // A drought that has been announced runs its course here, and none begins by itself.
 pub fn Untouched.catch_up(edit self) {
   claim @put_off is none and @hours() == old @hours()
+  claim @hours_to_rain() <= old @hours_to_rain()
+  claim @migration.flyway.marshes.size == old @migration.flyway.marshes.size
 
   news = @put_off.take() else return
   @migration.pass_hour()
