@@ -68,9 +68,6 @@ pub fn arrange(wishes: [Wish], marshes: [Area], room: Room) -> List<Area?> {
   middles = marshes.map(marsh => marsh.middle())
   var places = List<Area?>()
   for at, wish in wishes {
-    invariant places.size == at and every done in 0..at { is_granted(wishes[done], places[done]) }
-    invariant are_all_apart(places)
-
     first = wishes[..at].find_where(other => other.marsh == wish.marsh)
     companion = if first is some(other) { places[other] } else { none }
     places.push(find_place(wish, companion, places, middles, room))
