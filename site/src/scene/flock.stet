@@ -43,7 +43,7 @@ data Glider {
 // `seen_at` is the hour of the sightings.
 pub type Flock {
   gliders: gpu.Buffer<Glider>,
-  sightings: gpu.Buffer<Sighting>,
+  sightings: Sightings,
   seen_at: Int,
   is_placed: Bool = false,
 }
@@ -54,8 +54,18 @@ pub fn Flock.new(world: World) -> Flock {
   Flock { gliders, sightings: sightings_of(world), seen_at: world.migration.hours }
 }
 
-fn sightings_of(world: World) -> gpu.Buffer<Sighting> {
-  gpu.Buffer.of(world.migration.birds.map(bird => Sighting.of(bird, world.migration)))
+// These go as plain numbers, since a browser is slow to make 100,000 records every hour.
+data Sightings { codes: gpu.Buffer<u32>, places: gpu.Buffer<F32> }
+
+fn sightings_of(world: World) -> Sightings {
+  birds = world.migration.birds
+  var codes = List.filled(birds.size, u32(0)), places = List.filled(birds.size, F32(0))
+  for number, bird in birds {
+    seen = Sighting.of(bird, world.migration)
+    (codes[number], places[number]) = (seen.code(), seen.place)
+  }
+
+  Sightings { codes: gpu.Buffer.of(codes), places: gpu.Buffer.of(places) }
 }
 
 fn Flock.catch_up(edit self, world: World) {
@@ -84,7 +94,7 @@ pub fn Flock.follow(
   is_placed = replace(edit @is_placed, true)
   pull = 1 - exp(hours * -0.9)
   @gliders.each((number, edit glider) => {
-    seen = @sightings.items()[number]
+    seen = Sighting.from_code(@sightings.codes.items()[number], @sightings.places.items()[number])
     goal = seen.point(glider.quirks, pools.items()[seen.from], pools.items()[seen.marsh], clock)
     glider.was_at = if is_placed { glider.at } else { goal }
     glider.at = glider.was_at.mix(goal, pull)

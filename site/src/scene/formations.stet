@@ -38,6 +38,26 @@ pub fn Sighting.of(bird: Bird, migration: Migration) -> Sighting {
   seen
 }
 
+// All of a sighting but its place, with a byte for each field.
+pub fn Sighting.code(self) -> u32 {
+  u32(Int(@species)) | (u32(Int(@pose)) << 8) | (u32(@marsh) << 16) | (u32(@from) << 24)
+}
+
+pub fn Sighting.from_code(code: u32, place: F32) -> Sighting {
+  Sighting {
+    species: Species.all[u8.wrap(code)],
+    pose: Pose.all[u8.wrap(code >> 8)],
+    marsh: u8.wrap(code >> 16),
+    from: u8.wrap(code >> 24),
+    place,
+  }
+}
+
+test "a sighting reads back from its code" (species: Species, pose: Pose, marsh: u8, from: u8) {
+  seen = Sighting { species, pose, marsh, from, place: 120 }
+  expect Sighting.from_code(seen.code(), seen.place) == seen
+}
+
 // The hour is kept whole, so that a skein can be known by when it left.
 pub data Clock { hour: u16, part_hour: F32 }
 
