@@ -63,6 +63,7 @@ test "How it works explains the comparison, and opens at its top in a short wind
     tab.click("How it works")
     expect tab.has_text(css(".help"), "untouched flyway")
       and tab.has_text(css(".help"), "Small differences can be chance.")
+    expect tab.has_text(css(".help"), "has shifted a species by 1,712 within six seasons.")
     (help, heading) = (tab.bounding_box(css(".help")), tab.bounding_box(css(".help h2")))
     expect 0.0 <= help.y <= heading.y and tab.bounding_box("Back to the birds").y > F64(height)
     tab.click("Back to the birds")

@@ -37,7 +37,7 @@ pub view Help(on.close) {
     </p>
     <p>
       "Small differences can be chance. Draining a marsh that no bird uses has shifted a species by "
-      "619 within three seasons, and 1,712 within six."
+      "1,712 within six seasons."
     </p>
     <p>
       "Choose a species' name to follow it, and zoom in to see the skeins. When you're adding a "
