@@ -26,6 +26,13 @@ main { display: grid; grid-template-columns: repeat(auto-fit, minmax(min(100%, 2
 .no-gpu { position: absolute; inset: 45% 0 auto; text-align: center; }
 .controls, .board { display: flex; flex-direction: column; gap: 0.7rem; min-width: 0; padding: 1rem; }
 
+/* On a tablet the report has a column of its own, since under the tools it would be out of sight. */
+@media (min-width: 1000px) {
+  main { grid-template-columns: repeat(auto-fit, minmax(min(33%, 22rem), 1fr)); }
+  .west { display: contents; }
+  .west .season-report { grid-area: 2 / 3; align-self: start; margin: 0.7rem 1rem; }
+}
+
 @media (min-width: 1100px) and (min-height: 600px) and (min-aspect-ratio: 3 / 2) {
   .map { position: fixed; inset: 0; height: auto; }
   .west { position: fixed; inset: max(3rem, 100vh - 35.25rem) auto 0.25rem 0.25rem; }

@@ -149,3 +149,32 @@ test "the longest report shows in full, and covers no marsh, tool, count or card
     }
   }
 }
+
+test "on a tablet the heading and the sentence show without scrolling, and nothing is covered" {
+  set_time_limit(10m)
+  tab = open_paused()
+  (width, height) = each((1180, 820), (1024, 768))
+  tab.resize(width, height)
+  wait(250ms)
+  tools = tab.bounding_box(css(".tools"))
+  tab.press_in(css(".marker [aria-label='Platte River']"), "enter")
+  pass_hours(tab, 576 - 270)
+  expect lead(tab) == [
+    "Autumn of year 1",
+    "With your changes, 6,806 fewer soras and 1,667 more snow geese arrived.",
+  ]
+
+  // The page hasn't scrolled, and the tools are in sight where they were.
+  expect tab.bounding_box(css("canvas")).y == 0.0 and tab.bounding_box(css(".tools")) == tools
+  for box in tab.bounding_boxes(css(".season-report :is(h2, p), .tools")) {
+    expect box.x >= 0.0 and box.x + box.width <= F64(width)
+    expect box.y >= 0.0 and box.y + box.height <= F64(height)
+  }
+
+  // It's clear of the whole canvas, and so of any marsh that could be dug, at any zoom.
+  tab.focus(css(".marker [aria-label='Lake Chapala']"))
+  report = tab.bounding_box(css(".season-report"))
+  others = tab.bounding_boxes(css("canvas, .marker, .tag, .controls, .board, .marsh-card"))
+  expect tab.is_visible(css(".marsh-card")) and not others.any(box => box.overlaps(report))
+  expect not tab.overflows_horizontally(css("html"))
+}
