@@ -29,7 +29,7 @@ fn MarshReport.of(world: World, id: MarshId) -> MarshReport {
   MarshReport {
     id,
     marsh,
-    birds: world.census.by_marsh[id],
+    birds: world.census.at(id),
     dependents: world.dependents(id),
     still_needing: world.still_needing(id),
     food_percent: 100 * Int(world.migration.larders[id].food) / capacity(marsh),

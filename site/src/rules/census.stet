@@ -1,7 +1,7 @@
 // Counts the birds, for the page to show.
 import ./bird { Activity, Bird }
 import ./flyway { Flyway, Heading }
-import ./marsh { MarshId, most_marshes }
+import ./marsh { MarshId }
 import ./migration { Migration }
 import ./species { Species }
 
@@ -34,25 +34,27 @@ fn Tally.add(edit self, activity: Activity, is_there: Bool) {
 }
 
 // Birds of one species, with one heading and at one marsh, are a party, and have the same routes.
-const party_count = Species.all.size * Heading.all.size * most_marshes
+const parties_a_marsh = Species.all.size * Heading.all.size
 
 fn party(species: Species, heading: Heading, marsh: MarshId) -> Size {
-  (Int(species) * Heading.all.size + Int(heading)) * most_marshes + marsh
+  Int(marsh) * parties_a_marsh + Int(species) * Heading.all.size + Int(heading)
 }
 
 // A bird in flight is counted at the marsh that it's flying to.
 pub data Census {
   all: Tally = Tally {},
   by_species: List<Tally> = List.filled(Species.all.size, Tally {}),
-  by_marsh: List<Tally> = List.filled(most_marshes, Tally {}),
-  by_party: List<Int> = List.filled(party_count, 0),
+  by_marsh: List<Tally>,
+  by_party: List<Int>,
+} where by_species.size == Species.all.size and by_party.size == by_marsh.size * parties_a_marsh
+
+// A marsh that has been dug since the count had no birds then.
+pub fn Census.at(self, marsh: MarshId) -> Tally {
+  if marsh < @by_marsh.size { @by_marsh[marsh] } else { Tally {} }
 }
-  where by_species.size == Species.all.size
-    and by_marsh.size == most_marshes
-    and by_party.size == party_count
 
 pub fn Census.party_size(self, species: Species, heading: Heading, marsh: MarshId) -> Int {
-  @by_party[party(species, heading, marsh)]
+  if marsh < @by_marsh.size { @by_party[party(species, heading, marsh)] } else { 0 }
 }
 
 // Every bird is counted once, and in its party. Every stranded bird is counted as stranded, where
@@ -64,8 +66,8 @@ pub spec fn Census.is_of(self, birds: [Bird]) -> Bool {
       @by_species[kind].stranded
         == birds.count(bird => bird.activity is :stranded and Int(bird.species) == kind)
     })
-    and (every id in 0..most_marshes {
-      @by_marsh[id].stranded == birds.count(bird => bird.activity is :stranded and bird.marsh == id)
+    and (every id: MarshId {
+      @at(id).stranded == birds.count(bird => bird.activity is :stranded and bird.marsh == id)
     })
     and @has_parties_of(birds)
 }
@@ -103,7 +105,11 @@ pub fn Census.of(migration: Migration) -> Census {
   claim result.has_arrivals_of(migration.birds, migration.flyway, migration.date().heading)
 
   (birds, flyway, season) = (migration.birds, migration.flyway, migration.date().heading)
-  var census = Census {}
+  var census = Census {
+    by_marsh: List.filled(flyway.marshes.size, Tally {}),
+    by_party: List.filled(flyway.marshes.size * parties_a_marsh, 0),
+  }
+
   for at, bird in birds {
     invariant census.is_of(birds[..at]) and census.has_arrivals_of(birds[..at], flyway, season)
 

@@ -1,3 +1,4 @@
+import ./marsh { Spot }
 import ./samples { chain }
 
 test "each bird is counted under what it's doing" {
@@ -27,4 +28,12 @@ test "a bird has only arrived if it rests where this season leads" {
     expect birds.waiting == resting.count(bird => bird.marsh != goal)
     expect not resting.is_empty()
   }
+}
+
+test "a marsh that was dug since the count has no birds in it" {
+  var migration = Migration(chain([0, 800]), 50)
+  census = Census.of(migration)
+  migration.apply(:dig(Spot { x: 0, y: 400 }, "Late"))
+  expect census.at(0).resting() == 50 and census.party_size(:sora, :north, 0) == 10
+  expect census.at(2) == Tally {} and census.party_size(:sora, :north, 2) == 0
 }

@@ -5,7 +5,11 @@ import ./species { Km }
 pub const map_km = 16_000
 pub const most_marshes = 96
 
-pub type MarshId = Int where 0 <= it < most_marshes
+// A marsh that's removed has to keep its id while any bird is at it, or flying to or from it. This
+// leaves two ids for each of a million birds, so they never run out.
+pub const most_ids = most_marshes + 2_000_000
+
+pub type MarshId = Int where 0 <= it < most_ids
 pub type Coordinate = Int where 0 <= it <= map_km
 
 // A place on the map, in kilometers from its top left corner.

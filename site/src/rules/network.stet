@@ -1,6 +1,6 @@
 // Which marshes lose their route to a goal if one other is lost. That's asked of every marsh in
 // turn, which would take the planner too long, so here each hop is measured once and has no time.
-import ./marsh { Marsh, MarshId, distance, is_within, most_marshes }
+import ./marsh { Marsh, MarshId, distance, is_within, most_ids }
 import ./routes { has_route, is_route }
 import ./species { Species }
 
@@ -25,7 +25,7 @@ pub type Network {
   pub readonly species: Species,
   pub readonly marshes: [Marsh],
   neighbors: List<List<MarshId>>,
-} where marshes.size <= most_marshes and neighbors.size == marshes.size
+} where marshes.size <= most_ids and neighbors.size == marshes.size
   claim every one: MarshId {
     every other: MarshId {
       if one < @neighbors.size {
@@ -42,7 +42,7 @@ spec fn is_hop(from: MarshId, to: MarshId, marshes: [Marsh], species: Species) -
 }
 
 pub fn Network.new(marshes: [Marsh], species: Species) -> Network {
-  require marshes.size <= most_marshes
+  require marshes.size <= most_ids
   claim result.marshes == marshes and result.species == species
 
   Network {
@@ -53,7 +53,7 @@ pub fn Network.new(marshes: [Marsh], species: Species) -> Network {
 }
 
 fn neighbors_of(id: MarshId, marshes: [Marsh], species: Species) -> List<MarshId> {
-  require id < marshes.size <= most_marshes
+  require id < marshes.size <= most_ids
   claim every other: MarshId { result.has(other) == is_hop(id, other, marshes, species) }
 
   here = marshes[id]
@@ -142,7 +142,7 @@ fn Network.search_behind(self, id: MarshId, ranks: [Rank?], goal: MarshId) -> Li
 }
 
 // The order in which a search outward from the goal came to a marsh.
-type Rank = Int where 0 <= it < most_marshes
+type Rank = Int where 0 <= it < most_ids
 
 fn is_earlier(ranks: [Rank?], one: MarshId, other: MarshId) -> Bool {
   ranks[one] is some(first) and ranks[other] is some(second) and first < second

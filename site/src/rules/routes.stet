@@ -1,5 +1,5 @@
 // Routes, which are worked out backward from the goal.
-import ./marsh { Marsh, MarshId, distance, is_within, most_marshes }
+import ./marsh { Marsh, MarshId, distance, is_within, most_ids }
 import ./species { Species }
 
 pub type Wait = Int where 0 <= it <= 1000
@@ -10,7 +10,7 @@ pub data Stop { wait: Wait, ration: Ration }
 
 // The flyway as one species sees it.
 pub data Chart { species: Species, marshes: [Marsh], stops: [Stop] }
-  where marshes.size <= most_marshes and stops.size == marshes.size
+  where marshes.size <= most_ids and stops.size == marshes.size
 
 // A hop needs food at one end and water at the other, and can't be longer than the bird's range.
 pub fn Chart.can_hop(self, from: MarshId, to: MarshId) -> Bool {

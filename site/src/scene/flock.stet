@@ -55,17 +55,22 @@ pub fn Flock.new(world: World) -> Flock {
 }
 
 // These go as plain numbers, since a browser is slow to make 100,000 records every hour.
-data Sightings { codes: gpu.Buffer<u32>, places: gpu.Buffer<F32> }
+data Sightings { codes: gpu.Buffer<u32>, origins: gpu.Buffer<u32>, places: gpu.Buffer<F32> }
 
 fn sightings_of(world: World) -> Sightings {
   birds = world.migration.birds
-  var codes = List.filled(birds.size, u32(0)), places = List.filled(birds.size, F32(0))
+  var codes = List.filled(birds.size, u32(0)), origins = List.filled(birds.size, u32(0))
+  var places = List.filled(birds.size, F32(0))
   for number, bird in birds {
     seen = Sighting.of(bird, world.migration)
-    (codes[number], places[number]) = (seen.code(), seen.place)
+    (codes[number], origins[number], places[number]) = (seen.code(), seen.from, seen.place)
   }
 
-  Sightings { codes: gpu.Buffer.of(codes), places: gpu.Buffer.of(places) }
+  Sightings {
+    codes: gpu.Buffer.of(codes),
+    origins: gpu.Buffer.of(origins),
+    places: gpu.Buffer.of(places),
+  }
 }
 
 fn Flock.catch_up(edit self, world: World) {
@@ -94,7 +99,11 @@ pub fn Flock.follow(
   is_placed = replace(edit @is_placed, true)
   pull = 1 - exp(hours * -0.9)
   @gliders.each((number, edit glider) => {
-    seen = Sighting.from_code(@sightings.codes.items()[number], @sightings.places.items()[number])
+    seen = Sighting.from_code(
+      @sightings.codes.items()[number],
+      @sightings.origins.items()[number],
+      @sightings.places.items()[number],
+    )
     goal = seen.point(glider.quirks, pools.items()[seen.from], pools.items()[seen.marsh], clock)
     glider.was_at = if is_placed { glider.at } else { goal }
     glider.at = glider.was_at.mix(goal, pull)

@@ -2,6 +2,7 @@
 import math { pi, tau }
 import shading { Vec2, abs, direction, noise, random, saturate, sin, sqrt, vec2 }
 import ../rules/bird { Bird }
+import ../rules/marsh { MarshId }
 import ../rules/migration { Migration }
 import ../rules/species { Species }
 import ./pools { Pool }
@@ -10,7 +11,7 @@ pub type Pose = resting | queuing | feeding | flying | stranded
 
 // What the GPU is told of a bird each hour. `place` is the kilometers that it has flown, or the
 // number of tickets ahead of its own in the queue.
-pub data Sighting { species: Species, pose: Pose, marsh: u8, from: u8, place: F32 }
+pub data Sighting { species: Species, pose: Pose, marsh: u32, from: u32, place: F32 }
 
 pub fn Sighting.of(bird: Bird, migration: Migration) -> Sighting {
   // The GPU is told that a bird is stranded just when it is, and where.
@@ -20,8 +21,8 @@ pub fn Sighting.of(bird: Bird, migration: Migration) -> Sighting {
   var seen = Sighting {
     species: bird.species,
     pose: :queuing,
-    marsh: u8(bird.marsh),
-    from: u8(bird.marsh),
+    marsh: u32(bird.marsh),
+    from: u32(bird.marsh),
     place: 0,
   }
 
@@ -32,30 +33,33 @@ pub fn Sighting.of(bird: Bird, migration: Migration) -> Sighting {
     :landed => seen.place = F32(migration.queues[bird.marsh].waiting())
     :queuing(ticket) => seen.place = F32(ticket - migration.queues[bird.marsh].called)
     :flying(flight) => (seen.pose, seen.from, seen.place) =
-      (:flying, u8(flight.from), F32(flight.length - flight.left))
+      (:flying, u32(flight.from), F32(flight.length - flight.left))
   }
 
   seen
 }
 
-// All of a sighting but its place, with a byte for each field.
-pub fn Sighting.code(self) -> u32 {
-  u32(Int(@species)) | (u32(Int(@pose)) << 8) | (u32(@marsh) << 16) | (u32(@from) << 24)
-}
+// A sighting's species and pose, with four bits each, and its marsh.
+pub fn Sighting.code(self) -> u32 { u32(Int(@species)) | (u32(Int(@pose)) << 4) | (@marsh << 8) }
 
-pub fn Sighting.from_code(code: u32, place: F32) -> Sighting {
+pub fn Sighting.from_code(code: u32, from: u32, place: F32) -> Sighting {
   Sighting {
-    species: Species.all[u8.wrap(code)],
-    pose: Pose.all[u8.wrap(code >> 8)],
-    marsh: u8.wrap(code >> 16),
-    from: u8.wrap(code >> 24),
+    species: Species.all[code & 15],
+    pose: Pose.all[(code >> 4) & 15],
+    marsh: code >> 8,
+    from,
     place,
   }
 }
 
-test "a sighting reads back from its code" (species: Species, pose: Pose, marsh: u8, from: u8) {
-  seen = Sighting { species, pose, marsh, from, place: 120 }
-  expect Sighting.from_code(seen.code(), seen.place) == seen
+test "a sighting reads back from its code" (
+  species: Species,
+  pose: Pose,
+  marsh: MarshId,
+  from: MarshId,
+) {
+  seen = Sighting { species, pose, marsh: u32(marsh), from: u32(from), place: 120 }
+  expect Sighting.from_code(seen.code(), seen.from, seen.place) == seen
 }
 
 // The hour is kept whole, so that a skein can be known by when it left.
@@ -99,7 +103,7 @@ fn in_pile(quirks: Quirks, pool: Pool, clock: Clock) -> Vec2 {
 fn Sighting.in_skein(self, quirks: Quirks, start: Vec2, end: Vec2, clock: Clock) -> Vec2 {
   (length, speed) = ((end - start).length(), F32(@species.speed))
   forward = (end - start).normalize_or_zero()
-  hop = (u32(@from) * 128 + @marsh) * 8 + u32(Int(@species))
+  hop = (@from *% 128 +% @marsh) *% 8 +% u32(Int(@species))
   left_at = clock.hour -% u16((@place / speed).round().to_int_clamped(0, 1000))
   skein = (hop *% 65_536 +% u32(left_at)) *% 4 +% u32((quirks.company * 3).to_int_clamped(0, 2))
 

@@ -50,8 +50,8 @@ pub fn Pool.of(world: World, id: MarshId) -> Pool {
   Pool {
     center: point_of(marsh.spot),
     radius: radius_of(marsh),
-    resting: F32(world.census.by_marsh[id].resting()),
-    stranded: F32(world.census.by_marsh[id].stranded),
+    resting: F32(world.census.at(id).resting()),
+    stranded: F32(world.census.at(id).stranded),
     wet: one_if(marsh.is_wet()),
     lush: F32(world.migration.larders[id].food) / F32(capacity(marsh)),
     essential: one_if(not world.dependents(id).is_empty()),
