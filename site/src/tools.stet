@@ -61,5 +61,6 @@ pub fn explain(refusal: Refusal) -> Text {
     :is_refuge => "Breeding and wintering grounds are always protected."
     :is_dry => "Refill that marsh before you protect it."
     :no_protection_left => "Only {most_protected} marshes can be protected at once."
+    :not_dug => "Only a marsh that you dug can be removed."
   }
 }

@@ -35,11 +35,17 @@ pub type World {
   is_touched: Bool = false,
   pub readonly last_season: Outcome? = none,
 }
+  // None of the first 49 marshes is ever removed.
+  claim @migration.flyway.marshes.size >= 49
+    and every id in 0..49 { @migration.flyway.marshes[id].kind == :original }
+  // No drought, or warning of one, outlasts its marsh.
+  claim if @drought.weather is :looming(id) | :parched(id) {
+    id < @migration.flyway.marshes.size and @migration.flyway.marshes[id].kind != :removed
+  }
   // The marks are always for the map as it is now, whoever or whatever has changed it.
   claim are_essentials(@essentials, @migration.flyway)
   // So are the marshes that cut-off birds still need.
   claim are_needs(@needs, @migration.flyway)
-  claim if @drought.weather is :looming(id) { id < @migration.flyway.marshes.size }
   // A drought is over once its marsh has water, so draining a wet marsh is never its doing.
   claim if @drought.weather is :parched(id) {
     id < @migration.flyway.marshes.size and @migration.flyway.marshes[id].status == :drained
@@ -140,10 +146,11 @@ pub fn World.advance(edit self, hours: F64) -> ignorable Bool {
   true
 }
 
-// However much time goes by, and whatever the weather, a protected marsh stays as it is.
+// However much time goes by, and whatever the weather, a protected marsh stays as it is, and no
+// marsh is removed or comes back.
 spec fn spares_protected(before: [Marsh], after: [Marsh]) -> Bool {
   after.size == before.size and every id, marsh in before {
-    if marsh.status is :protected | :refuge { after[id] == marsh }
+    after[id].kind == marsh.kind and if marsh.status is :protected | :refuge { after[id] == marsh }
   }
 }
 
@@ -255,6 +262,9 @@ pub fn World.apply(edit self, change: Change) {
 
   // The drought only looks on the hour, and by then a visitor may have drained its marsh again.
   if change is :refill(id) and @drought.weather == :parched(id) { @drought = Drought {} }
+  if change is :remove(id) and @drought.weather is :looming(at) | :parched(at) and at == id {
+    @drought = Drought {}
+  }
 }
 
 // These are just the species that have a route, and none without this marsh. A refuge can't be

@@ -2,6 +2,7 @@ import random
 import ./advice { sum_up }
 import ./atlas/geography { project, spot_at }
 import ./atlas/wetlands { Wetland }
+import ./rules/drought { Weather }
 
 test "a second marsh beside an essential one takes away its mark" {
   var world = World(bird_count: 50)
@@ -158,6 +159,25 @@ test "a drought at a dug marsh passes the untouched flyway by" {
   expect world.untouched().flyway == starting_flyway()
 }
 
+test "a drought or a warning ends with its marsh, and no other marsh's does" {
+  var world = World(bird_count: 50)
+  world.has_droughts = true
+  world.apply(:drain(Wetland.platte.id()))
+  world.apply(:dig(spot_at(project(41.5, 96)), "Bridge"))
+  world.apply(:dig(spot_at(project(55, 70)), "Far off"))
+  weather = each(Weather.looming(49), Weather.parched(49))
+  while world.drought.weather != weather { world.advance(1) }
+  world.apply(:remove(50))
+  expect world.drought.weather == weather
+  world.apply(:remove(49))
+  expect world.drought == Drought {}
+
+  // A marsh that's dug there within the hour has the same id, and none of its weather.
+  world.apply(:dig(spot_at(project(41.5, 96)), "Bridge"))
+  world.advance(F64(warning_hours))
+  expect world.migration.flyway.marshes[49].is_wet()
+}
+
 test "the untouched birds move late in the hour, or at once in a pause, and never miss an hour" {
   var world = World(bird_count: 50)
   world.apply(:drain(Wetland.platte.id()))
@@ -209,8 +229,9 @@ test "the untouched flyway agrees with a plain model, whatever the visitor does"
         :drain(id),
         :refill(id),
         :dig(spot, "New"),
+        :remove(if id < 49 { world.migration.flyway.marshes.size - 1 } else { id }),
       ]
-      choice = dice.below(if hour < bold_from { 2 } else { 5 })
+      choice = dice.below(if hour < bold_from { 2 } else { 6 })
       world.apply(changes[choice]) catch _ { continue }
       has_parted = has_parted or choice >= 2
     }

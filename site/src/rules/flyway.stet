@@ -1,5 +1,5 @@
 // The network of wetlands, and the changes that people can make to it.
-import ./marsh { Marsh, MarshId, Places, Spot, Status, distance, most_marshes }
+import ./marsh { Marsh, MarshId, Places, Spot, Status, distance, most_ids, most_marshes }
 import ./species { Species }
 
 pub const most_protected = 5
@@ -26,15 +26,24 @@ pub type Change =
   | refill(MarshId)
   | protect(MarshId)
   | unprotect(MarshId)
+  | remove(MarshId)
 
 // Birds only notice where there's water, and know nothing of protection.
-pub fn Change.moves_water(self) -> Bool { self is :dig(_, _) | :drain(_) | :refill(_) }
+pub fn Change.moves_water(self) -> Bool { self is :dig(_, _) | :drain(_) | :refill(_) | :remove(_) }
 
-pub type Refusal = too_close | map_full | is_protected | is_refuge | is_dry | no_protection_left
+pub type Refusal =
+  | too_close
+  | map_full
+  | is_protected
+  | is_refuge
+  | is_dry
+  | no_protection_left
+  | not_dug
 
-// Marshes are never removed or moved, so an id stays good. A drained one leaves its dry bed.
+// A drained marsh leaves its dry bed. A removed one stays in the list until a new one is given its
+// id, so no other's id ever changes.
 pub type Flyway { pub readonly marshes: List<Marsh>, all_grounds: List<Grounds> }
-  where marshes.size <= most_marshes and all_grounds.size == Species.all.size
+  where marshes.size <= most_ids and all_grounds.size == Species.all.size
   // Every breeding or wintering ground is a refuge, and so has water, whatever has been done.
   claim every grounds in @all_grounds {
     grounds.breeding < @marshes.size
@@ -43,12 +52,18 @@ pub type Flyway { pub readonly marshes: List<Marsh>, all_grounds: List<Grounds> 
       and @marshes[grounds.wintering].status == :refuge
   }
   claim @marshes.count(marsh => marsh.status == :protected) <= 5
+  claim @marshes.count(marsh => marsh.kind != :removed) <= 96
+  // No water is left where a marsh was removed.
+  claim every marsh in @marshes {
+    if marsh.kind == :removed { marsh.status == :drained }
+  }
 
 // `all_grounds` has an entry for each species, in order.
 pub fn Flyway.new(take marshes: List<Marsh>, take all_grounds: List<Grounds>) -> Flyway {
   require all_grounds.all(grounds => marshes.get(grounds.breeding)?.status == :refuge)
   require all_grounds.all(grounds => marshes.get(grounds.wintering)?.status == :refuge)
   require marshes.count(marsh => marsh.status == :protected) <= most_protected
+  require marshes.size <= most_marshes and marshes.all(marsh => marsh.kind == :original)
 
   Flyway { marshes, all_grounds }
 }
@@ -63,63 +78,101 @@ pub fn Flyway.protections_left(self) -> Int {
   most_protected - @marshes.count(marsh => marsh.status == :protected)
 }
 
+pub fn Flyway.is_full(self) -> Bool { @marshes.count(marsh => marsh.is_on_map()) == most_marshes }
+
 pub fn Flyway.has_room_at(self, spot: Spot) -> Bool {
-  @marshes.all(marsh => distance(marsh.spot, spot) >= least_spacing)
+  @marshes.all(marsh => not marsh.is_on_map() or distance(marsh.spot, spot) >= least_spacing)
 }
 
 pub spec fn allows(marshes: [Marsh], change: Change) -> Bool {
   match change {
-    :dig(spot, _) => marshes.size < 96
-      and every marsh in marshes { distance(marsh.spot, spot) >= 200 }
+    :dig(spot, _) => marshes.count(marsh => marsh.kind != :removed) < 96
+      and every marsh in marshes { marsh.kind == :removed or distance(marsh.spot, spot) >= 200 }
     :drain(id) => marshes[id].status is :open | :drained
     :protect(id) => marshes[id].status == :protected
       or (marshes[id].status == :open and marshes.count(marsh => marsh.status == :protected) < 5)
     :refill(_) | :unprotect(_) => true
+    :remove(id) => marshes[id].kind != :original and marshes[id].status is :open | :drained
   }
 }
 
-// What a change that's allowed makes of the marsh with this id and status.
-spec fn status_after(change: Change, id: Int, status: Status) -> Status {
-  match (change, status) {
-    (:drain(target), :open) if target == id => :drained
-    (:protect(target), :open) if target == id => :protected
-    (:refill(target), :drained) if target == id => :open
-    (:unprotect(target), :protected) if target == id => :open
-    else => status
+// What a change that's allowed makes of the marsh with this id.
+spec fn marsh_after(change: Change, id: Int, marsh: Marsh) -> Marsh {
+  match (change, marsh.status) {
+    _ if marsh.kind == :removed => marsh
+    (:drain(target), :open) if target == id => Marsh { ..marsh, status: :drained }
+    (:protect(target), :open) if target == id => Marsh { ..marsh, status: :protected }
+    (:refill(target), :drained) if target == id => Marsh { ..marsh, status: :open }
+    (:unprotect(target), :protected) if target == id => Marsh { ..marsh, status: :open }
+    (:remove(target), _) if target == id => Marsh { ..marsh, status: :drained, kind: :removed }
+    else => marsh
   }
+}
+
+// The new marsh has this id, which is the next, or else that of one that was removed.
+spec fn is_dug_as(
+  new_id: MarshId,
+  spot: Spot,
+  name: Text,
+  before: [Marsh],
+  after: [Marsh],
+) -> Bool {
+  (new_id == before.size or (new_id < before.size and before[new_id].kind == :removed))
+    and after.size == max(before.size, new_id + 1)
+    and after[new_id] == Marsh { name, spot, places: dug_places, status: :open, kind: :dug }
+    and every id, marsh in before { id == new_id or after[id] == marsh }
 }
 
 // The change has been made, and nothing else about any marsh is different.
 pub spec fn is_changed_by(change: Change, before: [Marsh], after: [Marsh]) -> Bool {
-  after.size == before.size + (if change is :dig(_, _) { 1 } else { 0 })
-    and (if change is :dig(spot, _) {
-      after[before.size].spot == spot and after[before.size].status == :open
-    })
-    and every id, marsh in before {
-      after[id] == Marsh { ..marsh, status: status_after(change, id, marsh.status) }
-    }
+  if change is :dig(spot, name) {
+    any id: MarshId { is_dug_as(id, spot, name, before, after) }
+  } else {
+    after.size == before.size
+      and every id, marsh in before { after[id] == marsh_after(change, id, marsh) }
+  }
 }
 
-pub fn Flyway.apply(edit self, change: Change) fails Refusal {
+// A new marsh takes `spare_id`, if there is one.
+pub fn Flyway.apply(edit self, change: Change, spare_id: MarshId? = none) fails Refusal {
+  proved require if spare_id is some(id) { id < @marshes.size and @marshes[id].kind == :removed }
   claim succeeds == allows(old @marshes, change)
   claim if succeeds { is_changed_by(change, old @marshes, @marshes) }
   claim @all_grounds == old @all_grounds
   claim if fails { identical(self, old self) }
-  claim @marshes.size == old @marshes.size + (if succeeds and change is :dig(_, _) { 1 } else { 0 })
-  claim every id, before in old @marshes { @marshes[id].spot == before.spot }
+  claim @marshes.size
+    == old @marshes.size
+      + (if succeeds and change is :dig(_, _) and spare_id is none { 1 } else { 0 })
+  claim every id, before in old @marshes {
+    @marshes[id].spot == before.spot
+      or (change is :dig(_, _) and spare_id is some(spare) and spare == id)
+  }
 
-  // A marsh only dries up if it's the one that's drained, and never if it's under protection.
+  // A marsh only leaves the map if it's the one that's removed, and never if it's protected or was
+  // there from the first.
+  claim every id, before in old @marshes {
+    if before.kind != :removed and @marshes[id].kind != before.kind {
+      before.kind == :dug
+        and before.status != :protected
+        and change is :remove(target)
+        and target == id
+    }
+  }
+
+  // A marsh only dries up if it's the one that's drained or removed, and never if it's under
+  // protection.
   claim every id, before in old @marshes {
     if before.status != :drained and @marshes[id].status == :drained {
-      before.status == :open and change is :drain(target) and target == id
+      before.status == :open and change is :drain(target) | :remove(target) and target == id
     }
   }
 
   match change {
     :dig(spot, name) => {
-      if @marshes.size == most_marshes { fail Refusal.map_full }
+      if @is_full() { fail Refusal.map_full }
       if not @has_room_at(spot) { fail Refusal.too_close }
-      @marshes.push(Marsh { name, spot, places: dug_places })
+      dug = Marsh { name, spot, places: dug_places, kind: :dug }
+      if spare_id is some(id) { @marshes[id] = dug } else { @marshes.push(dug) }
     }
     :drain(id) => match @marshes[id].status {
       :protected => fail Refusal.is_protected
@@ -132,7 +185,14 @@ pub fn Flyway.apply(edit self, change: Change) fails Refusal {
       :open if @protections_left() <= 0 => fail Refusal.no_protection_left
       :open | :protected => @marshes[id].status = :protected
     }
-    :refill(id) => if @marshes[id].status == :drained { @marshes[id].status = :open }
+    :refill(id) => if @marshes[id].status == :drained and @marshes[id].is_on_map() {
+      @marshes[id].status = :open
+    }
     :unprotect(id) => if @marshes[id].status == :protected { @marshes[id].status = :open }
+    :remove(id) => match @marshes[id].status {
+      _ if @marshes[id].kind == :original => fail Refusal.not_dug
+      :protected | :refuge => fail Refusal.is_protected
+      :open | :drained => (@marshes[id].status, @marshes[id].kind) = (:drained, :removed)
+    }
   }
 }

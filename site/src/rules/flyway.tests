@@ -48,3 +48,22 @@ test "a full map takes no more marshes" {
   var flyway = chain(List.filled_by(most_marshes, id => id * 100))
   expect flyway.apply(:dig(Spot { x: 5000, y: 0 }, "Extra")) fails Refusal.map_full
 }
+
+test "only a dug marsh can be removed, wet or dry, and not while it's protected" {
+  var flyway = chain([0, 500, 1000, 1500, 2000])
+  flyway.apply(:protect(1))
+  flyway.apply(:drain(2))
+  for id in 0..5 { expect flyway.apply(:remove(id)) fails Refusal.not_dug }
+
+  flyway.apply(:dig(Spot { x: 500, y: 0 }, "Dug"))
+  flyway.apply(:protect(5))
+  expect flyway.apply(:remove(5)) fails Refusal.is_protected
+  flyway.apply(:unprotect(5))
+  if each(false, true) { flyway.apply(:drain(5)) }
+  flyway.apply(:remove(5))
+
+  // There's no bed left to refill, or to keep another marsh away.
+  flyway.apply(:refill(5))
+  expect not flyway.marshes[5].is_on_map() and not flyway.marshes[5].is_wet()
+  expect flyway.has_room_at(Spot { x: 500, y: 0 })
+}

@@ -23,6 +23,16 @@ pub fn Larder.new(marsh: Marsh) -> Larder {
   Larder { food, grown: food }
 }
 
+// For a new marsh that takes over from a removed one. What was eaten there is still fat on the
+// birds.
+pub fn Larder.restock(edit self, marsh: Marsh) {
+  claim @eaten == old @eaten
+
+  @withered += @food
+  (@food, @ration) = (capacity(marsh), lush_ration)
+  @grown += @food
+}
+
 pub fn capacity(marsh: Marsh) -> Milligrams { Int(marsh.places) * full_stock }
 
 // Grows an hour's food, and shares it out so that there's some for each feeding place.

@@ -4,7 +4,7 @@ import ./calendar { Date, date_at, departure_hour }
 import ./flyway { Change, Flyway, Heading, allows, is_changed_by }
 import ./larder { Larder }
 import ./laws { goal_of, is_lawful_hour }
-import ./marsh { Marsh, MarshId, distance }
+import ./marsh { Marsh, MarshId, Spot, distance }
 import ./queue { Queue }
 import ./routes { Chart, Stop, has_route, have_same_water, routes_go_by_water, times_match_routes }
 import ./signposts { Signpost, Whim, are_true, is_true_way, signposts_to, whims }
@@ -87,6 +87,7 @@ pub fn Migration.date(self) -> Date { date_at(@hours) }
 pub fn Migration.apply(edit self, change: Change) {
   // Changing the map never moves, feeds or removes a bird.
   claim identical(@birds, old @birds)
+  claim every bird in @birds { stays_put(bird, old @flyway.marshes, @flyway.marshes) }
   claim succeeds == allows(old @flyway.marshes, change)
   claim if fails {
     identical(self, old self)
@@ -101,18 +102,44 @@ pub fn Migration.apply(edit self, change: Change) {
       and identical(@larders, old @larders)
   }
 
-  @flyway.apply(change)
+  spare_id = if change is :dig(spot, _) { @spare_id_for(spot) } else { none }
+  @flyway.apply(change, spare_id: spare_id)
   if not change.moves_water() {
     proof signposts_stay_true(@signposts, old @flyway, @flyway)
     return
   }
 
-  if change is :dig(_, _) {
+  if spare_id is some(id) {
+    @larders[id].restock(@flyway.marshes[id])
+  } else if change is :dig(_, _) {
     @larders.push(Larder(@flyway.marshes[@larders.size]))
     @queues.push(Queue())
   }
 
   @signposts = plan_all(@flyway, stops_of(@flyway, @larders, @queues))
+}
+
+// The ground under the bird hasn't moved, and nor has either end of its hop.
+spec fn stays_put(bird: Bird, before: [Marsh], after: [Marsh]) -> Bool {
+  after[bird.marsh].spot == before[bird.marsh].spot
+    and if bird.activity is :flying(flight) { after[flight.from].spot == before[flight.from].spot }
+}
+
+// The id of a removed marsh that a new one can take. If one was at this very spot, any birds that
+// were left there get the water. Otherwise it has to be one that every bird has done with.
+fn Migration.spare_id_for(self, spot: Spot) -> MarshId? {
+  marshes = @flyway.marshes
+  if marshes.find_where(marsh => not marsh.is_on_map() and marsh.spot == spot) is some(id) {
+    return id
+  }
+
+  var is_spare = marshes.map(marsh => not marsh.is_on_map())
+  for bird in @birds {
+    is_spare[bird.marsh] = false
+    if bird.activity is :flying(flight) { is_spare[flight.from] = false }
+  }
+
+  MarshId(try is_spare.find(true))
 }
 
 proof fn signposts_stay_true(posts: [List<Signpost>], before: Flyway, after: Flyway) {

@@ -45,13 +45,14 @@ test "a small marsh holds birds up, and feeds them in the order that they came" 
   expect tickets.sorted() == List.filled_by(queue.waiting(), place => queue.called + place)
 }
 
-type Meddling { change: Int where 0 <= it < 4, marsh: u8, x: u8, y: u8, hours: u8 }
+type Meddling { change: Int where 0 <= it < 6, marsh: u8, x: u8, y: u8, hours: u8 }
 
 fn Meddling.on(self, flyway: Flyway) -> Change {
   id = MarshId(@marsh % flyway.marshes.size)
   match @change {
     0 | 1 => :drain(id)
     2 => :refill(id)
+    3 => :remove(flyway.marshes.find_last_where(marsh => marsh.is_on_map()) else id)
     else => :dig(Spot { x: Int(@x) * 4, y: Int(@y) * 12 }, "Dug")
   }
 }
@@ -169,4 +170,60 @@ test "protecting marshes, and lifting that, disturbs no bird" (meddlings: [Meddl
     left_alone.pass_hours(meddling.hours)
     expect migration.birds == left_alone.birds
   }
+}
+
+// Some birds are at each stage of a hop through a dug marsh, whose id is 2, when it's removed.
+fn with_bridge_removed() -> Migration {
+  var migration = Migration(chain([0, 1680], places: 1000), 20_000)
+  migration.apply(:dig(Spot { x: 0, y: 840 }, "Bridge"))
+  migration.pass_hours(200)
+  expect migration.count_at(2, :feeding) > 0
+  migration.apply(:remove(2))
+  migration
+}
+
+test "birds at a removed marsh, or flying to or from it, fare just as they would if it were drained" {
+  var removed = with_bridge_removed(), drained = Migration(chain([0, 1680], places: 1000), 20_000)
+  drained.apply(:dig(Spot { x: 0, y: 840 }, "Bridge"))
+  drained.pass_hours(200)
+  drained.apply(:drain(2))
+  for _ in 0..40 {
+    removed.pass_hour()
+    drained.pass_hour()
+    expect removed.birds == drained.birds
+  }
+
+  expect removed.count_at(2, :stranded) > 0
+}
+
+test "birds that are left on plain land are freed by a marsh that their fat can take them to" {
+  var migration = with_bridge_removed()
+  migration.pass_hours(40)
+  pile = migration.count_at(2, :stranded)
+
+  // A sora lands there with the fat for 10 km, and any other bird with enough for 260 or more.
+  (km_away, is_freed) = each((0, true), (10, true), (11, false))
+  migration.apply(:dig(Spot { x: 0, y: 840 + km_away }, "Relief"))
+  migration.pass_hour()
+  left = migration.birds.filter(bird => bird.marsh == 2 and bird.activity == :stranded)
+  expect left.is_empty() == is_freed and left.size < pile
+  expect left.all(bird => bird.species == :sora)
+  expect migration.flyway.marshes.size == if km_away == 0 { 3 } else { 4 }
+}
+
+test "a removed marsh's id isn't used again until the last bird to leave it has landed" {
+  var migration = Migration(chain([0, 1600]), 1)
+  migration.apply(:dig(Spot { x: 0, y: 800 }, "Bridge"))
+  while migration.birds[0].marsh != 1 { migration.pass_hour() }
+  migration.apply(:remove(2))
+  migration.apply(:dig(Spot { x: 5000, y: 0 }, "Early"))
+  migration.pass_hours(20)
+  eaten = migration.larders[2].eaten
+  migration.apply(:dig(Spot { x: 6000, y: 0 }, "Late"))
+  expect migration.flyway.marshes[2..].map(marsh => marsh.name) == ["Late", "Early"]
+
+  // It's as lush as any new marsh, and the ledger still has what was eaten at the old one.
+  expect migration.stops()[2] == migration.stops()[3]
+  expect migration.larders[2].food == migration.larders[3].food
+  expect eaten > 0 and migration.larders[2].eaten == eaten
 }

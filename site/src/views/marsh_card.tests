@@ -223,7 +223,14 @@ test "every card agrees with a plain model, whatever has been done and in either
     for _ in 0..8 {
       id = MarshId(dice.below(world.migration.flyway.marshes.size))
       spot = spot_at(project(F32(10 + dice.below(50)), F32(70 + dice.below(50))))
-      changes: List<Change> = [:drain(id), :drain(id), :refill(id), :protect(id), :dig(spot, "New")]
+      changes: List<Change> = [
+        :drain(id),
+        :drain(id),
+        :refill(id),
+        :protect(id),
+        :dig(spot, "New"),
+        :remove(world.migration.flyway.marshes.size - 1),
+      ]
 
       // A change that's refused does nothing.
       world.apply(changes[dice.below(changes.size)]) catch _ {}
