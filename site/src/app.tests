@@ -6,7 +6,7 @@ import ./atlas/geography { is_land, point_of, project }
 import ./atlas/wetlands { Wetland, starting_flyway }
 import ./scene/lens { Lens }
 import ./scene/pools { radius_of }
-import ./visits { hover, numbers_in, open_exhibit, place_of, touch }
+import ./visits { hover, numbers_in, open_exhibit, place_of, touch, use }
 
 with test_tabs
 
@@ -257,4 +257,38 @@ test "the coast that's drawn is the one that digging goes by, to within 6 km" {
       (tab.color_at(css("canvas"), land.0, land.1), tab.color_at(css("canvas"), sea.0, sea.1))
     expect green.g > green.b and blue.b > blue.g
   }
+}
+
+// Waits for water to ebb and rings to fade.
+fn let_settle(tab: BrowserTab) {
+  tab.set_gpu_drawing(false)
+  wait(2s)
+  tab.set_gpu_drawing(true)
+  wait(500ms)
+}
+
+test "a removed marsh leaves plain land, and gives the Platte back its ring" {
+  set_time_limit(40m)
+  tab = open_exhibit(has_gpu: true)
+  tab.click("Pause")
+  (iowa, quebec) = (project(41.5, 96), project(55, 70))
+  wait(250ms)
+  (plain_iowa, plain_quebec) = (color_at(tab, iowa), color_at(tab, quebec))
+  use(tab, "Add", iowa)
+  use(tab, "Add", quebec)
+  let_settle(tab)
+  expect is_water(color_at(tab, iowa)) and not colors_around(tab, :platte, 52).any(is_orange)
+
+  // One goes while it's wet, and the other while it's dry.
+  use(tab, "Drain", quebec)
+  use(tab, "Remove", iowa)
+  use(tab, "Remove", quebec)
+  let_settle(tab)
+  expect color_at(tab, iowa) == plain_iowa and color_at(tab, quebec) == plain_quebec
+  expect colors_around(tab, :platte, 52).all(is_orange)
+
+  // The next marsh is drawn in its own place from its first frame.
+  ohio = project(40, 83)
+  use(tab, "Add", ohio)
+  expect is_water(color_at(tab, ohio))
 }

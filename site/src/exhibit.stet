@@ -130,6 +130,7 @@ task play {
 fn update(edit world: World, seconds: F64) {
   waiting = replace(edit @touches, [])
   for (used, target) in waiting { touch(edit world, used, target) }
+  if not waiting.is_empty() { @pointed_at = @pointed_at?.on(world.migration.flyway) }
   world.has_droughts = @has_droughts
   has_new_count = world.advance(seconds * @pace.hours_a_second)
   if has_new_count or not waiting.is_empty() { @report = Report.of(world) }

@@ -2,7 +2,7 @@
 import shading { Vec2 }
 import ./atlas/geography { Segment, point_of }
 import ./rules/flyway { least_spacing }
-import ./rules/marsh { MarshId, most_marshes }
+import ./rules/marsh { MarshId }
 import ./rules/migration { Migration }
 import ./rules/routes { Chart }
 import ./rules/species { Species }
@@ -30,13 +30,13 @@ pub fn Guide.of(species: Species, migration: Migration) -> Guide {
       hops,
       route: List.filled_by(ids.size - 1, at => hop(chart, ids[at], ids[at + 1])),
     }
-    none if chart.marshes.size == most_marshes => Guide { species, hops }
+    none if migration.flyway.is_full() => Guide { species, hops }
     none => Guide {
       species,
       hops,
       near_side: linked_to(start, chart),
       far_side: linked_to(goal, chart),
-      taken: chart.marshes.map(marsh => point_of(marsh.spot)),
+      taken: chart.marshes.filter(marsh => marsh.is_on_map()).map(marsh => point_of(marsh.spot)),
     }
   }
 }

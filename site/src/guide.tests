@@ -1,5 +1,5 @@
 import shading { direction }
-import ./atlas/geography { is_land }
+import ./atlas/geography { is_land, project, spot_at }
 import ./atlas/wetlands { Wetland, starting_flyway }
 import ./rules/flyway { least_spacing }
 import ./rules/marsh { Spot, most_marshes }
@@ -62,4 +62,18 @@ test "a gap is hatched until the map has no room for another marsh" {
   }
 
   expect Guide.of(:sora, migration).hatched_edges(gap, direction(0)).is_empty()
+}
+
+test "a removed marsh's place is hatched again, even on a map that was full" {
+  var migration = Migration(starting_flyway(), 0)
+  migration.apply(:drain(Wetland.platte.id()))
+  site = project(41.5, 96)
+  migration.apply(:dig(spot_at(site), "Bridge"))
+  for id in 50..most_marshes {
+    migration.apply(:dig(Spot { x: (id - 50) * 200, y: 0 }, "Far off"))
+  }
+
+  expect not Guide.of(:sora, migration).is_hatched(site)
+  migration.apply(:remove(49))
+  expect Guide.of(:sora, migration).is_hatched(site)
 }

@@ -1,7 +1,6 @@
 // What a visitor's touch does to the flyway.
 import shading { Vec2 }
 import ./atlas/geography { is_land, point_of, spot_at }
-import ./atlas/wetlands { Wetland }
 import ./rules/flyway { Change, Flyway, Refusal, most_protected }
 import ./rules/marsh { MarshId }
 
@@ -10,6 +9,7 @@ pub table Tool | label: Str | hint: Str {
   drain        | "Drain"    | "Touch a marsh to drain it, and again to refill it."
   add          | "Add"      | "Touch land to dig a marsh, or a dry bed to refill it."
   protect      | "Protect"  | "Touch a marsh to protect it."
+  remove       | "Remove"   | "Touch a marsh that you dug to remove it."
 }
 
 pub type Target = marsh(MarshId) | ground(Vec2)
@@ -21,12 +21,17 @@ pub fn Target.point(self, flyway: Flyway) -> Vec2 {
   }
 }
 
+// A marsh can be removed while it's pointed at, or while a second touch on it waits its turn.
+pub fn Target.on(self, flyway: Flyway) -> Target {
+  if self is :marsh(id) and flyway.marshes[id].is_on_map() { self } else { :ground(@point(flyway)) }
+}
+
 // A touch counts for the nearest marsh, if that's within `reach` kilometers.
 pub fn target_at(point: Vec2, reach: F32, flyway: Flyway) -> Target {
   gaps = flyway.marshes.map(marsh => (point_of(marsh.spot) - point).length())
   var target = Target.ground(point), least = reach
   for id, gap in gaps {
-    if gap < least { (target, least) = (:marsh(id), gap) }
+    if gap < least and flyway.marshes[id].is_on_map() { (target, least) = (:marsh(id), gap) }
   }
 
   target
@@ -36,7 +41,7 @@ pub data NotOnLand {}
 
 // Returns none if the touch has nothing to change.
 pub fn Tool.change(self, target: Target, flyway: Flyway) -> Change? {
-  match target {
+  match target.on(flyway) {
     :marsh(id) => match (self, flyway.marshes[id].status) {
       (:look, _) => none
       (:drain | :add, :drained) => :refill(id)
@@ -44,19 +49,36 @@ pub fn Tool.change(self, target: Target, flyway: Flyway) -> Change? {
       (:add, _) => fail Refusal.too_close
       (:protect, :protected) => :unprotect(id)
       (:protect, _) => :protect(id)
+      (:remove, _) => :remove(id)
     }
     :ground(point) => {
       if self != :add { return none }
       if not is_land(point) { fail NotOnLand {} }
-      :dig(spot_at(point), "New Marsh {flyway.marshes.size - Wetland.all.size + 1}")
+      :dig(spot_at(point), new_name(free_number(flyway)))
     }
   }
+}
+
+fn new_name(number: Int) -> Text { "New Marsh {number}" }
+
+fn is_taken(number: Int, flyway: Flyway) -> Bool {
+  name = new_name(number)
+  flyway.marshes.any(marsh => marsh.is_on_map() and marsh.name == name)
+}
+
+fn free_number(flyway: Flyway) -> Int {
+  claim result >= 1 and not is_taken(result, flyway)
+  claim every lower in 1..result { is_taken(lower, flyway) }
+
+  var number = 1
+  while is_taken(number, flyway) { number += 1 }
+  number
 }
 
 pub fn explain(refusal: Refusal) -> Text {
   match refusal {
     :too_close => "That's too close to another marsh."
-    :map_full => "The map has no room for more marshes. Start over to clear it."
+    :map_full => "The map has no room for more marshes. Remove one of yours, or start over."
     :is_protected => "That marsh is protected."
     :is_refuge => "Breeding and wintering grounds are always protected."
     :is_dry => "Refill that marsh before you protect it."

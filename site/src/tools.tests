@@ -53,3 +53,35 @@ test "after a day of careless visitors and droughts, refilling every marsh frees
   world.advance(2)
   expect most_stranded > 100 and world.census.all.stranded == 0
 }
+
+fn use(edit world: World, tool: Tool, point: Vec2) {
+  target = target_at(point, 200, world.migration.flyway)
+  if tool.change(target, world.migration.flyway) is some(change) { world.apply(change) }
+}
+
+test "a marsh on a full map can be removed and dug again 200 times running, there or elsewhere" {
+  set_time_limit(5m)
+  var world = World(bird_count: 300)
+  sites = [49, 52, 55, 58, 61]
+    .flat_map(north => List.filled_by(16, k => project(F32(north), F32(65 + 4 * k))))
+    .filter(point => is_land(point) and world.migration.flyway.has_room_at(spot_at(point)))
+
+  for site in sites[..47] { use(edit world, :add, site) }
+  others = each([sites[19], sites[19]], [sites[19], sites[47]])
+  for turn in 0..200 {
+    use(edit world, :remove, others[turn % 2])
+    use(edit world, :add, others[(turn + 1) % 2])
+    marshes = world.migration.flyway.marshes
+    expect marshes.size == 96 and marshes[49 + 19].name == "New Marsh 20"
+    expect use(edit world, :add, sites[48]) fails Refusal.map_full
+  }
+}
+
+test "a second touch on a marsh that has just been removed is a touch on land" {
+  var flyway = starting_flyway()
+  spot = spot_at(project(40, 83))
+  flyway.apply(:dig(spot, "New Marsh 1"))
+  flyway.apply(:remove(49))
+  expect each(Tool.remove, :drain, :protect).change(:marsh(49), flyway) is none
+  expect Tool.add.change(:marsh(49), flyway) == some(:dig(spot, "New Marsh 1"))
+}

@@ -41,6 +41,11 @@ pub fn touch(tab: BrowserTab, point: Vec2) {
   wait(250ms)
 }
 
+pub fn use(tab: BrowserTab, tool: Str, point: Vec2) {
+  tab.click(tool)
+  touch(tab, point)
+}
+
 // The number in each match, such as 1200 for "1,200 stranded".
 pub fn numbers_in(tab: BrowserTab, selector: Str) -> List<Int> {
   tab.texts(css(selector))

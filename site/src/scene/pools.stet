@@ -28,6 +28,7 @@ pub data Pool {
   radius: F32,
   resting: F32,
   stranded: F32,
+  bed: F32,
   wet: F32,
   lush: F32,
   essential: F32,
@@ -52,6 +53,7 @@ pub fn Pool.of(world: World, id: MarshId) -> Pool {
     radius: radius_of(marsh),
     resting: F32(world.census.at(id).resting()),
     stranded: F32(world.census.at(id).stranded),
+    bed: one_if(marsh.is_on_map()),
     wet: one_if(marsh.is_wet()),
     lush: F32(world.migration.larders[id].food) / F32(capacity(marsh)),
     essential: one_if(not world.dependents(id).is_empty()),
@@ -72,6 +74,9 @@ pub fn ease_pools(edit pools: List<Pool>, world: World, seconds: F32) {
     goal = Pool.of(world, id)
     if id == pools.size {
       pools.push(if is_first_frame { goal } else { Pool { ..goal, wet: 0 } })
+    } else if pools[id].center != goal.center {
+      // A new marsh has a removed one's id, and mustn't slide over from there.
+      pools[id] = Pool { ..goal, wet: 0 }
     }
 
     pools[id] += (goal - pools[id]) * (1 - exp(seconds * -5))
@@ -89,7 +94,7 @@ pub fn draw_beds(
     pools,
     :premultiplied,
     pool => pool.quad(),
-    (pixel, pool) => pool.bed_color(pixel.position_2d(), seconds, pixel_km) * opacity,
+    (pixel, pool) => pool.bed_color(pixel.position_2d(), seconds, pixel_km) * (pool.bed * opacity),
   )
 }
 

@@ -11,6 +11,7 @@ pub const shortcut_keys: List<Command<Order>> = [
   Command { id: :choose(:drain), label: "Drain", keys: "d" },
   Command { id: :choose(:add), label: "Add", keys: "a" },
   Command { id: :choose(:protect), label: "Protect", keys: "p" },
+  Command { id: :choose(:remove), label: "Remove", keys: "r" },
   Command { id: :pause, label: "Pause", keys: "k" },
   Command { id: :hurry, label: "Fast forward", keys: "f" },
   Command { id: :help, label: "How it works", keys: "?" },

@@ -23,19 +23,28 @@ test "the migration can be paused, hurried and started over" {
   expect not tab.has_text(css("tbody"), "No route")
 }
 
-test "a full map says to start over, which clears it without asking" {
+test "a full map says to remove a marsh or start over, and either makes room" {
   set_time_limit(10m)
   (tab, flyway) = (open_paused(), starting_flyway())
   sites = [49, 52, 55, 58, 61]
     .flat_map(north => List.filled_by(16, k => project(F32(north), F32(65 + 4 * k))))
     .filter(point => is_land(point) and flyway.has_room_at(spot_at(point)))
 
-  refusal = "The map has no room for more marshes. Start over to clear it."
+  refusal = "The map has no room for more marshes. Remove one of yours, or start over."
   tab.click("Add")
   for site in sites[..47] { touch(tab, site) }
   expect tab.count(css(".marker")) == 96 and not tab.is_visible(refusal)
   touch(tab, sites[47])
   expect tab.count(css(".marker")) == 96 and tab.is_visible(refusal)
+
+  twentieth = css(".marker [aria-label='New Marsh 20']")
+  tab.click("Remove")
+  touch(tab, sites[19])
+  expect tab.count(css(".marker")) == 95 and tab.count(twentieth) == 0
+  tab.click("Add")
+  touch(tab, sites[19])
+  touch(tab, sites[47])
+  expect tab.count(css(".marker")) == 96 and tab.count(twentieth) == 1
   tab.click("Start over")
   wait(500ms)
   expect tab.count(css(".marker")) == 49 and tab.count(css("dialog")) == 0

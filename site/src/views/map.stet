@@ -97,7 +97,8 @@ view Markers(report: Report) {
   // The counts change every hour, but seldom need more room, so their places are worked out apart.
   live areas = report.flyway.marshes.map(marsh => ringed_area(marsh, exhibit.lens))
   live wishes = @tags.map(tag => tag.wish(@areas[tag.marsh], exhibit.lettering))
-  live places = arrange(@wishes, @areas, exhibit.room)
+  live beds = report.marshes.filter(row => row.marsh.is_on_map()).map(row => @areas[row.id])
+  live places = arrange(@wishes, @beds, exhibit.room)
   live by_marsh = sort_out(@tags, @places, report.marshes.size)
 
   for row in report.marshes {
@@ -120,31 +121,34 @@ fn sort_out(tags: [Tag], places: [Area?], marsh_count: Size) -> List<List<Placed
   by_marsh
 }
 
-// The button is for the keyboard. The pointer goes through it to the canvas.
+// The button is for the keyboard. The pointer goes through it to the canvas. A removed marsh has no
+// button, but has a count while birds are stranded there.
 view Marker(id: MarshId, marsh: Marsh, is_threatened: Bool, tags: List<PlacedTag>) {
   (x, y) = exhibit.lens.pixel_of(point_of(marsh.spot))
   width = ringed_width(marsh, exhibit.lens)
 
-  <div
-    class="marker"
-    class.threatened={is_threatened}
-    style.left="{x}px"
-    style.top="{y}px"
-    style.width="{width}px"
-  >
-    <button
-      class="plain"
-      aria-label={marsh.name}
-      on.focus={
-        exhibit.bring_into_view(point_of(marsh.spot))
-        exhibit.point_at(:marsh(id))
-      }
-      on.click={
-        exhibit.point_at(:marsh(id))
-        exhibit.use_tool()
-      }
-    ></button>
-  </div>
+  if marsh.is_on_map() {
+    <div
+      class="marker"
+      class.threatened={is_threatened}
+      style.left="{x}px"
+      style.top="{y}px"
+      style.width="{width}px"
+    >
+      <button
+        class="plain"
+        aria-label={marsh.name}
+        on.focus={
+          exhibit.bring_into_view(point_of(marsh.spot))
+          exhibit.point_at(:marsh(id))
+        }
+        on.click={
+          exhibit.point_at(:marsh(id))
+          exhibit.use_tool()
+        }
+      ></button>
+    </div>
+  }
   <div class="tags">
     for placed in tags key placed.tag.kind {
       (tag, place) = (placed.tag, placed.place)

@@ -12,6 +12,7 @@ pub view Toolbox(protections_left: Int) {
           :drain => <Icon name={icons.droplet_off}/>
           :add => <Icon name={icons.shovel}/>
           :protect => <Icon name={icons.shield}/>
+          :remove => <Icon name={icons.eraser}/>
         }
         "{tool.label}"
       </button>

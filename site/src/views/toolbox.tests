@@ -1,0 +1,166 @@
+import test_tabs { BrowserTab, css, wait }
+import ../atlas/geography { project }
+import ../atlas/wetlands { Wetland }
+import ../visits { hover, open_paused, pass_hours, place_of, touch, use }
+
+with test_tabs
+
+const not_dug = "Only a marsh that you dug can be removed."
+
+fn marker(name: Str) -> Text { css(".marker [aria-label='{name}']") }
+
+fn has_ring(tab: BrowserTab, name: Str) -> Bool {
+  tab.count(css(".tag.essential", text: name)) == 1
+}
+
+fn are_soras_cut_off(tab: BrowserTab) -> Bool {
+  tab.texts(css(".species-table tbody tr"))[0].contains("No route")
+}
+
+fn protections_left(tab: BrowserTab) -> Text {
+  tab.click("Protect")
+  tab.texts(css(".hint"))[0].replace("Touch a marsh to protect it. ", "")
+}
+
+// This waits for the toast to go, so that it can't be taken for the next.
+fn has_said(tab: BrowserTab, words: Str) -> Bool {
+  is_shown = tab.is_visible(words)
+  wait(6s)
+  is_shown and not tab.is_visible(words)
+}
+
+test "a removed marsh leaves no card or marker, and its dig is still a change for the report" {
+  set_time_limit(10m)
+  (tab, site) = (open_paused(), project(41.5, 96))
+  use(tab, "Add", site)
+  expect not has_ring(tab, "Platte River")
+  tab.click("Remove")
+  hover(tab, site)
+  expect tab.texts(css(".marsh-card h2")) == ["New Marsh 1"]
+  touch(tab, site)
+  expect tab.count(css(".marsh-card, .on-marsh")) == 0 and tab.count(marker("New Marsh 1")) == 0
+  expect tab.count(css(".marker")) == 49 and has_ring(tab, "Platte River")
+  hover(tab, project(41.5, 95.5))
+  expect tab.count(css(".marsh-card")) == 0
+
+  pass_hours(tab, 576 - 270)
+  expect tab.texts(css(".season-report > p"))
+    == ["Your changes made little difference to how many birds arrived."]
+  expect tab.texts(css(".scores tbody tr:last-child td:nth-child(3)")) == ["67,462"]
+}
+
+test "a marsh that misses the gap can be removed, and dug in a better place" {
+  set_time_limit(10m)
+  (tab, wrong, right) = (open_paused(), project(41.5, 92.5), project(41.5, 94.5))
+  touch(tab, place_of(:platte))
+  use(tab, "Add", wrong)
+  touch(tab, right)
+  expect are_soras_cut_off(tab) and tab.is_visible("That's too close to another marsh.")
+  use(tab, "Remove", wrong)
+  use(tab, "Add", right)
+  expect has_ring(tab, "New Marsh 1") and not are_soras_cut_off(tab)
+  tab.focus(marker("New Marsh 1"))
+  expect tab.texts(css(".role")) == ["Essential: without it, soras have no route."]
+  use(tab, "Remove", right)
+  expect are_soras_cut_off(tab)
+}
+
+test "other marshes keep their names and places, and a new one takes the lowest free number" {
+  set_time_limit(10m)
+  tab = open_paused()
+  for site in [project(55, 70), project(50, 70), project(41.5, 96)] { use(tab, "Add", site) }
+  use(tab, "Protect", project(41.5, 96))
+  boxes = [2, 3].map(number => tab.bounding_box(marker("New Marsh {number}")))
+  use(tab, "Remove", project(55, 70))
+  expect [2, 3].map(number => tab.bounding_box(marker("New Marsh {number}"))) == boxes
+  hover(tab, project(41.5, 96))
+  expect tab.texts(css(".marsh-card :is(h2, .protected)")) == ["New Marsh 3", "Protected."]
+  expect protections_left(tab) == "You have 4 left."
+  for (site, name) in [(project(65, 155), "New Marsh 1"), (project(45, 117), "New Marsh 4")] {
+    use(tab, "Add", site)
+    hover(tab, site)
+    expect tab.texts(css(".marsh-card h2")) == [Text(name)]
+  }
+}
+
+test "Remove refuses the first marshes, ignores land and sea, and so changes nothing" {
+  set_time_limit(10m)
+  tab = open_paused()
+  for wetland in [Wetland.platte, :centla] {
+    use(tab, "Remove", place_of(wetland))
+    expect has_said(tab, not_dug)
+  }
+
+  hover(tab, project(50, 70))
+  before = tab.screen()
+  for point in [project(50, 70), project(18, 113)] {
+    touch(tab, point)
+    expect tab.screen() == before
+  }
+
+  pass_hours(tab, 576 - 270)
+  expect tab.texts(css(".season-report > p")) == ["You left the flyway as it was."]
+
+  tab.click("Start over")
+  tab.click("Pause")
+  wait(250ms)
+  use(tab, "Protect", place_of(:platte))
+  use(tab, "Remove", place_of(:platte))
+  expect tab.is_visible("Protected.") and has_said(tab, not_dug)
+  for tool in ["Protect", "Drain", "Remove"] { use(tab, tool, place_of(:platte)) }
+  expect are_soras_cut_off(tab) and has_said(tab, not_dug) and tab.count(css(".marker")) == 49
+}
+
+test "a dug marsh can't be removed while it's protected, but its dry bed can" {
+  set_time_limit(10m)
+  (tab, site) = (open_paused(), project(50, 70))
+  for tool in ["Add", "Protect", "Remove"] { use(tab, tool, site) }
+  expect tab.is_visible("That marsh is protected.") and tab.count(css(".marker")) == 50
+  for tool in ["Protect", "Drain"] { use(tab, tool, site) }
+  expect tab.texts(css(".role")) == ["Drained. There's nothing to eat here."]
+  use(tab, "Remove", site)
+  expect tab.count(css(".marker")) == 49 and protections_left(tab) == "You have 5 left."
+}
+
+test "the keyboard removes a marsh while the birds fly, and Tab still goes to all the others" {
+  set_time_limit(10m)
+  tab = open_paused()
+  use(tab, "Add", project(50, 70))
+  pass_hours(tab, 100)
+  tab.click("Pause")
+  tab.press("r")
+  expect tab.texts(css(".hint")) == ["Touch a marsh that you dug to remove it."]
+  tab.focus(marker("Orinoco Delta"))
+  tab.press("tab")
+  expect tab.is_focused(marker("New Marsh 1"))
+  tab.press("enter")
+  wait(250ms)
+  expect tab.count(marker("New Marsh 1")) == 0 and tab.count(css(".marsh-card")) == 0
+
+  // That's enough presses to go once round the page, from wherever the focus is.
+  var visited = Set<Text>()
+  for _ in 0..75 {
+    tab.press("tab")
+    if tab.count(css(".marker :focus")) == 1 { visited.add(tab.name_of(css(".marker :focus"))) }
+  }
+
+  expect visited.size == 49 and Wetland.all.all(wetland => visited.has(wetland.title))
+}
+
+test "all five tools fit, in one row" {
+  set_time_limit(5m)
+  tab = open_paused()
+  expect tab.texts(css(".tools button")) == ["Look", "Drain", "Add", "Protect", "Remove"]
+  for width in [1280, 390, 320] {
+    tab.resize(width, 800)
+    wait(250ms)
+    boxes = tab.bounding_boxes(css(".tools button"))
+    for at, box in boxes {
+      expect box.y == boxes[0].y and box.x >= 0.0 and box.x + box.width <= F64(width)
+      expect box.width >= 44.0 and not boxes[..at].any(other => other.overlaps(box))
+      expect not tab.overflows_horizontally(css(".tools button:nth-child({at + 1})"))
+    }
+
+    expect not tab.overflows_horizontally(css("html"))
+  }
+}
