@@ -14,6 +14,10 @@ pub fn advise(report: Report) -> Text {
   }
 
   if report.marshes.max_by(row => row.birds.stranded) is some(worst) and worst.birds.stranded > 0 {
+    if not worst.marsh.is_on_map() {
+      return "Birds are stranded where a marsh was removed. Dig there to feed them."
+    }
+
     remedy = if worst.marsh.is_wet() {
       "Add a marsh within their range."
     } else {

@@ -292,3 +292,15 @@ test "a removed marsh leaves plain land, and gives the Platte back its ring" {
   use(tab, "Add", ohio)
   expect is_water(color_at(tab, ohio))
 }
+
+test "birds that are stranded where a marsh was removed are still red" {
+  set_time_limit(40m)
+  (tab, site) = (open_exhibit(has_gpu: true), project(41.5, 96))
+  tab.set_gpu_drawing(false)
+  use(tab, "Add", site)
+  wait(8s)
+  use(tab, "Remove", site)
+  let_settle(tab)
+  pile = List.filled_by(12, k => color_at(tab, site + direction(F32(k) * 0.5236) * 130))
+  expect pile.count(is_red) >= 9 and not is_water(color_at(tab, site))
+}

@@ -61,6 +61,8 @@ fn weather_text(row: MarshReport, report: Report) -> Text? {
 
 // Why the marsh is named, if it is.
 fn name_kind(row: MarshReport, report: Report, followed: Species?, lettering: Lettering) -> Kind? {
+  // A removed marsh's name may already be another's.
+  if not row.marsh.is_on_map() { return none }
   if followed is some(species) {
     grounds = report.flyway.grounds(species)
     if row.id == grounds.breeding or row.id == grounds.wintering { return :ground }

@@ -5,6 +5,7 @@ import ./atlas/wetlands { starting_flyway }
 import ./report { Report }
 import ./rules/marsh { most_marshes }
 import ./rules/samples { chain }
+import ./tags { Lettering, tags_of }
 import ./world { World }
 
 test "a touch goes to the nearest marsh that's in reach" {
@@ -84,4 +85,42 @@ test "a second touch on a marsh that has just been removed is a touch on land" {
   flyway.apply(:remove(49))
   expect each(Tool.remove, :drain, :protect).change(:marsh(49), flyway) is none
   expect Tool.add.change(:marsh(49), flyway) == some(:dig(spot, "New Marsh 1"))
+}
+
+test "however many marshes are removed from under birds, every stranded one is in a count" {
+  set_time_limit(10m)
+  var world = World(bird_count: 4000), dice = random.new(11)
+  world.has_droughts = true
+
+  // This goes on until the piles need more ids than a byte has.
+  while world.migration.flyway.marshes.size <= 260 {
+    for _ in 0..30 {
+      use(edit world, :add, project(F32(25 + dice.below(40)), F32(75 + dice.below(50)))) catch _ {}
+    }
+
+    names =
+      world.migration.flyway.marshes.filter(marsh => marsh.is_on_map()).map(marsh => marsh.name)
+    expect Set.of(names).size == names.size
+    world.advance(10)
+    remove_all_dug(edit world)
+    counts = tags_of(Report.of(world), none, Lettering {}).filter(tag => tag.kind == :stranded)
+    expect counts.sum(tag => tag.text.cut(' ').0.replace(",", "").to_int() else panic("no number"))
+      == world.migration.birds.count(bird => bird.activity is :stranded)
+  }
+
+  world.has_droughts = false
+  world.advance(48)
+  id = world.census.by_marsh.find_last_where(birds => birds.stranded > 0) else panic("no pile")
+  expect id > most_marshes
+  world.apply(:dig(world.migration.flyway.marshes[id].spot, "Relief"))
+  world.advance(1)
+  expect world.census.at(id).stranded == 0 and world.migration.birds.size == 4000
+}
+
+fn remove_all_dug(edit world: World) {
+  for id in 49..world.migration.flyway.marshes.size {
+    if Tool.remove.change(:marsh(id), world.migration.flyway) is some(change) {
+      world.apply(change)
+    }
+  }
 }

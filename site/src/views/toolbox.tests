@@ -1,7 +1,7 @@
 import test_tabs { BrowserTab, css, wait }
 import ../atlas/geography { project }
 import ../atlas/wetlands { Wetland }
-import ../visits { hover, open_paused, pass_hours, place_of, touch, use }
+import ../visits { hover, numbers_in, open_paused, pass_hours, place_of, touch, use }
 
 with test_tabs
 
@@ -163,4 +163,27 @@ test "all five tools fit, in one row" {
 
     expect not tab.overflows_horizontally(css("html"))
   }
+}
+
+test "birds that a removed marsh leaves stranded are counted there, until it's dug again" {
+  set_time_limit(10m)
+  (tab, site) = (open_paused(), project(41.5, 96))
+  use(tab, "Add", site)
+  pass_hours(tab, 60)
+  expect tab.count(css(".tag.stranded")) == 0
+  use(tab, "Remove", site)
+  pass_hours(tab, 30)
+  counts = numbers_in(tab, ".counts dd")
+  expect counts[5] > 100 and counts.sum() == 100_000 and tab.count(css(".marker")) == 49
+  expect numbers_in(tab, ".tag.stranded") == [counts[5]] and tab.count(css(".tag.place")) == 0
+  expect tab.texts(css(".advice"))
+    == ["Birds are stranded where a marsh was removed. Dig there to feed them."]
+
+  // A marsh that's dug elsewhere has the name, and none of the birds.
+  tag = tab.bounding_box(css(".tag.stranded"))
+  use(tab, "Add", project(55, 70))
+  expect tab.count(marker("New Marsh 1")) == 1 and tab.bounding_box(css(".tag.stranded")) == tag
+  touch(tab, site)
+  pass_hours(tab, 1)
+  expect numbers_in(tab, ".counts dd")[5] == 0 and tab.count(css(".tag.stranded")) == 0
 }
