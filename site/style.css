@@ -134,7 +134,7 @@ button.species:is(:hover, [aria-pressed="true"]) { box-shadow: inset 0 0 0 1px c
 .controls .muted { margin-top: -0.4rem; font-size: 0.8rem; }
 .advice { min-height: 2lh; }
 .tools { display: grid; grid-template-columns: repeat(5, 1fr); width: 100%; background: #13233a; }
-.tools button { flex-direction: column; gap: 0.15rem; height: auto; padding: 0.45rem 0; }
+.tools button { flex-direction: column; gap: 0.15rem; height: auto; padding: 0.45rem 0; font-size: 0.8rem; }
 .tools button[aria-pressed="true"] { color: var(--sea); background: #f6ecd9; }
 .hint { font-size: 0.72rem; color: var(--muted-foreground); }
 .droughts { font-size: 0.8rem; }
