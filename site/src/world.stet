@@ -10,7 +10,7 @@ import ./rules/migration { BirdCount, Migration }
 import ./rules/needs { Needs, counts_are_exact, still_needs }
 import ./rules/outcome { Outcome }
 import ./rules/species { Species }
-import ./rules/untouched { News, Untouched, is_dry_only_by }
+import ./rules/untouched { News, Untouched, are_all_original, is_dry_only_by }
 
 // The first picture is of a sky that's already full.
 const opening_hour = 270
@@ -50,10 +50,12 @@ pub type World {
   claim if @drought.weather is :parched(id) {
     id < @migration.flyway.marshes.size and @migration.flyway.marshes[id].status == :drained
   }
-  // The two flyways keep the same time, and are only one while the visitor has drained nothing.
+  // The two flyways keep the same time, and are only one while the visitor has drained and dug
+  // nothing.
   claim match @parted {
     some(other) => other.hours() == @migration.hours
     none => is_dry_only_by(@drought.weather, @migration.flyway.marshes)
+      and are_all_original(@migration.flyway.marshes)
   }
   // The untouched flyway's drought is over before the visitor's next is announced.
   claim @drought.hours_to_rain() <= warning_hours + dry_hours

@@ -125,16 +125,32 @@ spec fn stays_put(bird: Bird, before: [Marsh], after: [Marsh]) -> Bool {
     and if bird.activity is :flying(flight) { after[flight.from].spot == before[flight.from].spot }
 }
 
+spec fn has_done_with(bird: Bird, id: MarshId) -> Bool {
+  bird.marsh != id and if bird.activity is :flying(flight) { flight.from != id }
+}
+
 // The id of a removed marsh that a new one can take. If one was at this very spot, any birds that
 // were left there get the water. Otherwise it has to be one that every bird has done with.
 fn Migration.spare_id_for(self, spot: Spot) -> MarshId? {
+  claim if result is some(id) {
+    id < @flyway.marshes.size
+      and @flyway.marshes[id].kind == :removed
+      and (@flyway.marshes[id].spot == spot or every bird in @birds { has_done_with(bird, id) })
+  }
+
   marshes = @flyway.marshes
   if marshes.find_where(marsh => not marsh.is_on_map() and marsh.spot == spot) is some(id) {
     return id
   }
 
   var is_spare = marshes.map(marsh => not marsh.is_on_map())
-  for bird in @birds {
+  for at, bird in @birds {
+    invariant is_spare.size == marshes.size and every id: MarshId {
+      if id < is_spare.size and is_spare[id] {
+        marshes[id].kind == :removed and every done in @birds[..at] { has_done_with(done, id) }
+      }
+    }
+
     is_spare[bird.marsh] = false
     if bird.activity is :flying(flight) { is_spare[flight.from] = false }
   }

@@ -14,6 +14,7 @@ pub type Untouched {
 }
   claim is_dry_only_by(@drought.weather, @migration.flyway.marshes)
   claim every marsh in @migration.flyway.marshes { marsh.status != :protected }
+  claim are_all_original(@migration.flyway.marshes)
   // No drought is cut short by the next.
   claim if @put_off is some(:warning(_)) { @drought.weather == :calm }
 
@@ -26,9 +27,15 @@ pub spec fn is_dry_only_by(weather: Weather, marshes: [Marsh]) -> Bool {
   }
 }
 
+// No marsh has been dug or removed.
+pub spec fn are_all_original(marshes: [Marsh]) -> Bool {
+  every marsh in marshes { marsh.kind == :original }
+}
+
 // It begins as a copy of a flyway on which the visitor has done no more than protect.
 pub fn Untouched.new(take migration: Migration, drought: Drought) -> Untouched {
   proved require is_dry_only_by(drought.weather, migration.flyway.marshes)
+  proved require are_all_original(migration.flyway.marshes)
   claim identical(result.migration.birds, migration.birds) and result.drought == drought
   claim result.migration.hours == migration.hours and result.put_off is none
   claim result.migration.flyway.marshes.size == migration.flyway.marshes.size
