@@ -144,6 +144,7 @@ fn Migration.spare_id_for(self, spot: Spot) -> MarshId? {
   }
 
   var is_spare = marshes.map(marsh => not marsh.is_on_map())
+  if not is_spare.has(true) { return none }
   for at, bird in @birds {
     invariant is_spare.size == marshes.size and every id: MarshId {
       if id < is_spare.size and is_spare[id] {
