@@ -1,6 +1,6 @@
 // Steps that the page's tests share.
 import shading { Vec2 }
-import test_tabs { BrowserTab, css, open_blank_tab, wait }
+import test_tabs { BoundingBox, BrowserTab, css, open_blank_tab, wait }
 import ./atlas/geography { project }
 import ./atlas/wetlands { Wetland }
 import ./scene/lens { Lens }
@@ -26,6 +26,21 @@ pub fn open_paused() -> BrowserTab {
   tab
 }
 
+// The same in a window of this size. It has a GPU that draws nothing, since without one a notice
+// would cover some of the map.
+pub fn open_paused_at(width: Int, height: Int) -> BrowserTab {
+  tab = open_blank_tab()
+  tab.add_gpu()
+  tab.set_gpu_drawing(false)
+  tab.set_frame_rate(4)
+  tab.resize(width, height)
+  tab.visit("/")
+  tab.click("Pause")
+  tab.click("Droughts")
+  wait(250ms)
+  tab
+}
+
 pub fn place_of(wetland: Wetland) -> Vec2 { project(wetland.north, wetland.west) }
 
 pub fn hover(tab: BrowserTab, point: Vec2) {
@@ -44,6 +59,35 @@ pub fn touch(tab: BrowserTab, point: Vec2) {
 pub fn use(tab: BrowserTab, tool: Str, point: Vec2) {
   tab.click(tool)
   touch(tab, point)
+}
+
+pub fn marker(name: Str) -> Text { css(".marker [aria-label='{name}']") }
+
+pub fn tag_with(words: Str) -> Text { css(".tag", text: words) }
+
+// The pixel of the canvas that's at the middle of an element.
+pub fn middle_of(tab: BrowserTab, target: Str) -> (F64, F64) {
+  box = boxes_on_canvas(tab, target)[0]
+  (box.x + box.width / 2.0, box.y + box.height / 2.0)
+}
+
+pub fn boxes_on_canvas(tab: BrowserTab, target: Str) -> List<BoundingBox> {
+  canvas = tab.bounding_box(css("canvas"))
+  tab.bounding_boxes(target).map(box => BoundingBox { ..box, x: box.x - canvas.x, y: box.y - canvas.y })
+}
+
+// Touches a pixel of the canvas with a finger, and waits.
+pub fn tap(tab: BrowserTab, pixel: (F64, F64), pause: Duration = 750ms) {
+  tab.finger_down(css("canvas"), pixel.0, pixel.1)
+  tab.finger_up()
+  wait(pause)
+}
+
+// The name on the card, if there is one.
+pub fn card(tab: BrowserTab) -> Text { tab.texts(css(".marsh-card h2")).join("") }
+
+pub fn are_soras_cut_off(tab: BrowserTab) -> Bool {
+  tab.texts(css(".species-table tbody tr"))[0].contains("No route")
 }
 
 // The number in each match, such as 1200 for "1,200 stranded".

@@ -1,20 +1,14 @@
 import test_tabs { BrowserTab, css, wait }
 import ../atlas/geography { project }
 import ../atlas/wetlands { Wetland }
-import ../visits { hover, numbers_in, open_paused, pass_hours, place_of, touch, use }
+import ../visits { are_soras_cut_off, hover, marker, numbers_in, open_paused, pass_hours, place_of, touch, use }
 
 with test_tabs
 
 const not_dug = "Only a marsh that you dug can be removed."
 
-fn marker(name: Str) -> Text { css(".marker [aria-label='{name}']") }
-
 fn has_ring(tab: BrowserTab, name: Str) -> Bool {
   tab.count(css(".tag.essential", text: name)) == 1
-}
-
-fn are_soras_cut_off(tab: BrowserTab) -> Bool {
-  tab.texts(css(".species-table tbody tr"))[0].contains("No route")
 }
 
 fn protections_left(tab: BrowserTab) -> Text {

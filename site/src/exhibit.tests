@@ -1,0 +1,42 @@
+// These tests are of which marsh a touch counts for.
+import test_tabs { BrowserTab, css, wait }
+import ./atlas/geography { project }
+import ./atlas/wetlands { Wetland }
+import ./visits {
+  are_soras_cut_off, boxes_on_canvas, card, marker, middle_of, open_paused_at, pass_hours, tag_with,
+  tap,
+}
+
+with test_tabs
+
+fn is_dry(tab: BrowserTab, name: Str) -> Bool {
+  tab.focus(marker(name))
+  tab.texts(css(".role")) == ["Drained. There's nothing to eat here."]
+}
+
+test "on a phone, a touch on a name is for that marsh, and Add goes through it" {
+  set_time_limit(10m)
+  tab = open_paused_at(390, 844)
+  tab.click("Look")
+  names = tab.texts(css(".tag"))
+  expect names.size == 6
+  for name in names {
+    tap(tab, middle_of(tab, tag_with(name)))
+    expect card(tab) == name
+  }
+
+  tab.click("Drain")
+  tap(tab, middle_of(tab, tag_with("Platte River")))
+  expect is_dry(tab, "Platte River") and not is_dry(tab, "Great Salt Lake")
+  expect are_soras_cut_off(tab)
+
+  tab.resize(1280, 800)
+  tab.click("Start over")
+  tab.click("Pause")
+  tab.click("Add")
+  wait(250ms)
+  (x, y) = middle_of(tab, tag_with("Platte River"))
+  tap(tab, (x, y))
+  (dug_x, dug_y) = middle_of(tab, marker("New Marsh 1"))
+  expect (dug_x - x).abs() < 0.5 and (dug_y - y).abs() < 0.5
+}
