@@ -40,3 +40,38 @@ test "on a phone, a touch on a name is for that marsh, and Add goes through it" 
   (dug_x, dug_y) = middle_of(tab, marker("New Marsh 1"))
   expect (dug_x - x).abs() < 0.5 and (dug_y - y).abs() < 0.5
 }
+
+test "every part of every kind of tag is for its own marsh, with any tool but Add" {
+  set_time_limit(20m)
+  tab = open_paused_at(1280, 800)
+  tab.click("Droughts")
+  for wetland in [Wetland.platte, :fraser, :james_bay] {
+    tab.press_in(marker(wetland.title), "enter")
+  }
+
+  pass_hours(tab, 340)
+  tab.click("Teal")
+  tab.click("Close the report")
+  expect tab.count(css(".tag.weather")) == 1 and tab.count(css(".tag.stranded")) > 3
+  var turn = 0
+  for (width, height) in [(1280, 800), (1024, 768), (390, 844)] {
+    tab.resize(width, height)
+    wait(500ms)
+    for wetland in Wetland.all {
+      its_tags = css(".marker:has([aria-label='{wetland.title}']) + .tags .tag")
+      if tab.count(its_tags) == 0 { continue }
+      for box in boxes_on_canvas(tab, its_tags) {
+        turn += 1
+        tab.press(["l", "d", "p", "r"][turn % 4])
+        for share in [0.0, 0.5, 1.0] {
+          tab.point_at(
+            css("canvas"),
+            box.x + share * (box.width - 1.0),
+            box.y + share * (box.height - 1.0),
+          )
+          expect card(tab) == wetland.title
+        }
+      }
+    }
+  }
+}
