@@ -21,6 +21,10 @@ pub fn Area.overlaps(self, other: Area) -> Bool {
   @x < other.right() and other.x < @right() and @y < other.bottom() and other.y < @bottom()
 }
 
+pub fn Area.holds(self, x: F64, y: F64) -> Bool {
+  F64(@x) <= x < F64(@right()) and F64(@y) <= y < F64(@bottom())
+}
+
 fn Area.encloses(self, other: Area) -> Bool {
   @x <= other.x and other.right() <= @right() and @y <= other.y and other.bottom() <= @bottom()
 }

@@ -5,21 +5,21 @@ import page
 import shading { Vec2 }
 import extra/gestures { Motion }
 import widgets/toasts
-import ./arrangement { Area, Room }
+import ./aim { target_under }
+import ./arrangement { Area, Room, arrange }
 import ./guide { Guide }
 import ./report { Report }
 import ./rules/calendar { Date }
-import ./rules/flyway { Refusal, least_spacing }
+import ./rules/flyway { Refusal }
 import ./rules/outcome { Outcome }
 import ./rules/species { Species }
 import ./scene/lens { Lens }
 import ./scene/scene { Focus, Scene }
-import ./tags { Lettering, area_of }
-import ./tools { NotOnLand, Target, Tool, explain, target_at }
+import ./tags { Lettering, area_of, place_tags, ringed_area, tags_of }
+import ./tools { NotOnLand, Target, Tool, explain }
 import ./world { World }
 
 const longest_frame_seconds = 0.25
-const fingertip_pixels = 22
 
 pub table Pace | hours_a_second: F64 {
   paused       | 0.0
@@ -30,8 +30,8 @@ pub table Pace | hours_a_second: F64 {
 pub var has_gpu: Bool? = none
 pub var report: Report? = none
 pub var lens = Lens {}
-pub var room = Room { canvas: Area { x: 0, y: 0, width: 1280, height: 800 } }
-pub var lettering = Lettering {}
+var room = Room { canvas: Area { x: 0, y: 0, width: 1280, height: 800 } }
+var lettering = Lettering {}
 pub var pace = Pace.usual
 pub var has_droughts = true
 pub var tool = Tool.drain
@@ -48,6 +48,15 @@ pub live outcome: Outcome? = if @report?.last_season is some(last) and @closed_s
 } else {
   none
 }
+
+live tags = if @report is some(latest) { tags_of(latest, @followed, @lettering) } else { [] }
+
+// The counts change every hour, but seldom need more room, so their places are worked out apart.
+live marshes = if @report is some(latest) { latest.flyway.marshes } else { [] }
+live wishes = @tags.map(tag => tag.wish(ringed_area(@marshes[tag.marsh], @lens), @lettering))
+live beds = @marshes.filter(marsh => marsh.is_on_map()).map(marsh => ringed_area(marsh, @lens))
+live places = arrange(@wishes, @beds, @room)
+pub live placed_tags = place_tags(@tags, @places)
 
 // Touches wait here for the next frame.
 var touches: List<(Tool, Target)> = []
@@ -84,10 +93,7 @@ pub fn point_at(target: Target?) { @pointed_at = target }
 
 pub fn point_at_pixel(x: F64, y: F64) {
   latest = @report else return
-
-  // On a small map, a near miss counts, unless there's room to dig there.
-  slack = if @tool == :add { 0 } else { @lens.km_per_pixel() * fingertip_pixels }
-  @pointed_at = target_at(@lens.point_under(x, y), max(F32(least_spacing), slack), latest.flyway)
+  @pointed_at = target_under(x, y, @tool, @lens, @placed_tags, latest)
 }
 
 pub fn use_tool() {

@@ -19,6 +19,8 @@ pub table Kind | is_name: Bool {
 
 pub data Tag { marsh: MarshId, kind: Kind, text: Text }
 
+pub data PlacedTag { tag: Tag, place: Area }
+
 // The window's size, and that of the tags' letters, in CSS pixels.
 pub data Lettering { window: (Int, Int) = (1280, 800), font_size: F64 = 11.2 }
 
@@ -93,6 +95,16 @@ pub fn Tag.wish(self, marsh: Area, lettering: Lettering) -> Wish {
     height: whole(1.4 * lettering.font_size),
     gives_way: @kind.is_name,
   }
+}
+
+// This leaves out those that had to give way.
+pub fn place_tags(tags: [Tag], places: [Area?]) -> List<PlacedTag> {
+  var placed = List<PlacedTag>()
+  for at, tag in tags {
+    if places[at] is some(place) { placed.push(PlacedTag { tag, place }) }
+  }
+
+  placed
 }
 
 // Roughly how wide a letter is in Arial, which style.css gives the tags.

@@ -4,13 +4,13 @@ import icons { Icon }
 import shading { vec2 }
 import extra/gestures { Motion }
 import extra/zoomable/buttons { Buttons }
-import ../arrangement { Area, arrange }
+import ../arrangement { Area }
 import ../atlas/geography { point_of }
 import ../exhibit
 import ../report { Report }
 import ../rules/marsh { Marsh, MarshId }
 import ../scene/lens { flyway_middle, most_zoom, within_flyway }
-import ../tags { Tag, ringed_area, ringed_width, tags_of }
+import ../tags { PlacedTag, ringed_width }
 
 pub view FlywayMap() {
   var pointers = gestures.Pointers.new()
@@ -89,17 +89,8 @@ view Crosshair() {
   </button>
 }
 
-data PlacedTag { tag: Tag, place: Area }
-
 view Markers(report: Report) {
-  live tags = tags_of(report, exhibit.followed, exhibit.lettering)
-
-  // The counts change every hour, but seldom need more room, so their places are worked out apart.
-  live areas = report.flyway.marshes.map(marsh => ringed_area(marsh, exhibit.lens))
-  live wishes = @tags.map(tag => tag.wish(@areas[tag.marsh], exhibit.lettering))
-  live beds = report.marshes.filter(row => row.marsh.is_on_map()).map(row => @areas[row.id])
-  live places = arrange(@wishes, @beds, exhibit.room)
-  live by_marsh = sort_out(@tags, @places, report.marshes.size)
+  live by_marsh = sort_out(exhibit.placed_tags, report.marshes.size)
 
   for row in report.marshes {
     <Marker
@@ -112,12 +103,9 @@ view Markers(report: Report) {
 }
 
 // Each marsh's tags, in the order that they're read out, which has its name first.
-fn sort_out(tags: [Tag], places: [Area?], marsh_count: Size) -> List<List<PlacedTag>> {
+fn sort_out(tags: [PlacedTag], marsh_count: Size) -> List<List<PlacedTag>> {
   var by_marsh = List.filled(marsh_count, List<PlacedTag>())
-  for at, tag in reverse tags {
-    if places[at] is some(place) { by_marsh[tag.marsh].push(PlacedTag { tag, place }) }
-  }
-
+  for placed in reverse tags { by_marsh[placed.tag.marsh].push(placed) }
   by_marsh
 }
 

@@ -1,7 +1,9 @@
 import test_tabs { BrowserTab, css, wait }
 import ../atlas/geography { project }
 import ../atlas/wetlands { Wetland }
-import ../visits { are_soras_cut_off, hover, marker, numbers_in, open_paused, pass_hours, place_of, touch, use }
+import ../visits {
+  are_soras_cut_off, hover, marker, numbers_in, open_paused, pass_hours, place_of, touch, use,
+}
 
 with test_tabs
 
