@@ -1,10 +1,10 @@
-// These tests are of which marsh a touch counts for.
+// These tests are of what a touch counts for.
 import test_tabs { BrowserTab, css, wait }
 import ./atlas/geography { project }
 import ./atlas/wetlands { Wetland }
 import ./visits {
-  are_soras_cut_off, boxes_on_canvas, card, marker, middle_of, open_paused_at, pass_hours, tag_with,
-  tap,
+  are_soras_cut_off, boxes_on_canvas, card, has_said, marker, pixel_of, middle_of, open_paused_at,
+  pass_hours, tag_with, tap,
 }
 
 with test_tabs
@@ -73,5 +73,35 @@ test "every part of every kind of tag is for its own marsh, with any tool but Ad
         }
       }
     }
+  }
+}
+
+test "a dig that another window couldn't show is refused, and the others outlast a tablet's turning" {
+  set_time_limit(10m)
+  tab = open_paused_at(820, 1180)
+  tab.click("Add")
+  for site in [project(-3, 72), project(78, 40)] {
+    tap(tab, pixel_of(tab, site))
+    expect has_said(tab, "That's too far from the flyway.") and tab.count(css(".marker")) == 49
+  }
+
+  tap(tab, pixel_of(tab, project(18, 125)))
+  expect has_said(tab, "A marsh has to be dug on land.")
+  for site in [project(-1, 70), project(0, 62)] { tap(tab, pixel_of(tab, site)) }
+  expect tab.count(css(".marker")) == 51
+
+  // This is too close to New Marsh 1 as well.
+  tap(tab, pixel_of(tab, project(-2, 70)))
+  expect has_said(tab, "That's too far from the flyway.")
+
+  tab.resize(1180, 820)
+  tab.click("Drain")
+  wait(500ms)
+  canvas = tab.bounding_box(css("canvas"))
+  for name in ["New Marsh 1", "New Marsh 2"] {
+    (x, y) = middle_of(tab, marker(name))
+    expect 0.0 < x < canvas.width and 0.0 < y < canvas.height and not is_dry(tab, name)
+    tap(tab, (x, y))
+    expect is_dry(tab, name)
   }
 }

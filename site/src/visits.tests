@@ -83,6 +83,19 @@ pub fn tap(tab: BrowserTab, pixel: (F64, F64), pause: Duration = 750ms) {
   wait(pause)
 }
 
+// The pixel that a point is at, while the whole map shows.
+pub fn pixel_of(tab: BrowserTab, point: Vec2) -> (F64, F64) {
+  canvas = tab.bounding_box(css("canvas"))
+  Lens { width: canvas.width.round(), height: canvas.height.round() }.pixel_of(point)
+}
+
+// This waits for the toast to go, so that it can't be taken for the next.
+pub fn has_said(tab: BrowserTab, words: Str) -> Bool {
+  is_shown = tab.is_visible(words)
+  wait(6s)
+  is_shown and not tab.is_visible(words)
+}
+
 // The name on the card, if there is one.
 pub fn card(tab: BrowserTab) -> Text { tab.texts(css(".marsh-card h2")).join("") }
 

@@ -2,7 +2,7 @@ import test_tabs { BrowserTab, css, wait }
 import ../atlas/geography { project }
 import ../atlas/wetlands { Wetland }
 import ../visits {
-  are_soras_cut_off, hover, marker, numbers_in, open_paused, pass_hours, place_of, touch, use,
+  are_soras_cut_off, has_said, hover, marker, numbers_in, open_paused, pass_hours, place_of, touch, use,
 }
 
 with test_tabs
@@ -16,13 +16,6 @@ fn has_ring(tab: BrowserTab, name: Str) -> Bool {
 fn protections_left(tab: BrowserTab) -> Text {
   tab.click("Protect")
   tab.texts(css(".hint"))[0].replace("Touch a marsh to protect it. ", "")
-}
-
-// This waits for the toast to go, so that it can't be taken for the next.
-fn has_said(tab: BrowserTab, words: Str) -> Bool {
-  is_shown = tab.is_visible(words)
-  wait(6s)
-  is_shown and not tab.is_visible(words)
 }
 
 test "a removed marsh leaves no card or marker, and its dig is still a change for the report" {
