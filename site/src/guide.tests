@@ -1,9 +1,10 @@
-import shading { direction }
+import shading { direction, vec2 }
 import ./atlas/geography { is_land, project, spot_at }
 import ./atlas/wetlands { Wetland, starting_flyway }
 import ./rules/flyway { least_spacing }
 import ./rules/marsh { Spot, most_marshes }
 import ./rules/samples { chain }
+import ./scene/lens { Lens }
 import ./tools { Tool, target_at }
 
 test "a guide has either a route, or the two sides of the gap" {
@@ -76,4 +77,31 @@ test "a removed marsh's place is hatched again, even on a map that was full" {
   expect not Guide.of(:sora, migration).is_hatched(site)
   migration.apply(:remove(49))
   expect Guide.of(:sora, migration).is_hatched(site)
+}
+
+test "nothing is hatched that a wide window or a tall one wouldn't show" {
+  set_time_limit(2m)
+
+  // The two sides of this gap come near each other in the far north, the south and the east.
+  guide = Guide {
+    species: :goose,
+    hops: [],
+    near_side: [project(70, 45), project(-1, 70), project(2, 52)],
+    far_side: [project(70, 75), project(0, 62)],
+  }
+
+  var hatched = 0
+  for x in 0..16_000 by 70 {
+    for y in 0..16_000 by 70 {
+      point = vec2(F32(x), F32(y))
+      if not guide.is_hatched(point) { continue }
+      hatched += 1
+      for lens in [Lens { width: 2000.0, height: 500.0 }, Lens { width: 500.0, height: 2000.0 }] {
+        (across, down) = lens.pixel_of(point)
+        expect 0.0 <= across <= lens.width and 0.0 <= down <= lens.height
+      }
+    }
+  }
+
+  expect hatched > 100
 }

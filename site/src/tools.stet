@@ -41,6 +41,11 @@ pub data NotOnLand {}
 
 // Returns none if the touch has nothing to change.
 pub fn Tool.change(self, target: Target, flyway: Flyway) -> Change? {
+  // No marsh is dug outside the part of the map that every window shows.
+  claim if succeeds and result is some(:dig(spot, _)) {
+    2700 <= spot.x <= 13_300 and 2890 <= spot.y <= 10_240
+  }
+
   match target.on(flyway) {
     :marsh(id) => match (self, flyway.marshes[id].status) {
       (:look, _) => none

@@ -1,11 +1,14 @@
 import random
 import shading { vec2 }
+import extra/gestures { Motion }
+import ./arrangement { Area, Room, arrange }
 import ./atlas/geography { project }
 import ./atlas/wetlands { starting_flyway }
 import ./report { Report }
-import ./rules/marsh { most_marshes }
+import ./rules/marsh { Marsh, most_marshes }
 import ./rules/samples { chain }
-import ./tags { Lettering, tags_of }
+import ./scene/lens { Lens, most_zoom }
+import ./tags { Lettering, Tag, area_of, ringed_area, tags_of }
 import ./world { World }
 
 test "a touch goes to the nearest marsh that's in reach" {
@@ -122,5 +125,53 @@ fn remove_all_dug(edit world: World) {
     if Tool.remove.change(:marsh(id), world.migration.flyway) is some(change) {
       world.apply(change)
     }
+  }
+}
+
+type Side = Int where 280 <= it <= 2600
+
+// Whether the marsh's middle and a count of its stranded birds are on the canvas, and clear of the
+// zoom buttons in its corner.
+fn is_in_view(marsh: Marsh, lens: Lens) -> Bool {
+  buttons = area_of(lens.width - 112.0, lens.height - 40.0, 104.0, 32.0)
+  room = Room { canvas: area_of(0.0, 0.0, lens.width, lens.height), panels: [buttons.grown(2)] }
+  count = Tag { marsh: 0, kind: :stranded, text: "4,276 stranded" }
+  place =
+    arrange([count.wish(ringed_area(marsh, lens), Lettering {})], [], room)[0] else return false
+  (x, y) = lens.pixel_of(point_of(marsh.spot))
+  -0.01 < x < lens.width + 0.01
+    and -0.01 < y < lens.height + 0.01
+    and not buttons.holds(x, y)
+    and 0 <= place.x
+    and place.right() <= room.canvas.width
+    and 0 <= place.y
+    and place.bottom() <= room.canvas.height
+    and not place.overlaps(buttons)
+}
+
+test "a marsh that's dug in one window, and its count, can be brought into view in any other" (
+  first: (Side, Side),
+  second: (Side, Side),
+  seed: u64,
+) {
+  set_time_limit(2m)
+  (before, after) = (
+    Lens { width: F64(first.0), height: F64(first.1) },
+    Lens { width: F64(second.0), height: F64(second.1) },
+  )
+
+  var dice = random.new(seed)
+  for _ in 0..60 {
+    // Many of these are at the canvas's very edge.
+    (across, down) =
+      ((dice.float() * 1.4 - 0.2).clamp(0.0, 1.0), (dice.float() * 1.4 - 0.2).clamp(0.0, 1.0))
+    point = before.point_under(across * before.width, down * before.height)
+    change = Tool.add.change(:ground(point), chain([0, 500])) catch _ { continue }
+    some(:dig(spot, name)) = change else panic("Add didn't dig")
+    marsh = Marsh { name, spot, places: 700 }
+    var close_up = copy after
+    close_up.follow(Motion { x: 0.0, y: 0.0, scale: most_zoom })
+    close_up.bring_into_view(point)
+    expect is_in_view(marsh, after) or is_in_view(marsh, close_up)
   }
 }
