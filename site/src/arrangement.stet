@@ -35,11 +35,10 @@ pub data Wish { marsh: Area, width: Int, height: Int, gives_way: Bool }
 // The canvas, and the panels that lie over it.
 pub data Room { canvas: Area, panels: List<Area> = [] }
 
-// A tag keeps out of whatever would hide it, unless that hides its marsh too.
+// A tag keeps out of whatever would hide it, unless that hides all of its marsh too.
 fn Room.shows(self, place: Area, marsh: Area) -> Bool {
-  middle = marsh.middle()
-  (@canvas.encloses(place) or not @canvas.encloses(middle))
-    and @panels.all(panel => not panel.overlaps(place) or panel.overlaps(middle))
+  (@canvas.encloses(place) or not @canvas.overlaps(marsh))
+    and @panels.all(panel => not panel.overlaps(place) or panel.encloses(marsh))
 }
 
 spec fn are_apart(a: Area, b: Area) -> Bool {

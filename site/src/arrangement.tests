@@ -47,3 +47,9 @@ test "a tag keeps off another marsh if it can" {
   other = Area { x: 150, y: 85, width: 10, height: 10 }
   expect arrange([count_at(200, 100), name_at(200, 100)], [other], screen)[1]?.y == 114
 }
+
+test "a tag stays in sight while any of its marsh does" {
+  expect corners_of([count_at(200, 295)]) == [some((175, 281))]
+  room = Room { ..screen, panels: [Area { x: 0, y: 0, width: 208, height: 300 }] }
+  expect corners_of([count_at(200, 100)], room: room) == [some((210, 98))]
+}

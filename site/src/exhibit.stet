@@ -16,7 +16,7 @@ import ./rules/species { Species }
 import ./scene/lens { Lens }
 import ./scene/scene { Focus, Scene }
 import ./tags { Lettering, area_of, place_tags, ringed_area, tags_of }
-import ./tools { NotOnLand, Target, Tool, explain }
+import ./tools { NotOnLand, Target, TooFar, Tool, explain }
 import ./world { World }
 
 const longest_frame_seconds = 0.25
@@ -149,6 +149,7 @@ fn touch(edit world: World, used: Tool, target: Target) {
     toasts.show(match failure {
       Refusal(refusal) => explain(refusal)
       NotOnLand(_) => "A marsh has to be dug on land."
+      TooFar(_) => "That's too far from the flyway."
     })
   }
 }

@@ -3,6 +3,7 @@ import shading { Vec2 }
 import ./atlas/geography { is_land, point_of, spot_at }
 import ./rules/flyway { Change, Flyway, Refusal, most_protected }
 import ./rules/marsh { MarshId }
+import ./scene/lens { is_within_flyway }
 
 pub table Tool | label: Str | hint: Str {
   look         | "Look"     | "Touch a marsh to see who's there."
@@ -38,6 +39,7 @@ pub fn target_at(point: Vec2, reach: F32, flyway: Flyway) -> Target {
 }
 
 pub data NotOnLand {}
+pub data TooFar {}
 
 // Returns none if the touch has nothing to change.
 pub fn Tool.change(self, target: Target, flyway: Flyway) -> Change? {
@@ -59,6 +61,7 @@ pub fn Tool.change(self, target: Target, flyway: Flyway) -> Change? {
     :ground(point) => {
       if self != :add { return none }
       if not is_land(point) { fail NotOnLand {} }
+      if not is_within_flyway(spot_at(point)) { fail TooFar {} }
       :dig(spot_at(point), new_name(free_number(flyway)))
     }
   }

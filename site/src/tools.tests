@@ -8,6 +8,7 @@ import ./report { Report }
 import ./rules/marsh { Marsh, most_marshes }
 import ./rules/samples { chain }
 import ./scene/lens { Lens, most_zoom }
+import ./scene/pools { radius_of }
 import ./tags { Lettering, Tag, area_of, ringed_area, tags_of }
 import ./world { World }
 
@@ -130,8 +131,8 @@ fn remove_all_dug(edit world: World) {
 
 type Side = Int where 280 <= it <= 2600
 
-// Whether the marsh's middle and a count of its stranded birds are on the canvas, and clear of the
-// zoom buttons in its corner.
+// Whether the marsh's middle and a count of its stranded birds are on the canvas. The zoom buttons
+// in its corner mustn't cover any of the count, or all of the marsh.
 fn is_in_view(marsh: Marsh, lens: Lens) -> Bool {
   buttons = area_of(lens.width - 112.0, lens.height - 40.0, 104.0, 32.0)
   room = Room { canvas: area_of(0.0, 0.0, lens.width, lens.height), panels: [buttons.grown(2)] }
@@ -139,9 +140,10 @@ fn is_in_view(marsh: Marsh, lens: Lens) -> Bool {
   place =
     arrange([count.wish(ringed_area(marsh, lens), Lettering {})], [], room)[0] else return false
   (x, y) = lens.pixel_of(point_of(marsh.spot))
+  radius = F64(radius_of(marsh) / lens.km_per_pixel())
   -0.01 < x < lens.width + 0.01
     and -0.01 < y < lens.height + 0.01
-    and not buttons.holds(x, y)
+    and not (buttons.holds(x - radius, y - radius) and buttons.holds(x + radius, y + radius))
     and 0 <= place.x
     and place.right() <= room.canvas.width
     and 0 <= place.y
@@ -171,7 +173,8 @@ test "a marsh that's dug in one window, and its count, can be brought into view 
     marsh = Marsh { name, spot, places: 700 }
     var close_up = copy after
     close_up.follow(Motion { x: 0.0, y: 0.0, scale: most_zoom })
-    close_up.bring_into_view(point)
+    (x, y) = close_up.pixel_of(point)
+    close_up.follow(Motion { x, y, dx: after.width / 2.0 - x, dy: after.height / 2.0 - y })
     expect is_in_view(marsh, after) or is_in_view(marsh, close_up)
   }
 }
