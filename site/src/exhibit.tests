@@ -1,10 +1,12 @@
 // These tests are of what a touch counts for.
+import random
+import shading { Vec2, vec2 }
 import test_tabs { BrowserTab, css, wait }
 import ./atlas/geography { project }
 import ./atlas/wetlands { Wetland }
 import ./visits {
-  are_soras_cut_off, boxes_on_canvas, card, has_said, marker, pixel_of, middle_of, open_paused_at,
-  pass_hours, tag_with, tap,
+  are_soras_cut_off, boxes_on_canvas, card, has_said, marker, pixel_of, place_of, middle_of,
+  open_paused_at, pass_hours, tag_with, tap,
 }
 
 with test_tabs
@@ -104,4 +106,53 @@ test "a dig that another window couldn't show is refused, and the others outlast
     tap(tab, (x, y))
     expect is_dry(tab, name)
   }
+}
+
+fn tap_with(tab: BrowserTab, tool: Str, points: [Vec2]) {
+  tab.click(tool)
+  for point in points { tap(tab, pixel_of(tab, point)) }
+}
+
+test "a double tap with Remove only removes the marsh that was tapped" {
+  set_time_limit(10m)
+  tab = open_paused_at(1024, 768)
+  tap_with(tab, "Drain", [place_of(:platte)])
+  tap_with(tab, "Add", [project(41.5, 92.5), project(41.5, 95.2)])
+  pass_hours(tab, 100)
+  tab.click("Remove")
+  first = middle_of(tab, marker("New Marsh 1"))
+  tab.set_frame_rate(20)
+  tap(tab, first, pause: 100ms)
+  tap(tab, first, pause: 1s)
+  expect tab.count(marker("New Marsh 1")) == 0 and tab.count(marker("New Marsh 2")) == 1
+  expect not are_soras_cut_off(tab) and tab.texts(css(".toasts")).join("") == ""
+
+  tap(tab, middle_of(tab, marker("New Marsh 2")))
+  expect tab.count(css(".marker")) == 49 and are_soras_cut_off(tab)
+}
+
+test "from close up, a touch on the sea beside a marsh does nothing" {
+  set_time_limit(10m)
+  tab = open_paused_at(1280, 800)
+  tap_with(tab, "Add", [project(35.5, 77)])
+  for _ in 0..3 { tab.click("Zoom in") }
+  for _ in 0..2 {
+    (x, y) = middle_of(tab, marker("New Marsh 1"))
+    tab.point_at(css("canvas"), 880.0, 500.0)
+    tab.pointer_down()
+    tab.point_at(css("canvas"), 880.0 + max(640.0 - x, -800.0), 900.0 - y)
+    tab.pointer_up()
+  }
+
+  (x, y) = middle_of(tab, marker("New Marsh 1"))
+  expect (x - 640.0).abs() < 2.0 and (y - 400.0).abs() < 2.0
+  for tool in ["Drain", "Remove"] {
+    tab.click(tool)
+    before = tab.screen()
+    tap(tab, (x + 165.0, y))
+    expect tab.screen() == before
+  }
+
+  tap(tab, (x + 50.0, y))
+  expect tab.count(css(".marker")) == 49
 }
