@@ -9,7 +9,14 @@ import ./tools { Target, Tool, target_at }
 
 const fingertip_pixels = 22
 
-pub fn target_under(x: F64, y: F64, tool: Tool, lens: Lens, tags: [PlacedTag], report: Report) -> Target {
+pub fn target_under(
+  x: F64,
+  y: F64,
+  tool: Tool,
+  lens: Lens,
+  tags: [PlacedTag],
+  report: Report,
+) -> Target {
   (point, flyway) = (lens.point_under(x, y), report.flyway)
   if tool == :add { return target_for_add(point, flyway) }
   if tags.first_where(placed => placed.place.holds(x, y)) is some(placed) {

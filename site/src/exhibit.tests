@@ -156,3 +156,39 @@ test "from close up, a touch on the sea beside a marsh does nothing" {
   tap(tab, (x + 50.0, y))
   expect tab.count(css(".marker")) == 49
 }
+
+// What the card says of each of the first few dug marshes, which is nothing if it has gone.
+fn states_of_dug(tab: BrowserTab, count: Size) -> List<Text> {
+  List.filled_by(count, at => {
+    if tab.count(marker("New Marsh {at + 1}")) == 0 { return "" }
+    tab.focus(marker("New Marsh {at + 1}"))
+    tab.texts(css(".role"))[0]
+  })
+}
+
+test "no run of quick taps changes two marshes, with any tool, and however it wanders" {
+  set_time_limit(20m)
+  tab = open_paused_at(820, 1180)
+  sites = List.filled_by(4, at => project(54, 72) + vec2(F32(at % 2), F32(at / 2)) * 215)
+  (x, y) = pixel_of(tab, sites[0])
+  var dice = random.new(3), changes = 0
+  for tool in ["Drain", "Protect", "Remove"] {
+    for _ in 0..6 {
+      if tab.count(css(".marker")) < 53 { tap_with(tab, "Add", sites) }
+      tab.click(tool)
+      before = states_of_dug(tab, 4)
+      for _ in 0..2 + dice.below(3) {
+        pixel = (x + dice.float() * 15.0, y + dice.float() * 15.0)
+        tap(tab, pixel, pause: 100ms * (1 + dice.below(4)))
+      }
+
+      wait(750ms)
+      after = states_of_dug(tab, 4)
+      changed = List.filled_by(4, at => after[at] != before[at]).count(differs => differs)
+      expect changed <= 1
+      changes += changed
+    }
+  }
+
+  expect changes > 10
+}

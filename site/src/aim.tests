@@ -1,0 +1,69 @@
+import random
+import extra/gestures { Motion }
+import ./atlas/geography { point_of, project }
+import ./atlas/wetlands { Wetland }
+import ./report { MarshReport }
+import ./rules/flyway { Change }
+import ./rules/marsh { MarshId }
+import ./scene/pools { radius_of }
+import ./world { World }
+
+// How many kilometers out a marsh is drawn, with its bank or its ring.
+fn drawn_km(row: MarshReport) -> F32 {
+  radius = radius_of(row.marsh)
+  if not row.dependents.is_empty() { return radius + 52 }
+  match row.marsh.status {
+    :refuge => radius + 30
+    :protected => radius + 20
+    :open | :drained => radius * 1.2
+  }
+}
+
+type Side = Int where 280 <= it <= 2600
+type Doublings = Int where 0 <= it <= 3
+
+test "a touch is for the nearest marsh that it's on, or within 22 pixels of, and else for none" (
+  size: (Side, Side),
+  doublings: Doublings,
+  seed: u64,
+) {
+  set_time_limit(2m)
+  var world = World(bird_count: 0), dice = random.new(seed)
+  for west in [F32(92.5), 95.2, 83] { world.apply(:dig(spot_at(project(41.5, west)), "Dug")) }
+  for change in [
+    Change.remove(49), :protect(51), :protect(Wetland.aransas.id()), :drain(Wetland.caddo.id()),
+  ] {
+    world.apply(change)
+  }
+
+  report = Report.of(world)
+  var lens = Lens { width: F64(size.0), height: F64(size.1) }
+  lens.follow(Motion { x: 0.0, y: 0.0, scale: F64(2.pow(doublings)) })
+  scale = F64(lens.km_per_pixel())
+  for aimed in report.marshes {
+    (middle_x, middle_y) = lens.pixel_of(point_of(aimed.marsh.spot))
+    spread = max(70.0, 500.0 / scale)
+    (x, y) = (middle_x + (dice.float() - 0.5) * spread, middle_y + (dice.float() - 0.5) * spread)
+    var nearest: (F64, MarshId)? = none, is_borderline = false
+    for row in report.marshes.filter(row => row.marsh.is_on_map()) {
+      (other_x, other_y) = lens.pixel_of(point_of(row.marsh.spot))
+      (away, drawn) =
+        (((other_x - x).powi(2) + (other_y - y).powi(2)).sqrt(), F64(drawn_km(row)) / scale)
+
+      // A ring's line is a few pixels wide.
+      if drawn <= away <= drawn + 3.0 or (away - 22.0).abs() < 0.01 { is_borderline = true }
+      if away <= max(drawn, 22.0) and away < (nearest?.0 else 1e9) { nearest = (away, row.id) }
+    }
+
+    if is_borderline { continue }
+    for tool in [Tool.look, :drain, :protect, :remove] {
+      found: MarshId? = if target_under(x, y, tool, lens, [], report) is :marsh(id) {
+        id
+      } else {
+        none
+      }
+
+      expect found == nearest?.1
+    }
+  }
+}
