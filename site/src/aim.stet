@@ -1,13 +1,16 @@
 // What a pointer or a finger is aimed at. Places and lengths here are in the canvas's CSS pixels.
 import shading { Vec2 }
-import ./atlas/geography { is_land, spot_at }
-import ./report { Report }
+import ./atlas/geography { is_land, point_of, spot_at }
+import ./report { MarshReport, Report }
 import ./rules/flyway { Flyway, least_spacing }
 import ./scene/lens { Lens, is_within_flyway }
+import ./scene/pools { outer_radius_of }
 import ./tags { PlacedTag }
 import ./tools { Target, Tool, target_at }
 
 const fingertip_pixels = 22
+const half_ring_pixels = 2
+const double_touch_ms = 500.0
 
 pub fn target_under(
   x: F64,
@@ -23,8 +26,21 @@ pub fn target_under(
     return Target.marsh(placed.tag.marsh).on(flyway)
   }
 
-  // On a small map, a near miss counts.
-  target_at(point, max(F32(least_spacing), lens.km_per_pixel() * fingertip_pixels), flyway)
+  pixel_km = lens.km_per_pixel()
+  touched = report.marshes.filter(row => is_touched(row, point, pixel_km))
+  if touched.min_by(row => km_from(row, point)) is some(row) {
+    :marsh(row.id)
+  } else {
+    :ground(point)
+  }
+}
+
+fn km_from(row: MarshReport, point: Vec2) -> F32 { (point_of(row.marsh.spot) - point).length() }
+
+// On a small map, a near miss counts.
+fn is_touched(row: MarshReport, point: Vec2, pixel_km: F32) -> Bool {
+  drawn = outer_radius_of(row.marsh, not row.dependents.is_empty()) + half_ring_pixels * pixel_km
+  row.marsh.is_on_map() and km_from(row, point) <= max(drawn, fingertip_pixels * pixel_km)
 }
 
 // A near miss refills a dry bed, and is too close to any other marsh, unless it's too far from the
@@ -33,4 +49,30 @@ fn target_for_add(point: Vec2, flyway: Flyway) -> Target {
   near = target_at(point, least_spacing, flyway)
   if near is :marsh(id) and not flyway.marshes[id].is_wet() { return near }
   if not is_within_flyway(spot_at(point)) and is_land(point) { :ground(point) } else { near }
+}
+
+// `time` is in milliseconds.
+pub data Touch { tool: Tool, x: F64, y: F64, time: F64, target: Target }
+
+// A touch can take away its marsh or its tag, and so leave another under the finger.
+fn Touch.strays_from(self, earlier: Touch) -> Bool {
+  (across, down) = (@x - earlier.x, @y - earlier.y)
+  @tool == earlier.tool
+    and @tool != :add
+    and across * across + down * down <= fingertip_pixels * fingertip_pixels
+    and earlier.target is not :ground(_)
+    and @target != earlier.target
+}
+
+pub type RecentTouches { touches: List<Touch> = [] }
+
+pub fn RecentTouches.new() -> RecentTouches { RecentTouches {} }
+
+// Returns false if the touch is to be ignored. It's then remembered as one more try at the first
+// one's marsh, so that a third can't stray either.
+pub fn RecentTouches.admit(edit self, touch: Touch) -> Bool {
+  @touches.retain(earlier => touch.time - earlier.time <= double_touch_ms)
+  first_target = @touches.first_where(earlier => touch.strays_from(earlier))?.target
+  @touches.push(Touch { ..touch, target: first_target else touch.target })
+  first_target is none
 }

@@ -67,3 +67,33 @@ test "a touch is for the nearest marsh that it's on, or within 22 pixels of, and
     }
   }
 }
+
+const first = Touch { tool: :remove, x: 100.0, y: 100.0, time: 0.0, target: :marsh(49) }
+const stray = Touch { ..first, x: 122.0, time: 500.0, target: :marsh(50) }
+
+fn admitted(touches: [Touch]) -> List<Bool> {
+  var recent = RecentTouches()
+  touches.map(touch => recent.admit(touch))
+}
+
+test "a second touch is only ignored if it's quick, near, with the same tool, and on another marsh" {
+  expect admitted([first, stray]) == [true, false]
+  second = each(
+    Touch { ..stray, time: 501.0 },
+    Touch { ..stray, y: 101.0 },
+    Touch { ..stray, tool: :drain },
+    Touch { ..stray, target: :marsh(49) },
+  )
+  expect admitted([first, second]) == [true, true]
+}
+
+test "a third touch can't stray either, even after one somewhere else" {
+  expect admitted([first, stray, Touch { ..stray, time: 900.0 }]) == [true, false, false]
+  expect admitted([first, Touch { ..first, x: 400.0, target: :marsh(3) }, stray])
+    == [true, true, false]
+}
+
+test "a miss can be put right at once, and Add can dig side by side" {
+  expect admitted([Touch { ..first, target: :ground(project(40, 83)) }, stray]) == [true, true]
+  expect admitted([Touch { ..first, tool: :add }, Touch { ..stray, tool: :add }]) == [true, true]
+}

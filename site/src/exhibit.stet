@@ -5,7 +5,7 @@ import page
 import shading { Vec2 }
 import extra/gestures { Motion }
 import widgets/toasts
-import ./aim { target_under }
+import ./aim { RecentTouches, Touch, target_under }
 import ./arrangement { Area, Room, arrange }
 import ./guide { Guide }
 import ./report { Report }
@@ -60,6 +60,7 @@ pub live placed_tags = place_tags(@tags, @places)
 
 // Touches wait here for the next frame.
 var touches: List<(Tool, Target)> = []
+var recent_touches = RecentTouches()
 
 // This counts the GPUs that have been lost, each of which took a scene with it.
 var gpu_losses = 0
@@ -68,6 +69,7 @@ pub fn draw_on(canvas: HTMLCanvasElement) { @screen = canvas }
 
 pub fn start_over() {
   (@touches, @pointed_at, @followed, @pace) = ([], none, none, :usual)
+  @recent_touches = RecentTouches()
   @fresh_starts += 1
 }
 
@@ -96,8 +98,16 @@ pub fn point_at_pixel(x: F64, y: F64) {
   @pointed_at = target_under(x, y, @tool, @lens, @placed_tags, latest)
 }
 
-pub fn use_tool() {
-  if @pointed_at is some(target) { @touches.push((@tool, target)) }
+// `time` is the event's, in milliseconds.
+pub fn touch_pixel(x: F64, y: F64, time: F64) {
+  latest = @report else return
+  target = target_under(x, y, @tool, @lens, @placed_tags, latest)
+  if @recent_touches.admit(Touch { tool: @tool, x, y, time, target }) { use_tool(target) }
+}
+
+pub fn use_tool(target: Target) {
+  @pointed_at = target
+  @touches.push((@tool, target))
 }
 
 // A browser may take its GPU away, as after a long sleep, and then have none for a while.

@@ -6,7 +6,7 @@ import ./atlas/geography { project }
 import ./atlas/wetlands { Wetland }
 import ./visits {
   are_soras_cut_off, boxes_on_canvas, card, has_said, marker, pixel_of, place_of, middle_of,
-  open_paused_at, pass_hours, tag_with, tap,
+  open_paused, open_paused_at, pass_hours, tag_with, tap,
 }
 
 with test_tabs
@@ -168,11 +168,15 @@ fn states_of_dug(tab: BrowserTab, count: Size) -> List<Text> {
 
 test "no run of quick taps changes two marshes, with any tool, and however it wanders" {
   set_time_limit(20m)
-  tab = open_paused_at(820, 1180)
+  tab = open_paused()
+  tab.resize(820, 1180)
+  wait(250ms)
   sites = List.filled_by(4, at => project(54, 72) + vec2(F32(at % 2), F32(at / 2)) * 215)
   (x, y) = pixel_of(tab, sites[0])
-  var dice = random.new(3), changes = 0
-  for tool in ["Drain", "Protect", "Remove"] {
+  var dice = random.new(3)
+  for tool in ["Drain", "Remove", "Protect"] {
+    // Two taps on one marsh can undo each other, so not every run changes one.
+    var changes = 0
     for _ in 0..6 {
       if tab.count(css(".marker")) < 53 { tap_with(tab, "Add", sites) }
       tab.click(tool)
@@ -188,7 +192,7 @@ test "no run of quick taps changes two marshes, with any tool, and however it wa
       expect changed <= 1
       changes += changed
     }
-  }
 
-  expect changes > 10
+    expect if tool == "Remove" { changes == 6 } else { changes > 0 }
+  }
 }

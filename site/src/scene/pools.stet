@@ -21,6 +21,14 @@ const essential_orange = rgb(1, 0.33, 0.03)
 const protected_green = rgb(0.2, 0.95, 0.3)
 const refuge_white = rgb(0.45, 0.52, 0.6)
 
+// Each ring is this many kilometers outside its marsh's radius.
+const essential_ring_km = 52
+const refuge_ring_km = 30
+const protected_ring_km = 20
+
+// A marsh's bank fades out by this many times its radius.
+const bank_edge = 1.2
+
 // A marsh, as the shaders see it. `resting` and `stranded` count birds, and the fields after them
 // run from 0 to 1.
 pub data Pool {
@@ -40,6 +48,17 @@ pub Pool is vector
 
 // Marshes are drawn far larger than life, or nobody could see them.
 pub fn radius_of(marsh: Marsh) -> F32 { 28 + sqrt(F32(marsh.places)) * 1.7 }
+
+// How far out a marsh is drawn, with any ring that it has.
+pub fn outer_radius_of(marsh: Marsh, is_marked: Bool) -> F32 {
+  radius = radius_of(marsh)
+  match marsh.status {
+    _ if is_marked => radius + essential_ring_km
+    :refuge => radius + refuge_ring_km
+    :protected => radius + protected_ring_km
+    :open | :drained => radius * bank_edge
+  }
+}
 
 pub fn Pool.of(world: World, id: MarshId) -> Pool {
   // The shader is asked for an orange ring just where some species has no route without the marsh.
@@ -125,7 +144,7 @@ fn Pool.bed_color(self, point: Vec2, seconds: F32, pixel_km: F32) -> Rgba {
   glints = noise(point / vec2(14, 3) + vec2(0, seconds)) * noise(point / 9 - seconds * 0.4)
   water = bright_water.mix(deep_water, smoothstep(0, 0.5, depth) * 0.9 - glints * 0.5)
 
-  ground = over(transparent, bank, smoothstep(1.2, 0.95, out))
+  ground = over(transparent, bank, smoothstep(bank_edge, 0.95, out))
   over(ground, water, smoothstep(-blur, blur, depth))
 }
 
@@ -136,12 +155,12 @@ fn Pool.ring_color(self, point: Vec2, seconds: F32, pixel_km: F32) -> Rgba {
   dashes = smoothstep(-0.4, 0.4, sin(offset.y.atan2(offset.x) * 18))
   pulse = 1.15 + 0.25 * sin(seconds * tau / 3)
 
-  var color = over(transparent, refuge_white, line(beyond - 30, pixel_km * 0.8) * dashes * @refuge)
+  var color = over(transparent, refuge_white, line(beyond - refuge_ring_km, pixel_km * 0.8) * dashes * @refuge)
 
   // A dark edge keeps a ring clear against a bright crowd.
-  color = over(color, black, line(beyond - 52, pixel_km * 2.6) * @essential * 0.8)
-  color = over(color, essential_orange, line(beyond - 52, pixel_km * pulse) * @essential)
-  over(color, protected_green, line(beyond - 20, pixel_km * 1.3) * @protected)
+  color = over(color, black, line(beyond - essential_ring_km, pixel_km * 2.6) * @essential * 0.8)
+  color = over(color, essential_orange, line(beyond - essential_ring_km, pixel_km * pulse) * @essential)
+  over(color, protected_green, line(beyond - protected_ring_km, pixel_km * 1.3) * @protected)
 }
 
 fn line(km_away: F32, half_width: F32) -> F32 { smoothstep(1.4, 0.6, abs(km_away) / half_width) }

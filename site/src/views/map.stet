@@ -26,10 +26,7 @@ pub view FlywayMap() {
         none => exhibit.point_at_pixel(event.x, event.y)
       }}
       on.pointerup={
-        if @pointers.lift(event) {
-          exhibit.point_at_pixel(event.x, event.y)
-          exhibit.use_tool()
-        }
+        if @pointers.lift(event) { exhibit.touch_pixel(event.x, event.y, event.time_stamp) }
       }
       on.pointercancel={@pointers.cancel(event)}
       on.pointerleave={if not event.touch { exhibit.point_at(none) }}
@@ -82,7 +79,8 @@ view Crosshair() {
     on.keydown.down.prevent={aim(down: 1)}
     on.click={
       aim()
-      exhibit.use_tool()
+      (x, y) = exhibit.lens.pixel_of(@point)
+      exhibit.touch_pixel(x, y, event.time_stamp)
     }
   >
     <Icon name={icons.crosshair}/>
@@ -130,10 +128,7 @@ view Marker(id: MarshId, marsh: Marsh, is_threatened: Bool, tags: List<PlacedTag
           exhibit.bring_into_view(point_of(marsh.spot))
           exhibit.point_at(:marsh(id))
         }
-        on.click={
-          exhibit.point_at(:marsh(id))
-          exhibit.use_tool()
-        }
+        on.click={exhibit.use_tool(:marsh(id))}
       ></button>
     </div>
   }

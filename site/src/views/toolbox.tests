@@ -2,7 +2,8 @@ import test_tabs { BrowserTab, css, wait }
 import ../atlas/geography { project }
 import ../atlas/wetlands { Wetland }
 import ../visits {
-  are_soras_cut_off, has_said, hover, marker, numbers_in, open_paused, pass_hours, place_of, touch, use,
+  are_soras_cut_off, has_said, hover, marker, numbers_in, open_paused, pass_hours, place_of, touch,
+  use,
 }
 
 with test_tabs
