@@ -6,7 +6,7 @@ import ./atlas/geography { project }
 import ./atlas/wetlands { Wetland }
 import ./visits {
   are_soras_cut_off, boxes_on_canvas, card, has_said, marker, pixel_of, place_of, middle_of,
-  open_paused, open_paused_at, pass_hours, tag_with, tap,
+  numbers_in, open_paused, open_paused_at, pass_hours, tag_with, tap,
 }
 
 with test_tabs
@@ -195,4 +195,74 @@ test "no run of quick taps changes two marshes, with any tool, and however it wa
 
     expect if tool == "Remove" { changes == 6 } else { changes > 0 }
   }
+}
+
+fn advice(tab: BrowserTab) -> Text { tab.texts(css(".advice"))[0] }
+
+fn stranded(tab: BrowserTab) -> Int { numbers_in(tab, ".counts dd")[5] }
+
+test "Add on a removed marsh's count digs at just that spot, which frees all its birds" {
+  set_time_limit(10m)
+  (tab, site) = (open_paused_at(1280, 800), project(40.4, 96))
+  tap_with(tab, "Drain", [place_of(:platte)])
+  tap_with(tab, "Add", [site])
+  was_at = middle_of(tab, marker("New Marsh 1"))
+  pass_hours(tab, 100)
+  tap_with(tab, "Remove", [site])
+  tap_with(tab, "Drain", [place_of(:platte)])
+  pass_hours(tab, 48)
+  expect stranded(tab) == 1027
+  expect advice(tab)
+    == "Birds are stranded where a marsh was removed. Choose Add, and touch their count."
+
+  count = boxes_on_canvas(tab, tag_with("1,027 stranded"))[0]
+  left = (count.x + 1.0, count.y + 1.0)
+  right = (count.x + count.width - 1.0, count.y + count.height - 1.0)
+  for tool in ["Look", "Drain", "Protect", "Remove"] {
+    tab.click(tool)
+    before = tab.screen()
+    for pixel in [left, middle_of(tab, tag_with("1,027 stranded")), right] { tap(tab, pixel) }
+    expect tab.screen() == before
+  }
+
+  // The second tap mustn't go through what is by then the new marsh's count.
+  tab.click("Add")
+  tap(tab, right, pause: 250ms)
+  tap(tab, right)
+  expect middle_of(tab, marker("New Marsh 1")) == was_at and tab.count(css(".marker")) == 50
+  expect advice(tab) == "All the soras depend on Platte River. What if it were drained?"
+  expect stranded(tab) == 1027
+  pass_hours(tab, 2)
+  expect stranded(tab) == 0
+}
+
+test "the advice says so when there's no room to dig where birds are stranded" {
+  set_time_limit(10m)
+  tab = open_paused_at(1280, 800)
+  tap_with(tab, "Add", [project(41.5, 92.5)])
+  pass_hours(tab, 100)
+  tap_with(tab, "Remove", [project(41.5, 92.5)])
+  tap_with(tab, "Add", [project(41.5, 94.5)])
+  pass_hours(tab, 48)
+  expect stranded(tab) == 391
+  expect advice(tab)
+    == "Birds are stranded where a marsh was removed. There's no room to dig there."
+  tap(tab, middle_of(tab, tag_with("391 stranded")))
+  expect tab.is_visible("That's too close to another marsh.") and tab.count(css(".marker")) == 50
+  expect stranded(tab) == 391 and tab.texts(css(".tag.stranded")) == ["391 stranded"]
+}
+
+test "birds that have been helped in a pause are still counted, but get no more advice" {
+  set_time_limit(10m)
+  tab = open_paused_at(1280, 800)
+  tap_with(tab, "Drain", [place_of(:platte)])
+  pass_hours(tab, 100)
+  tap_with(tab, "Add", [project(41.5, 96)])
+  pass_hours(tab, 24)
+  expect advice(tab) == "Birds are stranded at Platte River. Refill it to feed them."
+  tap_with(tab, "Drain", [place_of(:platte)])
+  expect advice(tab) == "All the soras depend on Tamiahua Lagoon. What if it were drained?"
+  expect stranded(tab) == 5926
+  pass_hours(tab, 2)
+  expect stranded(tab) == 0
 }
