@@ -1,6 +1,9 @@
+import random
 import ./atlas/geography { project, spot_at }
 import ./atlas/wetlands { Wetland }
 import ./rules/calendar { date_at }
+import ./rules/flyway { Change }
+import ./rules/marsh { Spot }
 import ./rules/outcome { Score }
 import ./world { World }
 
@@ -42,3 +45,78 @@ expect sum_up_differences([0, 0, 0, -1000, 999])
 expect sum_up_differences([1000, -2000, 2000, -1000, 2001])
   == "With your changes, 2,001 more snow geese, 2,000 fewer teal, 2,000 more sandpipers, "
     + "1,000 more soras and 1,000 fewer red knots arrived."
+
+// The advice on stranded birds, found by trying: it's for those that the next hour would leave
+// stranded, and only says to dig if that can be done.
+fn plain_advice(world: World) -> Text? {
+  var next = copy world.migration
+  next.pass_hour()
+  marshes = next.flyway.marshes
+  var unhelped = List.filled(marshes.size, 0)
+  for number, bird in world.migration.birds {
+    if bird.activity is :stranded and next.birds[number].activity is :stranded {
+      unhelped[bird.marsh] += 1
+    }
+  }
+
+  most = try unhelped.max()
+  if most == 0 { return none }
+  id = try unhelped.find(most)
+  marsh = marshes[id]
+  if marsh.kind != :removed {
+    remedy = if marsh.is_wet() {
+      "Add a marsh within their range."
+    } else {
+      "Refill it to feed them."
+    }
+
+    return "Birds are stranded at {marsh.name}. {remedy}"
+  }
+
+  next.apply(:dig(marsh.spot, "Relief")) catch _ {
+    return "Birds are stranded where a marsh was removed. There's no room to dig there."
+  }
+
+  "Birds are stranded where a marsh was removed. Choose Add, and touch their count."
+}
+
+test "whatever visitors do, the advice is for birds that still need help, and can be followed" {
+  set_time_limit(10m)
+  var sentences = Set<Text>(), helped = 0
+  for seed in 0..12 {
+    var world = World(bird_count: 400), dice = random.new(u64(seed))
+    for _ in 0..120 {
+      marshes = world.migration.flyway.marshes
+      bird = world.migration.birds[dice.below(400)]
+      pile = world.migration.birds.first_where(other => other.activity is :stranded)?.marsh
+        else bird.marsh
+      near = marshes[bird.marsh].spot
+      change: Change = match dice.below(7) {
+        0 => :drain(bird.marsh)
+        1 | 2 => :refill(pile)
+        3 => :dig(marshes[pile].spot, "Relief")
+        4 | 5 =>
+          :dig(Spot { x: near.x + dice.below(700) - 350, y: near.y + dice.below(700) - 350 }, "Dug")
+        else => :remove(world.migration.birds.last_where(other => other.marsh >= 49)?.marsh else 0)
+      }
+
+      // A change that's refused does nothing.
+      world.apply(change) catch _ {}
+      report = Report.of(world)
+      if report.cut_off().is_empty() {
+        said = advise(report)
+        if plain_advice(world) is some(expected) {
+          expect said == expected
+          sentences.add(said.cut_text(". ").1 else said)
+        } else {
+          expect not said.contains("stranded")
+          if report.birds.stranded > 0 { helped += 1 }
+        }
+      }
+
+      world.advance(F64(dice.below(3) * 8))
+    }
+  }
+
+  expect sentences.size == 4 and helped > 20
+}
