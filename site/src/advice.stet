@@ -2,6 +2,7 @@
 import ./report { Report }
 import ./rules/outcome { Outcome }
 import ./rules/species { Species }
+import ./tools { can_dig_again }
 
 pub fn advise(report: Report) -> Text {
   if report.drought.weather is :looming(id) and report.flyway.marshes[id].status == :open {
@@ -13,9 +14,15 @@ pub fn advise(report: Report) -> Text {
     return "The gap is too wide for {list_species(cut_off)}. Choose Add, and bridge it."
   }
 
-  if report.marshes.max_by(row => row.birds.stranded) is some(worst) and worst.birds.stranded > 0 {
+  if report.marshes.max_by(row => row.needing_help) is some(worst) and worst.needing_help > 0 {
     if not worst.marsh.is_on_map() {
-      return "Birds are stranded where a marsh was removed. Dig there to feed them."
+      remedy = if can_dig_again(worst.marsh.spot, report.flyway) {
+        "Choose Add, and touch their count."
+      } else {
+        "There's no room to dig there."
+      }
+
+      return "Birds are stranded where a marsh was removed. {remedy}"
     }
 
     remedy = if worst.marsh.is_wet() {

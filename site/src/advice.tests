@@ -80,11 +80,20 @@ fn plain_advice(world: World) -> Text? {
   "Birds are stranded where a marsh was removed. Choose Add, and touch their count."
 }
 
+// This leaves some at Great Salt Lake, with food but no way out, though the species has a route.
+fn maroon_soras(edit world: World) {
+  world.apply(:drain(Wetland.platte.id()))
+  world.advance(200)
+  world.apply(:drain(Wetland.freezout.id()))
+  world.apply(:refill(Wetland.platte.id()))
+}
+
 test "whatever visitors do, the advice is for birds that still need help, and can be followed" {
   set_time_limit(10m)
   var sentences = Set<Text>(), helped = 0
   for seed in 0..12 {
     var world = World(bird_count: 400), dice = random.new(u64(seed))
+    if seed % 2 == 0 { maroon_soras(edit world) }
     for _ in 0..120 {
       marshes = world.migration.flyway.marshes
       bird = world.migration.birds[dice.below(400)]

@@ -21,11 +21,14 @@ pub fn target_under(
   report: Report,
 ) -> Target {
   (point, flyway) = (lens.point_under(x, y), report.flyway)
-  if tool == :add { return target_for_add(point, flyway) }
   if tags.first_where(placed => placed.place.holds(x, y)) is some(placed) {
-    return Target.marsh(placed.tag.marsh).on(flyway)
+    tagged = Target.marsh(placed.tag.marsh).on(flyway)
+
+    // Add goes through every tag but a removed marsh's count.
+    if tool != :add or tagged is :site(_) { return tagged }
   }
 
+  if tool == :add { return target_for_add(point, flyway) }
   pixel_km = lens.km_per_pixel()
   touched = report.marshes.filter(row => is_touched(row, point, pixel_km))
   if touched.min_by(row => km_from(row, point)) is some(row) {
@@ -54,13 +57,13 @@ fn target_for_add(point: Vec2, flyway: Flyway) -> Target {
 // `time` is in milliseconds.
 pub data Touch { tool: Tool, x: F64, y: F64, time: F64, target: Target }
 
-// A touch can take away its marsh or its tag, and so leave another under the finger.
+// A touch can take away its marsh or its tag, and so leave another under the finger. Add only does
+// that to a removed marsh's count, which it goes through once it has dug there.
 fn Touch.strays_from(self, earlier: Touch) -> Bool {
   (across, down) = (@x - earlier.x, @y - earlier.y)
   @tool == earlier.tool
-    and @tool != :add
     and across * across + down * down <= fingertip_pixels * fingertip_pixels
-    and earlier.target is not :ground(_)
+    and (earlier.target is :site(_) or (earlier.target is :marsh(_) and @tool != :add))
     and @target != earlier.target
 }
 

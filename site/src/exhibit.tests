@@ -218,6 +218,7 @@ test "Add on a removed marsh's count digs at just that spot, which frees all its
   count = boxes_on_canvas(tab, tag_with("1,027 stranded"))[0]
   left = (count.x + 1.0, count.y + 1.0)
   right = (count.x + count.width - 1.0, count.y + count.height - 1.0)
+  tap_with(tab, "Look", [project(18, 113)])
   for tool in ["Look", "Drain", "Protect", "Remove"] {
     tab.click(tool)
     before = tab.screen()

@@ -14,17 +14,19 @@ import ./world { World, are_dependents, are_needy_counts }
 pub data SpeciesReport { key species: Species, birds: Tally, trip_hours: Int? }
 
 // `dependents` are the species that would have no route without it. `still_needing` has, for each
-// species, the number of its birds that are past a gap and still need it.
+// species, the number of its birds that are past a gap and still need it. `needing_help` leaves out
+// the stranded birds that have been helped, and only wait for the next hour.
 pub data MarshReport {
   key id: MarshId,
   marsh: Marsh,
   birds: Tally,
   dependents: List<Species>,
   still_needing: List<Int>,
+  needing_help: Int,
   food_percent: Int,
 }
 
-fn MarshReport.of(world: World, id: MarshId) -> MarshReport {
+fn MarshReport.of(world: World, id: MarshId, needing_help: Int) -> MarshReport {
   marsh = world.migration.flyway.marshes[id]
   MarshReport {
     id,
@@ -32,6 +34,7 @@ fn MarshReport.of(world: World, id: MarshId) -> MarshReport {
     birds: world.census.at(id),
     dependents: world.dependents(id),
     still_needing: world.still_needing(id),
+    needing_help,
     food_percent: 100 * Int(world.migration.larders[id].food) / capacity(marsh),
   }
 }
@@ -108,6 +111,7 @@ pub fn Report.of(world: World) -> Report {
   claim result.fat_gained == world.migration.birds.sum(bird => bird.fat + bird.burned)
 
   migration = world.migration
+  needing_help = migration.needing_help()
   Report {
     date: migration.date(),
     drought: world.drought,
@@ -118,7 +122,7 @@ pub fn Report.of(world: World) -> Report {
       birds: world.census.by_species[Int(species)],
       trip_hours: migration.trip_hours(species),
     }),
-    marshes: List.filled_by(migration.flyway.marshes.size, id => MarshReport.of(world, id)),
+    marshes: List.filled_by(migration.flyway.marshes.size, id => MarshReport.of(world, id, needing_help[id])),
     food_eaten: migration.larders.sum(larder => larder.eaten),
     fat_gained: migration.birds.sum(bird => bird.fat + bird.burned),
     last_season: world.last_season,

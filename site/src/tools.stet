@@ -2,7 +2,7 @@
 import shading { Vec2 }
 import ./atlas/geography { is_land, point_of, spot_at }
 import ./rules/flyway { Change, Flyway, Refusal, most_protected }
-import ./rules/marsh { MarshId }
+import ./rules/marsh { MarshId, Spot }
 import ./scene/lens { is_within_flyway }
 
 pub table Tool | label: Str | hint: Str {
@@ -13,18 +13,20 @@ pub table Tool | label: Str | hint: Str {
   remove       | "Remove"   | "Touch a marsh that you dug to remove it."
 }
 
-pub type Target = marsh(MarshId) | ground(Vec2)
+// A site is the very spot where a marsh was removed.
+pub type Target = marsh(MarshId) | site(Spot) | ground(Vec2)
 
 pub fn Target.point(self, flyway: Flyway) -> Vec2 {
   match self {
     :marsh(id) => point_of(flyway.marshes[id].spot)
+    :site(spot) => point_of(spot)
     :ground(point) => point
   }
 }
 
 // A marsh can be removed while it's pointed at, or while a second touch on it waits its turn.
 pub fn Target.on(self, flyway: Flyway) -> Target {
-  if self is :marsh(id) and flyway.marshes[id].is_on_map() { self } else { :ground(@point(flyway)) }
+  if self is :marsh(id) and not flyway.marshes[id].is_on_map() { :site(flyway.marshes[id].spot) } else { self }
 }
 
 // A touch counts for the nearest marsh, if that's within `reach` kilometers.
@@ -58,13 +60,23 @@ pub fn Tool.change(self, target: Target, flyway: Flyway) -> Change? {
       (:protect, _) => :protect(id)
       (:remove, _) => :remove(id)
     }
-    :ground(point) => {
-      if self != :add { return none }
-      if not is_land(point) { fail NotOnLand {} }
-      if not is_within_flyway(spot_at(point)) { fail TooFar {} }
-      :dig(spot_at(point), new_name(free_number(flyway)))
-    }
+    _ if self != :add => none
+    // A site was dug on land, though rounding may have put its spot just off the shore.
+    :site(spot) => dig_at(spot, flyway)
+    :ground(point) => if is_land(point) { dig_at(spot_at(point), flyway) } else { fail NotOnLand {} }
   }
+}
+
+fn dig_at(spot: Spot, flyway: Flyway) -> Change {
+  if not is_within_flyway(spot) { fail TooFar {} }
+  :dig(spot, new_name(free_number(flyway)))
+}
+
+// This tries it on a spare map.
+pub fn can_dig_again(site: Spot, flyway: Flyway) -> Bool {
+  var spare = copy flyway
+  spare.apply(dig_at(site, flyway)) catch _ { return false }
+  true
 }
 
 fn new_name(number: Int) -> Text { "New Marsh {number}" }

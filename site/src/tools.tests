@@ -79,6 +79,7 @@ test "a marsh on a full map can be removed and dug again 200 times running, ther
     marshes = world.migration.flyway.marshes
     expect marshes.size == 96 and marshes[49 + 19].name == "New Marsh 20"
     expect use(edit world, :add, sites[48]) fails Refusal.map_full
+    expect not can_dig_again(spot_at(sites[48]), world.migration.flyway)
   }
 }
 
@@ -177,4 +178,16 @@ test "a marsh that's dug in one window, and its count, can be brought into view 
     close_up.follow(Motion { x, y, dx: after.width / 2.0 - x, dy: after.height / 2.0 - y })
     expect is_in_view(marsh, after) or is_in_view(marsh, close_up)
   }
+}
+
+test "a marsh that was dug at the water's edge can be dug again, though its spot is just at sea" {
+  shore = List.filled_by(20_000, at => vec2(10_900.4 + F32(at / 100), 8700.4 + F32(at % 100) * 4))
+    .first_where(point => is_land(point) and not is_land(point_of(spot_at(point))))
+    else panic("no such point")
+
+  var world = World(bird_count: 0)
+  use(edit world, :add, shore)
+  use(edit world, :remove, shore)
+  expect can_dig_again(spot_at(shore), world.migration.flyway)
+  expect Tool.add.change(:marsh(49), world.migration.flyway) == some(:dig(spot_at(shore), "New Marsh 1"))
 }

@@ -92,7 +92,7 @@ spec fn keeps_its_heading(before: Bird, after: Bird) -> Bool {
 
 // Where there's food, a bird is only stranded if it has no route to its goal. Where there's none,
 // it's only stranded if its fat won't take it to any water.
-spec fn is_stranded_only_if_stuck(bird: Bird, flyway: Flyway) -> Bool {
+pub spec fn is_stranded_only_if_stuck(bird: Bird, flyway: Flyway) -> Bool {
   if bird.activity is not :stranded { return true }
   if flyway.marshes[bird.marsh].status == :drained { return is_too_lean_for_water(bird, flyway) }
   not has_route(flyway.marshes, bird.species, bird.marsh, goal_of(bird, flyway))
@@ -109,7 +109,7 @@ spec fn is_stranded_if_stuck(before: Bird, after: Bird, flyway: Flyway) -> Bool 
   }
 }
 
-spec fn is_too_lean_for_water(bird: Bird, flyway: Flyway) -> Bool {
+pub spec fn is_too_lean_for_water(bird: Bird, flyway: Flyway) -> Bool {
   here = flyway.marshes[bird.marsh].spot
   every marsh in flyway.marshes {
     marsh.status == :drained or bird.fat < distance(here, marsh.spot) * bird.species.burn

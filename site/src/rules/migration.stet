@@ -3,8 +3,8 @@ import ./bird { Bird, Way }
 import ./calendar { Date, date_at, departure_hour }
 import ./flyway { Change, Flyway, Heading, allows, is_changed_by }
 import ./larder { Larder }
-import ./laws { goal_of, is_lawful_hour }
-import ./marsh { Marsh, MarshId, Spot, distance }
+import ./laws { goal_of, is_lawful_hour, is_stranded_only_if_stuck, is_too_lean_for_water }
+import ./marsh { Marsh, MarshId, Spot, distance, is_within }
 import ./queue { Queue }
 import ./routes { Chart, Stop, has_route, have_same_water, routes_go_by_water, times_match_routes }
 import ./signposts { Signpost, Whim, are_true, is_true_way, signposts_to, whims }
@@ -252,6 +252,41 @@ inline fn follow_way(
   claim is_lawful_hour(old bird, bird, flyway)
 
   bird.stop_over(way, flyway.marshes, edit larder, edit queue)
+}
+
+// Whether a bird is stranded, and nothing has been done yet that would let it go on.
+fn Migration.needs_help(self, bird: Bird) -> Bool {
+  proved require bird.marsh < @flyway.marshes.size
+  claim if result { bird.activity is :stranded and is_stranded_only_if_stuck(bird, @flyway) }
+  claim if bird.activity is :stranded and @flyway.marshes[bird.marsh].status == :drained {
+    result == is_too_lean_for_water(bird, @flyway)
+  }
+
+  if bird.activity is not :stranded { return false }
+  (marshes, journey) = (@flyway.marshes, Journey { species: bird.species, heading: bird.heading })
+
+  // Only hops depend on a bird's whim.
+  match @signposts[journey.index()][bird.marsh].way(0) {
+    :arrived | :hop(_) => false
+    :blocked => true
+    :escape(_, nearest) =>
+      not is_within(bird.fat / bird.species.burn, marshes[bird.marsh].spot, marshes[nearest].spot)
+  }
+}
+
+// How many birds at each marsh need help. Others may still be stranded there until the next hour.
+pub fn Migration.needing_help(self) -> List<Int> {
+  claim result.size == @flyway.marshes.size
+  claim every id, count in result {
+    count == @birds.count(bird => bird.marsh == id and @needs_help(bird))
+  }
+
+  var counts = List.filled(@flyway.marshes.size, 0)
+  for bird in @birds {
+    if @needs_help(bird) { counts[bird.marsh] += 1 }
+  }
+
+  counts
 }
 
 // A bird keeps to its whim while it's at a marsh, and has another at the next.

@@ -167,7 +167,7 @@ test "birds that a removed marsh leaves stranded are counted there, until it's d
   expect counts[5] > 100 and counts.sum() == 100_000 and tab.count(css(".marker")) == 49
   expect numbers_in(tab, ".tag.stranded") == [counts[5]] and tab.count(css(".tag.place")) == 0
   expect tab.texts(css(".advice"))
-    == ["Birds are stranded where a marsh was removed. Dig there to feed them."]
+    == ["Birds are stranded where a marsh was removed. Choose Add, and touch their count."]
 
   // A marsh that's dug elsewhere has the name, and none of the birds.
   tag = tab.bounding_box(css(".tag.stranded"))
