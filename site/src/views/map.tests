@@ -1,8 +1,12 @@
+import random
 import test_tabs { BoundingBox, BrowserTab, becomes_true, css, wait }
 import ../atlas/geography { project }
-import ../atlas/wetlands { Wetland }
+import ../atlas/wetlands { Wetland, starting_flyway }
 import ../scene/lens { Lens }
-import ../visits { numbers_in, open_exhibit, open_paused, pass_hours, place_of, touch }
+import ../scene/pools { radius_of }
+import ../visits {
+  marker, numbers_in, open_exhibit, open_paused, pass_hours, place_of, tag_with, touch,
+}
 
 with test_tabs
 
@@ -226,4 +230,51 @@ test "with every marsh drained, each stranded bird is still in a count that can 
 
   // Some counts have had to stand off from their marshes, and lines show which is whose.
   expect tab.count(css(".leader")) > 0
+}
+
+// The circle that a marsh's stranded birds are drawn in, in the window's pixels.
+data Crowd { wetland: Wetland, x: F64, y: F64, radius: F64 }
+
+fn crowd_at(tab: BrowserTab, wetland: Wetland) -> Crowd? {
+  birds =
+    try numbers_in(tab, ".marker:has([aria-label='{wetland.title}']) + .tags .stranded").first()
+  ring = if tab.count(css(".tag.essential", text: wetland.title)) > 0 { 45.0 } else { 0.0 }
+  km = F64(radius_of(starting_flyway().marshes[wetland.id()]))
+  box = tab.bounding_box(marker(wetland.title))
+  Crowd {
+    wetland,
+    x: box.x + box.width / 2.0,
+    y: box.y + box.height / 2.0,
+    radius: (km + ring + 40.0 + min(F64(birds).sqrt() * 3.8, 450.0)) * box.width
+      / (2.0 * (km + 70.0)),
+  }
+}
+
+// How many pixels a box keeps from the crowd, which is negative if it lies on it.
+fn Crowd.clearance(self, box: BoundingBox) -> F64 {
+  across = @x.clamp(box.x, box.x + box.width) - @x
+  down = @y.clamp(box.y, box.y + box.height) - @y
+  (across * across + down * down).sqrt() - @radius
+}
+
+test "on a tablet, neither the Platte's tags nor Great Salt Lake's lie on the other's pile" {
+  set_time_limit(10m)
+  tab = open_paused()
+  touch(tab, place_of(:platte))
+  pass_hours(tab, 600 - 270)
+  for (width, height) in [(1024, 768), (1180, 820)] {
+    tab.resize(width, height)
+    wait(500ms)
+    for (words, other) in [
+      ("Great Salt Lake", Wetland.platte),
+      ("8,882 stranded", :platte),
+      ("Platte River", :salt_lake),
+      ("6,009 stranded", :salt_lake),
+    ] {
+      crowd = crowd_at(tab, other) else panic("there's no pile")
+      expect crowd.clearance(tab.bounding_box(tag_with(words))) > 0.0
+    }
+
+    expect_legible_tags(tab)
+  }
 }
