@@ -278,3 +278,74 @@ test "on a tablet, neither the Platte's tags nor Great Salt Lake's lie on the ot
     expect_legible_tags(tab)
   }
 }
+
+fn grown(box: BoundingBox, margin: F64) -> BoundingBox {
+  BoundingBox {
+    x: box.x - margin,
+    y: box.y - margin,
+    width: box.width + 2.0 * margin,
+    height: box.height + 2.0 * margin,
+  }
+}
+
+// Whether the tag could be somewhere along a side of its marsh, with a few pixels to spare.
+fn has_free_place(
+  tag: BoundingBox,
+  marsh: BoundingBox,
+  canvas: BoundingBox,
+  taken: [BoundingBox],
+  crowds: [Crowd],
+) -> Bool {
+  (left, top) = (marsh.x - tag.width, marsh.y - tag.height)
+  (right, bottom) = (marsh.x + marsh.width, marsh.y + marsh.height)
+  for step in 0..=100 {
+    (x, y) = (left + (right - left) * F64(step) / 100.0, top + (bottom - top) * F64(step) / 100.0)
+    for corner in [(x, top), (x, bottom), (left, y), (right, y)] {
+      place = grown(BoundingBox { ..tag, x: corner.0, y: corner.1 }, 4.0)
+      is_on_canvas = canvas.x <= place.x
+        and place.x + place.width <= canvas.x + canvas.width
+        and canvas.y <= place.y
+        and place.y + place.height <= canvas.y + canvas.height
+      if is_on_canvas
+          and not taken.any(box => box.overlaps(place))
+          and crowds.all(crowd => crowd.clearance(place) > 0.0) {
+        return true
+      }
+    }
+  }
+
+  false
+}
+
+test "whichever marshes are drained, a tag only lies on another's pile if it has nowhere else" {
+  set_time_limit(20m)
+  tab = open_paused()
+  var dice = random.new(5), tags_on_piles = 0
+  for _ in 0..3 {
+    for _ in 0..6 {
+      tab.press_in(marker(Wetland.all[10 + dice.below(39)].title), "enter")
+    }
+
+    pass_hours(tab, 70)
+    for (width, height) in [(1280, 800), (1024, 768), (390, 844)] {
+      tab.resize(width, height)
+      wait(500ms)
+      canvas = tab.bounding_box(css("canvas"))
+      boxes = tab.bounding_boxes(css(".tag, .controls, .board, .zoomable-buttons"))
+      tagged = Wetland.all.filter(wetland => tab.count(tags_at(wetland.title)) > 0)
+      crowds = tagged.filter_map(wetland => crowd_at(tab, wetland))
+      for wetland in tagged {
+        others = crowds.filter(crowd => crowd.wetland != wetland)
+        for tag in tab.bounding_boxes(tags_at(wetland.title)) {
+          if others.all(crowd => crowd.clearance(tag) >= 0.0) { continue }
+          tags_on_piles += 1
+          marsh = tab.bounding_box(marker(wetland.title))
+          expect not has_free_place(tag, marsh, canvas, boxes.filter(box => box != tag), others)
+        }
+      }
+    }
+  }
+
+  // The map has been crowded enough to put the rule to the test.
+  expect tags_on_piles > 0
+}
