@@ -32,6 +32,16 @@ fn Area.encloses(self, other: Area) -> Bool {
 // A tag of this size, for the marsh that's drawn in that area.
 pub data Wish { marsh: Area, width: Int, height: Int, gives_way: Bool }
 
+// The stranded birds that are drawn around a marsh.
+pub data Pile { marsh: Area, radius: Int }
+
+fn Pile.is_under(self, place: Area) -> Bool {
+  (middle, reach) = (@marsh.middle(), @radius + gap)
+  across = max(max(place.x - middle.right(), middle.x - place.right()), 0)
+  down = max(max(place.y - middle.bottom(), middle.y - place.bottom()), 0)
+  across * across + down * down < reach * reach
+}
+
 // The canvas, and the panels that lie over it.
 pub data Room { canvas: Area, panels: List<Area> = [] }
 
@@ -63,7 +73,7 @@ spec fn is_granted(wish: Wish, place: Area?) -> Bool {
 
 // Gives a place for each wish, or none if it had to give way. The earlier ones get the better
 // places.
-pub fn arrange(wishes: [Wish], marshes: [Area], room: Room) -> List<Area?> {
+pub fn arrange(wishes: [Wish], marshes: [Area], room: Room, piles: [Pile] = []) -> List<Area?> {
   claim result.size == wishes.size
   claim every at, wish in wishes { is_granted(wish, result[at]) }
   claim are_all_apart(result)
@@ -73,7 +83,15 @@ pub fn arrange(wishes: [Wish], marshes: [Area], room: Room) -> List<Area?> {
   for at, wish in wishes {
     first = wishes[..at].find_where(other => other.marsh == wish.marsh)
     companion = if first is some(other) { places[other] } else { none }
-    places.push(find_place(wish, companion, places, middles, room))
+    var place = find_place(wish, companion, places, middles, room)
+
+    // On another marsh's pile, a tag would be read as that one's.
+    others = piles.filter(pile => pile.marsh != wish.marsh)
+    if place is some(usual) and others.any(pile => pile.is_under(usual)) {
+      place = find_place_off(others, wish, companion, places, middles, room) else usual
+    }
+
+    places.push(place)
   }
 
   places
@@ -86,10 +104,8 @@ fn find_place(wish: Wish, companion: Area?, taken: [Area?], middles: [Area], roo
 
   beside = if companion is some(first) { corners_beside(first, wish) } else { [] }
   for corners in [beside, corners_around(wish.marsh, wish)] {
-    // It only hides another marsh if it has to.
     free = free_places(corners, wish, taken).filter(place => room.shows(place, wish.marsh))
-    clear = free.first_where(place => not middles.any(middle => middle.overlaps(place)))
-    if (clear else free.first()) is some(place) { return place }
+    if best_of(free, middles) is some(place) { return place }
   }
 
   if wish.gives_way { return none }
@@ -103,6 +119,35 @@ fn find_place(wish: Wish, companion: Area?, taken: [Area?], middles: [Area], roo
       if is_desperate or room.shows(place, wish.marsh) { return place }
     }
   }
+}
+
+// A free place beside the marsh that's on none of these piles, if there is one.
+fn find_place_off(
+  piles: [Pile],
+  wish: Wish,
+  companion: Area?,
+  taken: [Area?],
+  middles: [Area],
+  room: Room,
+) -> Area? {
+  claim if result is some(found) { is_granted(wish, found) and is_free(found, taken) }
+
+  beside = if companion is some(first) { corners_beside(first, wish) } else { [] }
+  corners = (
+    beside + corners_around(wish.marsh, wish) + all_corners_around(wish.marsh, wish)
+  ).filter(((x, y)) => not piles.any(pile => pile.is_under(Area {
+    x,
+    y,
+    width: wish.width,
+    height: wish.height,
+  })))
+
+  best_of(free_places(corners, wish, taken).filter(place => room.shows(place, wish.marsh)), middles)
+}
+
+// A tag only hides another marsh if it has to.
+fn best_of(places: [Area], middles: [Area]) -> Area? {
+  places.first_where(place => not middles.any(middle => middle.overlaps(place))) else places.first()
 }
 
 fn free_places(corners: [(Int, Int)], wish: Wish, taken: [Area?]) -> List<Area> {
@@ -135,6 +180,21 @@ fn corners_around(area: Area, wish: Wish) -> List<(Int, Int)> {
     }
 
     along += step
+  }
+
+  corners
+}
+
+// The same for every place that touches it, a pixel at a time and out to its corners.
+fn all_corners_around(area: Area, wish: Wish) -> List<(Int, Int)> {
+  (left, top) = (area.x - wish.width, area.y - wish.height)
+  var corners = List<(Int, Int)>()
+  for slide in 0..=(max(area.right() - left, area.bottom() - top) + 1) / 2 {
+    for along in [-slide, slide] {
+      (x, y) = ((left + area.right()) / 2 + along, (top + area.bottom()) / 2 + along)
+      if top <= y <= area.bottom() { corners.extend([(left, y), (area.right(), y)]) }
+      if left <= x <= area.right() { corners.extend([(x, top), (x, area.bottom())]) }
+    }
   }
 
   corners

@@ -53,3 +53,38 @@ test "a tag stays in sight while any of its marsh does" {
   room = Room { ..screen, panels: [Area { x: 0, y: 0, width: 208, height: 300 }] }
   expect corners_of([count_at(200, 100)], room: room) == [some((210, 98))]
 }
+
+type Near = Int where 0 <= it <= 160
+type Radius = Int where 0 <= it <= 60
+type Crowd = List<(Near, Near, Radius)> where it.size <= 8
+
+test "a tag is only on another marsh's pile if no place that touches its own would do" (
+  crowd: Crowd,
+) {
+  counts = crowd.map(((x, y, _)) => count_at(x, y))
+  wishes = counts + crowd.map(((x, y, _)) => name_at(x, y))
+  piles = List.filled_by(crowd.size, at => Pile { marsh: counts[at].marsh, radius: crowd[at].2 })
+  places = arrange(wishes, counts.map(wish => wish.marsh), screen, piles: piles)
+  for at, wish in wishes {
+    found = places[at] else continue
+    others = piles.filter(pile => pile.marsh != wish.marsh)
+    if not others.any(pile => pile.is_under(found)) { continue }
+    for x in wish.marsh.x - wish.width..=wish.marsh.right() {
+      for y in wish.marsh.y - wish.height..=wish.marsh.bottom() {
+        place = Area { ..found, x, y }
+        expect place.overlaps(wish.marsh)
+          or not screen.canvas.encloses(place)
+          or not is_free(place, places[..at])
+          or others.any(pile => pile.is_under(place))
+      }
+    }
+  }
+}
+
+test "a tag may lie on its own pile, and would sooner hide a marsh than lie on another's" {
+  own = Pile { marsh: count_at(200, 100).marsh, radius: 40 }
+  expect arrange([count_at(200, 100)], [], screen, piles: [own])[0]?.x == 140
+  other = Pile { marsh: count_at(150, 100).marsh, radius: 52 }
+  wall = List.filled_by(8, at => Area { x: 230, y: 65 + 10 * at, width: 10, height: 10 })
+  expect arrange([count_at(200, 100)], wall, screen, piles: [own, other])[0]?.x == 210
+}

@@ -15,7 +15,7 @@ import ./rules/outcome { Outcome }
 import ./rules/species { Species }
 import ./scene/lens { Lens }
 import ./scene/scene { Focus, Scene }
-import ./tags { Lettering, area_of, place_tags, ringed_area, tags_of }
+import ./tags { Lettering, area_of, piles_of, place_tags, ringed_area, tags_of }
 import ./tools { NotOnLand, Target, TooFar, Tool, explain }
 import ./world { World }
 
@@ -55,7 +55,8 @@ live tags = if @report is some(latest) { tags_of(latest, @followed, @lettering) 
 live marshes = if @report is some(latest) { latest.flyway.marshes } else { [] }
 live wishes = @tags.map(tag => tag.wish(ringed_area(@marshes[tag.marsh], @lens), @lettering))
 live beds = @marshes.filter(marsh => marsh.is_on_map()).map(marsh => ringed_area(marsh, @lens))
-live places = arrange(@wishes, @beds, @room)
+live piles = if @report is some(latest) { piles_of(latest, @lens) } else { [] }
+live places = arrange(@wishes, @beds, @room, piles: @piles)
 pub live placed_tags = place_tags(@tags, @places)
 
 // Touches wait here for the next frame.

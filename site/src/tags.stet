@@ -1,9 +1,10 @@
 // What the tags on the map say, and how much room each one needs.
-import ./arrangement { Area, Wish }
+import ./arrangement { Area, Pile, Wish }
 import ./atlas/geography { point_of }
 import ./report { MarshReport, Report }
 import ./rules/marsh { Marsh, MarshId }
 import ./rules/species { Species }
+import ./scene/formations { pile_radii }
 import ./scene/lens { Lens }
 import ./scene/pools { radius_of }
 
@@ -82,6 +83,14 @@ pub fn ringed_width(marsh: Marsh, lens: Lens) -> F32 {
 pub fn ringed_area(marsh: Marsh, lens: Lens) -> Area {
   ((x, y), side) = (lens.pixel_of(point_of(marsh.spot)), F64(ringed_width(marsh, lens)))
   area_of(x - side / 2.0, y - side / 2.0, side, side)
+}
+
+pub fn piles_of(report: Report, lens: Lens) -> List<Pile> {
+  report.marshes.filter(row => row.birds.stranded > 0).map(row => {
+    essential: F32 = if row.dependents.is_empty() { 0 } else { 1 }
+    (_, outer) = pile_radii(radius_of(row.marsh), essential, F32(row.birds.stranded))
+    Pile { marsh: ringed_area(row.marsh, lens), radius: whole(F64(outer / lens.km_per_pixel())) }
+  })
 }
 
 pub fn Tag.wish(self, marsh: Area, lettering: Lettering) -> Wish {

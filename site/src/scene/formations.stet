@@ -91,11 +91,16 @@ pub fn Sighting.point(self, quirks: Quirks, origin: Pool, pool: Pool, clock: Clo
 
 fn roost_radius(pool: Pool) -> F32 { pool.radius + sqrt(pool.resting) * 1.5 }
 
-// A pile keeps clear of an essential marsh's ring, and stops spreading before it spills off the
-// map.
+// A pile's inner and outer radius. It keeps clear of an essential marsh's ring, and stops spreading
+// before it spills off the map. The arguments are as a Pool has them.
+pub fn pile_radii(radius: F32, essential: F32, stranded: F32) -> (F32, F32) {
+  inner = radius + 30 + essential * 45
+  (inner, inner + 10 + min(sqrt(stranded) * 3.8, 450))
+}
+
 fn in_pile(quirks: Quirks, pool: Pool, clock: Clock) -> Vec2 {
-  inner = pool.radius + 30 + pool.essential * 45
-  in_crowd(quirks, inner, inner + 10 + min(sqrt(pool.stranded) * 3.8, 450), clock)
+  (inner, outer) = pile_radii(pool.radius, pool.essential, pool.stranded)
+  in_crowd(quirks, inner, outer, clock)
 }
 
 // Birds that leave together fly in a few Vs. The Vs fan out from the straight line and gather
