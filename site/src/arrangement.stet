@@ -32,14 +32,19 @@ fn Area.encloses(self, other: Area) -> Bool {
 // A tag of this size, for the marsh that's drawn in that area.
 pub data Wish { marsh: Area, width: Int, height: Int, gives_way: Bool }
 
-// The stranded birds that are drawn around a marsh.
-pub data Pile { marsh: Area, radius: Int }
+// The stranded birds that are drawn around a marsh, in a circle that fills `bounds`.
+pub type Pile { marsh: Area, bounds: Area }
+
+pub fn Pile.new(marsh: Area, radius: Int) -> Pile {
+  Pile { marsh, bounds: marsh.middle().grown(radius + gap) }
+}
 
 fn Pile.is_under(self, place: Area) -> Bool {
-  (middle, reach) = (@marsh.middle(), @radius + gap)
+  if not @bounds.overlaps(place) { return false }
+  (middle, radius) = (@bounds.middle(), @bounds.width / 2)
   across = max(max(place.x - middle.right(), middle.x - place.right()), 0)
   down = max(max(place.y - middle.bottom(), middle.y - place.bottom()), 0)
-  across * across + down * down < reach * reach
+  across * across + down * down < radius * radius
 }
 
 // The canvas, and the panels that lie over it.
@@ -86,9 +91,8 @@ pub fn arrange(wishes: [Wish], marshes: [Area], room: Room, piles: [Pile] = []) 
     var place = find_place(wish, companion, places, middles, room)
 
     // On another marsh's pile, a tag would be read as that one's.
-    others = piles.filter(pile => pile.marsh != wish.marsh)
-    if place is some(usual) and others.any(pile => pile.is_under(usual)) {
-      place = find_place_off(others, wish, companion, places, middles, room) else usual
+    if place is some(usual) and is_on_wrong_pile(usual, wish, piles) {
+      place = find_place_off(piles, wish, companion, places, middles, room) else usual
     }
 
     places.push(place)
@@ -104,8 +108,10 @@ fn find_place(wish: Wish, companion: Area?, taken: [Area?], middles: [Area], roo
 
   beside = if companion is some(first) { corners_beside(first, wish) } else { [] }
   for corners in [beside, corners_around(wish.marsh, wish)] {
+    // It only hides another marsh if it has to.
     free = free_places(corners, wish, taken).filter(place => room.shows(place, wish.marsh))
-    if best_of(free, middles) is some(place) { return place }
+    clear = free.first_where(place => not hides_a_marsh(place, middles))
+    if (clear else free.first()) is some(place) { return place }
   }
 
   if wish.gives_way { return none }
@@ -121,7 +127,8 @@ fn find_place(wish: Wish, companion: Area?, taken: [Area?], middles: [Area], roo
   }
 }
 
-// A free place beside the marsh that's on none of these piles, if there is one.
+// A free place beside the marsh that's on no other's pile, if there is one. It only hides another
+// marsh if it has to.
 fn find_place_off(
   piles: [Pile],
   wish: Wish,
@@ -132,22 +139,24 @@ fn find_place_off(
 ) -> Area? {
   claim if result is some(found) { is_granted(wish, found) and is_free(found, taken) }
 
-  beside = if companion is some(first) { corners_beside(first, wish) } else { [] }
-  corners = (
-    beside + corners_around(wish.marsh, wish) + all_corners_around(wish.marsh, wish)
-  ).filter(((x, y)) => not piles.any(pile => pile.is_under(Area {
-    x,
-    y,
-    width: wish.width,
-    height: wish.height,
-  })))
+  for avoided in [middles, []] {
+    beside = if companion is some(first) { corners_beside(first, wish) } else { [] }
+    corners = beside + open_corners_around(wish, piles, taken, avoided, room)
+    for place in free_places(corners, wish, taken) {
+      if is_on_wrong_pile(place, wish, piles) or hides_a_marsh(place, avoided) { continue }
+      if room.shows(place, wish.marsh) { return place }
+    }
+  }
 
-  best_of(free_places(corners, wish, taken).filter(place => room.shows(place, wish.marsh)), middles)
+  none
 }
 
-// A tag only hides another marsh if it has to.
-fn best_of(places: [Area], middles: [Area]) -> Area? {
-  places.first_where(place => not middles.any(middle => middle.overlaps(place))) else places.first()
+fn is_on_wrong_pile(place: Area, wish: Wish, piles: [Pile]) -> Bool {
+  piles.any(pile => pile.is_under(place) and pile.marsh != wish.marsh)
+}
+
+fn hides_a_marsh(place: Area, middles: [Area]) -> Bool {
+  middles.any(middle => middle.overlaps(place))
 }
 
 fn free_places(corners: [(Int, Int)], wish: Wish, taken: [Area?]) -> List<Area> {
@@ -185,20 +194,63 @@ fn corners_around(area: Area, wish: Wish) -> List<(Int, Int)> {
   corners
 }
 
-// The same for every place that touches it, a pixel at a time and out to its corners.
-fn all_corners_around(area: Area, wish: Wish) -> List<(Int, Int)> {
-  (left, top) = (area.x - wish.width, area.y - wish.height)
-  var corners = List<(Int, Int)>()
-  for slide in 0..=(max(area.right() - left, area.bottom() - top) + 1) / 2 {
-    for along in [-slide, slide] {
-      (x, y) = ((left + area.right()) / 2 + along, (top + area.bottom()) / 2 + along)
-      if top <= y <= area.bottom() { corners.extend([(left, y), (area.right(), y)]) }
-      if left <= x <= area.right() { corners.extend([(x, top), (x, area.bottom())]) }
+// What's in the way of the places that touch a marsh. It leaves out all that's too far to matter.
+data Surroundings { marsh: Area, piles: List<Pile>, areas: List<Area>, room: read Room }
+
+// The corner of the first open place each way from the middle of each side of the marsh, to the
+// pixel. Those that are least far along come first.
+fn open_corners_around(
+  wish: Wish,
+  piles: [Pile],
+  taken: [Area?],
+  avoided: [Area],
+  room: Room,
+) -> List<(Int, Int)> {
+  (marsh, width, height) = (wish.marsh, wish.width, wish.height)
+  (left, top, right, bottom) = (marsh.x - width, marsh.y - height, marsh.right(), marsh.bottom())
+  near = Area { x: left, y: top, width: marsh.width + 2 * width, height: marsh.height + 2 * height }
+  padded = near.grown(gap)
+  surroundings = Surroundings {
+    marsh,
+    piles: piles.filter(pile => pile.is_under(near) and pile.marsh != marsh),
+    areas: avoided.filter(area => area.overlaps(near))
+      + taken.filter_map(other => if other is some(tag) and tag.overlaps(padded) {
+        tag.grown(gap)
+      } else {
+        none
+      }),
+    room,
+  }
+
+  (middle_x, middle_y) = ((left + right) / 2, (top + bottom) / 2)
+  var found = List<Area>()
+  for (x, y) in [(left, top), (left, bottom), (right, top), (right, bottom)] {
+    end = Area { x, y, width, height }
+    for start in [Area { ..end, y: middle_y }, Area { ..end, x: middle_x }] {
+      if surroundings.first_open(start, end) is some(place) { found.push(place) }
     }
   }
 
-  corners
+  found.sort_by(place => min((place.x - middle_x).abs(), (place.y - middle_y).abs()))
+  found.map(place => (place.x, place.y))
 }
+
+// This searches a row or a column of places. Whatever is in the way of both its ends is in the way
+// of all that's between, so a crowded one is ruled out in a few steps.
+fn Surroundings.first_open(self, start: Area, end: Area) -> Area? {
+  if @areas.any(area => area.overlaps(start) and area.overlaps(end)) { return none }
+  if @piles.any(pile => pile.is_under(start) and pile.is_under(end)) { return none }
+  if start == end {
+    return if @room.shows(start, @marsh) { start } else { none }
+  }
+
+  (across, down) = (half_of(end.x - start.x), half_of(end.y - start.y))
+  @first_open(start, Area { ..end, x: end.x - across, y: end.y - down })
+    else @first_open(Area { ..start, x: start.x + across, y: start.y + down }, end)
+}
+
+// This rounds away from zero.
+fn half_of(length: Int) -> Int { length - length / 2 }
 
 // Over or under another tag and in line with one of its ends, or else next to it.
 fn corners_beside(tag: Area, wish: Wish) -> List<(Int, Int)> {

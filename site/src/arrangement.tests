@@ -63,7 +63,7 @@ test "a tag is only on another marsh's pile if no place that touches its own wou
 ) {
   counts = crowd.map(((x, y, _)) => count_at(x, y))
   wishes = counts + crowd.map(((x, y, _)) => name_at(x, y))
-  piles = List.filled_by(crowd.size, at => Pile { marsh: counts[at].marsh, radius: crowd[at].2 })
+  piles = List.filled_by(crowd.size, at => Pile(counts[at].marsh, crowd[at].2))
   places = arrange(wishes, counts.map(wish => wish.marsh), screen, piles: piles)
   for at, wish in wishes {
     found = places[at] else continue
@@ -82,9 +82,9 @@ test "a tag is only on another marsh's pile if no place that touches its own wou
 }
 
 test "a tag may lie on its own pile, and would sooner hide a marsh than lie on another's" {
-  own = Pile { marsh: count_at(200, 100).marsh, radius: 40 }
+  own = Pile(count_at(200, 100).marsh, 40)
   expect arrange([count_at(200, 100)], [], screen, piles: [own])[0]?.x == 140
-  other = Pile { marsh: count_at(150, 100).marsh, radius: 52 }
+  other = Pile(count_at(150, 100).marsh, 52)
   wall = List.filled_by(8, at => Area { x: 230, y: 65 + 10 * at, width: 10, height: 10 })
   expect arrange([count_at(200, 100)], wall, screen, piles: [own, other])[0]?.x == 210
 }

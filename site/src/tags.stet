@@ -89,7 +89,7 @@ pub fn piles_of(report: Report, lens: Lens) -> List<Pile> {
   report.marshes.filter(row => row.birds.stranded > 0).map(row => {
     essential: F32 = if row.dependents.is_empty() { 0 } else { 1 }
     (_, outer) = pile_radii(radius_of(row.marsh), essential, F32(row.birds.stranded))
-    Pile { marsh: ringed_area(row.marsh, lens), radius: whole(F64(outer / lens.km_per_pixel())) }
+    Pile(ringed_area(row.marsh, lens), whole(F64(outer / lens.km_per_pixel())))
   })
 }
 
