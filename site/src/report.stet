@@ -111,7 +111,14 @@ pub fn Report.of(world: World) -> Report {
   claim result.fat_gained == world.migration.birds.sum(bird => bird.fat + bird.burned)
 
   migration = world.migration
-  needing_help = migration.needing_help()
+
+  // Most of the time no bird is stranded, and there's no need to look through them all.
+  needing_help = if world.census.all.stranded > 0 {
+    migration.needing_help()
+  } else {
+    List.filled(migration.flyway.marshes.size, 0)
+  }
+
   Report {
     date: migration.date(),
     drought: world.drought,
