@@ -29,7 +29,7 @@ pub fn Target.on(self, flyway: Flyway) -> Target {
   if self is :marsh(id) and not flyway.marshes[id].is_on_map() { :site(flyway.marshes[id].spot) } else { self }
 }
 
-// A touch counts for the nearest marsh, if that's within `reach` kilometers.
+// The nearest marsh, if that's within `reach` kilometers, and otherwise the ground.
 pub fn target_at(point: Vec2, reach: F32, flyway: Flyway) -> Target {
   gaps = flyway.marshes.map(marsh => (point_of(marsh.spot) - point).length())
   var target = Target.ground(point), least = reach
