@@ -52,7 +52,8 @@ pub data Room { canvas: Area, panels: List<Area> = [] }
 
 // A tag keeps out of whatever would hide it, unless that hides all of its marsh too.
 fn Room.shows(self, place: Area, marsh: Area) -> Bool {
-  (@canvas.encloses(place) or not @canvas.overlaps(marsh))
+  if not @canvas.overlaps(marsh) { return true }
+  @canvas.encloses(place)
     and @panels.all(panel => not panel.overlaps(place) or panel.encloses(marsh))
 }
 

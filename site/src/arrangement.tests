@@ -27,6 +27,11 @@ test "a tag stays with a marsh that's out of sight" {
     == [some((40, 98)), some((840, 98))]
 }
 
+test "a tag stays with a marsh that's off the map, where two panels meet below it" {
+  panels = [0, 200].map(x => Area { x, y: 300, width: 200, height: 300 })
+  expect corners_of([count_at(195, 350)], room: Room { ..screen, panels }) == [some((135, 348))]
+}
+
 test "in a crowd the names give way, and every count is in sight" {
   spots = List.filled_by(49, at => (170 + at % 7 * 7, 120 + at / 7 * 7))
   places = arrange(
