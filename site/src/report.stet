@@ -129,7 +129,10 @@ pub fn Report.of(world: World) -> Report {
       birds: world.census.by_species[Int(species)],
       trip_hours: migration.trip_hours(species),
     }),
-    marshes: List.filled_by(migration.flyway.marshes.size, id => MarshReport.of(world, id, needing_help[id])),
+    marshes: List.filled_by(
+      migration.flyway.marshes.size,
+      id => MarshReport.of(world, id, needing_help[id]),
+    ),
     food_eaten: migration.larders.sum(larder => larder.eaten),
     fat_gained: migration.birds.sum(bird => bird.fat + bird.burned),
     last_season: world.last_season,

@@ -26,7 +26,11 @@ pub fn Target.point(self, flyway: Flyway) -> Vec2 {
 
 // A marsh can be removed while it's pointed at, or while a second touch on it waits its turn.
 pub fn Target.on(self, flyway: Flyway) -> Target {
-  if self is :marsh(id) and not flyway.marshes[id].is_on_map() { :site(flyway.marshes[id].spot) } else { self }
+  if self is :marsh(id) and not flyway.marshes[id].is_on_map() {
+    :site(flyway.marshes[id].spot)
+  } else {
+    self
+  }
 }
 
 // The nearest marsh, if that's within `reach` kilometers, and otherwise the ground.
@@ -63,7 +67,11 @@ pub fn Tool.change(self, target: Target, flyway: Flyway) -> Change? {
     _ if self != :add => none
     // A site was dug on land, though rounding may have put its spot just off the shore.
     :site(spot) => dig_at(spot, flyway)
-    :ground(point) => if is_land(point) { dig_at(spot_at(point), flyway) } else { fail NotOnLand {} }
+    :ground(point) => if is_land(point) {
+      dig_at(spot_at(point), flyway)
+    } else {
+      fail NotOnLand {}
+    }
   }
 }
 

@@ -181,13 +181,15 @@ test "a marsh that's dug in one window, and its count, can be brought into view 
 }
 
 test "a marsh that was dug at the water's edge can be dug again, though its spot is just at sea" {
-  shore = List.filled_by(20_000, at => vec2(10_900.4 + F32(at / 100), 8700.4 + F32(at % 100) * 4))
-    .first_where(point => is_land(point) and not is_land(point_of(spot_at(point))))
+  shore = List
+      .filled_by(20_000, at => vec2(10_900.4 + F32(at / 100), 8700.4 + F32(at % 100) * 4))
+      .first_where(point => is_land(point) and not is_land(point_of(spot_at(point))))
     else panic("no such point")
 
   var world = World(bird_count: 0)
   use(edit world, :add, shore)
   use(edit world, :remove, shore)
   expect can_dig_again(spot_at(shore), world.migration.flyway)
-  expect Tool.add.change(:marsh(49), world.migration.flyway) == some(:dig(spot_at(shore), "New Marsh 1"))
+  expect Tool.add.change(:marsh(49), world.migration.flyway)
+    == some(:dig(spot_at(shore), "New Marsh 1"))
 }

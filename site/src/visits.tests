@@ -73,7 +73,8 @@ pub fn middle_of(tab: BrowserTab, target: Str) -> (F64, F64) {
 
 pub fn boxes_on_canvas(tab: BrowserTab, target: Str) -> List<BoundingBox> {
   canvas = tab.bounding_box(css("canvas"))
-  tab.bounding_boxes(target).map(box => BoundingBox { ..box, x: box.x - canvas.x, y: box.y - canvas.y })
+  tab.bounding_boxes(target)
+    .map(box => BoundingBox { ..box, x: box.x - canvas.x, y: box.y - canvas.y })
 }
 
 // Touches a pixel of the canvas with a finger, and waits.

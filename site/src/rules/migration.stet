@@ -257,7 +257,10 @@ inline fn follow_way(
 // Whether a bird is stranded, and nothing has been done yet that would let it go on.
 fn Migration.needs_help(self, bird: Bird) -> Bool {
   proved require bird.marsh < @flyway.marshes.size
-  claim if result { bird.activity is :stranded and is_stranded_only_if_stuck(bird, @flyway) }
+  claim if result {
+    bird.activity is :stranded and is_stranded_only_if_stuck(bird, @flyway)
+  }
+
   claim if bird.activity is :stranded and @flyway.marshes[bird.marsh].status == :drained {
     result == is_too_lean_for_water(bird, @flyway)
   }

@@ -155,11 +155,16 @@ fn Pool.ring_color(self, point: Vec2, seconds: F32, pixel_km: F32) -> Rgba {
   dashes = smoothstep(-0.4, 0.4, sin(offset.y.atan2(offset.x) * 18))
   pulse = 1.15 + 0.25 * sin(seconds * tau / 3)
 
-  var color = over(transparent, refuge_white, line(beyond - refuge_ring_km, pixel_km * 0.8) * dashes * @refuge)
+  var color = over(
+    transparent,
+    refuge_white,
+    line(beyond - refuge_ring_km, pixel_km * 0.8) * dashes * @refuge,
+  )
 
   // A dark edge keeps a ring clear against a bright crowd.
   color = over(color, black, line(beyond - essential_ring_km, pixel_km * 2.6) * @essential * 0.8)
-  color = over(color, essential_orange, line(beyond - essential_ring_km, pixel_km * pulse) * @essential)
+  color =
+    over(color, essential_orange, line(beyond - essential_ring_km, pixel_km * pulse) * @essential)
   over(color, protected_green, line(beyond - protected_ring_km, pixel_km * 1.3) * @protected)
 }
 
