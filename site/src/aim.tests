@@ -7,6 +7,7 @@ import ./rules/flyway { Change }
 import ./rules/marsh { MarshId }
 import ./scene/pools { radius_of }
 import ./world { World }
+import ./fixtures { Side }
 
 // How many kilometers out a marsh is drawn, with its bank or its ring.
 fn drawn_km(row: MarshReport) -> F32 {
@@ -19,7 +20,6 @@ fn drawn_km(row: MarshReport) -> F32 {
   }
 }
 
-type Side = Int where 280 <= it <= 2600
 type Doublings = Int where 0 <= it <= 3
 
 test "a touch is for the nearest marsh that it's on, or within 22 pixels of, and else for none" (

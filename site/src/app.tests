@@ -6,7 +6,7 @@ import ./atlas/geography { is_land, point_of, project }
 import ./atlas/wetlands { Wetland, starting_flyway }
 import ./scene/lens { Lens }
 import ./scene/pools { radius_of }
-import ./visits { hover, numbers_in, open_exhibit, place_of, touch, use }
+import ./visits { card, drag, hover, marker, middle_of, open_exhibit, place_of, stranded, touch }
 
 with test_tabs
 
@@ -17,7 +17,7 @@ fn color_at(tab: BrowserTab, point: Vec2) -> TestColor {
 
 test "the sea and the lakes are blue, the desert red, the jungle green and the Arctic snowy" {
   set_time_limit(40m)
-  tab = open_exhibit(has_gpu: true)
+  tab = open_exhibit(gpu: :drawing, is_running: true)
 
   // No birds fly over these.
   (pacific, hudson_bay, erie) = (project(30, 135), project(59, 80), project(42.2, 81.3))
@@ -50,7 +50,7 @@ fn is_orange(color: TestColor) -> Bool { color.r > 220 and 140 < color.g < 190 a
 
 test "an ungrazed marsh has water and green reeds, and only an essential one has an orange ring" {
   set_time_limit(40m)
-  tab = open_exhibit(has_gpu: true)
+  tab = open_exhibit(gpu: :drawing, is_running: true)
   expect colors_around(tab, :mingan, -50).count(is_water) >= 8
   expect colors_around(tab, :mingan, -6).count(reeds => reeds.g > max(reeds.r, reeds.b) + 25) >= 8
   expect colors_around(tab, :platte, 52).all(is_orange)
@@ -75,7 +75,7 @@ fn is_blue(color: TestColor) -> Bool { color.b > 110 and color.b > color.g + 20 
 
 test "each species streams along its own hops in its own color, and a queue wheels over its marsh" {
   set_time_limit(40m)
-  tab = open_exhibit(has_gpu: true)
+  tab = open_exhibit(gpu: :drawing, is_running: true)
   expect colors_between(tab, :southampton, :james_bay).count(is_pink) >= 6
   expect colors_between(tab, :banks_island, :mills_lake).count(is_white) >= 6
   expect colors_between(tab, :platte, :salt_plains).count(is_yellow) >= 6
@@ -93,16 +93,14 @@ fn is_green(color: TestColor) -> Bool { color.g > 220 and color.g > max(color.r,
 
 test "the picture shows what each tool has done, and the stranded birds" {
   set_time_limit(40m)
-  tab = open_exhibit(has_gpu: true)
+  tab = open_exhibit(gpu: :drawing, is_running: true)
   ohio = project(40, 83)
   expect not is_water(color_at(tab, ohio)) and not colors_around(tab, :platte, 60).any(is_red)
   tab.set_gpu_drawing(false)
   touch(tab, place_of(:platte))
   touch(tab, place_of(:mingan))
-  tab.click("Add")
-  touch(tab, ohio)
-  tab.click("Protect")
-  touch(tab, place_of(:chapala))
+  touch(tab, ohio, tool: "Add")
+  touch(tab, place_of(:chapala), tool: "Protect")
   wait(500ms)
   tab.set_gpu_drawing(true)
   wait(500ms)
@@ -115,7 +113,7 @@ test "the picture shows what each tool has done, and the stranded birds" {
 
 test "the map comes back as it was after the GPU has been lost" {
   set_time_limit(40m)
-  tab = open_exhibit(has_gpu: true)
+  tab = open_exhibit(gpu: :drawing, is_running: true)
   touch(tab, place_of(:mingan))
   tab.lose_gpu(missing_for: 1s)
   wait(3s)
@@ -125,27 +123,23 @@ test "the map comes back as it was after the GPU has been lost" {
 
 test "zooming and dragging move the picture, the labels and the pointer together" {
   set_time_limit(40m)
-  tab = open_exhibit(has_gpu: true)
+  tab = open_exhibit(gpu: :drawing, is_running: true)
   tab.click("Zoom in")
-  tab.point_at(css("canvas"), 700.0, 300.0)
-  tab.pointer_down()
-  tab.point_at(css("canvas"), 500.0, 600.0)
-  tab.pointer_up()
+  drag(tab, (700.0, 300.0), (500.0, 600.0))
   wait(250ms)
 
   (start_x, start_y) = Lens {}.pixel_of(place_of(:mingan))
   (x, y) = (start_x * 2.0 - 640.0 - 200.0, start_y * 2.0 - 400.0 + 300.0)
   expect is_water(tab.color_at(css("canvas"), x, y))
-  marker = tab.bounding_box(css(".marker [aria-label='Mingan Islands']"))
-  expect (marker.x + marker.width / 2.0 - x).abs() < 1.0
-    and (marker.y + marker.height / 2.0 - y).abs() < 1.0
+  (marker_x, marker_y) = middle_of(tab, marker("Mingan Islands"))
+  expect (marker_x - x).abs() < 1.0 and (marker_y - y).abs() < 1.0
   tab.point_at(css("canvas"), x, y)
-  expect tab.texts(css(".marsh-card h2")) == ["Mingan Islands"]
+  expect card(tab) == "Mingan Islands"
 }
 
 test "following a species dims the others, but not the stranded, and shows its route and range" {
   set_time_limit(40m)
-  tab = open_exhibit(has_gpu: true)
+  tab = open_exhibit(gpu: :drawing, is_running: true)
   touch(tab, place_of(:platte))
   tab.click("Red knot")
   hover(tab, place_of(:cabo_rojo))
@@ -159,7 +153,7 @@ test "following a species dims the others, but not the stranded, and shows its r
 
 test "the land where a marsh would close a gap is hatched, and digging there does close it" {
   set_time_limit(40m)
-  tab = open_exhibit(has_gpu: true)
+  tab = open_exhibit(gpu: :drawing, is_running: true)
   (site, too_far) = (project(5, 63), project(2, 56))
   (plain_site, plain_far) = (color_at(tab, site), color_at(tab, too_far))
   touch(tab, place_of(:orinoco))
@@ -173,7 +167,7 @@ test "the land where a marsh would close a gap is hatched, and digging there doe
 
 test "stranded birds aren't hidden by another species' queue at the same marsh" {
   set_time_limit(40m)
-  tab = open_exhibit(has_gpu: true)
+  tab = open_exhibit(gpu: :drawing, is_running: true)
   tab.set_gpu_drawing(false)
 
   // Teal can then get no farther than Cuba, where the sandpipers now have to feed too.
@@ -186,7 +180,7 @@ test "stranded birds aren't hidden by another species' queue at the same marsh" 
 
 test "birds that are counted as stranded in a pause are red, even just after the hour" {
   set_time_limit(40m)
-  tab = open_exhibit(has_gpu: true)
+  tab = open_exhibit(gpu: :drawing, is_running: true)
   tab.set_gpu_drawing(false)
   tab.click("Pause")
   touch(tab, place_of(:platte))
@@ -194,7 +188,7 @@ test "birds that are counted as stranded in a pause are red, even just after the
   // The world goes on a frame at a time, which is about eight of its minutes.
   tab.set_frame_rate(50)
   wait(250ms)
-  while numbers_in(tab, ".counts dd")[5] == 0 {
+  while stranded(tab) == 0 {
     for _ in 0..2 {
       tab.click("Pause")
       wait(20ms)
@@ -208,7 +202,7 @@ test "birds that are counted as stranded in a pause are red, even just after the
 
 test "land that's too close to a marsh to dig isn't hatched" {
   set_time_limit(40m)
-  tab = open_exhibit(has_gpu: true)
+  tab = open_exhibit(gpu: :drawing, is_running: true)
   tab.click("Pause")
   touch(tab, place_of(:tamiahua))
   (site, too_close) =
@@ -222,30 +216,23 @@ test "land that's too close to a marsh to dig isn't hatched" {
 
 test "a marsh can be dug on a cape" {
   set_time_limit(40m)
-  tab = open_exhibit(has_gpu: true)
+  tab = open_exhibit(gpu: :drawing, is_running: true)
   cape = vec2(11_165, 8795)
   jungle = color_at(tab, cape)
   expect jungle.g > jungle.b
   tab.set_gpu_drawing(false)
-  tab.click("Add")
-  touch(tab, cape)
-  expect tab.count(css(".marker [aria-label='New Marsh 1']")) == 1
+  touch(tab, cape, tool: "Add")
+  expect tab.count(marker("New Marsh 1")) == 1
 }
 
 test "the coast that's drawn is the one that digging goes by, to within 6 km" {
   set_time_limit(40m)
-  tab = open_exhibit(has_gpu: true)
+  tab = open_exhibit(gpu: :drawing, is_running: true)
 
   // This closes in on Venezuela, which has jungle to the south and no birds overhead.
   var lens = Lens {}
   for _ in 0..3 { tab.click("Zoom in") }
-  for _ in 0..4 {
-    tab.point_at(css("canvas"), 880.0, 600.0)
-    tab.pointer_down()
-    tab.point_at(css("canvas"), 200.0, 100.0)
-    tab.pointer_up()
-  }
-
+  for _ in 0..4 { drag(tab, (880.0, 600.0), (200.0, 100.0)) }
   lens.follow(Motion { x: 640.0, y: 400.0, scale: 8.0 })
   lens.follow(Motion { x: 640.0, y: 400.0, dx: 4.0 * -680.0, dy: 4.0 * -500.0 })
   wait(500ms)
@@ -269,37 +256,37 @@ fn let_settle(tab: BrowserTab) {
 
 test "a removed marsh leaves plain land, and gives the Platte back its ring" {
   set_time_limit(40m)
-  tab = open_exhibit(has_gpu: true)
+  tab = open_exhibit(gpu: :drawing, is_running: true)
   tab.click("Pause")
   (iowa, quebec) = (project(41.5, 96), project(55, 70))
   wait(250ms)
   (plain_iowa, plain_quebec) = (color_at(tab, iowa), color_at(tab, quebec))
-  use(tab, "Add", iowa)
-  use(tab, "Add", quebec)
+  touch(tab, iowa, tool: "Add")
+  touch(tab, quebec, tool: "Add")
   let_settle(tab)
   expect is_water(color_at(tab, iowa)) and not colors_around(tab, :platte, 52).any(is_orange)
 
   // One goes while it's wet, and the other while it's dry.
-  use(tab, "Drain", quebec)
-  use(tab, "Remove", iowa)
-  use(tab, "Remove", quebec)
+  touch(tab, quebec, tool: "Drain")
+  touch(tab, iowa, tool: "Remove")
+  touch(tab, quebec, tool: "Remove")
   let_settle(tab)
   expect color_at(tab, iowa) == plain_iowa and color_at(tab, quebec) == plain_quebec
   expect colors_around(tab, :platte, 52).all(is_orange)
 
   // The next marsh is drawn in its own place from its first frame.
   ohio = project(40, 83)
-  use(tab, "Add", ohio)
+  touch(tab, ohio, tool: "Add")
   expect is_water(color_at(tab, ohio))
 }
 
 test "birds that are stranded where a marsh was removed are still red" {
   set_time_limit(40m)
-  (tab, site) = (open_exhibit(has_gpu: true), project(41.5, 96))
+  (tab, site) = (open_exhibit(gpu: :drawing, is_running: true), project(41.5, 96))
   tab.set_gpu_drawing(false)
-  use(tab, "Add", site)
+  touch(tab, site, tool: "Add")
   wait(8s)
-  use(tab, "Remove", site)
+  touch(tab, site, tool: "Remove")
   let_settle(tab)
   pile = List.filled_by(12, k => color_at(tab, site + direction(F32(k) * 0.5236) * 130))
   expect pile.count(is_red) >= 9 and not is_water(color_at(tab, site))

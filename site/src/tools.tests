@@ -11,6 +11,7 @@ import ./scene/lens { Lens, most_zoom }
 import ./scene/pools { radius_of }
 import ./tags { Lettering, Tag, area_of, ringed_area, tags_of }
 import ./world { World }
+import ./fixtures { Side, free_sites }
 
 test "a touch goes to the nearest marsh that's in reach" {
   flyway = chain([0, 300, 1000])
@@ -67,10 +68,7 @@ fn use(edit world: World, tool: Tool, point: Vec2) {
 test "a marsh on a full map can be removed and dug again 200 times running, there or elsewhere" {
   set_time_limit(5m)
   var world = World(bird_count: 300)
-  sites = [49, 52, 55, 58, 61]
-    .flat_map(north => List.filled_by(16, k => project(F32(north), F32(65 + 4 * k))))
-    .filter(point => is_land(point) and world.migration.flyway.has_room_at(spot_at(point)))
-
+  sites = free_sites()
   for site in sites[..47] { use(edit world, :add, site) }
   others = each([sites[19], sites[19]], [sites[19], sites[47]])
   for turn in 0..200 {
@@ -129,8 +127,6 @@ fn remove_all_dug(edit world: World) {
     }
   }
 }
-
-type Side = Int where 280 <= it <= 2600
 
 // Whether the marsh's middle and a count of its stranded birds are on the canvas. The zoom buttons
 // in its corner mustn't cover any of the count, or all of the marsh.

@@ -1,18 +1,17 @@
 import test_tabs { css, wait }
-import ../atlas/geography { is_land, project, spot_at }
-import ../atlas/wetlands { starting_flyway }
-import ../visits { numbers_in, open_exhibit, open_paused, place_of, touch }
+import ../fixtures { free_sites }
+import ../visits { board_counts, marker, open_exhibit, place_of, touch }
 
 with test_tabs
 
 test "the migration can be paused, hurried and started over" {
   set_time_limit(5m)
-  tab = open_exhibit()
+  tab = open_exhibit(is_running: true)
   tab.click("Pause")
-  counts = numbers_in(tab, ".counts dd")
+  counts = board_counts(tab)
   touch(tab, place_of(:platte))
   wait(5s)
-  expect numbers_in(tab, ".counts dd") == counts and tab.has_text(css("tbody"), "No route")
+  expect board_counts(tab) == counts and tab.has_text(css("tbody"), "No route")
 
   tab.press("f")
   wait(3s)
@@ -25,11 +24,7 @@ test "the migration can be paused, hurried and started over" {
 
 test "a full map says to remove a marsh or start over, and either makes room" {
   set_time_limit(10m)
-  (tab, flyway) = (open_paused(), starting_flyway())
-  sites = [49, 52, 55, 58, 61]
-    .flat_map(north => List.filled_by(16, k => project(F32(north), F32(65 + 4 * k))))
-    .filter(point => is_land(point) and flyway.has_room_at(spot_at(point)))
-
+  (tab, sites) = (open_exhibit(), free_sites())
   refusal = "The map has no room for more marshes. Remove one of yours, or start over."
   tab.click("Add")
   for site in sites[..47] { touch(tab, site) }
@@ -37,12 +32,10 @@ test "a full map says to remove a marsh or start over, and either makes room" {
   touch(tab, sites[47])
   expect tab.count(css(".marker")) == 96 and tab.is_visible(refusal)
 
-  twentieth = css(".marker [aria-label='New Marsh 20']")
-  tab.click("Remove")
-  touch(tab, sites[19])
+  twentieth = marker("New Marsh 20")
+  touch(tab, sites[19], tool: "Remove")
   expect tab.count(css(".marker")) == 95 and tab.count(twentieth) == 0
-  tab.click("Add")
-  touch(tab, sites[19])
+  touch(tab, sites[19], tool: "Add")
   touch(tab, sites[47])
   expect tab.count(css(".marker")) == 96 and tab.count(twentieth) == 1
   tab.click("Start over")
@@ -52,7 +45,7 @@ test "a full map says to remove a marsh or start over, and either makes room" {
 
 test "keys choose a tool and open the help, and the page fits a phone" {
   set_time_limit(5m)
-  tab = open_exhibit()
+  tab = open_exhibit(is_running: true)
   tab.press("a")
   expect tab.texts(css(".tools [aria-pressed=true]")) == ["Add"]
   tab.press("?")
@@ -66,7 +59,7 @@ test "keys choose a tool and open the help, and the page fits a phone" {
 
 test "How it works explains the comparison, and opens at its top in a short window" {
   set_time_limit(5m)
-  tab = open_paused()
+  tab = open_exhibit()
   for (width, height) in [(1100, 600), (390, 500)] {
     tab.resize(width, height)
     tab.click("How it works")

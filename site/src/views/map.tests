@@ -5,14 +5,15 @@ import ../atlas/wetlands { Wetland, starting_flyway }
 import ../scene/lens { Lens }
 import ../scene/pools { radius_of }
 import ../visits {
-  marker, numbers_in, open_exhibit, open_paused, pass_hours, place_of, tag_with, touch,
+  advice, board_counts, crosshair, has_ring, marker, numbers_in, open_exhibit, pass_hours, place_of,
+  stranded, tag_with, tags_at, touch,
 }
 
 with test_tabs
 
 test "draining the Platte strands soras, who are all counted, until a new marsh bridges the gap" {
   set_time_limit(5m)
-  tab = open_exhibit()
+  tab = open_exhibit(is_running: true)
   expect tab.texts(css(".tag.essential")) == [
     "Gulf of Fonseca", "Devils Lake", "Platte River", "Aransas", "Tamiahua Lagoon", "Orinoco Delta",
   ]
@@ -21,46 +22,43 @@ test "draining the Platte strands soras, who are all counted, until a new marsh 
   wait(6s)
   expect tab.texts(css("tbody tr"))[0].starts_with("Sora 850 km No route")
   expect not tab.is_visible(css(".tag.essential", text: "Platte River"))
-  stranded = numbers_in(tab, ".counts dd")[5]
-  expect stranded > 5000 and numbers_in(tab, ".counts dd").sum() == 100_000
-  expect numbers_in(tab, ".tag.stranded").sum() == stranded
-  expect numbers_in(tab, "tbody td:last-child").sum() == stranded
+  at_worst = stranded(tab)
+  expect at_worst > 5000 and board_counts(tab).sum() == 100_000
+  expect numbers_in(tab, css(".tag.stranded")).sum() == at_worst
+  expect numbers_in(tab, css("tbody td:last-child")).sum() == at_worst
 
-  tab.click("Add")
-  touch(tab, project(41.3, 96.3))
+  touch(tab, project(41.3, 96.3), tool: "Add")
   wait(1s)
   expect tab.is_visible(css(".tag.essential", text: "New Marsh 1"))
   expect not tab.has_text(css("tbody"), "No route")
-  expect numbers_in(tab, ".counts dd")[5] < stranded
+  expect stranded(tab) < at_worst
 
   // Those on the dry bed are too lean to leave it, and need its water back.
   touch(tab, place_of(:platte))
   wait(1s)
-  expect numbers_in(tab, ".counts dd")[5] == 0 and tab.count(css(".tag.stranded")) == 0
+  expect stranded(tab) == 0 and tab.count(css(".tag.stranded")) == 0
 }
 
 test "a touch that's refused says why, and the keyboard works as a touch does" {
   set_time_limit(5m)
-  tab = open_exhibit()
+  tab = open_exhibit(is_running: true)
   tab.click("Protect")
-  tab.press_in(css(".marker [aria-label='Platte River']"), "enter")
+  tab.press_in(marker("Platte River"), "enter")
   wait(250ms)
   expect tab.has_text(css(".hint"), "You have 4 left.")
-  tab.click("Drain")
-  touch(tab, place_of(:platte))
+  touch(tab, place_of(:platte), tool: "Drain")
   expect tab.is_visible("That marsh is protected.")
-  tab.click("Add")
-  touch(tab, project(30, 65))
+  touch(tab, project(30, 65), tool: "Add")
   expect tab.is_visible("A marsh has to be dug on land.")
 }
 
 test "a drought is announced on its marsh, dries it, and ends when droughts are turned off" {
   set_time_limit(10m)
-  tab = open_exhibit()
+  tab = open_exhibit(is_running: true)
   tab.click("Fast forward")
   expect becomes_true(20s, () => tab.is_visible("Drought in 4 days"))
   name = tab.name_of(css(".threatened button"))
-  expect tab.texts(css(".advice")) == ["A drought is coming to {name}. Protect it to keep it wet."]
+  expect advice(tab) == "A drought is coming to {name}. Protect it to keep it wet."
   wait(5s)
   expect tab.texts(css(".tag.weather")) == ["Rain in 7 days"]
   tab.click("Droughts")
@@ -85,23 +83,23 @@ fn is_in_sight(tab: BrowserTab, target: Str) -> Bool {
 
 test "the keyboard can see the Orinoco Delta from close up" {
   set_time_limit(5m)
-  tab = open_exhibit()
+  tab = open_exhibit(is_running: true)
   tab.press_in("Zoom in", "enter")
-  orinoco = css(".marker [aria-label='Orinoco Delta']")
+  orinoco = marker("Orinoco Delta")
   tab.focus(orinoco)
   expect is_in_sight(tab, orinoco)
 }
 
 test "whichever marsh has the focus is in sight, at any zoom and on any screen" {
   set_time_limit(10m)
-  tab = open_exhibit()
+  tab = open_exhibit(is_running: true)
   (width, height) = each((1280, 800), (390, 800))
   tab.resize(width, height)
   tab.press("k")
   wait(250ms)
   for _ in 0..3 {
     tab.press_in("Zoom in", "enter")
-    tab.focus(css(".marker [aria-label='Yukon Delta']"))
+    tab.focus(marker("Yukon Delta"))
     for _ in 0..tab.count(css(".marker")) {
       expect is_in_sight(tab, css(".marker :focus"))
       tab.press("tab")
@@ -109,12 +107,10 @@ test "whichever marsh has the focus is in sight, at any zoom and on any screen" 
   }
 }
 
-const crosshair = "Crosshair, moved by the arrow keys"
-
 test "the keyboard alone can bridge a gap with a new marsh" {
   set_time_limit(5m)
-  tab = open_exhibit()
-  tab.press_in(css(".marker [aria-label='Platte River']"), "enter")
+  tab = open_exhibit(is_running: true)
+  tab.press_in(marker("Platte River"), "enter")
   wait(250ms)
   expect tab.has_text(css("tbody"), "No route")
   tab.press("a")
@@ -127,7 +123,7 @@ test "the keyboard alone can bridge a gap with a new marsh" {
 
 test "each tool does the same from the keyboard as from a pointer, on land, sea or marsh" {
   set_time_limit(10m)
-  (by_keys, by_pointer) = (open_exhibit(), open_exhibit())
+  (by_keys, by_pointer) = (open_exhibit(is_running: true), open_exhibit(is_running: true))
   for tab in [by_keys, by_pointer] {
     tab.click("Start over")
     tab.press("k")
@@ -154,8 +150,6 @@ test "each tool does the same from the keyboard as from a pointer, on land, sea 
   expect by_keys.texts(css(".marsh-card :is(h2, .protected)")) == ["Reelfoot Lake", "Protected."]
 }
 
-fn tags_at(name: Str) -> Text { css(".marker:has([aria-label='{name}']) + .tags .tag") }
-
 // Every tag has room for its words, and lies on the canvas, clear of the others and of the panels.
 fn expect_legible_tags(tab: BrowserTab) {
   (boxes, canvas) = (tab.bounding_boxes(css(".tag")), tab.bounding_box(css("canvas")))
@@ -174,7 +168,7 @@ fn expect_legible_tags(tab: BrowserTab) {
 
 test "a stranded count has its marsh's name with it, except on a phone" {
   set_time_limit(10m)
-  tab = open_paused()
+  tab = open_exhibit()
   touch(tab, place_of(:platte))
   pass_hours(tab, 575 - 270)
   expect tab.texts(tags_at("Great Salt Lake")) == ["Great Salt Lake", "8,882 stranded"]
@@ -192,11 +186,10 @@ test "a stranded count has its marsh's name with it, except on a phone" {
 
 test "a new marsh's name and the count beside it can both be read, and so can a species' grounds" {
   set_time_limit(10m)
-  tab = open_paused()
+  tab = open_exhibit()
   touch(tab, place_of(:platte))
   pass_hours(tab, 140)
-  tab.click("Add")
-  touch(tab, project(41.5, 96))
+  touch(tab, project(41.5, 96), tool: "Add")
   expect tab.texts(tags_at("New Marsh 1")) == ["New Marsh 1"]
   expect tab.texts(tags_at("Platte River")) == ["Platte River", "6,009 stranded"]
   expect tab.count(css(".tag.ground")) == 0
@@ -213,10 +206,8 @@ test "a new marsh's name and the count beside it can both be read, and so can a 
 
 test "with every marsh drained, each stranded bird is still in a count that can be read" {
   set_time_limit(10m)
-  tab = open_paused()
-  for wetland in Wetland.all[10..] {
-    tab.press_in(css(".marker [aria-label='{wetland.title}']"), "enter")
-  }
+  tab = open_exhibit()
+  for wetland in Wetland.all[10..] { tab.press_in(marker(wetland.title), "enter") }
 
   pass_hours(tab, 310)
   tab.click("Sandpiper")
@@ -224,7 +215,7 @@ test "with every marsh drained, each stranded bird is still in a count that can 
   for width in [1280, 390, 320] {
     tab.resize(width, 800)
     wait(500ms)
-    expect numbers_in(tab, ".tag.stranded").sum() == numbers_in(tab, ".counts dd")[5]
+    expect numbers_in(tab, css(".tag.stranded")).sum() == stranded(tab)
     expect_legible_tags(tab)
   }
 
@@ -236,9 +227,8 @@ test "with every marsh drained, each stranded bird is still in a count that can 
 data Crowd { wetland: Wetland, x: F64, y: F64, radius: F64 }
 
 fn crowd_at(tab: BrowserTab, wetland: Wetland) -> Crowd? {
-  birds =
-    try numbers_in(tab, ".marker:has([aria-label='{wetland.title}']) + .tags .stranded").first()
-  ring = if tab.count(css(".tag.essential", text: wetland.title)) > 0 { 45.0 } else { 0.0 }
+  birds = try numbers_in(tab, tags_at(wetland.title, class: "stranded")).first()
+  ring = if has_ring(tab, wetland.title) { 45.0 } else { 0.0 }
   km = F64(radius_of(starting_flyway().marshes[wetland.id()]))
   box = tab.bounding_box(marker(wetland.title))
   Crowd {
@@ -259,7 +249,7 @@ fn Crowd.clearance(self, box: BoundingBox) -> F64 {
 
 test "on a tablet, neither the Platte's tags nor Great Salt Lake's lie on the other's pile" {
   set_time_limit(10m)
-  tab = open_paused()
+  tab = open_exhibit()
   touch(tab, place_of(:platte))
   pass_hours(tab, 600 - 270)
   for (width, height) in [(1024, 768), (1180, 820)] {
@@ -319,7 +309,7 @@ fn has_free_place(
 
 test "whichever marshes are drained, a tag only lies on another's pile if it has nowhere else" {
   set_time_limit(20m)
-  tab = open_paused()
+  tab = open_exhibit()
   var dice = random.new(5), tags_on_piles = 0
   for _ in 0..3 {
     for _ in 0..6 {

@@ -3,12 +3,11 @@ import test_tabs { BrowserTab, css, wait }
 import ../atlas/geography { project, spot_at }
 import ../atlas/wetlands { Wetland }
 import ../rules/flyway { Change, Heading }
-import ../scene/lens { Lens }
-import ../visits { hover, open_exhibit, open_paused, place_of, touch }
+import ../visits { card, hover, marker, open_exhibit, place_of, touch }
 
 test "the card describes the marsh under the pointer" with test_tabs {
   set_time_limit(5m)
-  tab = open_exhibit()
+  tab = open_exhibit(is_running: true)
   hover(tab, place_of(:platte))
   expect tab.texts(css(".marsh-card :is(h2, .role)"))
     == ["Platte River", "Essential: without it, soras have no route."]
@@ -32,7 +31,7 @@ fn role_shown(tab: BrowserTab, wetland: Wetland) -> Text {
 
 test "with the Platte drained, the cards count the soras that are past the gap" with test_tabs {
   set_time_limit(5m)
-  tab = open_paused()
+  tab = open_exhibit()
   touch(tab, place_of(:platte))
   expect role_shown(tab, :aransas)
     == "Soras are already cut off, but 1,273 of them are past the gap and still need this marsh."
@@ -45,7 +44,7 @@ test "with the Platte drained, the cards count the soras that are past the gap" 
 
 test "the cards follow a refill at once, in a pause" with test_tabs {
   set_time_limit(5m)
-  tab = open_paused()
+  tab = open_exhibit()
   touch(tab, place_of(:platte))
   expect role_shown(tab, :mingan) == "Losing this one alone would cut off no more species."
   touch(tab, place_of(:platte))
@@ -56,7 +55,7 @@ test "the cards follow a refill at once, in a pause" with test_tabs {
 test "in spring the cards count the soras that are on their way home, protected or not"
     with test_tabs {
   set_time_limit(10m)
-  tab = open_paused()
+  tab = open_exhibit()
 
   // From hour 270, these frames come to just after hour 846.
   tab.click("Fast forward")
@@ -74,8 +73,7 @@ test "in spring the cards count the soras that are on their way home, protected 
   expect role_shown(tab, :devils_lake) == devils_lake
   expect role_shown(tab, :platte)
     == "Soras are already cut off, but 5,886 of them are past the gap and still need this marsh."
-  tab.click("Protect")
-  touch(tab, place_of(:devils_lake))
+  touch(tab, place_of(:devils_lake), tool: "Protect")
   expect role_shown(tab, :devils_lake) == "Protected. {devils_lake}"
   expect role_shown(tab, :aransas) == "Drained. There's nothing to eat here."
 }
@@ -83,33 +81,25 @@ test "in spring the cards count the soras that are on their way home, protected 
 test "a marsh can be touched through its own card, which covers it in a short window"
     with test_tabs {
   set_time_limit(5m)
-  tab = open_paused()
+  tab = open_exhibit()
   tab.resize(1100, 600)
   wait(250ms)
-  (x, y) = Lens { width: 1100.0, height: 600.0 }.pixel_of(place_of(:cabo_rojo))
-  tab.point_at(css("canvas"), x, y)
-  expect tab.bounding_box(css(".marsh-card"))
-    .overlaps(tab.bounding_box(css(".marker [aria-label='Cabo Rojo']")))
-  tab.pointer_down()
-  tab.pointer_up()
-  wait(250ms)
+  hover(tab, place_of(:cabo_rojo))
+  expect tab.bounding_box(css(".marsh-card")).overlaps(tab.bounding_box(marker("Cabo Rojo")))
+  touch(tab, place_of(:cabo_rojo))
   expect tab.texts(css(".marsh-card")) == ["Cabo Rojo Drained. There's nothing to eat here."]
 }
 
 test "every marsh's card stays while it's pointed at, in any window" with test_tabs {
   set_time_limit(10m)
-
-  // Without a GPU, a notice would cover some of the marshes.
-  tab = open_exhibit(has_gpu: true)
-  tab.set_gpu_drawing(false)
+  tab = open_exhibit(gpu: :idle, is_running: true)
   tab.click("Pause")
   for (width, height) in [(1280, 800), (1280, 650), (1100, 600)] {
     tab.resize(width, height)
     wait(250ms)
     for wetland in Wetland.all {
-      (x, y) = Lens { width: F64(width), height: F64(height) }.pixel_of(place_of(wetland))
-      tab.point_at(css("canvas"), x, y)
-      expect tab.texts(css(".marsh-card h2")) == [Text(wetland.title)]
+      hover(tab, place_of(wetland))
+      expect card(tab) == wetland.title
     }
   }
 }

@@ -1,6 +1,6 @@
 import test_tabs { css, open_tab, wait }
-import ../visits { open_paused }
 import ../world { World }
+import ../visits { open_exhibit }
 
 expect kilograms(1_234_999_999) == "1,234 kg"
 
@@ -32,7 +32,7 @@ test "the scoreboard accounts for every bird, even with no GPU to draw them" wit
 
 test "the planner's times are headed Forecast, which fits a phone and is explained" with test_tabs {
   set_time_limit(5m)
-  tab = open_paused()
+  tab = open_exhibit()
   expect tab.texts(css("thead th")) == ["Species", "Range", "Forecast", "Stranded"]
   expect tab.texts(css("tbody td:nth-child(3)"))
     == ["17 days", "13 days", "9 days", "10 days", "9 days"]

@@ -2,7 +2,7 @@ import test_tabs { BoundingBox, BrowserTab, css, wait }
 import ../atlas/geography { is_land }
 import ../atlas/wetlands { Wetland }
 import ../scene/lens { Lens }
-import ../visits { numbers_in, open_paused, pass_hours, place_of, touch }
+import ../visits { board_counts, marker, open_exhibit, pass_hours, place_of, touch }
 
 with test_tabs
 
@@ -20,13 +20,13 @@ const plain_autumn: List<Text> = [
 
 test "a report comes when the season turns, and has the figures for its last hour" {
   set_time_limit(10m)
-  tab = open_paused()
+  tab = open_exhibit()
   pass_hours(tab, 575 - 270)
-  expect numbers_in(tab, ".counts dd")[..2] == [67_462, 0]
+  expect board_counts(tab)[..2] == [67_462, 0]
   expect lead(tab).is_empty() and tab.texts(css(".announcement[role=status]")) == [""]
 
   pass_hours(tab, 1)
-  expect numbers_in(tab, ".counts dd")[..2] == [0, 67_676]
+  expect board_counts(tab)[..2] == [0, 67_676]
   expect lead(tab) == ["Autumn of year 1", "You left the flyway as it was."]
   expect tab.texts(css(".scores th"))
     == ["Species", "Arrived", "Untouched", "Difference", "Stranded"]
@@ -37,9 +37,8 @@ test "a report comes when the season turns, and has the figures for its last hou
 
 test "protecting is a change and a refused touch isn't, and Start over begins afresh" {
   set_time_limit(10m)
-  tab = open_paused()
-  tab.click("Protect")
-  touch(tab, place_of(:platte))
+  tab = open_exhibit()
+  touch(tab, place_of(:platte), tool: "Protect")
   pass_hours(tab, 130)
   touch(tab, place_of(:platte))
   pass_hours(tab, 180)
@@ -65,7 +64,7 @@ test "protecting is a change and a refused touch isn't, and Start over begins af
 
 test "a report stays as it is while the birds fly on, and the next comes even if it's closed" {
   set_time_limit(10m)
-  tab = open_paused()
+  tab = open_exhibit()
   touch(tab, place_of(:platte))
   tab.click("Fast forward")
   for _ in 0..2 {
@@ -119,13 +118,11 @@ fn is_out_at_sea(box: BoundingBox) -> Bool {
 
 test "the longest report shows in full, and covers no marsh, tool, count or card" {
   set_time_limit(10m)
-  tab = open_paused()
+  tab = open_exhibit()
 
   // This cuts off every species, so that the advice is at its longest too.
   for wetland in Wetland.all {
-    if 30 < wetland.north < 45 {
-      tab.press_in(css(".marker [aria-label='{wetland.title}']"), "enter")
-    }
+    if 30 < wetland.north < 45 { tab.press_in(marker(wetland.title), "enter") }
   }
 
   pass_hours(tab, 310)
@@ -135,7 +132,7 @@ test "the longest report shows in full, and covers no marsh, tool, count or card
   for width in [1280, 390, 320] {
     tab.resize(width, 800)
     wait(500ms)
-    tab.focus(css(".marker [aria-label='Lake Chapala']"))
+    tab.focus(marker("Lake Chapala"))
     report = tab.bounding_box(css(".season-report"))
     others = tab.bounding_boxes(css(".marker, .tag, .controls, .board, .marsh-card, h1"))
     expect tab.is_visible(css(".marsh-card")) and not others.any(box => box.overlaps(report))
@@ -152,12 +149,12 @@ test "the longest report shows in full, and covers no marsh, tool, count or card
 
 test "on a tablet the heading and the sentence show without scrolling, and nothing is covered" {
   set_time_limit(10m)
-  tab = open_paused()
+  tab = open_exhibit()
   (width, height) = each((1180, 820), (1024, 768))
   tab.resize(width, height)
   wait(250ms)
   tools = tab.bounding_box(css(".tools"))
-  tab.press_in(css(".marker [aria-label='Platte River']"), "enter")
+  tab.press_in(marker("Platte River"), "enter")
   pass_hours(tab, 576 - 270)
   expect lead(tab) == [
     "Autumn of year 1",
@@ -172,7 +169,7 @@ test "on a tablet the heading and the sentence show without scrolling, and nothi
   }
 
   // It's clear of the whole canvas, and so of any marsh that could be dug, at any zoom.
-  tab.focus(css(".marker [aria-label='Lake Chapala']"))
+  tab.focus(marker("Lake Chapala"))
   report = tab.bounding_box(css(".season-report"))
   others = tab.bounding_boxes(css("canvas, .marker, .tag, .controls, .board, .marsh-card"))
   expect tab.is_visible(css(".marsh-card")) and not others.any(box => box.overlaps(report))

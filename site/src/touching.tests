@@ -5,8 +5,8 @@ import test_tabs { BrowserTab, css, wait }
 import ./atlas/geography { project }
 import ./atlas/wetlands { Wetland }
 import ./visits {
-  are_soras_cut_off, boxes_on_canvas, card, has_said, marker, pixel_of, place_of, middle_of,
-  numbers_in, open_paused, open_paused_at, pass_hours, tag_with, tap,
+  advice, are_soras_cut_off, boxes_on_canvas, card, drag, has_said, marker, middle_of, open_exhibit,
+  pass_hours, pixel_of, place_of, stranded, tag_with, tags_at, touch, touch_pixel,
 }
 
 with test_tabs
@@ -18,17 +18,17 @@ fn is_dry(tab: BrowserTab, name: Str) -> Bool {
 
 test "on a phone, a touch on a name is for that marsh, and Add goes through it" {
   set_time_limit(10m)
-  tab = open_paused_at(390, 844)
+  tab = open_exhibit(window: (390, 844), gpu: :idle)
   tab.click("Look")
   names = tab.texts(css(".tag"))
   expect names.size == 6
   for name in names {
-    tap(tab, middle_of(tab, tag_with(name)))
+    touch_pixel(tab, middle_of(tab, tag_with(name)), using: :finger)
     expect card(tab) == name
   }
 
   tab.click("Drain")
-  tap(tab, middle_of(tab, tag_with("Platte River")))
+  touch_pixel(tab, middle_of(tab, tag_with("Platte River")), using: :finger)
   expect is_dry(tab, "Platte River") and not is_dry(tab, "Great Salt Lake")
   expect are_soras_cut_off(tab)
 
@@ -38,14 +38,14 @@ test "on a phone, a touch on a name is for that marsh, and Add goes through it" 
   tab.click("Add")
   wait(250ms)
   (x, y) = middle_of(tab, tag_with("Platte River"))
-  tap(tab, (x, y))
+  touch_pixel(tab, (x, y), using: :finger)
   (dug_x, dug_y) = middle_of(tab, marker("New Marsh 1"))
   expect (dug_x - x).abs() < 0.5 and (dug_y - y).abs() < 0.5
 }
 
 test "every part of every kind of tag is for its own marsh, with any tool but Add" {
   set_time_limit(20m)
-  tab = open_paused_at(1280, 800)
+  tab = open_exhibit(gpu: :idle)
   tab.click("Droughts")
   for wetland in [Wetland.platte, :fraser, :james_bay] {
     tab.press_in(marker(wetland.title), "enter")
@@ -60,7 +60,7 @@ test "every part of every kind of tag is for its own marsh, with any tool but Ad
     tab.resize(width, height)
     wait(500ms)
     for wetland in Wetland.all {
-      its_tags = css(".marker:has([aria-label='{wetland.title}']) + .tags .tag")
+      its_tags = tags_at(wetland.title)
       if tab.count(its_tags) == 0 { continue }
       for box in boxes_on_canvas(tab, its_tags) {
         turn += 1
@@ -80,20 +80,20 @@ test "every part of every kind of tag is for its own marsh, with any tool but Ad
 
 test "a dig that another window couldn't show is refused, and the others outlast a tablet's turning" {
   set_time_limit(10m)
-  tab = open_paused_at(820, 1180)
+  tab = open_exhibit(window: (820, 1180), gpu: :idle)
   tab.click("Add")
   for site in [project(-3, 72), project(78, 40)] {
-    tap(tab, pixel_of(tab, site))
+    touch(tab, site, using: :finger)
     expect has_said(tab, "That's too far from the flyway.") and tab.count(css(".marker")) == 49
   }
 
-  tap(tab, pixel_of(tab, project(18, 125)))
+  touch(tab, project(18, 125), using: :finger)
   expect has_said(tab, "A marsh has to be dug on land.")
-  for site in [project(-1, 70), project(0, 62)] { tap(tab, pixel_of(tab, site)) }
+  for site in [project(-1, 70), project(0, 62)] { touch(tab, site, using: :finger) }
   expect tab.count(css(".marker")) == 51
 
   // This is too close to New Marsh 1 as well.
-  tap(tab, pixel_of(tab, project(-2, 70)))
+  touch(tab, project(-2, 70), using: :finger)
   expect has_said(tab, "That's too far from the flyway.")
 
   tab.resize(1180, 820)
@@ -103,45 +103,37 @@ test "a dig that another window couldn't show is refused, and the others outlast
   for name in ["New Marsh 1", "New Marsh 2"] {
     (x, y) = middle_of(tab, marker(name))
     expect 0.0 < x < canvas.width and 0.0 < y < canvas.height and not is_dry(tab, name)
-    tap(tab, (x, y))
+    touch_pixel(tab, (x, y), using: :finger)
     expect is_dry(tab, name)
   }
 }
 
-fn tap_with(tab: BrowserTab, tool: Str, points: [Vec2]) {
-  tab.click(tool)
-  for point in points { tap(tab, pixel_of(tab, point)) }
-}
-
 test "a double tap with Remove only removes the marsh that was tapped" {
   set_time_limit(10m)
-  tab = open_paused_at(1024, 768)
-  tap_with(tab, "Drain", [place_of(:platte)])
-  tap_with(tab, "Add", [project(41.5, 92.5), project(41.5, 95.2)])
+  tab = open_exhibit(window: (1024, 768), gpu: :idle)
+  touch(tab, place_of(:platte), tool: "Drain", using: :finger)
+  for west in [F32(92.5), 95.2] { touch(tab, project(41.5, west), tool: "Add", using: :finger) }
   pass_hours(tab, 100)
   tab.click("Remove")
   first = middle_of(tab, marker("New Marsh 1"))
   tab.set_frame_rate(20)
-  tap(tab, first, pause: 100ms)
-  tap(tab, first, pause: 1s)
+  touch_pixel(tab, first, using: :finger, pause: 100ms)
+  touch_pixel(tab, first, using: :finger, pause: 1s)
   expect tab.count(marker("New Marsh 1")) == 0 and tab.count(marker("New Marsh 2")) == 1
   expect not are_soras_cut_off(tab) and tab.texts(css(".toasts")).join("") == ""
 
-  tap(tab, middle_of(tab, marker("New Marsh 2")))
+  touch_pixel(tab, middle_of(tab, marker("New Marsh 2")), using: :finger)
   expect tab.count(css(".marker")) == 49 and are_soras_cut_off(tab)
 }
 
 test "from close up, a touch on the sea beside a marsh does nothing" {
   set_time_limit(10m)
-  tab = open_paused_at(1280, 800)
-  tap_with(tab, "Add", [project(35.5, 77)])
+  tab = open_exhibit(gpu: :idle)
+  touch(tab, project(35.5, 77), tool: "Add", using: :finger)
   for _ in 0..3 { tab.click("Zoom in") }
   for _ in 0..2 {
     (x, y) = middle_of(tab, marker("New Marsh 1"))
-    tab.point_at(css("canvas"), 880.0, 500.0)
-    tab.pointer_down()
-    tab.point_at(css("canvas"), 880.0 + max(640.0 - x, -800.0), 900.0 - y)
-    tab.pointer_up()
+    drag(tab, (880.0, 500.0), (880.0 + max(640.0 - x, -800.0), 900.0 - y))
   }
 
   (x, y) = middle_of(tab, marker("New Marsh 1"))
@@ -149,11 +141,11 @@ test "from close up, a touch on the sea beside a marsh does nothing" {
   for tool in ["Drain", "Remove"] {
     tab.click(tool)
     before = tab.screen()
-    tap(tab, (x + 165.0, y))
+    touch_pixel(tab, (x + 165.0, y), using: :finger)
     expect tab.screen() == before
   }
 
-  tap(tab, (x + 50.0, y))
+  touch_pixel(tab, (x + 50.0, y), using: :finger)
   expect tab.count(css(".marker")) == 49
 }
 
@@ -168,7 +160,7 @@ fn states_of_dug(tab: BrowserTab, count: Size) -> List<Text> {
 
 test "no run of quick taps changes two marshes, with any tool, and however it wanders" {
   set_time_limit(20m)
-  tab = open_paused()
+  tab = open_exhibit()
   tab.resize(820, 1180)
   wait(250ms)
   sites = List.filled_by(4, at => project(54, 72) + vec2(F32(at % 2), F32(at / 2)) * 215)
@@ -178,12 +170,15 @@ test "no run of quick taps changes two marshes, with any tool, and however it wa
     // Two taps on one marsh can undo each other, so not every run changes one.
     var changes = 0
     for _ in 0..6 {
-      if tab.count(css(".marker")) < 53 { tap_with(tab, "Add", sites) }
+      if tab.count(css(".marker")) < 53 {
+        for site in sites { touch(tab, site, tool: "Add", using: :finger) }
+      }
+
       tab.click(tool)
       before = states_of_dug(tab, 4)
       for _ in 0..2 + dice.below(3) {
         pixel = (x + dice.float() * 15.0, y + dice.float() * 15.0)
-        tap(tab, pixel, pause: 100ms * (1 + dice.below(4)))
+        touch_pixel(tab, pixel, using: :finger, pause: 100ms * (1 + dice.below(4)))
       }
 
       wait(750ms)
@@ -197,19 +192,15 @@ test "no run of quick taps changes two marshes, with any tool, and however it wa
   }
 }
 
-fn advice(tab: BrowserTab) -> Text { tab.texts(css(".advice"))[0] }
-
-fn stranded(tab: BrowserTab) -> Int { numbers_in(tab, ".counts dd")[5] }
-
 test "Add on a removed marsh's count digs at just that spot, which frees all its birds" {
   set_time_limit(10m)
-  (tab, site) = (open_paused_at(1280, 800), project(40.4, 96))
-  tap_with(tab, "Drain", [place_of(:platte)])
-  tap_with(tab, "Add", [site])
+  (tab, site) = (open_exhibit(gpu: :idle), project(40.4, 96))
+  touch(tab, place_of(:platte), tool: "Drain", using: :finger)
+  touch(tab, site, tool: "Add", using: :finger)
   was_at = middle_of(tab, marker("New Marsh 1"))
   pass_hours(tab, 100)
-  tap_with(tab, "Remove", [site])
-  tap_with(tab, "Drain", [place_of(:platte)])
+  touch(tab, site, tool: "Remove", using: :finger)
+  touch(tab, place_of(:platte), tool: "Drain", using: :finger)
   pass_hours(tab, 48)
   expect stranded(tab) == 1027
   expect advice(tab)
@@ -218,18 +209,21 @@ test "Add on a removed marsh's count digs at just that spot, which frees all its
   count = boxes_on_canvas(tab, tag_with("1,027 stranded"))[0]
   left = (count.x + 1.0, count.y + 1.0)
   right = (count.x + count.width - 1.0, count.y + count.height - 1.0)
-  tap_with(tab, "Look", [project(18, 113)])
+  touch(tab, project(18, 113), tool: "Look", using: :finger)
   for tool in ["Look", "Drain", "Protect", "Remove"] {
     tab.click(tool)
     before = tab.screen()
-    for pixel in [left, middle_of(tab, tag_with("1,027 stranded")), right] { tap(tab, pixel) }
+    for pixel in [left, middle_of(tab, tag_with("1,027 stranded")), right] {
+      touch_pixel(tab, pixel, using: :finger)
+    }
+
     expect tab.screen() == before
   }
 
   // The second tap mustn't go through what is by then the new marsh's count.
   tab.click("Add")
-  tap(tab, right, pause: 250ms)
-  tap(tab, right)
+  touch_pixel(tab, right, using: :finger, pause: 250ms)
+  touch_pixel(tab, right, using: :finger)
   expect middle_of(tab, marker("New Marsh 1")) == was_at and tab.count(css(".marker")) == 50
   expect advice(tab) == "All the soras depend on Platte River. What if it were drained?"
   expect stranded(tab) == 1027
@@ -239,29 +233,29 @@ test "Add on a removed marsh's count digs at just that spot, which frees all its
 
 test "the advice says so when there's no room to dig where birds are stranded" {
   set_time_limit(10m)
-  tab = open_paused_at(1280, 800)
-  tap_with(tab, "Add", [project(41.5, 92.5)])
+  tab = open_exhibit(gpu: :idle)
+  touch(tab, project(41.5, 92.5), tool: "Add", using: :finger)
   pass_hours(tab, 100)
-  tap_with(tab, "Remove", [project(41.5, 92.5)])
-  tap_with(tab, "Add", [project(41.5, 94.5)])
+  touch(tab, project(41.5, 92.5), tool: "Remove", using: :finger)
+  touch(tab, project(41.5, 94.5), tool: "Add", using: :finger)
   pass_hours(tab, 48)
   expect stranded(tab) == 391
   expect advice(tab)
     == "Birds are stranded where a marsh was removed. There's no room to dig there."
-  tap(tab, middle_of(tab, tag_with("391 stranded")))
+  touch_pixel(tab, middle_of(tab, tag_with("391 stranded")), using: :finger)
   expect tab.is_visible("That's too close to another marsh.") and tab.count(css(".marker")) == 50
   expect stranded(tab) == 391 and tab.texts(css(".tag.stranded")) == ["391 stranded"]
 }
 
 test "birds that have been helped in a pause are still counted, but get no more advice" {
   set_time_limit(10m)
-  tab = open_paused_at(1280, 800)
-  tap_with(tab, "Drain", [place_of(:platte)])
+  tab = open_exhibit(gpu: :idle)
+  touch(tab, place_of(:platte), tool: "Drain", using: :finger)
   pass_hours(tab, 100)
-  tap_with(tab, "Add", [project(41.5, 96)])
+  touch(tab, project(41.5, 96), tool: "Add", using: :finger)
   pass_hours(tab, 24)
   expect advice(tab) == "Birds are stranded at Platte River. Refill it to feed them."
-  tap_with(tab, "Drain", [place_of(:platte)])
+  touch(tab, place_of(:platte), tool: "Drain", using: :finger)
   expect advice(tab) == "All the soras depend on Tamiahua Lagoon. What if it were drained?"
   expect stranded(tab) == 5926
   pass_hours(tab, 2)
