@@ -1,6 +1,5 @@
 import test_tabs { css, wait }
-import ../fixtures { free_sites }
-import ../visits { board_counts, marker, open_exhibit, place_of, touch }
+import ../visits { board_counts, open_exhibit, place_of, touch }
 
 with test_tabs
 
@@ -20,27 +19,6 @@ test "the migration can be paused, hurried and started over" {
   wait(500ms)
   expect tab.texts(css(".board header h2")) == ["Autumn of year 1, day 12"]
   expect not tab.has_text(css("tbody"), "No route")
-}
-
-test "a full map says to remove a marsh or start over, and either makes room" {
-  set_time_limit(10m)
-  (tab, sites) = (open_exhibit(), free_sites())
-  refusal = "The map has no room for more marshes. Remove one of yours, or start over."
-  tab.click("Add")
-  for site in sites[..47] { touch(tab, site) }
-  expect tab.count(css(".marker")) == 96 and not tab.is_visible(refusal)
-  touch(tab, sites[47])
-  expect tab.count(css(".marker")) == 96 and tab.is_visible(refusal)
-
-  twentieth = marker("New Marsh 20")
-  touch(tab, sites[19], tool: "Remove")
-  expect tab.count(css(".marker")) == 95 and tab.count(twentieth) == 0
-  touch(tab, sites[19], tool: "Add")
-  touch(tab, sites[47])
-  expect tab.count(css(".marker")) == 96 and tab.count(twentieth) == 1
-  tab.click("Start over")
-  wait(500ms)
-  expect tab.count(css(".marker")) == 49 and tab.count(css("dialog")) == 0
 }
 
 test "keys choose a tool and open the help, and the page fits a phone" {

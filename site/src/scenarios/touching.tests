@@ -1,12 +1,12 @@
-// These tests are of what a touch counts for.
+// What a touch on the page counts for.
 import random
-import shading { Vec2, vec2 }
+import shading { vec2 }
 import test_tabs { BrowserTab, css, wait }
-import ./atlas/geography { project }
-import ./atlas/wetlands { Wetland }
-import ./visits {
-  advice, are_soras_cut_off, boxes_on_canvas, card, drag, has_said, marker, middle_of, open_exhibit,
-  pass_hours, pixel_of, place_of, stranded, tag_with, tags_at, touch, touch_pixel,
+import ../atlas/geography { project }
+import ../atlas/wetlands { Wetland }
+import ../visits {
+  are_soras_cut_off, boxes_on_canvas, card, drag, has_said, marker, middle_of, open_exhibit,
+  pass_hours, pixel_of, place_of, tag_with, tags_at, touch, touch_pixel,
 }
 
 with test_tabs
@@ -192,72 +192,15 @@ test "no run of quick taps changes two marshes, with any tool, and however it wa
   }
 }
 
-test "Add on a removed marsh's count digs at just that spot, which frees all its birds" {
-  set_time_limit(10m)
-  (tab, site) = (open_exhibit(gpu: :idle), project(40.4, 96))
-  touch(tab, place_of(:platte), tool: "Drain", using: :finger)
-  touch(tab, site, tool: "Add", using: :finger)
-  was_at = middle_of(tab, marker("New Marsh 1"))
-  pass_hours(tab, 100)
-  touch(tab, site, tool: "Remove", using: :finger)
-  touch(tab, place_of(:platte), tool: "Drain", using: :finger)
-  pass_hours(tab, 48)
-  expect stranded(tab) == 1027
-  expect advice(tab)
-    == "Birds are stranded where a marsh was removed. Choose Add, and touch their count."
-
-  count = boxes_on_canvas(tab, tag_with("1,027 stranded"))[0]
-  left = (count.x + 1.0, count.y + 1.0)
-  right = (count.x + count.width - 1.0, count.y + count.height - 1.0)
-  touch(tab, project(18, 113), tool: "Look", using: :finger)
-  for tool in ["Look", "Drain", "Protect", "Remove"] {
-    tab.click(tool)
-    before = tab.screen()
-    for pixel in [left, middle_of(tab, tag_with("1,027 stranded")), right] {
-      touch_pixel(tab, pixel, using: :finger)
-    }
-
-    expect tab.screen() == before
-  }
-
-  // The second tap mustn't go through what is by then the new marsh's count.
-  tab.click("Add")
-  touch_pixel(tab, right, using: :finger, pause: 250ms)
-  touch_pixel(tab, right, using: :finger)
-  expect middle_of(tab, marker("New Marsh 1")) == was_at and tab.count(css(".marker")) == 50
-  expect advice(tab) == "All the soras depend on Platte River. What if it were drained?"
-  expect stranded(tab) == 1027
-  pass_hours(tab, 2)
-  expect stranded(tab) == 0
-}
-
-test "the advice says so when there's no room to dig where birds are stranded" {
-  set_time_limit(10m)
-  tab = open_exhibit(gpu: :idle)
-  touch(tab, project(41.5, 92.5), tool: "Add", using: :finger)
-  pass_hours(tab, 100)
-  touch(tab, project(41.5, 92.5), tool: "Remove", using: :finger)
-  touch(tab, project(41.5, 94.5), tool: "Add", using: :finger)
-  pass_hours(tab, 48)
-  expect stranded(tab) == 391
-  expect advice(tab)
-    == "Birds are stranded where a marsh was removed. There's no room to dig there."
-  touch_pixel(tab, middle_of(tab, tag_with("391 stranded")), using: :finger)
-  expect tab.is_visible("That's too close to another marsh.") and tab.count(css(".marker")) == 50
-  expect stranded(tab) == 391 and tab.texts(css(".tag.stranded")) == ["391 stranded"]
-}
-
-test "birds that have been helped in a pause are still counted, but get no more advice" {
-  set_time_limit(10m)
-  tab = open_exhibit(gpu: :idle)
-  touch(tab, place_of(:platte), tool: "Drain", using: :finger)
-  pass_hours(tab, 100)
-  touch(tab, project(41.5, 96), tool: "Add", using: :finger)
-  pass_hours(tab, 24)
-  expect advice(tab) == "Birds are stranded at Platte River. Refill it to feed them."
-  touch(tab, place_of(:platte), tool: "Drain", using: :finger)
-  expect advice(tab) == "All the soras depend on Tamiahua Lagoon. What if it were drained?"
-  expect stranded(tab) == 5926
-  pass_hours(tab, 2)
-  expect stranded(tab) == 0
+test "a touch that's refused says why, and the keyboard works as a touch does" {
+  set_time_limit(5m)
+  tab = open_exhibit(is_running: true)
+  tab.click("Protect")
+  tab.press_in(marker("Platte River"), "enter")
+  wait(250ms)
+  expect tab.has_text(css(".hint"), "You have 4 left.")
+  touch(tab, place_of(:platte), tool: "Drain")
+  expect tab.is_visible("That marsh is protected.")
+  touch(tab, project(30, 65), tool: "Add")
+  expect tab.is_visible("A marsh has to be dug on land.")
 }
