@@ -6,7 +6,9 @@ import ./atlas/geography { is_land, point_of, project }
 import ./atlas/wetlands { Wetland, starting_flyway }
 import ./scene/lens { Lens }
 import ./scene/pools { radius_of }
-import ./visits { card, drag, hover, marker, middle_of, open_exhibit, place_of, stranded, touch }
+import ./visits {
+  advice, card, drag, hover, marker, middle_of, open_exhibit, place_of, stranded, touch,
+}
 
 with test_tabs
 
@@ -163,6 +165,26 @@ test "the land where a marsh would close a gap is hatched, and digging there doe
   expect color_at(tab, site).r > plain_site.r + 20 and color_at(tab, too_far).r < plain_far.r + 5
   touch(tab, site)
   expect not tab.has_text(css("tbody"), "No route")
+}
+
+test "only one gap is hatched: that of the species that's followed, or else the first one's" {
+  set_time_limit(40m)
+  tab = open_exhibit(gpu: :drawing)
+  for wetland in [Wetland.platte, :orinoco] { touch(tab, place_of(wetland)) }
+  (iowa, guiana) = (project(42, 94), project(5, 63))
+  (plain_iowa, plain_guiana) = (color_at(tab, iowa), color_at(tab, guiana))
+  tab.click("Add")
+  wait(250ms)
+  expect advice(tab) == "The gap is too wide for soras and red knots. Choose Add, and bridge it."
+  yellowed = color_at(tab, iowa)
+  expect yellowed.r > plain_iowa.r + 15 and yellowed.r > yellowed.b + 15
+  expect color_at(tab, guiana) == plain_guiana
+
+  tab.click("Red knot")
+  wait(250ms)
+  pinked = color_at(tab, guiana)
+  expect pinked.r > plain_guiana.r + 15 and pinked.b > plain_guiana.b + 15
+  expect color_at(tab, iowa) == plain_iowa
 }
 
 test "stranded birds aren't hidden by another species' queue at the same marsh" {

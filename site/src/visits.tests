@@ -154,3 +154,9 @@ pub fn stranded(tab: BrowserTab) -> Int { board_counts(tab)[5] }
 pub fn numbers_in(tab: BrowserTab, target: Str) -> List<Int> {
   tab.texts(target).map(text => text.cut(' ').0.replace(",", "").to_int() else panic("no number"))
 }
+
+// This moves the focus to the marsh, to read its card.
+pub fn is_dry(tab: BrowserTab, name: Str) -> Bool {
+  tab.focus(marker(name))
+  tab.texts(css(".role")) == ["Drained. There's nothing to eat here."]
+}

@@ -3,7 +3,10 @@ import test_tabs { becomes_true, css, wait }
 import ../atlas/geography { project, spot_at }
 import ../atlas/wetlands { Wetland, starting_flyway }
 import ../rules/drought { Drought, Weather, warning_hours }
-import ../visits { advice, open_exhibit }
+import ../visits {
+  advice, has_said, is_dry, middle_of, open_exhibit, pass_hours, place_of, stranded, tag_with,
+  touch, touch_pixel,
+}
 import ../world { World, parch }
 
 test "a drought is announced on its marsh, dries it, and ends when droughts are turned off"
@@ -69,4 +72,44 @@ test "a drought or a warning ends with its marsh, and no other marsh's does" {
   world.apply(:dig(spot_at(project(41.5, 96)), "Bridge"))
   world.advance(F64(warning_hours))
   expect world.migration.flyway.marshes[49].is_wet()
+}
+
+const platte_advice = "All the soras depend on Platte River. What if it were drained?"
+
+test "a drought's advice is to protect its marsh, even with no protection left" with test_tabs {
+  set_time_limit(10m)
+  tab = open_exhibit(gpu: :idle)
+  tab.click("Droughts")
+  for wetland in [Wetland.devils_lake, :platte, :aransas, :tamiahua, :fonseca] {
+    touch(tab, place_of(wetland), tool: "Protect")
+  }
+
+  pass_hours(tab, 650 - 270)
+  expect advice(tab) == "A drought is coming to Orinoco Delta. Protect it to keep it wet."
+  warning = middle_of(tab, tag_with("Drought in 3 days"))
+  touch_pixel(tab, warning)
+  expect has_said(tab, "Only 5 marshes can be protected at once.")
+
+  touch(tab, place_of(:platte))
+  touch_pixel(tab, warning)
+  expect tab.count(css(".tag.weather")) == 0 and advice(tab) == platte_advice
+}
+
+test "the rain comes an hour after droughts are turned off, and the birds go an hour later"
+    with test_tabs {
+  set_time_limit(10m)
+  tab = open_exhibit()
+  tab.click("Droughts")
+  pass_hours(tab, 800 - 270)
+  in_drought = (12_340, "The gap is too wide for red knots. Choose Add, and bridge it.")
+  expect stranded(tab) == in_drought.0 and advice(tab) == in_drought.1
+  tab.click("Droughts")
+  wait(1s)
+  expect stranded(tab) == in_drought.0 and advice(tab) == in_drought.1
+
+  pass_hours(tab, 1)
+  expect not is_dry(tab, "Orinoco Delta")
+  expect stranded(tab) == 12_455 and advice(tab) == platte_advice
+  pass_hours(tab, 1)
+  expect stranded(tab) == 0
 }

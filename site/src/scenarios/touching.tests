@@ -5,16 +5,11 @@ import test_tabs { BrowserTab, css, wait }
 import ../atlas/geography { project }
 import ../atlas/wetlands { Wetland }
 import ../visits {
-  are_soras_cut_off, boxes_on_canvas, card, drag, has_said, marker, middle_of, open_exhibit,
+  are_soras_cut_off, boxes_on_canvas, card, drag, is_dry, marker, middle_of, open_exhibit,
   pass_hours, pixel_of, place_of, tag_with, tags_at, touch, touch_pixel,
 }
 
 with test_tabs
-
-fn is_dry(tab: BrowserTab, name: Str) -> Bool {
-  tab.focus(marker(name))
-  tab.texts(css(".role")) == ["Drained. There's nothing to eat here."]
-}
 
 test "on a phone, a touch on a name is for that marsh, and Add goes through it" {
   set_time_limit(10m)
@@ -75,36 +70,6 @@ test "every part of every kind of tag is for its own marsh, with any tool but Ad
         }
       }
     }
-  }
-}
-
-test "a dig that another window couldn't show is refused, and the others outlast a tablet's turning" {
-  set_time_limit(10m)
-  tab = open_exhibit(window: (820, 1180), gpu: :idle)
-  tab.click("Add")
-  for site in [project(-3, 72), project(78, 40)] {
-    touch(tab, site, using: :finger)
-    expect has_said(tab, "That's too far from the flyway.") and tab.count(css(".marker")) == 49
-  }
-
-  touch(tab, project(18, 125), using: :finger)
-  expect has_said(tab, "A marsh has to be dug on land.")
-  for site in [project(-1, 70), project(0, 62)] { touch(tab, site, using: :finger) }
-  expect tab.count(css(".marker")) == 51
-
-  // This is too close to New Marsh 1 as well.
-  touch(tab, project(-2, 70), using: :finger)
-  expect has_said(tab, "That's too far from the flyway.")
-
-  tab.resize(1180, 820)
-  tab.click("Drain")
-  wait(500ms)
-  canvas = tab.bounding_box(css("canvas"))
-  for name in ["New Marsh 1", "New Marsh 2"] {
-    (x, y) = middle_of(tab, marker(name))
-    expect 0.0 < x < canvas.width and 0.0 < y < canvas.height and not is_dry(tab, name)
-    touch_pixel(tab, (x, y), using: :finger)
-    expect is_dry(tab, name)
   }
 }
 

@@ -1,5 +1,5 @@
 import test_tabs { css, wait }
-import ../visits { board_counts, open_exhibit, place_of, touch }
+import ../visits { board_counts, marker, open_exhibit, place_of, touch }
 
 with test_tabs
 
@@ -49,4 +49,23 @@ test "How it works explains the comparison, and opens at its top in a short wind
     tab.click("Back to the birds")
     expect tab.count(css(".help")) == 0
   }
+}
+
+test "Start over keeps the zoom, the tool and the Droughts switch, and nothing else" {
+  set_time_limit(5m)
+  tab = open_exhibit()
+  for button in ["Zoom in", "Protect", "Teal"] { tab.click(button) }
+  zoomed = tab.bounding_box(marker("Platte River"))
+  expect tab.texts(css(".board [aria-pressed=true]")).has("Teal")
+  tab.click("Start over")
+  wait(250ms)
+  expect tab.texts(css(".board header h2")) == ["Autumn of year 1, day 12"]
+
+  // Neither Pause, Fast forward nor any species is chosen.
+  expect tab.count(css(".board [aria-pressed=true]")) == 0
+  expect tab.bounding_box(marker("Platte River")) == zoomed and tab.is_enabled("Zoom out")
+  expect tab.texts(css(".tools [aria-pressed=true]")) == ["Protect"]
+  expect not tab.is_checked("Droughts")
+  wait(3s)
+  expect tab.texts(css(".board header h2")) == ["Autumn of year 1, day 13"]
 }

@@ -2,7 +2,7 @@ import test_tabs { BoundingBox, BrowserTab, css, wait }
 import ../atlas/geography { project }
 import ../scene/lens { Lens }
 import ../visits {
-  board_counts, crosshair, marker, numbers_in, open_exhibit, place_of, stranded, touch,
+  board_counts, crosshair, marker, middle_of, numbers_in, open_exhibit, place_of, stranded, touch,
 }
 
 with test_tabs
@@ -117,4 +117,14 @@ test "each tool does the same from the keyboard as from a pointer, on land, sea 
 
   expect by_keys.count(css(".marker")) == 50
   expect by_keys.texts(css(".marsh-card :is(h2, .protected)")) == ["Reelfoot Lake", "Protected."]
+}
+
+test "the crosshair stops at the corner of the flyway's bounds" {
+  set_time_limit(5m)
+  tab = open_exhibit()
+  tab.focus(crosshair)
+  for _ in 0..80 { tab.press("left") }
+  for _ in 0..50 { tab.press("up") }
+  (x, y) = middle_of(tab, crosshair)
+  expect (x - 63.0).abs() < 0.5 and y.abs() < 0.5
 }

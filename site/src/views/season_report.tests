@@ -175,3 +175,15 @@ test "on a tablet the heading and the sentence show without scrolling, and nothi
   expect tab.is_visible(css(".marsh-card")) and not others.any(box => box.overlaps(report))
   expect not tab.overflows_horizontally(css("html"))
 }
+
+test "a report can say that there was little difference while a species is cut off" {
+  set_time_limit(10m)
+  tab = open_exhibit(gpu: :idle)
+  pass_hours(tab, 550 - 270)
+  touch(tab, place_of(:fonseca))
+  pass_hours(tab, 576 - 550)
+  expect tab.texts(css(".species-table tbody tr"))[1].starts_with("Teal 1,100 km No route")
+  expect lead(tab)[1] == "Your changes made little difference to how many birds arrived."
+  rows = tab.texts(css(".scores tbody tr"))
+  expect rows[1] == "Teal 5,624 5,624 0 6,309" and rows[5] == "All birds 67,423 67,462 −39 6,575"
+}
