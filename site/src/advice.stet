@@ -1,22 +1,22 @@
 // A sentence or two on how the flyway is doing, and what to try next.
-import ./report { Report }
-import ./rules/outcome { Outcome }
+import ./rules/report { SeasonReport }
 import ./rules/species { Species }
+import ./snapshot { Snapshot }
 import ./tools { can_dig_again }
 
-pub fn advise(report: Report) -> Text {
-  if report.drought.weather is :looming(id) and report.flyway.marshes[id].status == :open {
-    return "A drought is coming to {report.flyway.marshes[id].name}. Protect it to keep it wet."
+pub fn advise(snapshot: Snapshot) -> Text {
+  if snapshot.drought.weather is :looming(id) and snapshot.flyway.marshes[id].status == :open {
+    return "A drought is coming to {snapshot.flyway.marshes[id].name}. Protect it to keep it wet."
   }
 
-  cut_off = report.cut_off()
+  cut_off = snapshot.cut_off()
   if not cut_off.is_empty() {
     return "The gap is too wide for {list_species(cut_off)}. Choose Add, and bridge it."
   }
 
-  if report.marshes.max_by(row => row.needing_help) is some(worst) and worst.needing_help > 0 {
+  if snapshot.marshes.max_by(row => row.needing_help) is some(worst) and worst.needing_help > 0 {
     if not worst.marsh.is_on_map() {
-      remedy = if can_dig_again(worst.marsh.spot, report.flyway) {
+      remedy = if can_dig_again(worst.marsh.spot, snapshot.flyway) {
         "Choose Add, and touch their count."
       } else {
         "There's no room to dig there."
@@ -35,7 +35,7 @@ pub fn advise(report: Report) -> Text {
   }
 
   at_risk =
-    report.marshes.filter(row => row.marsh.status == :open and not row.dependents.is_empty())
+    snapshot.marshes.filter(row => row.marsh.status == :open and not row.dependents.is_empty())
   smallest = at_risk.min_by(row => row.marsh.places)
     else return "Well done. There's no one marsh whose draining could cut a species off."
 
@@ -43,10 +43,10 @@ pub fn advise(report: Report) -> Text {
 }
 
 // The sentence that leads a season's report.
-pub fn sum_up(outcome: Outcome) -> Text {
-  if not outcome.is_touched { return "You left the flyway as it was." }
-  shifts = outcome.notable().map(species => {
-    birds = outcome.score(species).difference()
+pub fn sum_up(report: SeasonReport) -> Text {
+  if not report.is_touched { return "You left the flyway as it was." }
+  shifts = report.notable().map(species => {
+    birds = report.score(species).difference()
     "{birds.abs().with_commas()} {if birds < 0 { "fewer" } else { "more" }} {species.plural}"
   })
 

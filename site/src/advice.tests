@@ -5,7 +5,7 @@ import ./atlas/wetlands { Wetland }
 import ./rules/calendar { date_at }
 import ./rules/flyway { Change }
 import ./rules/marsh { Spot }
-import ./rules/outcome { Score }
+import ./rules/report { Score }
 import ./visits {
   advice, boxes_on_canvas, marker, middle_of, open_exhibit, pass_hours, place_of, stranded,
   tag_with, touch, touch_pixel,
@@ -16,29 +16,29 @@ expect list_species([:sora, :teal, :knot]) == "soras, teal and red knots"
 
 test "the advice follows a marsh's loss and the flyway's repair" {
   var world = World(bird_count: 2000)
-  expect advise(Report.of(world))
+  expect advise(Snapshot.of(world))
     == "All the soras depend on Platte River. What if it were drained?"
   world.apply(:drain(Wetland.platte.id()))
-  expect advise(Report.of(world)) == "The gap is too wide for soras. Choose Add, and bridge it."
+  expect advise(Snapshot.of(world)) == "The gap is too wide for soras. Choose Add, and bridge it."
 
   world.advance(20)
   world.apply(:dig(spot_at(project(42, 94)), "Bridge"))
   world.advance(2)
-  expect advise(Report.of(world)) == "Birds are stranded at Platte River. Refill it to feed them."
+  expect advise(Snapshot.of(world)) == "Birds are stranded at Platte River. Refill it to feed them."
 
   world.apply(:refill(Wetland.platte.id()))
   world.advance(2)
-  for row in Report.of(world).marshes {
+  for row in Snapshot.of(world).marshes {
     if not row.dependents.is_empty() { world.apply(:protect(row.id)) }
   }
 
-  expect advise(Report.of(world)).starts_with("Well done.")
+  expect advise(Snapshot.of(world)).starts_with("Well done.")
 }
 
 fn sum_up_differences(differences: [Int]) -> Text {
   scores = differences.map(more => Score { arrived: 5000 + more, untouched: 5000, stranded: 0 })
   all = Score { arrived: 25_000 + differences.sum(), untouched: 25_000, stranded: 0 }
-  sum_up(Outcome { date: date_at(575), all, by_species: scores, is_touched: true })
+  sum_up(SeasonReport { date: date_at(575), all, by_species: scores, is_touched: true })
 }
 
 expect sum_up_differences([999, -999, 999, 999, 0])
@@ -116,15 +116,15 @@ test "whatever visitors do, the advice is for birds that still need help, and ca
 
       // A change that's refused does nothing.
       world.apply(change) catch _ {}
-      report = Report.of(world)
-      if report.cut_off().is_empty() {
-        said = advise(report)
+      snapshot = Snapshot.of(world)
+      if snapshot.cut_off().is_empty() {
+        said = advise(snapshot)
         if plain_advice(world) is some(expected) {
           expect said == expected
           sentences.add(said.cut_text(". ").1 else said)
         } else {
           expect not said.contains("stranded")
-          if report.birds.stranded > 0 { helped += 1 }
+          if snapshot.birds.stranded > 0 { helped += 1 }
         }
       }
 

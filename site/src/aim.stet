@@ -1,10 +1,10 @@
 // What a pointer or a finger is aimed at. Places and lengths here are in the canvas's CSS pixels.
 import shading { Vec2 }
 import ./atlas/geography { is_land, point_of, spot_at }
-import ./report { MarshReport, Report }
 import ./rules/flyway { Flyway, least_spacing }
 import ./scene/lens { Lens, is_within_flyway }
 import ./scene/pools { outer_radius_of }
+import ./snapshot { MarshSnapshot, Snapshot }
 import ./tags { PlacedTag }
 import ./tools { Target, Tool, target_at }
 
@@ -18,9 +18,9 @@ pub fn target_under(
   tool: Tool,
   lens: Lens,
   tags: [PlacedTag],
-  report: Report,
+  snapshot: Snapshot,
 ) -> Target {
-  (point, flyway) = (lens.point_under(x, y), report.flyway)
+  (point, flyway) = (lens.point_under(x, y), snapshot.flyway)
   if tags.first_where(placed => placed.place.holds(x, y)) is some(placed) {
     tagged = Target.marsh(placed.tag.marsh).on(flyway)
 
@@ -30,7 +30,7 @@ pub fn target_under(
 
   if tool == :add { return target_for_add(point, flyway) }
   pixel_km = lens.km_per_pixel()
-  touched = report.marshes.filter(row => is_touched(row, point, pixel_km))
+  touched = snapshot.marshes.filter(row => is_touched(row, point, pixel_km))
   if touched.min_by(row => km_from(row, point)) is some(row) {
     :marsh(row.id)
   } else {
@@ -38,10 +38,10 @@ pub fn target_under(
   }
 }
 
-fn km_from(row: MarshReport, point: Vec2) -> F32 { (point_of(row.marsh.spot) - point).length() }
+fn km_from(row: MarshSnapshot, point: Vec2) -> F32 { (point_of(row.marsh.spot) - point).length() }
 
 // On a small map, a near miss counts.
-fn is_touched(row: MarshReport, point: Vec2, pixel_km: F32) -> Bool {
+fn is_touched(row: MarshSnapshot, point: Vec2, pixel_km: F32) -> Bool {
   drawn = outer_radius_of(row.marsh, not row.dependents.is_empty()) + half_ring_pixels * pixel_km
   row.marsh.is_on_map() and km_from(row, point) <= max(drawn, fingertip_pixels * pixel_km)
 }

@@ -2,15 +2,15 @@ import random
 import extra/gestures { Motion }
 import ./atlas/geography { point_of, project }
 import ./atlas/wetlands { Wetland }
-import ./report { MarshReport }
+import ./fixtures { Side }
 import ./rules/flyway { Change }
 import ./rules/marsh { MarshId }
 import ./scene/pools { radius_of }
+import ./snapshot { MarshSnapshot }
 import ./world { World }
-import ./fixtures { Side }
 
 // How many kilometers out a marsh is drawn, with its bank or its ring.
-fn drawn_km(row: MarshReport) -> F32 {
+fn drawn_km(row: MarshSnapshot) -> F32 {
   radius = radius_of(row.marsh)
   if not row.dependents.is_empty() { return radius + 52 }
   match row.marsh.status {
@@ -36,16 +36,16 @@ test "a touch is for the nearest marsh that it's on, or within 22 pixels of, and
     world.apply(change)
   }
 
-  report = Report.of(world)
+  snapshot = Snapshot.of(world)
   var lens = Lens { width: F64(size.0), height: F64(size.1) }
   lens.follow(Motion { x: 0.0, y: 0.0, scale: F64(2.pow(doublings)) })
   scale = F64(lens.km_per_pixel())
-  for aimed in report.marshes {
+  for aimed in snapshot.marshes {
     (middle_x, middle_y) = lens.pixel_of(point_of(aimed.marsh.spot))
     spread = max(70.0, 500.0 / scale)
     (x, y) = (middle_x + (dice.float() - 0.5) * spread, middle_y + (dice.float() - 0.5) * spread)
     var nearest: (F64, MarshId)? = none, is_borderline = false
-    for row in report.marshes.filter(row => row.marsh.is_on_map()) {
+    for row in snapshot.marshes.filter(row => row.marsh.is_on_map()) {
       (other_x, other_y) = lens.pixel_of(point_of(row.marsh.spot))
       (away, drawn) =
         (((other_x - x).powi(2) + (other_y - y).powi(2)).sqrt(), F64(drawn_km(row)) / scale)
@@ -57,7 +57,7 @@ test "a touch is for the nearest marsh that it's on, or within 22 pixels of, and
 
     if is_borderline { continue }
     for tool in [Tool.look, :drain, :protect, :remove] {
-      found: MarshId? = if target_under(x, y, tool, lens, [], report) is :marsh(id) {
+      found: MarshId? = if target_under(x, y, tool, lens, [], snapshot) is :marsh(id) {
         id
       } else {
         none

@@ -4,13 +4,13 @@ import widgets/toasts
 import widgets/tooltips
 import ./advice { advise }
 import ./exhibit
-import ./report { Report }
+import ./snapshot { Snapshot }
 import ./views/commands { CommandButtons, obey }
 import ./views/help { Help, Legend }
 import ./views/map { FlywayMap }
 import ./views/marsh_card { MarshCard }
+import ./views/report_panel { ReportPanel }
 import ./views/scoreboard { Scoreboard }
-import ./views/season_report { SeasonReport }
 import ./views/toolbox { Toolbox }
 
 view Page() {
@@ -22,12 +22,12 @@ view Page() {
     on.keydown={if @keys.press(event, commands.shortcut_keys) is some(order) { obey(order) }}
   >
     <FlywayMap/>
-    if exhibit.report is some(report) {
+    if exhibit.snapshot is some(snapshot) {
       <div class="west">
-        <Controls report={report}/>
-        <SeasonReport outcome={exhibit.outcome} on.close={exhibit.close_outcome()}/>
+        <Controls snapshot={snapshot}/>
+        <ReportPanel report={exhibit.report} on.close={exhibit.close_report()}/>
       </div>
-      <Board report={report}/>
+      <Board snapshot={snapshot}/>
     }
     if commands.shows_help { <Help on.close={obey(:help)}/> }
     <toasts.ToastList/>
@@ -35,25 +35,25 @@ view Page() {
   </main>
 }
 
-view Controls(report: Report) {
+view Controls(snapshot: Snapshot) {
   <section class="controls">
     <h1>"Stepping Stones South"</h1>
     <p class="muted">"A bird flies only as far as its last meal allows."</p>
-    <p class="advice" role="status">{advise(report)}</p>
-    <Toolbox protections_left={report.flyway.protections_left()}/>
+    <p class="advice" role="status">{advise(snapshot)}</p>
+    <Toolbox protections_left={snapshot.flyway.protections_left()}/>
   </section>
 }
 
-view Board(report: Report) {
+view Board(snapshot: Snapshot) {
   <section class="board">
-    <header><h2>{report.date.text()}</h2><CommandButtons/></header>
-    <Scoreboard report={report}/>
+    <header><h2>{snapshot.date.text()}</h2><CommandButtons/></header>
+    <Scoreboard snapshot={snapshot}/>
     <Legend/>
-    if exhibit.pointed_at is some(:marsh(id)) and report.marshes.get(id) is some(marsh) {
+    if exhibit.pointed_at is some(:marsh(id)) and snapshot.marshes.get(id) is some(marsh) {
       <MarshCard
-        report={marsh}
-        flyway={report.flyway}
-        is_any_cut_off={not report.cut_off().is_empty()}
+        snapshot={marsh}
+        flyway={snapshot.flyway}
+        is_any_cut_off={not snapshot.cut_off().is_empty()}
       />
     }
   </section>

@@ -8,13 +8,13 @@ import widgets/toasts
 import ./aim { RecentTouches, Touch, target_under }
 import ./arrangement { Area, Room, arrange }
 import ./guide { Guide }
-import ./report { Report }
 import ./rules/calendar { Date }
 import ./rules/flyway { Refusal }
-import ./rules/outcome { Outcome }
+import ./rules/report { SeasonReport }
 import ./rules/species { Species }
 import ./scene/lens { Lens }
 import ./scene/scene { Focus, Scene }
+import ./snapshot { Snapshot }
 import ./tags { Lettering, area_of, piles_of, place_tags, ringed_area, tags_of }
 import ./tools { NotOnLand, Target, TooFar, Tool, explain }
 import ./world { World }
@@ -28,7 +28,7 @@ pub table Pace | hours_a_second: F64 {
 }
 
 pub var has_gpu: Bool? = none
-pub var report: Report? = none
+pub var snapshot: Snapshot? = none
 pub var lens = Lens {}
 var room = Room { canvas: Area { x: 0, y: 0, width: 1280, height: 800 } }
 var lettering = Lettering {}
@@ -40,22 +40,23 @@ pub var pointed_at: Target? = none
 var screen: HTMLCanvasElement? = none
 var fresh_starts = 0
 
-// The latest season's outcome shows, unless it's the one that the visitor has closed.
+// The latest season's report shows, unless it's the one that the visitor has closed.
 var closed_season: Date? = none
 
-pub live outcome: Outcome? = if @report?.last_season is some(last) and @closed_season != last.date {
+pub live report: SeasonReport? = if @snapshot?.last_report is some(last)
+    and @closed_season != last.date {
   last
 } else {
   none
 }
 
-live tags = if @report is some(latest) { tags_of(latest, @followed, @lettering) } else { [] }
+live tags = if @snapshot is some(latest) { tags_of(latest, @followed, @lettering) } else { [] }
 
 // The counts change every hour, but seldom need more room, so their places are worked out apart.
-live marshes = if @report is some(latest) { latest.flyway.marshes } else { [] }
+live marshes = if @snapshot is some(latest) { latest.flyway.marshes } else { [] }
 live wishes = @tags.map(tag => tag.wish(ringed_area(@marshes[tag.marsh], @lens), @lettering))
 live beds = @marshes.filter(marsh => marsh.is_on_map()).map(marsh => ringed_area(marsh, @lens))
-live piles = if @report is some(latest) { piles_of(latest, @lens) } else { [] }
+live piles = if @snapshot is some(latest) { piles_of(latest, @lens) } else { [] }
 live places = arrange(@wishes, @beds, @room, piles: @piles)
 pub live placed_tags = place_tags(@tags, @places)
 
@@ -74,7 +75,7 @@ pub fn start_over() {
   @fresh_starts += 1
 }
 
-pub fn close_outcome() { @closed_season = @outcome?.date }
+pub fn close_report() { @closed_season = @report?.date }
 
 pub fn toggle_pace(chosen: Pace) {
   @pace = if @pace == chosen { :usual } else { chosen }
@@ -95,13 +96,13 @@ pub fn toggle_following(species: Species) {
 pub fn point_at(target: Target?) { @pointed_at = target }
 
 pub fn point_at_pixel(x: F64, y: F64) {
-  latest = @report else return
+  latest = @snapshot else return
   @pointed_at = target_under(x, y, @tool, @lens, @placed_tags, latest)
 }
 
 // `time` is the event's, in milliseconds.
 pub fn touch_pixel(x: F64, y: F64, time: F64) {
-  latest = @report else return
+  latest = @snapshot else return
   target = target_under(x, y, @tool, @lens, @placed_tags, latest)
   if @recent_touches.admit(Touch { tool: @tool, x, y, time, target }) { use_tool(target) }
 }
@@ -130,7 +131,7 @@ task play {
   restart on @fresh_starts
 
   var world = World(), scene: Scene? = none, losses_seen = 0
-  (@report, @closed_season) = (Report.of(world), none)
+  (@snapshot, @closed_season) = (Snapshot.of(world), none)
   var last_frame = await Window.next_frame()
   loop {
     now = await Window.next_frame()
@@ -150,7 +151,7 @@ fn update(edit world: World, seconds: F64) {
   if not waiting.is_empty() { @pointed_at = @pointed_at?.on(world.migration.flyway) }
   world.has_droughts = @has_droughts
   has_new_count = world.advance(seconds * @pace.hours_a_second)
-  if has_new_count or not waiting.is_empty() { @report = Report.of(world) }
+  if has_new_count or not waiting.is_empty() { @snapshot = Snapshot.of(world) }
 }
 
 fn touch(edit world: World, used: Tool, target: Target) {
@@ -175,7 +176,7 @@ fn draw(edit scene: Scene?, world: World, seconds: F32) {
 }
 
 fn focus_on(world: World) -> Focus {
-  guided = @followed else if @tool == :add { @report?.cut_off().first() } else { none }
+  guided = @followed else if @tool == :add { @snapshot?.cut_off().first() } else { none }
   Focus {
     lens: @lens,
     followed: @followed,

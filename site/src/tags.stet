@@ -1,12 +1,12 @@
 // What the tags on the map say, and how much room each one needs.
 import ./arrangement { Area, Pile, Wish }
 import ./atlas/geography { point_of }
-import ./report { MarshReport, Report }
 import ./rules/marsh { Marsh, MarshId }
 import ./rules/species { Species }
 import ./scene/formations { pile_radii }
 import ./scene/lens { Lens }
 import ./scene/pools { radius_of }
+import ./snapshot { MarshSnapshot, Snapshot }
 
 // These are in the order that they get their places. The last three are a marsh's name, as one of
 // the followed species' grounds, as an essential marsh, or to go with a stranded count.
@@ -30,14 +30,14 @@ fn Lettering.is_on_phone(self) -> Bool { min(@window.0, @window.1) < 500 }
 
 fn Lettering.is_wide(self) -> Bool { @window.0 > 768 }
 
-pub fn tags_of(report: Report, followed: Species?, lettering: Lettering) -> List<Tag> {
+pub fn tags_of(snapshot: Snapshot, followed: Species?, lettering: Lettering) -> List<Tag> {
   var tags = List<Tag>()
   for kind in Kind.all {
-    for row in report.marshes {
+    for row in snapshot.marshes {
       text = match kind {
         :stranded => stranded_text(row, lettering)
-        :weather => weather_text(row, report)
-        else => if name_kind(row, report, followed, lettering) == kind {
+        :weather => weather_text(row, snapshot)
+        else => if name_kind(row, snapshot, followed, lettering) == kind {
           row.marsh.name
         } else {
           none
@@ -51,23 +51,28 @@ pub fn tags_of(report: Report, followed: Species?, lettering: Lettering) -> List
   tags
 }
 
-fn stranded_text(row: MarshReport, lettering: Lettering) -> Text? {
+fn stranded_text(row: MarshSnapshot, lettering: Lettering) -> Text? {
   if row.birds.stranded == 0 { return none }
   "{row.birds.stranded.with_commas()}{if lettering.is_wide() { " stranded" } else { "" }}"
 }
 
-fn weather_text(row: MarshReport, report: Report) -> Text? {
-  if report.is_threatened(row.id) { return "Drought in {report.drought.days_left()}" }
-  if report.drought.weather != :parched(row.id) or row.marsh.is_wet() { return none }
-  "Rain in {report.drought.days_left()}"
+fn weather_text(row: MarshSnapshot, snapshot: Snapshot) -> Text? {
+  if snapshot.is_threatened(row.id) { return "Drought in {snapshot.drought.days_left()}" }
+  if snapshot.drought.weather != :parched(row.id) or row.marsh.is_wet() { return none }
+  "Rain in {snapshot.drought.days_left()}"
 }
 
 // Why the marsh is named, if it is.
-fn name_kind(row: MarshReport, report: Report, followed: Species?, lettering: Lettering) -> Kind? {
+fn name_kind(
+  row: MarshSnapshot,
+  snapshot: Snapshot,
+  followed: Species?,
+  lettering: Lettering,
+) -> Kind? {
   // A removed marsh's name may already be another's.
   if not row.marsh.is_on_map() { return none }
   if followed is some(species) {
-    grounds = report.flyway.grounds(species)
+    grounds = snapshot.flyway.grounds(species)
     if row.id == grounds.breeding or row.id == grounds.wintering { return :ground }
   }
 
@@ -85,8 +90,8 @@ pub fn ringed_area(marsh: Marsh, lens: Lens) -> Area {
   area_of(x - side / 2.0, y - side / 2.0, side, side)
 }
 
-pub fn piles_of(report: Report, lens: Lens) -> List<Pile> {
-  report.marshes.filter(row => row.birds.stranded > 0).map(row => {
+pub fn piles_of(snapshot: Snapshot, lens: Lens) -> List<Pile> {
+  snapshot.marshes.filter(row => row.birds.stranded > 0).map(row => {
     essential: F32 = if row.dependents.is_empty() { 0 } else { 1 }
     (_, outer) = pile_radii(radius_of(row.marsh), essential, F32(row.birds.stranded))
     Pile(ringed_area(row.marsh, lens), whole(F64(outer / lens.km_per_pixel())))

@@ -5,11 +5,11 @@ import ./arrangement { Room, arrange }
 import ./atlas/geography { project }
 import ./atlas/wetlands { starting_flyway }
 import ./fixtures { Side }
-import ./report { Report }
 import ./rules/marsh { Marsh, most_marshes }
 import ./rules/samples { chain }
 import ./scene/lens { Lens, most_zoom }
 import ./scene/pools { radius_of }
+import ./snapshot { Snapshot }
 import ./tags { Lettering, Tag, area_of, ringed_area }
 import ./world { World }
 
@@ -51,7 +51,7 @@ test "after a day of careless visitors and droughts, refilling every marsh frees
     } catch _ {}
 
     world.advance(2)
-    most_stranded = max(most_stranded, Report.of(world).birds.stranded)
+    most_stranded = max(most_stranded, Snapshot.of(world).birds.stranded)
   }
 
   world.has_droughts = false

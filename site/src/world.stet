@@ -8,7 +8,7 @@ import ./rules/flyway { Change, Flyway, allows, is_changed_by }
 import ./rules/marsh { Marsh, MarshId }
 import ./rules/migration { BirdCount, Migration }
 import ./rules/needs { Needs, counts_are_exact, still_needs }
-import ./rules/outcome { Outcome }
+import ./rules/report { SeasonReport }
 import ./rules/species { Species }
 import ./rules/untouched { News, Untouched, are_all_original, is_dry_only_by }
 
@@ -33,7 +33,7 @@ pub type World {
   needs: List<Needs>,
   parted: Untouched? = none,
   is_touched: Bool = false,
-  pub readonly last_season: Outcome? = none,
+  pub readonly last_report: SeasonReport? = none,
 }
   // None of the first 49 marshes is ever removed.
   claim @migration.flyway.marshes.size >= 49
@@ -64,9 +64,9 @@ pub type World {
       and if @drought.weather == :calm { other.hours_to_rain() < max(@drought.hours_left, 1) }
   }
   // No season goes unreported, however the hours go by.
-  claim match @last_season {
-    some(outcome) =>
-      @migration.hours >= 576 and outcome.date == date_at(@migration.hours / 576 * 576 - 1)
+  claim match @last_report {
+    some(report) =>
+      @migration.hours >= 576 and report.date == date_at(@migration.hours / 576 * 576 - 1)
     none => @migration.hours < 576
   }
   // The census is of the birds as they are, unless they've moved since.
@@ -201,18 +201,18 @@ fn World.pass_hour(edit self) {
     @parted is none and not @is_keeping_off_drought()
   }
 
-  // An outcome is of both flyways as they are in the season's last hour, and stays until the next.
+  // A report is of both flyways as they are in the season's last hour, and stays until the next.
   claim if old @migration.hours % 576 == 575 {
-    @last_season is some(outcome)
-      and outcome.is_of(old @migration, old @untouched())
-      and outcome.is_touched == @is_touched
+    @last_report is some(report)
+      and report.is_of(old @migration, old @untouched())
+      and report.is_touched == @is_touched
   } else {
-    @last_season == old @last_season
+    @last_report == old @last_report
   }
 
   if @is_keeping_off_drought() { @part_ways() }
   if @migration.date().hour == season_hours - 1 {
-    @last_season = Outcome.of(@migration, @untouched(), @is_touched)
+    @last_report = SeasonReport.of(@migration, @untouched(), @is_touched)
   }
 
   @migration.pass_hour()
@@ -246,7 +246,7 @@ pub fn World.apply(edit self, change: Change) {
   }
 
   claim @drought == old @drought or @drought == Drought {}
-  claim @is_touched == (old @is_touched or succeeds) and @last_season == old @last_season
+  claim @is_touched == (old @is_touched or succeeds) and @last_report == old @last_report
 
   // Protecting doesn't part the flyways, and no change reaches the untouched one.
   claim if change is :protect(_) | :unprotect(_) { identical(@parted, old @parted) }

@@ -5,9 +5,9 @@ import test_tabs { BrowserTab, css, wait }
 import ../atlas/geography { is_land, point_of, project, spot_at }
 import ../atlas/wetlands { Wetland, starting_flyway }
 import ../fixtures { free_sites, use_tool }
-import ../report { Report }
 import ../rules/flyway { Refusal }
 import ../rules/marsh { most_marshes }
+import ../snapshot { Snapshot }
 import ../tags { Lettering, tags_of }
 import ../tools { Tool, can_dig_again }
 import ../visits {
@@ -254,7 +254,7 @@ test "however many marshes are removed from under birds, every stranded one is i
     expect Set.of(names).size == names.size
     world.advance(10)
     remove_all_dug(edit world)
-    counts = tags_of(Report.of(world), none, Lettering {}).filter(tag => tag.kind == :stranded)
+    counts = tags_of(Snapshot.of(world), none, Lettering {}).filter(tag => tag.kind == :stranded)
     expect counts.sum(tag => tag.text.cut(' ').0.replace(",", "").to_int() else panic("no number"))
       == world.migration.birds.count(bird => bird.activity is :stranded)
   }

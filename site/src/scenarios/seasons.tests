@@ -3,33 +3,31 @@ import ../advice { sum_up }
 import ../atlas/wetlands { Wetland }
 import ../fixtures { advance_to, waters }
 import ../rules/calendar { date_at }
-import ../rules/outcome { Outcome }
+import ../rules/report { SeasonReport }
 import ../world { World }
 
-fn World.outcome(self) -> Outcome { @last_season else panic("no season has ended") }
+fn World.report(self) -> SeasonReport { @last_report else panic("no season has ended") }
 
-fn World.arrived(self) -> List<Int> { @outcome().by_species.map(score => score.arrived) }
+fn World.arrived(self) -> List<Int> { @report().by_species.map(score => score.arrived) }
 
-fn World.arrived_untouched(self) -> List<Int> {
-  @outcome().by_species.map(score => score.untouched)
-}
+fn World.arrived_untouched(self) -> List<Int> { @report().by_species.map(score => score.untouched) }
 
-fn World.stranded(self) -> List<Int> { @outcome().by_species.map(score => score.stranded) }
+fn World.stranded(self) -> List<Int> { @report().by_species.map(score => score.stranded) }
 
 const plain_autumn: List<Int> = [11_915, 5624, 19_537, 16_513, 13_873]
 const plain_spring: List<Int> = [11_084, 3900, 16_464, 10_165, 15_494]
 
-test "a season's outcome is for its last hour, however the frames fall" {
+test "a season's report is for its last hour, however the frames fall" {
   set_time_limit(5m)
   var world = World()
-  expect world.last_season is none
+  expect world.last_report is none
   advance_to(edit world, 573)
   (frames, hours) = each((1, 5.0), (15, 0.35), (43, 7.0 / 60.0))
   for _ in 0..frames { world.advance(hours) }
-  expect world.migration.hours == 578 and world.outcome().date == date_at(575)
+  expect world.migration.hours == 578 and world.report().date == date_at(575)
   expect world.arrived() == plain_autumn and world.arrived_untouched() == plain_autumn
-  expect world.outcome().all.arrived == 67_462 and world.outcome().all.untouched == 67_462
-  expect sum_up(world.outcome()) == "You left the flyway as it was."
+  expect world.report().all.arrived == 67_462 and world.report().all.untouched == 67_462
+  expect sum_up(world.report()) == "You left the flyway as it was."
 }
 
 test "the arrivals become birds that are waiting when the season turns" {
@@ -38,7 +36,7 @@ test "the arrivals become birds that are waiting when the season turns" {
   for (hour, arrived, waiting) in [(270, 2007, 15_411), (575, 67_462, 0), (576, 0, 67_676)] {
     advance_to(edit world, hour)
     expect (world.census.all.arrived, world.census.all.waiting) == (arrived, waiting)
-    expect (world.last_season is none) == (hour < 576)
+    expect (world.last_report is none) == (hour < 576)
   }
 }
 
@@ -50,7 +48,7 @@ test "protecting the Platte for a while is a change, but shifts no figure" {
   world.apply(:unprotect(Wetland.platte.id()))
   advance_to(edit world, 576)
   expect world.arrived() == plain_autumn and world.arrived_untouched() == plain_autumn
-  expect sum_up(world.outcome()) == "Your changes made little difference to how many birds arrived."
+  expect sum_up(world.report()) == "Your changes made little difference to how many birds arrived."
 }
 
 test "draining the Platte costs the soras an autumn and a spring, in frames of any length" {
@@ -64,23 +62,23 @@ test "draining the Platte costs the soras an autumn and a spring, in frames of a
   while world.migration.hours < 1152 { world.advance(hours) }
   expect world.arrived() == [0, 5079, 17_184, 9909, 16_781]
   expect world.arrived_untouched() == plain_spring
-  expect sum_up(world.outcome())
+  expect sum_up(world.report())
     == "With your changes, 11,084 fewer soras, 1,287 more snow geese and 1,179 more teal arrived."
 }
 
-test "draining Great Salt Lake costs sandpipers, and refilling it later alters no outcome" {
+test "draining Great Salt Lake costs sandpipers, and refilling it later alters no report" {
   set_time_limit(5m)
   var world = World()
   world.apply(:drain(Wetland.salt_lake.id()))
   advance_to(edit world, 600)
-  autumn = world.outcome()
+  autumn = world.report()
   expect world.arrived() == [12_145, 5021, 17_360, 18_061, 13_625]
   expect world.stranded() == [0, 391, 2055, 0, 0]
   expect sum_up(autumn)
     == "With your changes, 2,177 fewer sandpipers and 1,548 more red knots arrived."
   world.apply(:refill(Wetland.salt_lake.id()))
   world.advance(10)
-  expect world.outcome() == autumn
+  expect world.report() == autumn
 }
 
 fn world_with_orinoco_threatened() -> World {
@@ -129,7 +127,7 @@ test "keeping a drought off the Orinoco saves red knots, and the next one dries 
   expect world.arrived() == [11_083, 3900, 16_464, 10_165, 15_494]
   expect world.arrived_untouched() == [11_103, 3768, 18_613, 5431, 15_071]
   expect world.stranded() == [0, 0, 0, 5945, 0]
-  expect sum_up(world.outcome())
+  expect sum_up(world.report())
     == "With your changes, 4,734 more red knots and 2,149 fewer sandpipers arrived."
 }
 
@@ -144,6 +142,6 @@ test "turning droughts off brings rain to the untouched flyway at the next hour"
   advance_to(edit world, 1152)
   expect world.arrived() == plain_spring
   expect world.arrived_untouched() == [11_128, 3785, 18_442, 8157, 15_120]
-  expect sum_up(world.outcome())
+  expect sum_up(world.report())
     == "With your changes, 2,008 more red knots and 1,978 fewer sandpipers arrived."
 }

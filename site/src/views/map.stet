@@ -7,9 +7,9 @@ import extra/zoomable/buttons { Buttons }
 import ../arrangement { Area }
 import ../atlas/geography { point_of }
 import ../exhibit
-import ../report { Report }
 import ../rules/marsh { Marsh, MarshId }
 import ../scene/lens { flyway_middle, most_zoom, within_flyway }
+import ../snapshot { Snapshot }
 import ../tags { PlacedTag, ringed_width }
 
 pub view FlywayMap() {
@@ -42,8 +42,8 @@ pub view FlywayMap() {
       })}
     />
     <Crosshair/>
-    if exhibit.report is some(report) {
-      <Markers report={report}/>
+    if exhibit.snapshot is some(snapshot) {
+      <Markers snapshot={snapshot}/>
     }
     if exhibit.has_gpu == false {
       <p class="no-gpu">"The map needs a browser that has WebGPU."</p>
@@ -87,14 +87,14 @@ view Crosshair() {
   </button>
 }
 
-view Markers(report: Report) {
-  live by_marsh = sort_out(exhibit.placed_tags, report.marshes.size)
+view Markers(snapshot: Snapshot) {
+  live by_marsh = sort_out(exhibit.placed_tags, snapshot.marshes.size)
 
-  for row in report.marshes {
+  for row in snapshot.marshes {
     <Marker
       id={row.id}
       marsh={row.marsh}
-      is_threatened={report.is_threatened(row.id)}
+      is_threatened={snapshot.is_threatened(row.id)}
       tags={@by_marsh[row.id]}
     />
   }

@@ -105,9 +105,13 @@ test "every marsh's card stays while it's pointed at, in any window" with test_t
 }
 
 test "each species that still needs a marsh has a sentence, in the table's order" {
-  report = Report.of(World(bird_count: 0))
-  row = MarshReport { ..report.marshes[Wetland.platte.id()], still_needing: [0, 2, 20_000, 0, 1] }
-  expect role_of(row, report.flyway, true)
+  snapshot = Snapshot.of(World(bird_count: 0))
+  row = MarshSnapshot {
+    ..snapshot.marshes[Wetland.platte.id()],
+    still_needing: [0, 2, 20_000, 0, 1],
+  }
+
+  expect role_of(row, snapshot.flyway, true)
     == [
       "Essential: without it, soras have no route.",
       "Teal are already cut off, but 2 of them are past the gap and still need this marsh.",
@@ -116,8 +120,8 @@ test "each species that still needs a marsh has a sentence, in the table's order
     ].join(" ")
 }
 
-fn role_in(report: Report, id: MarshId) -> Text {
-  role_of(report.marshes[id], report.flyway, not report.cut_off().is_empty())
+fn role_in(snapshot: Snapshot, id: MarshId) -> Text {
+  role_of(snapshot.marshes[id], snapshot.flyway, not snapshot.cut_off().is_empty())
 }
 
 test "a marsh is no longer needed once the birds that were past the gap have gone by" {
@@ -126,7 +130,7 @@ test "a marsh is no longer needed once the birds that were past the gap have gon
   world.apply(:drain(Wetland.platte.id()))
   world.advance(300)
   for wetland in [Wetland.aransas, :tamiahua] {
-    expect role_in(Report.of(world), wetland.id())
+    expect role_in(Snapshot.of(world), wetland.id())
       == "Losing this one alone would cut off no more species."
   }
 }
@@ -138,7 +142,7 @@ test "a marsh can be essential to one species, and still needed by another that'
   world.apply(:drain(Wetland.orinoco.id()))
   world.apply(:drain(Wetland.fonseca.id()))
   expect world.dependents(Wetland.cauto.id()) == [:sandpiper]
-  expect role_in(Report.of(world), Wetland.cauto.id())
+  expect role_in(Snapshot.of(world), Wetland.cauto.id())
     == "Essential: without it, sandpipers have no route. Red knots are already cut off, "
       + "but 2,326 of them are past the gap and still need this marsh."
 }
@@ -227,9 +231,11 @@ test "every card agrees with a plain model, whatever has been done and in either
     }
 
     world.advance([0.0, 0.0, 20.0, 400.0][dice.below(4)])
-    report = Report.of(world)
-    for id, marsh in report.flyway.marshes {
-      if marsh.status is :open | :protected { expect role_in(report, id) == model_role(id, world) }
+    snapshot = Snapshot.of(world)
+    for id, marsh in snapshot.flyway.marshes {
+      if marsh.status is :open | :protected {
+        expect role_in(snapshot, id) == model_role(id, world)
+      }
     }
   }
 }

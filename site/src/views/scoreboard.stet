@@ -2,15 +2,15 @@
 import fields
 import extra/data_table
 import ../exhibit
-import ../report { Report, SpeciesReport }
 import ../rules/census { Tally }
 import ../rules/species { Species }
+import ../snapshot { Snapshot, SpeciesSnapshot }
 
-pub view Scoreboard(report: Report) {
-  <Counts birds={report.birds}/>
-  <SpeciesTable reports={report.species}/>
+pub view Scoreboard(snapshot: Snapshot) {
+  <Counts birds={snapshot.birds}/>
+  <SpeciesTable snapshots={snapshot.species}/>
   <p class="ledger">
-    "{kilograms(report.food_eaten)} of food eaten, {kilograms(report.fat_gained)} of fat gained"
+    "{kilograms(snapshot.food_eaten)} of food eaten, {kilograms(snapshot.fat_gained)} of fat gained"
   </p>
 }
 
@@ -34,18 +34,18 @@ view Count(label: Str, birds: Int, ...div) {
 data Row { species: Species, range: Text, forecast: Text, stranded: Text, is_cut_off: Bool }
 Row is fields.Fields
 
-fn Row.of(report: SpeciesReport) -> Row {
+fn Row.of(snapshot: SpeciesSnapshot) -> Row {
   Row {
-    species: report.species,
-    range: "{Int(report.species.range).with_commas()} km",
-    forecast: report.trip_hours.map(hours => hours.ceil_div(24).with_noun("day", "days"))
+    species: snapshot.species,
+    range: "{Int(snapshot.species.range).with_commas()} km",
+    forecast: snapshot.trip_hours.map(hours => hours.ceil_div(24).with_noun("day", "days"))
       else "No route",
-    stranded: report.birds.stranded.with_commas(),
-    is_cut_off: report.trip_hours is none,
+    stranded: snapshot.birds.stranded.with_commas(),
+    is_cut_off: snapshot.trip_hours is none,
   }
 }
 
-view SpeciesTable(reports: List<SpeciesReport>) {
+view SpeciesTable(snapshots: List<SpeciesSnapshot>) {
   live columns = [
     data_table.column("species", "Species", sortable: false),
     data_table.column("range", "Range", sortable: false, numeric: true),
@@ -53,7 +53,7 @@ view SpeciesTable(reports: List<SpeciesReport>) {
     data_table.column("stranded", "Stranded", sortable: false, numeric: true),
   ]
   live table =
-    data_table.table(reports.map(report => Row.of(report)), row => row.species.name, @columns)
+    data_table.table(snapshots.map(snapshot => Row.of(snapshot)), row => row.species.name, @columns)
 
   <data_table.Table table={@table} label="Species" cards={false} class="species-table">
     view cell(row, field) {

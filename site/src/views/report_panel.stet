@@ -1,18 +1,18 @@
-// The report that appears when a season turns.
+// The panel that shows the report when a season turns.
 import fields
 import icons { Icon }
 import extra/data_table
 import ../advice { sum_up }
-import ../rules/outcome { Outcome, Score }
+import ../rules/report { Score, SeasonReport }
 import ../rules/species { Species }
 
-pub view SeasonReport(outcome: Outcome?, on.close) {
+pub view ReportPanel(report: SeasonReport?, on.close) {
   // A screen reader only announces changes to a region that was already there. The season's name
   // makes it a change even if the sentence is the same as last time.
   <p class="sr-only announcement" role="status">
-    if outcome is some(latest) { "{latest.date.season_text()}. {sum_up(latest)}" }
+    if report is some(latest) { "{latest.date.season_text()}. {sum_up(latest)}" }
   </p>
-  if outcome is some(latest) {
+  if report is some(latest) {
     <section class="season-report" aria-label="The season's report">
       <header>
         <h2>{latest.date.season_text()}</h2>
@@ -21,7 +21,7 @@ pub view SeasonReport(outcome: Outcome?, on.close) {
         </button>
       </header>
       <p>{sum_up(latest)}</p>
-      <ScoreTable outcome={latest}/>
+      <ScoreTable report={latest}/>
     </section>
   }
 }
@@ -40,7 +40,7 @@ fn Row.of(species: Species?, score: Score) -> Row {
   }
 }
 
-view ScoreTable(outcome: Outcome) {
+view ScoreTable(report: SeasonReport) {
   live columns = [
     data_table.column("species", "Species", sortable: false),
     data_table.column("arrived", "Arrived", sortable: false, numeric: true),
@@ -48,10 +48,10 @@ view ScoreTable(outcome: Outcome) {
     data_table.column("difference", "Difference", sortable: false, numeric: true),
     data_table.column("stranded", "Stranded", sortable: false, numeric: true),
   ]
-  live rows = Species.all.map(species => Row.of(species, outcome.score(species)))
-    + [Row.of(none, outcome.all)]
+  live rows =
+    Species.all.map(species => Row.of(species, report.score(species))) + [Row.of(none, report.all)]
   live table = data_table.table(@rows, row => row.species?.name else "all", @columns)
-  live longest = outcome.by_species.map(score => max(score.arrived, score.untouched)).max() else 0
+  live longest = report.by_species.map(score => max(score.arrived, score.untouched)).max() else 0
 
   <data_table.Table table={@table} label="Arrivals" cards={false} class="scores">
     view cell(row, field) {

@@ -1,4 +1,4 @@
-// How a season turned out, beside how it would have without the visitor.
+// The season's report: how it turned out, beside how it would have without the visitor.
 import ./calendar { Date }
 import ./census { Census, Tally, has_arrived }
 import ./migration { Migration }
@@ -17,11 +17,11 @@ fn Score.of(visited: Tally, untouched: Tally) -> Score {
 pub fn Score.difference(self) -> Int { @arrived - @untouched }
 
 // `is_touched` is whether the visitor has ever changed a marsh or dug one.
-pub data Outcome { date: Date, all: Score, by_species: List<Score>, is_touched: Bool }
+pub data SeasonReport { date: Date, all: Score, by_species: List<Score>, is_touched: Bool }
   where by_species.size == Species.all.size
 
-// Every count is exact, and both flyways are at the outcome's hour.
-pub spec fn Outcome.is_of(self, visited: Migration, untouched: Migration) -> Bool {
+// Every count is exact, and both flyways are at the report's hour.
+pub spec fn SeasonReport.is_of(self, visited: Migration, untouched: Migration) -> Bool {
   season = @date.heading
   @date == visited.date()
     and untouched.hours == visited.hours
@@ -40,12 +40,12 @@ pub spec fn Outcome.is_of(self, visited: Migration, untouched: Migration) -> Boo
     }
 }
 
-pub fn Outcome.of(visited: Migration, untouched: Migration, is_touched: Bool) -> Outcome {
+pub fn SeasonReport.of(visited: Migration, untouched: Migration, is_touched: Bool) -> SeasonReport {
   proved require untouched.hours == visited.hours
   claim result.is_of(visited, untouched) and result.is_touched == is_touched
 
   (ours, theirs) = (Census.of(visited), Census.of(untouched))
-  Outcome {
+  SeasonReport {
     date: visited.date(),
     all: Score.of(ours.all, theirs.all),
     by_species: List.filled_by(
@@ -56,16 +56,16 @@ pub fn Outcome.of(visited: Migration, untouched: Migration, is_touched: Bool) ->
   }
 }
 
-pub fn Outcome.score(self, species: Species) -> Score { @by_species[Int(species)] }
+pub fn SeasonReport.score(self, species: Species) -> Score { @by_species[Int(species)] }
 
-spec fn Outcome.gap(self, species: Species) -> Int {
+spec fn SeasonReport.gap(self, species: Species) -> Int {
   score = @by_species[Int(species)]
   max(score.arrived - score.untouched, score.untouched - score.arrived)
 }
 
 // The species that differ by 1,000 or more either way. The largest difference comes first, and ties
 // are in the table's order.
-pub fn Outcome.notable(self) -> List<Species> {
+pub fn SeasonReport.notable(self) -> List<Species> {
   claim every species: Species { result.has(species) == (@gap(species) >= 1000) }
   claim every at in 1..result.size {
     (first, second) = (result[at - 1], result[at])

@@ -1,22 +1,23 @@
-// All that the page says in words. It's small, so that the views needn't hold the birds themselves.
+// The world as it was at the latest count or touch, for the panels, the tags and the aim of a
+// touch. It's small, so that they needn't hold the birds themselves.
 import ./rules/calendar { Date }
 import ./rules/census { Tally, has_arrived }
 import ./rules/drought { Drought }
 import ./rules/flyway { Flyway }
 import ./rules/larder { capacity }
 import ./rules/marsh { Marsh, MarshId }
-import ./rules/outcome { Outcome }
+import ./rules/report { SeasonReport }
 import ./rules/routes { has_route }
 import ./rules/species { Species }
 import ./world { World, are_dependents, are_needy_counts }
 
 // `trip_hours` is for the quickest route as things stand, and is none if there's no route.
-pub data SpeciesReport { key species: Species, birds: Tally, trip_hours: Int? }
+pub data SpeciesSnapshot { key species: Species, birds: Tally, trip_hours: Int? }
 
 // `dependents` are the species that would have no route without it. `still_needing` has, for each
 // species, the number of its birds that are past a gap and still need it. `needing_help` leaves out
 // the stranded birds that have been helped, and only wait for the next hour.
-pub data MarshReport {
+pub data MarshSnapshot {
   key id: MarshId,
   marsh: Marsh,
   birds: Tally,
@@ -26,9 +27,9 @@ pub data MarshReport {
   food_percent: Int,
 }
 
-fn MarshReport.of(world: World, id: MarshId, needing_help: Int) -> MarshReport {
+fn MarshSnapshot.of(world: World, id: MarshId, needing_help: Int) -> MarshSnapshot {
   marsh = world.migration.flyway.marshes[id]
-  MarshReport {
+  MarshSnapshot {
     id,
     marsh,
     birds: world.census.at(id),
@@ -41,19 +42,19 @@ fn MarshReport.of(world: World, id: MarshId, needing_help: Int) -> MarshReport {
 
 // The marshes keep the total of food eaten, and the birds that of fat gained. Both are in
 // milligrams.
-pub data Report {
+pub data Snapshot {
   date: Date,
   drought: Drought,
   flyway: Flyway,
   birds: Tally,
-  species: List<SpeciesReport>,
-  marshes: List<MarshReport>,
+  species: List<SpeciesSnapshot>,
+  marshes: List<MarshSnapshot>,
   food_eaten: Int,
   fat_gained: Int,
-  last_season: Outcome?,
+  last_report: SeasonReport?,
 }
 
-pub fn Report.of(world: World) -> Report {
+pub fn Snapshot.of(world: World) -> Snapshot {
   // Each marsh has a row, which names just the species that can't do without it.
   claim result.flyway == world.migration.flyway
   claim result.marshes.size == result.flyway.marshes.size
@@ -104,7 +105,7 @@ pub fn Report.of(world: World) -> Report {
     every row in result.marshes { are_needy_counts(row.still_needing, row.id, world.migration) }
   }
 
-  claim result.last_season == world.last_season
+  claim result.last_report == world.last_report
 
   // The ledger balances.
   claim result.food_eaten == result.fat_gained
@@ -119,27 +120,27 @@ pub fn Report.of(world: World) -> Report {
     List.filled(migration.flyway.marshes.size, 0)
   }
 
-  Report {
+  Snapshot {
     date: migration.date(),
     drought: world.drought,
     flyway: migration.flyway,
     birds: world.census.all,
-    species: Species.all.map(species => SpeciesReport {
+    species: Species.all.map(species => SpeciesSnapshot {
       species,
       birds: world.census.by_species[Int(species)],
       trip_hours: migration.trip_hours(species),
     }),
     marshes: List.filled_by(
       migration.flyway.marshes.size,
-      id => MarshReport.of(world, id, needing_help[id]),
+      id => MarshSnapshot.of(world, id, needing_help[id]),
     ),
     food_eaten: migration.larders.sum(larder => larder.eaten),
     fat_gained: migration.birds.sum(bird => bird.fat + bird.burned),
-    last_season: world.last_season,
+    last_report: world.last_report,
   }
 }
 
-pub fn Report.cut_off(self) -> List<Species> {
+pub fn Snapshot.cut_off(self) -> List<Species> {
   claim every kind: Species {
     result.has(kind) == any row in @species { row.species == kind and row.trip_hours is none }
   }
@@ -148,6 +149,6 @@ pub fn Report.cut_off(self) -> List<Species> {
 }
 
 // A drought is coming to this marsh, and nobody has protected or drained it.
-pub fn Report.is_threatened(self, id: MarshId) -> Bool {
+pub fn Snapshot.is_threatened(self, id: MarshId) -> Bool {
   @drought.weather == :looming(id) and @flyway.marshes[id].status == :open
 }
