@@ -68,7 +68,7 @@ fn plain_advice(world: World) -> Text? {
   if most == 0 { return none }
   id = try unhelped.find(most)
   marsh = marshes[id]
-  if marsh.kind != :removed {
+  if marsh.history != :removed {
     remedy = if marsh.is_wet() {
       "Add a marsh within their range."
     } else {

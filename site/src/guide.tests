@@ -49,7 +49,7 @@ test "adding a marsh anywhere that's hatched closes the gap" (others: [Wetland; 
     var bridged = copy migration
     target = target_at(point, least_spacing, bridged.flyway)
     bridged.apply(Tool.add.change(target, bridged.flyway) else panic("nothing was added"))
-    expect bridged.trip_hours(:sora) is not none
+    expect bridged.forecast_hours(:sora) is not none
   }
 }
 

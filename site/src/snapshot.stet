@@ -11,8 +11,8 @@ import ./rules/routes { has_route }
 import ./rules/species { Species }
 import ./world { World, are_dependents, are_needy_counts }
 
-// `trip_hours` is for the quickest route as things stand, and is none if there's no route.
-pub data SpeciesSnapshot { key species: Species, birds: Tally, trip_hours: Int? }
+// `forecast_hours` is the planner's guess at the journey, and is none if there's no route.
+pub data SpeciesSnapshot { key species: Species, birds: Tally, forecast_hours: Int? }
 
 // `dependents` are the species that would have no route without it. `still_needing` has, for each
 // species, the number of its birds that are past a gap and still need it. `needing_help` leaves out
@@ -69,7 +69,7 @@ pub fn Snapshot.of(world: World) -> Snapshot {
   claim every at, row in result.species {
     (grounds, heading) = (result.flyway.grounds(row.species), result.date.heading)
     Int(row.species) == at
-      and (row.trip_hours is not none) == has_route(
+      and (row.forecast_hours is not none) == has_route(
         world.migration.flyway.marshes,
         row.species,
         grounds.start(heading),
@@ -128,7 +128,7 @@ pub fn Snapshot.of(world: World) -> Snapshot {
     species: Species.all.map(species => SpeciesSnapshot {
       species,
       birds: world.census.by_species[Int(species)],
-      trip_hours: migration.trip_hours(species),
+      forecast_hours: migration.forecast_hours(species),
     }),
     marshes: List.filled_by(
       migration.flyway.marshes.size,
@@ -141,11 +141,12 @@ pub fn Snapshot.of(world: World) -> Snapshot {
 }
 
 pub fn Snapshot.cut_off(self) -> List<Species> {
-  claim every kind: Species {
-    result.has(kind) == any row in @species { row.species == kind and row.trip_hours is none }
+  claim every species: Species {
+    result.has(species)
+      == any row in @species { row.species == species and row.forecast_hours is none }
   }
 
-  @species.filter(row => row.trip_hours is none).map(row => row.species)
+  @species.filter(row => row.forecast_hours is none).map(row => row.species)
 }
 
 // A drought is coming to this marsh, and nobody has protected or drained it.

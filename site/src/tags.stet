@@ -10,15 +10,15 @@ import ./snapshot { MarshSnapshot, Snapshot }
 
 // These are in the order that they get their places. The last three are a marsh's name, as one of
 // the followed species' grounds, as an essential marsh, or to go with a stranded count.
-pub table Kind | is_name: Bool {
-  stranded     | false
-  weather      | false
-  ground       | true
-  essential    | true
-  place        | true
+pub table TagKind | is_name: Bool {
+  stranded        | false
+  weather         | false
+  ground          | true
+  essential       | true
+  place           | true
 }
 
-pub data Tag { marsh: MarshId, kind: Kind, text: Text }
+pub data Tag { marsh: MarshId, kind: TagKind, text: Text }
 
 pub data PlacedTag { tag: Tag, place: Area }
 
@@ -32,7 +32,7 @@ fn Lettering.is_wide(self) -> Bool { @window.0 > 768 }
 
 pub fn tags_of(snapshot: Snapshot, followed: Species?, lettering: Lettering) -> List<Tag> {
   var tags = List<Tag>()
-  for kind in Kind.all {
+  for kind in TagKind.all {
     for row in snapshot.marshes {
       text = match kind {
         :stranded => stranded_text(row, lettering)
@@ -68,7 +68,7 @@ fn name_kind(
   snapshot: Snapshot,
   followed: Species?,
   lettering: Lettering,
-) -> Kind? {
+) -> TagKind? {
   // A removed marsh's name may already be another's.
   if not row.marsh.is_on_map() { return none }
   if followed is some(species) {

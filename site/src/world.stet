@@ -37,10 +37,10 @@ pub type World {
 }
   // None of the first 49 marshes is ever removed.
   claim @migration.flyway.marshes.size >= 49
-    and every id in 0..49 { @migration.flyway.marshes[id].kind == :original }
+    and every id in 0..49 { @migration.flyway.marshes[id].history == :original }
   // No drought, or warning of one, outlasts its marsh.
   claim if @drought.weather is :looming(id) | :parched(id) {
-    id < @migration.flyway.marshes.size and @migration.flyway.marshes[id].kind != :removed
+    id < @migration.flyway.marshes.size and @migration.flyway.marshes[id].history != :removed
   }
   // The marks are always for the map as it is now, whoever or whatever has changed it.
   claim are_essentials(@essentials, @migration.flyway)
@@ -119,7 +119,7 @@ fn needs_of(flyway: Flyway) -> List<Needs> {
 // Returns whether there's a new count.
 pub fn World.advance(edit self, hours: F64) -> ignorable Bool {
   claim @migration.birds.size == old @migration.birds.size
-  claim spares_protected(old @migration.flyway.marshes, @migration.flyway.marshes)
+  claim leaves_protected_alone(old @migration.flyway.marshes, @migration.flyway.marshes)
   claim is_fair_weather(old self, self)
 
   // Time only parts the flyways if the visitor is keeping off a drought, and isn't a change.
@@ -150,9 +150,10 @@ pub fn World.advance(edit self, hours: F64) -> ignorable Bool {
 
 // However much time goes by, and whatever the weather, a protected marsh stays as it is, and no
 // marsh is removed or comes back.
-spec fn spares_protected(before: [Marsh], after: [Marsh]) -> Bool {
+spec fn leaves_protected_alone(before: [Marsh], after: [Marsh]) -> Bool {
   after.size == before.size and every id, marsh in before {
-    after[id].kind == marsh.kind and if marsh.status is :protected | :refuge { after[id] == marsh }
+    after[id].history == marsh.history
+      and if marsh.status is :protected | :refuge { after[id] == marsh }
   }
 }
 
@@ -195,7 +196,7 @@ fn World.catch_up_untouched(edit self) {
 
 fn World.pass_hour(edit self) {
   proved require if @parted is some(other) { other.put_off is none }
-  claim spares_protected(old @migration.flyway.marshes, @migration.flyway.marshes)
+  claim leaves_protected_alone(old @migration.flyway.marshes, @migration.flyway.marshes)
   claim is_fair_weather(old self, self)
   claim if old @parted is none and not old @is_keeping_off_drought() {
     @parted is none and not @is_keeping_off_drought()

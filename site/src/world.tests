@@ -12,7 +12,7 @@ test "a second marsh beside an essential one takes away its mark" {
   var world = World(bird_count: 50)
   expect world.dependents(Wetland.platte.id()) == [:sora]
   expect world.dependents(Wetland.centla.id()).is_empty()
-  world.apply(:dig(spot_at(project(42, 102)), "Spare"))
+  world.apply(:dig(spot_at(project(42, 102)), "Second"))
   expect world.dependents(Wetland.platte.id()).is_empty()
 }
 

@@ -62,9 +62,9 @@ pub fn Census.party_size(self, species: Species, heading: Heading, marsh: MarshI
 pub spec fn Census.is_of(self, birds: [Bird]) -> Bool {
   @all.total() == birds.size
     and @all.stranded == birds.count(bird => bird.activity is :stranded)
-    and (every kind in 0..Species.all.size {
-      @by_species[kind].stranded
-        == birds.count(bird => bird.activity is :stranded and Int(bird.species) == kind)
+    and (every index in 0..Species.all.size {
+      @by_species[index].stranded
+        == birds.count(bird => bird.activity is :stranded and Int(bird.species) == index)
     })
     and (every id: MarshId {
       @at(id).stranded == birds.count(bird => bird.activity is :stranded and bird.marsh == id)
@@ -94,9 +94,9 @@ pub spec fn has_arrived(bird: Bird, flyway: Flyway, season: Heading) -> Bool {
 pub spec fn Census.has_arrivals_of(self, birds: [Bird], flyway: Flyway, season: Heading) -> Bool {
   @all.arrived == birds.count(bird => has_arrived(bird, flyway, season))
     and @all.arrived + @all.waiting == birds.count(bird => bird.activity is :resting)
-    and every kind in 0..Species.all.size {
-      @by_species[kind].arrived
-        == birds.count(bird => has_arrived(bird, flyway, season) and Int(bird.species) == kind)
+    and every index in 0..Species.all.size {
+      @by_species[index].arrived
+        == birds.count(bird => has_arrived(bird, flyway, season) and Int(bird.species) == index)
     }
 }
 

@@ -9,7 +9,7 @@ test "a stepping stone is essential only to those who can't fly past it" {
 
 test "of two marshes side by side, neither is essential until the other is drained" {
   var flyway = chain([0, 800, 1600])
-  flyway.apply(:dig(Spot { x: 250, y: 800 }, "Spare"))
+  flyway.apply(:dig(Spot { x: 250, y: 800 }, "Second"))
   expect essential_marshes(flyway, :sora) == [0, 2]
   flyway.apply(:drain(1))
   expect essential_marshes(flyway, :sora) == [0, 3, 2]

@@ -52,10 +52,10 @@ pub type Flyway { pub readonly marshes: List<Marsh>, all_grounds: List<Grounds> 
       and @marshes[grounds.wintering].status == :refuge
   }
   claim @marshes.count(marsh => marsh.status == :protected) <= 5
-  claim @marshes.count(marsh => marsh.kind != :removed) <= 96
+  claim @marshes.count(marsh => marsh.history != :removed) <= 96
   // No water is left where a marsh was removed.
   claim every marsh in @marshes {
-    if marsh.kind == :removed { marsh.status == :drained }
+    if marsh.history == :removed { marsh.status == :drained }
   }
 
 // `all_grounds` has an entry for each species, in order.
@@ -63,7 +63,7 @@ pub fn Flyway.new(take marshes: List<Marsh>, take all_grounds: List<Grounds>) ->
   require all_grounds.all(grounds => marshes.get(grounds.breeding)?.status == :refuge)
   require all_grounds.all(grounds => marshes.get(grounds.wintering)?.status == :refuge)
   require marshes.count(marsh => marsh.status == :protected) <= most_protected
-  require marshes.size <= most_marshes and marshes.all(marsh => marsh.kind == :original)
+  require marshes.size <= most_marshes and marshes.all(marsh => marsh.history == :original)
 
   Flyway { marshes, all_grounds }
 }
@@ -86,25 +86,27 @@ pub fn Flyway.has_room_at(self, spot: Spot) -> Bool {
 
 pub spec fn allows(marshes: [Marsh], change: Change) -> Bool {
   match change {
-    :dig(spot, _) => marshes.count(marsh => marsh.kind != :removed) < 96
-      and every marsh in marshes { marsh.kind == :removed or distance(marsh.spot, spot) >= 200 }
+    :dig(spot, _) => marshes.count(marsh => marsh.history != :removed) < 96
+      and every marsh in marshes {
+        marsh.history == :removed or distance(marsh.spot, spot) >= 200
+      }
     :drain(id) => marshes[id].status is :open | :drained
     :protect(id) => marshes[id].status == :protected
       or (marshes[id].status == :open and marshes.count(marsh => marsh.status == :protected) < 5)
     :refill(_) | :unprotect(_) => true
-    :remove(id) => marshes[id].kind != :original and marshes[id].status is :open | :drained
+    :remove(id) => marshes[id].history != :original and marshes[id].status is :open | :drained
   }
 }
 
 // What a change that's allowed makes of the marsh with this id.
 spec fn marsh_after(change: Change, id: Int, marsh: Marsh) -> Marsh {
   match (change, marsh.status) {
-    _ if marsh.kind == :removed => marsh
+    _ if marsh.history == :removed => marsh
     (:drain(target), :open) if target == id => Marsh { ..marsh, status: :drained }
     (:protect(target), :open) if target == id => Marsh { ..marsh, status: :protected }
     (:refill(target), :drained) if target == id => Marsh { ..marsh, status: :open }
     (:unprotect(target), :protected) if target == id => Marsh { ..marsh, status: :open }
-    (:remove(target), _) if target == id => Marsh { ..marsh, status: :drained, kind: :removed }
+    (:remove(target), _) if target == id => Marsh { ..marsh, status: :drained, history: :removed }
     else => marsh
   }
 }
@@ -117,9 +119,9 @@ spec fn is_dug_as(
   before: [Marsh],
   after: [Marsh],
 ) -> Bool {
-  (new_id == before.size or (new_id < before.size and before[new_id].kind == :removed))
+  (new_id == before.size or (new_id < before.size and before[new_id].history == :removed))
     and after.size == max(before.size, new_id + 1)
-    and after[new_id] == Marsh { name, spot, places: dug_places, status: :open, kind: :dug }
+    and after[new_id] == Marsh { name, spot, places: dug_places, status: :open, history: :dug }
     and every id, marsh in before { id == new_id or after[id] == marsh }
 }
 
@@ -133,26 +135,29 @@ pub spec fn is_changed_by(change: Change, before: [Marsh], after: [Marsh]) -> Bo
   }
 }
 
-// A new marsh takes `spare_id`, if there is one.
-pub fn Flyway.apply(edit self, change: Change, spare_id: MarshId? = none) fails Refusal {
-  proved require if spare_id is some(id) { id < @marshes.size and @marshes[id].kind == :removed }
+// A new marsh takes `reused_id`, if there is one.
+pub fn Flyway.apply(edit self, change: Change, reused_id: MarshId? = none) fails Refusal {
+  proved require if reused_id is some(id) {
+    id < @marshes.size and @marshes[id].history == :removed
+  }
+
   claim succeeds == allows(old @marshes, change)
   claim if succeeds { is_changed_by(change, old @marshes, @marshes) }
   claim @all_grounds == old @all_grounds
   claim if fails { identical(self, old self) }
   claim @marshes.size
     == old @marshes.size
-      + (if succeeds and change is :dig(_, _) and spare_id is none { 1 } else { 0 })
+      + (if succeeds and change is :dig(_, _) and reused_id is none { 1 } else { 0 })
   claim every id, before in old @marshes {
     @marshes[id].spot == before.spot
-      or (change is :dig(_, _) and spare_id is some(spare) and spare == id)
+      or (change is :dig(_, _) and reused_id is some(reused) and reused == id)
   }
 
   // A marsh only leaves the map if it's the one that's removed, and never if it's protected or was
   // there from the first.
   claim every id, before in old @marshes {
-    if before.kind != :removed and @marshes[id].kind != before.kind {
-      before.kind == :dug
+    if before.history != :removed and @marshes[id].history != before.history {
+      before.history == :dug
         and before.status != :protected
         and change is :remove(target)
         and target == id
@@ -171,8 +176,8 @@ pub fn Flyway.apply(edit self, change: Change, spare_id: MarshId? = none) fails 
     :dig(spot, name) => {
       if @is_full() { fail Refusal.map_full }
       if not @has_room_at(spot) { fail Refusal.too_close }
-      dug = Marsh { name, spot, places: dug_places, kind: :dug }
-      if spare_id is some(id) { @marshes[id] = dug } else { @marshes.push(dug) }
+      dug = Marsh { name, spot, places: dug_places, history: :dug }
+      if reused_id is some(id) { @marshes[id] = dug } else { @marshes.push(dug) }
     }
     :drain(id) => match @marshes[id].status {
       :protected => fail Refusal.is_protected
@@ -190,9 +195,9 @@ pub fn Flyway.apply(edit self, change: Change, spare_id: MarshId? = none) fails 
     }
     :unprotect(id) => if @marshes[id].status == :protected { @marshes[id].status = :open }
     :remove(id) => match @marshes[id].status {
-      _ if @marshes[id].kind == :original => fail Refusal.not_dug
+      _ if @marshes[id].history == :original => fail Refusal.not_dug
       :protected | :refuge => fail Refusal.is_protected
-      :open | :drained => (@marshes[id].status, @marshes[id].kind) = (:drained, :removed)
+      :open | :drained => (@marshes[id].status, @marshes[id].history) = (:drained, :removed)
     }
   }
 }

@@ -88,7 +88,7 @@ test "every bird reaches its goal, or is stranded as near to it as it can get" (
   expect_fair_ends(migration)
   for species in Species.all {
     is_linked = reachable(0, species, migration.flyway).has(marsh_count - 1)
-    expect (migration.trip_hours(species) is not none) == is_linked
+    expect (migration.forecast_hours(species) is not none) == is_linked
   }
 }
 

@@ -22,17 +22,17 @@ pub type Places = Int where 1 <= it <= 10_000
 pub type Status = open | protected | refuge | drained
 
 // A dug marsh that's been removed is plain land to a visitor. To the birds it's one more dry bed.
-pub type Kind = original | dug | removed
+pub type History = original | dug | removed
 
 pub data Marsh {
   name: Text,
   spot: Spot,
   places: Places,
   status: Status = :open,
-  kind: Kind = :original,
+  history: History = :original,
 }
 
-pub fn Marsh.is_on_map(self) -> Bool { @kind != :removed }
+pub fn Marsh.is_on_map(self) -> Bool { @history != :removed }
 
 pub fn Marsh.is_wet(self) -> Bool { @status != :drained }
 

@@ -102,14 +102,14 @@ pub fn Migration.apply(edit self, change: Change) {
       and identical(@larders, old @larders)
   }
 
-  spare_id = if change is :dig(spot, _) { @spare_id_for(spot) } else { none }
-  @flyway.apply(change, spare_id: spare_id)
+  reused_id = if change is :dig(spot, _) { @reusable_id_for(spot) } else { none }
+  @flyway.apply(change, reused_id: reused_id)
   if not change.moves_water() {
     proof signposts_stay_true(@signposts, old @flyway, @flyway)
     return
   }
 
-  if spare_id is some(id) {
+  if reused_id is some(id) {
     @larders[id].restock(@flyway.marshes[id])
   } else if change is :dig(_, _) {
     @larders.push(Larder(@flyway.marshes[@larders.size]))
@@ -131,10 +131,10 @@ spec fn has_done_with(bird: Bird, id: MarshId) -> Bool {
 
 // The id of a removed marsh that a new one can take. If one was at this very spot, any birds that
 // were left there get the water. Otherwise it has to be one that every bird has done with.
-fn Migration.spare_id_for(self, spot: Spot) -> MarshId? {
+fn Migration.reusable_id_for(self, spot: Spot) -> MarshId? {
   claim if result is some(id) {
     id < @flyway.marshes.size
-      and @flyway.marshes[id].kind == :removed
+      and @flyway.marshes[id].history == :removed
       and (@flyway.marshes[id].spot == spot or every bird in @birds { has_done_with(bird, id) })
   }
 
@@ -143,20 +143,20 @@ fn Migration.spare_id_for(self, spot: Spot) -> MarshId? {
     return id
   }
 
-  var is_spare = marshes.map(marsh => not marsh.is_on_map())
-  if not is_spare.has(true) { return none }
+  var is_reusable = marshes.map(marsh => not marsh.is_on_map())
+  if not is_reusable.has(true) { return none }
   for at, bird in @birds {
-    invariant is_spare.size == marshes.size and every id: MarshId {
-      if id < is_spare.size and is_spare[id] {
-        marshes[id].kind == :removed and every done in @birds[..at] { has_done_with(done, id) }
+    invariant is_reusable.size == marshes.size and every id: MarshId {
+      if id < is_reusable.size and is_reusable[id] {
+        marshes[id].history == :removed and every done in @birds[..at] { has_done_with(done, id) }
       }
     }
 
-    is_spare[bird.marsh] = false
-    if bird.activity is :flying(flight) { is_spare[flight.from] = false }
+    is_reusable[bird.marsh] = false
+    if bird.activity is :flying(flight) { is_reusable[flight.from] = false }
   }
 
-  MarshId(try is_spare.find(true))
+  MarshId(try is_reusable.find(true))
 }
 
 proof fn signposts_stay_true(posts: [List<Signpost>], before: Flyway, after: Flyway) {
@@ -310,7 +310,7 @@ fn stops_of(flyway: Flyway, larders: [Larder], queues: [Queue]) -> List<Stop> {
 pub fn Migration.stops(self) -> List<Stop> { stops_of(@flyway, @larders, @queues) }
 
 // The planner's time for this season's journey, if the queues and the food stayed as they are.
-pub fn Migration.trip_hours(self, species: Species) -> Int? {
+pub fn Migration.forecast_hours(self, species: Species) -> Int? {
   // The page says "No route" just when the species has none.
   spec ends = @flyway.grounds(species)
   spec season = @date().heading

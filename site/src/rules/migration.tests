@@ -110,7 +110,7 @@ test "a hop takes a real bird the time that was planned, and an hour to take off
   var migration = Migration(chain([0, km, 2 * km], places: 100), Species.all.size)
   planned =
     Chart { species, marshes: migration.flyway.marshes, stops: migration.stops() }.hop_hours(1, 2)
-  expect migration.trip_hours(species) == 2 * planned
+  expect migration.forecast_hours(species) == 2 * planned
 
   // It's the second hop that's timed, since a bird puts on its spare fat before the first.
   var landings = List<Int>()

@@ -28,15 +28,15 @@ pub spec fn SeasonReport.is_of(self, visited: Migration, untouched: Migration) -
     and @all.arrived == visited.birds.count(bird => has_arrived(bird, visited.flyway, season))
     and @all.untouched == untouched.birds.count(bird => has_arrived(bird, untouched.flyway, season))
     and @all.stranded == visited.birds.count(bird => bird.activity is :stranded)
-    and every kind, score in @by_species {
+    and every index, score in @by_species {
       score.arrived == visited.birds.count(
-        bird => has_arrived(bird, visited.flyway, season) and Int(bird.species) == kind
+        bird => has_arrived(bird, visited.flyway, season) and Int(bird.species) == index
       )
         and score.untouched == untouched.birds.count(
-          bird => has_arrived(bird, untouched.flyway, season) and Int(bird.species) == kind
+          bird => has_arrived(bird, untouched.flyway, season) and Int(bird.species) == index
         )
         and score.stranded
-          == visited.birds.count(bird => bird.activity is :stranded and Int(bird.species) == kind)
+          == visited.birds.count(bird => bird.activity is :stranded and Int(bird.species) == index)
     }
 }
 
@@ -50,7 +50,7 @@ pub fn SeasonReport.of(visited: Migration, untouched: Migration, is_touched: Boo
     all: Score.of(ours.all, theirs.all),
     by_species: List.filled_by(
       Species.all.size,
-      kind => Score.of(ours.by_species[kind], theirs.by_species[kind]),
+      index => Score.of(ours.by_species[index], theirs.by_species[index]),
     ),
     is_touched,
   }

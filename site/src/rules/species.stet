@@ -18,5 +18,3 @@ pub table Species | title: Str | plural: Str | range: Km | speed: KmPerHour
 
 // The fat that it takes to fly this far.
 pub fn Species.fat_for(self, distance: Km) -> Milligrams { Int(distance) * @burn }
-
-pub fn Species.most_fat(self) -> Milligrams { @fat_for(@range) }

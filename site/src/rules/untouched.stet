@@ -29,7 +29,7 @@ pub spec fn is_dry_only_by(weather: Weather, marshes: [Marsh]) -> Bool {
 
 // No marsh has been dug or removed.
 pub spec fn are_all_original(marshes: [Marsh]) -> Bool {
-  every marsh in marshes { marsh.kind == :original }
+  every marsh in marshes { marsh.history == :original }
 }
 
 // It begins as a copy of a flyway on which the visitor has done no more than protect.

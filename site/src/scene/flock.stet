@@ -21,7 +21,8 @@ const stranded_red = srgb(0xff3b30)
 
 pub fn color_of(species: Species) -> Rgb { plumages[Int(species)] }
 
-// How much each kind of bird stands out. The crowds on the ground would otherwise hide the marshes.
+// How much a bird stands out in each pose. The crowds on the ground would otherwise hide the
+// marshes.
 table boldness(pose: Pose) -> F32 {
   :stranded            => 0.8
   :flying              => 0.34

@@ -38,10 +38,10 @@ fn Row.of(snapshot: SpeciesSnapshot) -> Row {
   Row {
     species: snapshot.species,
     range: "{Int(snapshot.species.range).with_commas()} km",
-    forecast: snapshot.trip_hours.map(hours => hours.ceil_div(24).with_noun("day", "days"))
+    forecast: snapshot.forecast_hours.map(hours => hours.ceil_div(24).with_noun("day", "days"))
       else "No route",
     stranded: snapshot.birds.stranded.with_commas(),
-    is_cut_off: snapshot.trip_hours is none,
+    is_cut_off: snapshot.forecast_hours is none,
   }
 }
 

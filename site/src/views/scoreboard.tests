@@ -22,7 +22,7 @@ test "the scoreboard accounts for every bird, even with no GPU to draw them" wit
     "Stranded 0",
   ]
 
-  days = (world.migration.trip_hours(:teal) else 0).ceil_div(24)
+  days = (world.migration.forecast_hours(:teal) else 0).ceil_div(24)
   expect tab.texts(css("tbody tr"))[1] == "Teal 1,100 km {days} days 0" and 10 <= days <= 20
   eaten = kilograms(world.migration.larders.sum(larder => larder.eaten))
   expect tab.texts(css(".ledger")) == ["{eaten} of food eaten, {eaten} of fat gained"]
