@@ -80,11 +80,9 @@ fn dig_at(spot: Spot, flyway: Flyway) -> Change {
   :dig(spot, new_name(free_number(flyway)))
 }
 
-// This tries it on a spare map.
 pub fn can_dig_again(site: Spot, flyway: Flyway) -> Bool {
-  var spare = copy flyway
-  spare.apply(dig_at(site, flyway)) catch _ { return false }
-  true
+  dig = dig_at(site, flyway) catch _ { return false }
+  flyway.refusal_of(dig) is none
 }
 
 fn new_name(number: Int) -> Text { "New Marsh {number}" }

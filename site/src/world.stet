@@ -1,13 +1,14 @@
 // The migration as it runs in the page, with what's been worked out about it for showing.
 import ./atlas/wetlands { starting_flyway }
-import ./rules/calendar { date_at, season_hours }
+import ./rules/calendar { date_at }
 import ./rules/census { Census }
 import ./rules/drought { Drought, dry_hours, warning_hours }
-import ./rules/essential { essential_marshes, is_essential }
+import ./rules/essential { is_essential }
 import ./rules/flyway { Change, Flyway, allows, is_changed_by }
 import ./rules/marsh { Marsh, MarshId }
 import ./rules/migration { BirdCount, Migration }
-import ./rules/needs { Needs, counts_are_exact, still_needs }
+import ./rules/needs { counts_are_exact, still_needs }
+import ./rules/reliance { Reliance, are_essentials, are_needs }
 import ./rules/report { SeasonReport }
 import ./rules/species { Species }
 import ./rules/untouched { News, Untouched, are_all_original, is_dry_only_by }
@@ -29,8 +30,7 @@ pub type World {
   pub has_droughts: Bool = false,
   part_hour: F64 = 0.0,
   pub readonly counted_at: Size = 0,
-  essentials: List<List<MarshId>>,
-  needs: List<Needs>,
+  reliance: Reliance,
   parted: Untouched? = none,
   is_touched: Bool = false,
   pub readonly last_report: SeasonReport? = none,
@@ -43,9 +43,9 @@ pub type World {
     id < @migration.flyway.marshes.size and @migration.flyway.marshes[id].history != :removed
   }
   // The marks are always for the map as it is now, whoever or whatever has changed it.
-  claim are_essentials(@essentials, @migration.flyway)
+  claim are_essentials(@reliance.essentials, @migration.flyway)
   // So are the marshes that cut-off birds still need.
-  claim are_needs(@needs, @migration.flyway)
+  claim are_needs(@reliance.needs, @migration.flyway)
   // A drought is over once its marsh has water, so draining a wet marsh is never its doing.
   claim if @drought.weather is :parched(id) {
     id < @migration.flyway.marshes.size and @migration.flyway.marshes[id].status == :drained
@@ -77,42 +77,16 @@ pub type World {
     @counted_at < @migration.hours
   }
 
-spec fn are_essentials(lists: [List<MarshId>], flyway: Flyway) -> Bool {
-  lists.size == Species.all.size and every species: Species {
-    every id: MarshId {
-      lists[Int(species)].has(id) == is_essential(id, flyway, species)
-    }
-  }
-}
-
-spec fn are_needs(all: [Needs], flyway: Flyway) -> Bool {
-  all.size == Species.all.size
-    and every species: Species { all[Int(species)].is_of(flyway, species) }
-}
-
 pub fn World.new(bird_count: BirdCount = 100_000) -> World {
   migration = Migration(starting_flyway(), bird_count)
   var world = World {
-    essentials: essentials_of(migration.flyway),
-    needs: needs_of(migration.flyway),
+    reliance: Reliance.of(migration.flyway),
     census: Census.of(migration),
     migration,
   }
 
   world.advance(opening_hour)
   world
-}
-
-fn essentials_of(flyway: Flyway) -> List<List<MarshId>> {
-  claim are_essentials(result, flyway)
-
-  Species.all.map(species => essential_marshes(flyway, species))
-}
-
-fn needs_of(flyway: Flyway) -> List<Needs> {
-  claim are_needs(result, flyway)
-
-  Species.all.map(species => Needs.of(flyway, species))
 }
 
 // The birds move on the hour and are counted on the half hour, so that no frame has both jobs.
@@ -194,6 +168,12 @@ fn World.catch_up_untouched(edit self) {
   if edit @parted is some(other) { other.catch_up() }
 }
 
+fn World.season_report(self) -> SeasonReport {
+  proved require @untouched().hours == @migration.hours
+
+  SeasonReport.of(@migration, @untouched(), @is_touched)
+}
+
 fn World.pass_hour(edit self) {
   proved require if @parted is some(other) { other.put_off is none }
   claim leaves_protected_alone(old @migration.flyway.marshes, @migration.flyway.marshes)
@@ -212,28 +192,34 @@ fn World.pass_hour(edit self) {
   }
 
   if @is_keeping_off_drought() { @part_ways() }
-  if @migration.date().hour == season_hours - 1 {
-    @last_report = SeasonReport.of(@migration, @untouched(), @is_touched)
-  }
-
+  if @migration.date().ends_season() { @last_report = @season_report() }
   @migration.pass_hour()
-  was_calm = @drought.weather == :calm
-  due = if @has_droughts { @drought.pass_hour(@migration) } else { @drought.end() }
+  news = pass_weather(edit @drought, edit @migration, edit @reliance, @has_droughts)
+  if edit @parted is some(other) { other.put_off_hour(news) }
+}
+
+// This and `change_map` are given just their fields, since the World's claims don't hold midway.
+fn pass_weather(
+  edit drought: Drought,
+  edit migration: Migration,
+  edit reliance: Reliance,
+  has_droughts: Bool,
+) -> News {
+  before = drought.weather
+  due = if has_droughts { drought.pass_hour(migration) } else { drought.end() }
   if due is some(change) {
-    @migration.apply(change) catch _ {
+    change_map(edit migration, edit reliance, change) catch _ {
       panic("the weather only makes changes that the flyway allows")
     }
-
-    (@essentials, @needs) = (essentials_of(@migration.flyway), needs_of(@migration.flyway))
   }
 
-  news: News = match @drought.weather {
-    _ if not @has_droughts => :droughts_off
-    :looming(id) if was_calm => :warning(id)
-    else => :nothing
-  }
+  News.of(has_droughts, before, drought.weather)
+}
 
-  if edit @parted is some(other) { other.put_off_hour(news) }
+// Every change comes through here, whether it's a visitor's or the weather's.
+fn change_map(edit migration: Migration, edit reliance: Reliance, change: Change) {
+  migration.apply(change)
+  reliance = Reliance.of(migration.flyway)
 }
 
 // Makes a visitor's change.
@@ -255,19 +241,12 @@ pub fn World.apply(edit self, change: Change) {
   claim identical(@untouched().birds, old @untouched().birds)
   claim @untouched().flyway.marshes.size == old @untouched().flyway.marshes.size
 
-  // It's tried on a spare map first, since a change that's refused mustn't part the flyways.
-  var spare = copy @migration.flyway
-  spare.apply(change)
+  // A change that's refused mustn't part the flyways.
+  if @migration.flyway.refusal_of(change) is some(refusal) { fail refusal }
   if change.moves_water() { @part_ways() }
-  @migration.apply(change)
+  change_map(edit @migration, edit @reliance, change)
+  @drought.notice(change)
   @is_touched = true
-  (@essentials, @needs) = (essentials_of(@migration.flyway), needs_of(@migration.flyway))
-
-  // The drought only looks on the hour, and by then a visitor may have drained its marsh again.
-  if change is :refill(id) and @drought.weather == :parched(id) { @drought = Drought {} }
-  if change is :remove(id) and @drought.weather is :looming(at) | :parched(at) and at == id {
-    @drought = Drought {}
-  }
 }
 
 // These are just the species that have a route, and none without this marsh. A refuge can't be
@@ -284,7 +263,7 @@ pub fn World.dependents(self, id: MarshId) -> List<Species> {
   claim are_dependents(result, id, @migration.flyway)
 
   if @migration.flyway.marshes[id].status == :refuge { return [] }
-  Species.all.filter(species => @essentials[Int(species)].has(id))
+  Species.all.filter(species => @reliance.essentials[Int(species)].has(id))
 }
 
 // Each species has the exact number of its birds that still need this marsh.
@@ -302,7 +281,7 @@ pub fn World.still_needing(self, id: MarshId) -> List<Int> {
   claim if @counted_at == @migration.hours { are_needy_counts(result, id, @migration) }
 
   Species.all.map(species => {
-    needs = @needs[Int(species)]
+    needs = @reliance.needs[Int(species)]
     if @counted_at == @migration.hours {
       proof counts_are_exact(needs, id, @census, @migration.birds, @migration.flyway, species)
     }

@@ -20,6 +20,8 @@ pub fn date_at(hours: Size) -> Date {
   }
 }
 
+pub fn Date.ends_season(self) -> Bool { @hour == season_hours - 1 }
+
 pub fn Date.season_text(self) -> Text {
   season = if @heading == :south { "Autumn" } else { "Spring" }
   "{season} of year {@year}"

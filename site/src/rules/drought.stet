@@ -50,6 +50,17 @@ pub fn Drought.pass_hour(edit self, migration: Migration) -> Change? {
   none
 }
 
+// A visitor can end a drought by refilling its marsh, and a warning too by removing it. That can't
+// wait for the hour, since by then the marsh may have been drained again, or its id reused.
+pub fn Drought.notice(edit self, change: Change) {
+  is_over = match (change, @weather) {
+    (:refill(id), :parched(at)) | (:remove(id), :looming(at) | :parched(at)) => id == at
+    else => false
+  }
+
+  if is_over { self = Drought {} }
+}
+
 // Brings the rain, which only refills a marsh that the drought dried.
 pub fn Drought.end(edit self) -> Change? {
   if replace(edit self, Drought {}).weather is :parched(id) { :refill(id) } else { none }

@@ -1,5 +1,5 @@
 // The network of wetlands, and the changes that people can make to it.
-import ./marsh { Marsh, MarshId, Places, Spot, Status, distance, most_ids, most_marshes }
+import ./marsh { Marsh, MarshId, Places, Spot, distance, most_ids, most_marshes }
 import ./species { Species }
 
 pub const most_protected = 5
@@ -98,6 +98,30 @@ pub spec fn allows(marshes: [Marsh], change: Change) -> Bool {
   }
 }
 
+// Why the change can't be made, or none if it can.
+pub fn Flyway.refusal_of(self, change: Change) -> Refusal? {
+  claim (result is none) == allows(@marshes, change)
+
+  match change {
+    :dig(_, _) if @is_full() => :map_full
+    :dig(spot, _) if not @has_room_at(spot) => :too_close
+    :drain(id) => match @marshes[id].status {
+      :protected => :is_protected
+      :refuge => :is_refuge
+      :open | :drained => none
+    }
+    :protect(id) => match @marshes[id].status {
+      :drained => :is_dry
+      :refuge => :is_refuge
+      :open if @protections_left() <= 0 => :no_protection_left
+      :open | :protected => none
+    }
+    :remove(id) if @marshes[id].history == :original => :not_dug
+    :remove(id) if @marshes[id].status is :protected | :refuge => :is_protected
+    :dig(_, _) | :remove(_) | :refill(_) | :unprotect(_) => none
+  }
+}
+
 // What a change that's allowed makes of the marsh with this id.
 spec fn marsh_after(change: Change, id: Int, marsh: Marsh) -> Marsh {
   match (change, marsh.status) {
@@ -172,32 +196,18 @@ pub fn Flyway.apply(edit self, change: Change, reused_id: MarshId? = none) fails
     }
   }
 
+  if @refusal_of(change) is some(refusal) { fail refusal }
   match change {
     :dig(spot, name) => {
-      if @is_full() { fail Refusal.map_full }
-      if not @has_room_at(spot) { fail Refusal.too_close }
       dug = Marsh { name, spot, places: dug_places, history: :dug }
       if reused_id is some(id) { @marshes[id] = dug } else { @marshes.push(dug) }
     }
-    :drain(id) => match @marshes[id].status {
-      :protected => fail Refusal.is_protected
-      :refuge => fail Refusal.is_refuge
-      :open | :drained => @marshes[id].status = :drained
-    }
-    :protect(id) => match @marshes[id].status {
-      :drained => fail Refusal.is_dry
-      :refuge => fail Refusal.is_refuge
-      :open if @protections_left() <= 0 => fail Refusal.no_protection_left
-      :open | :protected => @marshes[id].status = :protected
-    }
+    :drain(id) => @marshes[id].status = :drained
+    :protect(id) => @marshes[id].status = :protected
     :refill(id) => if @marshes[id].status == :drained and @marshes[id].is_on_map() {
       @marshes[id].status = :open
     }
     :unprotect(id) => if @marshes[id].status == :protected { @marshes[id].status = :open }
-    :remove(id) => match @marshes[id].status {
-      _ if @marshes[id].history == :original => fail Refusal.not_dug
-      :protected | :refuge => fail Refusal.is_protected
-      :open | :drained => (@marshes[id].status, @marshes[id].history) = (:drained, :removed)
-    }
+    :remove(id) => (@marshes[id].status, @marshes[id].history) = (:drained, :removed)
   }
 }

@@ -6,6 +6,13 @@ import ./migration { Migration }
 // What an hour has brought to the visitor's flyway.
 pub type News = nothing | warning(MarshId) | droughts_off
 
+// This goes by the visitor's weather before the hour and after it.
+pub table News.of(has_droughts: Bool, before: Weather, after: Weather) -> News {
+  false | _     | _            => :droughts_off
+  true  | :calm | :looming(id) => :warning(id)
+  true  | _     | _            => :nothing
+}
+
 // It can put off an hour until there's time for it, and `put_off` then has that hour's news.
 pub type Untouched {
   pub readonly migration: Migration,
