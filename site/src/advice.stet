@@ -1,44 +1,57 @@
 // A sentence or two on how the flyway is doing, and what to try next.
+import ./rules/flyway { Flyway }
+import ./rules/marsh { Marsh }
 import ./rules/report { SeasonReport }
 import ./rules/species { Species }
 import ./snapshot { Snapshot }
 import ./tools { can_dig_again }
 
+// The most urgent comes first.
 pub fn advise(snapshot: Snapshot) -> Text {
-  if snapshot.drought.weather is :looming(id) and snapshot.flyway.marshes[id].status == :open {
-    return "A drought is coming to {snapshot.flyway.marshes[id].name}. Protect it to keep it wet."
-  }
+  on_drought(snapshot)
+    else on_gap(snapshot)
+    else on_stranded(snapshot)
+    else on_weakest_link(snapshot)
+    else "Well done. There's no one marsh whose draining could cut a species off."
+}
 
+fn on_drought(snapshot: Snapshot) -> Text? {
+  marsh = snapshot.flyway.marshes[try snapshot.threatened()]
+  "A drought is coming to {marsh.name}. Protect it to keep it wet."
+}
+
+fn on_gap(snapshot: Snapshot) -> Text? {
   cut_off = snapshot.cut_off()
-  if not cut_off.is_empty() {
-    return "The gap is too wide for {list_species(cut_off)}. Choose Add, and bridge it."
+  if cut_off.is_empty() { return none }
+  "The gap is too wide for {list_species(cut_off)}. Choose Add, and bridge it."
+}
+
+fn on_stranded(snapshot: Snapshot) -> Text? {
+  worst = try snapshot.marshes.max_by(row => row.needing_help)
+  if worst.needing_help == 0 { return none }
+  place = if worst.marsh.is_on_map() {
+    "at {worst.marsh.name}"
+  } else {
+    "where a marsh was removed"
   }
 
-  if snapshot.marshes.max_by(row => row.needing_help) is some(worst) and worst.needing_help > 0 {
-    if not worst.marsh.is_on_map() {
-      remedy = if can_dig_again(worst.marsh.spot, snapshot.flyway) {
-        "Choose Add, and touch their count."
-      } else {
-        "There's no room to dig there."
-      }
+  "Birds are stranded {place}. {remedy_at(worst.marsh, snapshot.flyway)}"
+}
 
-      return "Birds are stranded where a marsh was removed. {remedy}"
-    }
-
-    remedy = if worst.marsh.is_wet() {
-      "Add a marsh within their range."
-    } else {
-      "Refill it to feed them."
-    }
-
-    return "Birds are stranded at {worst.marsh.name}. {remedy}"
+fn remedy_at(marsh: Marsh, flyway: Flyway) -> Str {
+  match marsh.history {
+    :removed if can_dig_again(marsh.spot, flyway) => "Choose Add, and touch their count."
+    :removed => "There's no room to dig there."
+    _ if marsh.is_wet() => "Add a marsh within their range."
+    else => "Refill it to feed them."
   }
+}
 
+// That's the smallest essential marsh that isn't protected.
+fn on_weakest_link(snapshot: Snapshot) -> Text? {
   at_risk =
     snapshot.marshes.filter(row => row.marsh.status == :open and not row.dependents.is_empty())
-  smallest = at_risk.min_by(row => row.marsh.places)
-    else return "Well done. There's no one marsh whose draining could cut a species off."
-
+  smallest = try at_risk.min_by(row => row.marsh.places)
   "All the {list_species(smallest.dependents)} depend on {smallest.marsh.name}. What if it were drained?"
 }
 

@@ -149,7 +149,7 @@ pub fn Snapshot.cut_off(self) -> List<Species> {
   @species.filter(row => row.forecast_hours is none).map(row => row.species)
 }
 
-// A drought is coming to this marsh, and nobody has protected or drained it.
-pub fn Snapshot.is_threatened(self, id: MarshId) -> Bool {
-  @drought.weather == :looming(id) and @flyway.marshes[id].status == :open
+// The marsh that a drought is coming to, unless somebody has protected or drained it.
+pub fn Snapshot.threatened(self) -> MarshId? {
+  if @drought.weather is :looming(id) and @flyway.marshes[id].status == :open { id } else { none }
 }

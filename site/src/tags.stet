@@ -57,7 +57,7 @@ fn stranded_text(row: MarshSnapshot, lettering: Lettering) -> Text? {
 }
 
 fn weather_text(row: MarshSnapshot, snapshot: Snapshot) -> Text? {
-  if snapshot.is_threatened(row.id) { return "Drought in {snapshot.drought.days_left()}" }
+  if snapshot.threatened() == row.id { return "Drought in {snapshot.drought.days_left()}" }
   if snapshot.drought.weather != :parched(row.id) or row.marsh.is_wet() { return none }
   "Rain in {snapshot.drought.days_left()}"
 }

@@ -94,7 +94,7 @@ view Markers(snapshot: Snapshot) {
     <Marker
       id={row.id}
       marsh={row.marsh}
-      is_threatened={snapshot.is_threatened(row.id)}
+      is_threatened={snapshot.threatened() == row.id}
       tags={@by_marsh[row.id]}
     />
   }
