@@ -1,10 +1,10 @@
 // A sentence or two on how the flyway is doing, and what to try next.
+import ./digging { can_dig_again }
 import ./rules/flyway { Flyway }
 import ./rules/marsh { Marsh }
 import ./rules/report { SeasonReport }
 import ./rules/species { Species }
 import ./snapshot { Snapshot }
-import ./tools { can_dig_again }
 
 // The most urgent comes first.
 pub fn advise(snapshot: Snapshot) -> Text {

@@ -1,8 +1,9 @@
 // What a pointer or a finger is aimed at. Places and lengths here are in the canvas's CSS pixels.
 import shading { Vec2 }
-import ./atlas/geography { is_land, point_of, spot_at }
+import ./atlas/geography { point_of }
+import ./digging { Plot }
 import ./rules/flyway { Flyway, least_spacing }
-import ./scene/lens { Lens, is_within_flyway }
+import ./scene/lens { Lens }
 import ./scene/pools { outer_radius_of }
 import ./snapshot { MarshSnapshot, Snapshot }
 import ./tags { PlacedTag }
@@ -51,7 +52,7 @@ fn is_touched(row: MarshSnapshot, point: Vec2, pixel_km: F32) -> Bool {
 fn target_for_add(point: Vec2, flyway: Flyway) -> Target {
   near = target_at(point, least_spacing, flyway)
   if near is :marsh(id) and not flyway.marshes[id].is_wet() { return near }
-  if not is_within_flyway(spot_at(point)) and is_land(point) { :ground(point) } else { near }
+  if Plot.at(point) == :too_far { :ground(point) } else { near }
 }
 
 // `time` is in milliseconds.

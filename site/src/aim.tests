@@ -1,6 +1,6 @@
 import random
 import extra/gestures { Motion }
-import ./atlas/geography { point_of, project }
+import ./atlas/geography { point_of, project, spot_at }
 import ./atlas/wetlands { Wetland }
 import ./fixtures { Side }
 import ./rules/flyway { Change }

@@ -7,6 +7,7 @@ import extra/gestures { Motion }
 import widgets/toasts
 import ./aim { RecentTouches, Touch, target_under }
 import ./arrangement { Area, Room, arrange }
+import ./digging { NotOnLand, TooFar }
 import ./guide { Guide }
 import ./rules/calendar { Date }
 import ./rules/flyway { Refusal }
@@ -16,7 +17,7 @@ import ./scene/lens { Lens }
 import ./scene/scene { Focus, Scene }
 import ./snapshot { Snapshot }
 import ./tags { Lettering, area_of, piles_of, place_tags, ringed_area, tags_of }
-import ./tools { NotOnLand, Target, TooFar, Tool, explain }
+import ./tools { Target, Tool, explain }
 import ./world { World }
 
 const longest_frame_seconds = 0.25

@@ -1,12 +1,12 @@
 // One species' view of the flyway, for drawing over the map.
 import shading { Vec2 }
 import ./atlas/geography { Segment, point_of }
+import ./bounds { km_out_of_bounds }
 import ./rules/flyway { least_spacing }
 import ./rules/marsh { MarshId }
 import ./rules/migration { Migration }
 import ./rules/routes { Chart }
 import ./rules/species { Species }
-import ./scene/lens { km_beyond_flyway }
 
 // `hops` are all that it can make, and `route` is the quickest way this season. If there's none,
 // `near_side` and `far_side` have the marshes that are still linked to each end of the journey,
@@ -78,7 +78,7 @@ pub fn km_beyond_sites(
   too_close = least_spacing - km_to_nearest(taken, point)
 
   // A marsh is dug at a whole kilometer, which may be a little way from the point.
-  max(max(too_far, too_close), km_beyond_flyway(point)) + 1
+  max(max(too_far, too_close), km_out_of_bounds(point)) + 1
 }
 
 fn km_to_nearest(others: [Vec2], point: Vec2) -> F32 {

@@ -1,9 +1,9 @@
 // What a visitor's touch does to the flyway.
 import shading { Vec2 }
-import ./atlas/geography { is_land, point_of, spot_at }
+import ./atlas/geography { point_of }
+import ./digging { Plot }
 import ./rules/flyway { Change, Flyway, Refusal, most_protected }
 import ./rules/marsh { MarshId, Spot }
-import ./scene/lens { is_within_flyway }
 
 pub table Tool | label: Str | hint: Str {
   look         | "Look"     | "Touch a marsh to see who's there."
@@ -44,12 +44,9 @@ pub fn target_at(point: Vec2, reach: F32, flyway: Flyway) -> Target {
   target
 }
 
-pub data NotOnLand {}
-pub data TooFar {}
-
 // Returns none if the touch has nothing to change.
 pub fn Tool.change(self, target: Target, flyway: Flyway) -> Change? {
-  // No marsh is dug outside the part of the map that every window shows.
+  // No marsh is dug outside the flyway's bounds.
   claim if succeeds and result is some(:dig(spot, _)) {
     2700 <= spot.x <= 13_300 and 2890 <= spot.y <= 10_240
   }
@@ -65,40 +62,9 @@ pub fn Tool.change(self, target: Target, flyway: Flyway) -> Change? {
       (:remove, _) => :remove(id)
     }
     _ if self != :add => none
-    // A site was dug on land, though rounding may have put its spot just off the shore.
-    :site(spot) => dig_at(spot, flyway)
-    :ground(point) => if is_land(point) {
-      dig_at(spot_at(point), flyway)
-    } else {
-      fail NotOnLand {}
-    }
+    :site(spot) => Plot.on_land(spot).dig(flyway)
+    :ground(point) => Plot.at(point).dig(flyway)
   }
-}
-
-fn dig_at(spot: Spot, flyway: Flyway) -> Change {
-  if not is_within_flyway(spot) { fail TooFar {} }
-  :dig(spot, new_name(free_number(flyway)))
-}
-
-pub fn can_dig_again(site: Spot, flyway: Flyway) -> Bool {
-  dig = dig_at(site, flyway) catch _ { return false }
-  flyway.refusal_of(dig) is none
-}
-
-fn new_name(number: Int) -> Text { "New Marsh {number}" }
-
-fn is_taken(number: Int, flyway: Flyway) -> Bool {
-  name = new_name(number)
-  flyway.marshes.any(marsh => marsh.is_on_map() and marsh.name == name)
-}
-
-fn free_number(flyway: Flyway) -> Int {
-  claim result >= 1 and not is_taken(result, flyway)
-  claim every lower in 1..result { is_taken(lower, flyway) }
-
-  var number = 1
-  while is_taken(number, flyway) { number += 1 }
-  number
 }
 
 pub fn explain(refusal: Refusal) -> Text {

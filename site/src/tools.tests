@@ -2,8 +2,9 @@ import random
 import shading { vec2 }
 import extra/gestures { Motion }
 import ./arrangement { Room, arrange }
-import ./atlas/geography { project }
+import ./atlas/geography { project, spot_at }
 import ./atlas/wetlands { starting_flyway }
+import ./digging { NotOnLand }
 import ./fixtures { Side }
 import ./rules/marsh { Marsh, most_marshes }
 import ./rules/samples { chain }

@@ -4,12 +4,13 @@ import shading { vec2 }
 import test_tabs { BrowserTab, css, wait }
 import ../atlas/geography { is_land, point_of, project, spot_at }
 import ../atlas/wetlands { Wetland, starting_flyway }
+import ../digging { can_dig_again }
 import ../fixtures { free_sites, use_tool }
 import ../rules/flyway { Refusal }
 import ../rules/marsh { most_marshes }
 import ../snapshot { Snapshot }
 import ../tags { Lettering, tags_of }
-import ../tools { Tool, can_dig_again }
+import ../tools { Tool }
 import ../visits {
   advice, are_soras_cut_off, board_counts, card, has_ring, has_said, hover, marker, numbers_in,
   open_exhibit, pass_hours, place_of, stranded, touch,

@@ -1,32 +1,10 @@
-// Which part of the map the canvas shows.
+// Which part of the map the canvas shows. Zoomed out, that's all of the flyway's bounds.
 import shading { Camera2d, Vec2, vec2 }
 import extra/gestures { Motion }
 import extra/zoomable/zoom { Extent, Zoom, point_at }
-import ../atlas/geography { point_of }
-import ../rules/marsh { Spot }
+import ../bounds { corner, span }
 
 pub const most_zoom = 8.0
-
-// The part of the map that has the flyway, in kilometers. Every window shows it when zoomed out.
-const first_spot = Spot { x: 2700, y: 2890 }
-const last_spot = Spot { x: 13_300, y: 10_240 }
-const corner = point_of(first_spot)
-const span = point_of(last_spot) - corner
-
-pub const flyway_middle = corner + span * 0.5
-
-// The nearest point that's in that part.
-pub fn within_flyway(point: Vec2) -> Vec2 { point.max(corner).min(corner + span) }
-
-pub fn is_within_flyway(spot: Spot) -> Bool {
-  first_spot.x <= spot.x <= last_spot.x and first_spot.y <= spot.y <= last_spot.y
-}
-
-// This is negative inside that part.
-pub fn km_beyond_flyway(point: Vec2) -> F32 {
-  beyond = (corner - point).max(point - corner - span)
-  max(beyond.x, beyond.y)
-}
 
 // The width and height are the canvas's, in CSS pixels.
 pub data Lens { width: F64 = 1280.0, height: F64 = 800.0, zoom: Zoom = Zoom.new() }

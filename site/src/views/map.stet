@@ -6,9 +6,10 @@ import extra/gestures { Motion }
 import extra/zoomable/buttons { Buttons }
 import ../arrangement { Area }
 import ../atlas/geography { point_of }
+import ../bounds { clamp_to_bounds }
 import ../exhibit
 import ../rules/marsh { Marsh, MarshId }
-import ../scene/lens { flyway_middle, most_zoom, within_flyway }
+import ../scene/lens { most_zoom }
 import ../snapshot { Snapshot }
 import ../tags { PlacedTag, ringed_width }
 
@@ -55,11 +56,11 @@ const step_pixels = 10
 
 // The keyboard's pointer, which only shows while it has the focus.
 view Crosshair() {
-  var point = flyway_middle
+  var point = bounds.middle
 
   fn aim(across: F32 = 0, down: F32 = 0) {
     @point =
-      within_flyway(@point + vec2(across, down) * (exhibit.lens.km_per_pixel() * step_pixels))
+      clamp_to_bounds(@point + vec2(across, down) * (exhibit.lens.km_per_pixel() * step_pixels))
     exhibit.bring_into_view(@point)
     (x, y) = exhibit.lens.pixel_of(@point)
     exhibit.point_at_pixel(x, y)
