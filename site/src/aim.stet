@@ -1,13 +1,14 @@
-// What a pointer or a finger is aimed at. Places and lengths here are in the canvas's CSS pixels.
+// What a pointer or a finger is aimed at. `x` and `y` are in the canvas's CSS pixels, a point is in
+// the map's kilometers, and `pixel_km` is the kilometers in a pixel.
 import shading { Vec2 }
 import ./atlas/geography { point_of }
 import ./digging { Plot }
-import ./rules/flyway { Flyway, least_spacing }
+import ./rules/flyway { least_spacing }
 import ./scene/lens { Lens }
 import ./scene/pools { outer_radius_of }
 import ./snapshot { MarshSnapshot, Snapshot }
 import ./tags { PlacedTag }
-import ./tools { Target, Tool, target_at }
+import ./tools { Target, Tool }
 
 const fingertip_pixels = 22
 const half_ring_pixels = 2
@@ -21,39 +22,39 @@ pub fn target_under(
   tags: [PlacedTag],
   snapshot: Snapshot,
 ) -> Target {
-  (point, flyway) = (lens.point_under(x, y), snapshot.flyway)
   if tags.first_where(placed => placed.place.holds(x, y)) is some(placed) {
-    tagged = Target.marsh(placed.tag.marsh).on(flyway)
+    tagged = Target.marsh(placed.tag.marsh).on(snapshot.flyway)
 
     // Add goes through every tag but a removed marsh's count.
     if tool != :add or tagged is :site(_) { return tagged }
   }
 
-  if tool == :add { return target_for_add(point, flyway) }
-  pixel_km = lens.km_per_pixel()
-  touched = snapshot.marshes.filter(row => is_touched(row, point, pixel_km))
-  if touched.min_by(row => km_from(row, point)) is some(row) {
-    :marsh(row.id)
-  } else {
-    :ground(point)
+  target_at(lens.point_under(x, y), tool, lens.km_per_pixel(), snapshot)
+}
+
+// Where there's no tag, a touch is for the nearest marsh that the tool reaches, or else the ground.
+pub fn target_at(point: Vec2, tool: Tool, pixel_km: F32, snapshot: Snapshot) -> Target {
+  reached = snapshot.marshes.filter(row => reaches(tool, row, point, pixel_km))
+  nearest = reached.min_by(row => km_from(row, point)) else return :ground(point)
+
+  // Add refills a dry bed from out of bounds, but a wet marsh isn't what stops a dig there.
+  if tool == :add and nearest.marsh.is_wet() and Plot.at(point) == :too_far {
+    return :ground(point)
   }
+
+  :marsh(nearest.id)
+}
+
+// Add reaches as far as a marsh leaves no room for another. The other tools reach as far as it's
+// drawn, and on a small map a near miss counts.
+fn reaches(tool: Tool, row: MarshSnapshot, point: Vec2, pixel_km: F32) -> Bool {
+  if not row.marsh.is_on_map() { return false }
+  if tool == :add { return km_from(row, point) < least_spacing }
+  drawn = outer_radius_of(row.marsh, not row.dependents.is_empty()) + half_ring_pixels * pixel_km
+  km_from(row, point) <= max(drawn, fingertip_pixels * pixel_km)
 }
 
 fn km_from(row: MarshSnapshot, point: Vec2) -> F32 { (point_of(row.marsh.spot) - point).length() }
-
-// On a small map, a near miss counts.
-fn is_touched(row: MarshSnapshot, point: Vec2, pixel_km: F32) -> Bool {
-  drawn = outer_radius_of(row.marsh, not row.dependents.is_empty()) + half_ring_pixels * pixel_km
-  row.marsh.is_on_map() and km_from(row, point) <= max(drawn, fingertip_pixels * pixel_km)
-}
-
-// A near miss refills a dry bed, and is too close to any other marsh, unless it's too far from the
-// flyway as well.
-fn target_for_add(point: Vec2, flyway: Flyway) -> Target {
-  near = target_at(point, least_spacing, flyway)
-  if near is :marsh(id) and not flyway.marshes[id].is_wet() { return near }
-  if Plot.at(point) == :too_far { :ground(point) } else { near }
-}
 
 // `time` is in milliseconds.
 pub data Touch { tool: Tool, x: F64, y: F64, time: F64, target: Target }

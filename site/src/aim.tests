@@ -1,9 +1,11 @@
 import random
+import shading { vec2 }
 import extra/gestures { Motion }
 import ./atlas/geography { point_of, project, spot_at }
 import ./atlas/wetlands { Wetland }
-import ./fixtures { Side }
-import ./rules/flyway { Change }
+import ./digging { TooFar }
+import ./fixtures { Side, use_tool }
+import ./rules/flyway { Change, Refusal }
 import ./rules/marsh { MarshId }
 import ./scene/pools { radius_of }
 import ./snapshot { MarshSnapshot }
@@ -66,6 +68,51 @@ test "a touch is for the nearest marsh that it's on, or within 22 pixels of, and
       expect found == nearest?.1
     }
   }
+}
+
+test "a touch goes to the nearest marsh that's in reach" {
+  var world = World(bird_count: 0)
+  upper = point_of(spot_at(project(56, 73)))
+  for km in [F32(0), 300] { world.apply(:dig(spot_at(upper + vec2(0, km)), "Dug")) }
+  tool = each(Tool.add, Tool.drain)
+  found =
+    [F32(140), 160, 600].map(km => target_at(upper + vec2(0, km), tool, 9, Snapshot.of(world)))
+  expect found == [:marsh(49), :marsh(50), :ground(upper + vec2(0, 600))]
+}
+
+test "Add reaches a marsh or a dry bed from under 200 km at any zoom, and never a removed one" {
+  var world = World(bird_count: 0)
+  middle = point_of(spot_at(project(56, 73)))
+  world.apply(:dig(spot_at(middle), "Dug"))
+  (near, far, pixel_km) = (middle + vec2(0, 199.9), middle + vec2(0, 200), each(F32(1), F32(30)))
+  for change in [Change.refill(49), :drain(49), :remove(49)] {
+    world.apply(change)
+    expect target_at(near, :add, pixel_km, Snapshot.of(world))
+      == if change is :remove(_) { :ground(near) } else { :marsh(49) }
+    expect target_at(far, :add, pixel_km, Snapshot.of(world)) == :ground(far)
+  }
+}
+
+test "Add only refills a dry bed if that's the nearest marsh" {
+  var world = World(bird_count: 0)
+  bed = point_of(spot_at(project(56, 73)))
+  for km in [F32(0), 300] { world.apply(:dig(spot_at(bed + vec2(0, km)), "Dug")) }
+  world.apply(:drain(49))
+  expect use_tool(edit world, :add, bed + vec2(0, 160)) fails Refusal.too_close
+  use_tool(edit world, :add, bed + vec2(0, 140))
+  expect world.migration.flyway.marshes[49].is_wet()
+}
+
+test "out of bounds, Add is for a dry bed that's near, but only at sea for a wet marsh" {
+  var world = World(bird_count: 0)
+  edge = [F32(9000), 11_500].map(x => vec2(x, 10_200))
+  for point in edge { world.apply(:dig(spot_at(point), "Dug")) }
+  (sea, land) = (edge[0] + vec2(0, 100), edge[1] + vec2(0, 100))
+  expect use_tool(edit world, :add, sea) fails Refusal.too_close
+  expect use_tool(edit world, :add, land) fails TooFar {}
+  for id in 49..=50 { world.apply(:drain(id)) }
+  for point in [sea, land] { use_tool(edit world, :add, point) }
+  expect world.migration.flyway.marshes[49..].map(marsh => marsh.is_wet()) == [true, true]
 }
 
 const first = Touch { tool: :remove, x: 100.0, y: 100.0, time: 0.0, target: :marsh(49) }

@@ -1,9 +1,11 @@
 // Windows, places and steps that several files' tests share.
 import shading { Vec2 }
+import ./aim { target_at }
 import ./atlas/geography { is_land, project, spot_at }
 import ./atlas/wetlands { starting_flyway }
 import ./rules/marsh { MarshId }
-import ./tools { Tool, target_at }
+import ./snapshot { Snapshot }
+import ./tools { Tool }
 import ./world { World }
 
 // A window's width or height, in pixels.
@@ -17,8 +19,10 @@ pub fn free_sites() -> List<Vec2> {
     .filter(point => is_land(point) and flyway.has_room_at(spot_at(point)))
 }
 
-pub fn use_tool(edit world: World, tool: Tool, point: Vec2) {
-  target = target_at(point, 200, world.migration.flyway)
+// Touches the map as the page does where there's no tag. At 9 km to a pixel, the whole map is about
+// 1280 by 800.
+pub fn use_tool(edit world: World, tool: Tool, point: Vec2, pixel_km: F32 = 9) {
+  target = target_at(point, tool, pixel_km, Snapshot.of(world))
   if tool.change(target, world.migration.flyway) is some(change) { world.apply(change) }
 }
 

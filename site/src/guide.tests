@@ -1,11 +1,11 @@
 import shading { direction, vec2 }
 import ./atlas/geography { is_land, project, spot_at }
 import ./atlas/wetlands { Wetland, starting_flyway }
-import ./rules/flyway { least_spacing }
+import ./fixtures { use_tool }
 import ./rules/marsh { Spot, most_marshes }
 import ./rules/samples { chain }
 import ./scene/lens { Lens }
-import ./tools { Tool, target_at }
+import ./world { World }
 
 test "a guide has either a route, or the two sides of the gap" {
   migration = Migration(chain([0, 800, 1800]), 0)
@@ -36,20 +36,19 @@ fn Guide.hatched_edges(self, start: Vec2, step: Vec2) -> List<Vec2> {
 test "adding a marsh anywhere that's hatched closes the gap" (others: [Wetland; 3], bearing: u8) {
   set_time_limit(2m)
   stone = each(Wetland.devils_lake, Wetland.platte, Wetland.aransas, Wetland.tamiahua)
-  var migration = Migration(starting_flyway(), 0)
-  migration.apply(:drain(stone.id()))
+  var world = World(bird_count: 0)
+  world.apply(:drain(stone.id()))
   for wetland in others {
-    if migration.flyway.marshes[wetland.id()].status == :open {
-      migration.apply(:drain(wetland.id()))
+    if world.migration.flyway.marshes[wetland.id()].status == :open {
+      world.apply(:drain(wetland.id()))
     }
   }
 
-  gap = point_of(migration.flyway.marshes[stone.id()].spot)
-  for point in Guide.of(:sora, migration).hatched_edges(gap, direction(F32(bearing))) {
-    var bridged = copy migration
-    target = target_at(point, least_spacing, bridged.flyway)
-    bridged.apply(Tool.add.change(target, bridged.flyway) else panic("nothing was added"))
-    expect bridged.forecast_hours(:sora) is not none
+  gap = point_of(world.migration.flyway.marshes[stone.id()].spot)
+  for point in Guide.of(:sora, world.migration).hatched_edges(gap, direction(F32(bearing))) {
+    var bridged = copy world
+    use_tool(edit bridged, :add, point)
+    expect bridged.migration.forecast_hours(:sora) is not none
   }
 }
 

@@ -33,17 +33,6 @@ pub fn Target.on(self, flyway: Flyway) -> Target {
   }
 }
 
-// The nearest marsh, if that's within `reach` kilometers, and otherwise the ground.
-pub fn target_at(point: Vec2, reach: F32, flyway: Flyway) -> Target {
-  gaps = flyway.marshes.map(marsh => (point_of(marsh.spot) - point).length())
-  var target = Target.ground(point), least = reach
-  for id, gap in gaps {
-    if gap < least and flyway.marshes[id].is_on_map() { (target, least) = (:marsh(id), gap) }
-  }
-
-  target
-}
-
 // Returns none if the touch has nothing to change.
 pub fn Tool.change(self, target: Target, flyway: Flyway) -> Change? {
   // No marsh is dug outside the flyway's bounds.

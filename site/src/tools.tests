@@ -1,11 +1,10 @@
 import random
-import shading { vec2 }
 import extra/gestures { Motion }
 import ./arrangement { Room, arrange }
 import ./atlas/geography { project, spot_at }
 import ./atlas/wetlands { starting_flyway }
 import ./digging { NotOnLand }
-import ./fixtures { Side }
+import ./fixtures { Side, use_tool }
 import ./rules/marsh { Marsh, most_marshes }
 import ./rules/samples { chain }
 import ./scene/lens { Lens, most_zoom }
@@ -13,13 +12,6 @@ import ./scene/pools { radius_of }
 import ./snapshot { Snapshot }
 import ./tags { Lettering, Tag, area_of, ringed_area }
 import ./world { World }
-
-test "a touch goes to the nearest marsh that's in reach" {
-  flyway = chain([0, 300, 1000])
-  expect target_at(vec2(0, 140), 200, flyway) == :marsh(0)
-  expect target_at(vec2(0, 160), 200, flyway) == :marsh(1)
-  expect target_at(vec2(0, 600), 200, flyway) == :ground(vec2(0, 600))
-}
 
 test "a second touch undoes a draining or a protection" {
   var flyway = chain([0, 500, 1000])
@@ -44,13 +36,9 @@ test "after a day of careless visitors and droughts, refilling every marsh frees
   while world.migration.flyway.marshes.size < most_marshes {
     point = project(F32(10 + dice.below(60)), F32(70 + dice.below(60)))
     tool = [Tool.drain, :drain, :add, :protect][dice.below(4)]
-    target = target_at(point, if tool == :add { 200 } else { 900 }, world.migration.flyway)
 
-    // A touch that's refused changes nothing.
-    {
-      if tool.change(target, world.migration.flyway) is some(change) { world.apply(change) }
-    } catch _ {}
-
+    // On so small a map, a fingertip reaches 900 km. A touch that's refused changes nothing.
+    use_tool(edit world, tool, point, pixel_km: 900.0 / 22.0) catch _ {}
     world.advance(2)
     most_stranded = max(most_stranded, Snapshot.of(world).birds.stranded)
   }
