@@ -6,9 +6,10 @@ import shading { Vec2 }
 import extra/gestures { Motion }
 import widgets/toasts
 import ./aim { RecentTouches, Touch, target_under }
-import ./arrangement { Area, Room, arrange }
 import ./digging { NotOnLand, TooFar }
 import ./guide { Guide }
+import ./layout/area { Area }
+import ./layout/arrangement { Room, arrange }
 import ./rules/calendar { Date }
 import ./rules/flyway { Refusal }
 import ./rules/report { SeasonReport }
@@ -16,7 +17,7 @@ import ./rules/species { Species }
 import ./scene/lens { Lens }
 import ./scene/scene { Focus, Scene }
 import ./snapshot { Snapshot }
-import ./tags { Lettering, area_of, piles_of, place_tags, ringed_area, tags_of }
+import ./tags { Lettering, marker_area, piles_of, place_tags, tags_of }
 import ./tools { Target, Tool, explain }
 import ./world { World }
 
@@ -55,8 +56,8 @@ live tags = if @snapshot is some(latest) { tags_of(latest, @followed, @lettering
 
 // The counts change every hour, but seldom need more room, so their places are worked out apart.
 live marshes = if @snapshot is some(latest) { latest.flyway.marshes } else { [] }
-live wishes = @tags.map(tag => tag.wish(ringed_area(@marshes[tag.marsh], @lens), @lettering))
-live beds = @marshes.filter(marsh => marsh.is_on_map()).map(marsh => ringed_area(marsh, @lens))
+live wishes = @tags.map(tag => tag.wish(marker_area(@marshes[tag.marsh], @lens), @lettering))
+live beds = @marshes.filter(marsh => marsh.is_on_map()).map(marsh => marker_area(marsh, @lens))
 live piles = if @snapshot is some(latest) { piles_of(latest, @lens) } else { [] }
 live places = arrange(@wishes, @beds, @room, piles: @piles)
 pub live placed_tags = place_tags(@tags, @places)
@@ -203,8 +204,8 @@ fn fit_tags(canvas: HTMLCanvasElement) {
   origin = canvas.get_bounding_client_rect()
   panels = [".controls", ".board", ".season-report", ".zoomable-buttons"]
     .filter_map(selector => page.rect(selector))
-    .map(box => area_of(box.x - origin.x, box.y - origin.y, box.width, box.height).grown(2))
+    .map(box => Area.rounded(box.x - origin.x, box.y - origin.y, box.width, box.height).grown(2))
 
-  space = Room { canvas: area_of(0.0, 0.0, @lens.width, @lens.height), panels }
+  space = Room { canvas: Area.rounded(0.0, 0.0, @lens.width, @lens.height), panels }
   if (letters, space) != (@lettering, @room) { (@lettering, @room) = (letters, space) }
 }

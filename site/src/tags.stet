@@ -1,6 +1,7 @@
 // What the tags on the map say, and how much room each one needs.
-import ./arrangement { Area, Pile, Wish }
 import ./atlas/geography { point_of }
+import ./layout/area { Area, whole_pixels }
+import ./layout/arrangement { Pile, Wish }
 import ./rules/marsh { Marsh, MarshId }
 import ./rules/species { Species }
 import ./scene/formations { pile_radii }
@@ -80,21 +81,26 @@ fn name_kind(
   if row.birds.stranded > 0 and not lettering.is_on_phone() { :place } else { none }
 }
 
-// The width in pixels of a marsh with its rings.
-pub fn ringed_width(marsh: Marsh, lens: Lens) -> F32 {
-  2 * (radius_of(marsh) + 70) / lens.km_per_pixel()
+// A marker is the square that's a marsh's button, and that its tags keep out of. It goes this far
+// beyond the marsh's radius, which clears the widest ring. It isn't `outer_radius_of`, which is how
+// far the marsh is drawn just now, or the tags would jump whenever a ring came or went.
+const marker_margin_km = 70
+
+// This is in pixels.
+pub fn marker_width(marsh: Marsh, lens: Lens) -> F32 {
+  2 * (radius_of(marsh) + marker_margin_km) / lens.km_per_pixel()
 }
 
-pub fn ringed_area(marsh: Marsh, lens: Lens) -> Area {
-  ((x, y), side) = (lens.pixel_of(point_of(marsh.spot)), F64(ringed_width(marsh, lens)))
-  area_of(x - side / 2.0, y - side / 2.0, side, side)
+pub fn marker_area(marsh: Marsh, lens: Lens) -> Area {
+  ((x, y), side) = (lens.pixel_of(point_of(marsh.spot)), F64(marker_width(marsh, lens)))
+  Area.rounded(x - side / 2.0, y - side / 2.0, side, side)
 }
 
 pub fn piles_of(snapshot: Snapshot, lens: Lens) -> List<Pile> {
   snapshot.marshes.filter(row => row.birds.stranded > 0).map(row => {
     essential: F32 = if row.dependents.is_empty() { 0 } else { 1 }
     (_, outer) = pile_radii(radius_of(row.marsh), essential, F32(row.birds.stranded))
-    Pile(ringed_area(row.marsh, lens), whole(F64(outer / lens.km_per_pixel())))
+    Pile(marker_area(row.marsh, lens), whole_pixels(F64(outer / lens.km_per_pixel())))
   })
 }
 
@@ -105,8 +111,8 @@ pub fn Tag.wish(self, marsh: Area, lettering: Lettering) -> Wish {
   boldness = if @kind.is_name { 1.0 } else { 1.06 }
   Wish {
     marsh,
-    width: whole((@text.chars.list().sum(ems_of) * boldness + 0.8) * lettering.font_size),
-    height: whole(1.4 * lettering.font_size),
+    width: whole_pixels((@text.chars.list().sum(ems_of) * boldness + 0.8) * lettering.font_size),
+    height: whole_pixels(1.4 * lettering.font_size),
     gives_way: @kind.is_name,
   }
 }
@@ -128,12 +134,4 @@ table ems_of(letter: Char) -> F64 {
   'm' or 'M' or 'W' => 0.87
   'w' or 'A'..='Z'  => 0.72
   else              => 0.56
-}
-
-pub fn area_of(x: F64, y: F64, width: F64, height: F64) -> Area {
-  Area { x: whole(x), y: whole(y), width: whole(width), height: whole(height) }
-}
-
-fn whole(pixels: F64) -> Int {
-  pixels.round().to_int() else panic("a length isn't a number")
 }

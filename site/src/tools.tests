@@ -1,16 +1,17 @@
 import random
 import extra/gestures { Motion }
-import ./arrangement { Room, arrange }
 import ./atlas/geography { project, spot_at }
 import ./atlas/wetlands { starting_flyway }
 import ./digging { NotOnLand }
 import ./fixtures { Side, use_tool }
+import ./layout/area { Area }
+import ./layout/arrangement { Room, arrange }
 import ./rules/marsh { Marsh, most_marshes }
 import ./rules/samples { chain }
 import ./scene/lens { Lens, most_zoom }
 import ./scene/pools { radius_of }
 import ./snapshot { Snapshot }
-import ./tags { Lettering, Tag, area_of, ringed_area }
+import ./tags { Lettering, Tag, marker_area }
 import ./world { World }
 
 test "a second touch undoes a draining or a protection" {
@@ -52,11 +53,15 @@ test "after a day of careless visitors and droughts, refilling every marsh frees
 // Whether the marsh's middle and a count of its stranded birds are on the canvas. The zoom buttons
 // in its corner mustn't cover any of the count, or all of the marsh.
 fn is_in_view(marsh: Marsh, lens: Lens) -> Bool {
-  buttons = area_of(lens.width - 112.0, lens.height - 40.0, 104.0, 32.0)
-  room = Room { canvas: area_of(0.0, 0.0, lens.width, lens.height), panels: [buttons.grown(2)] }
+  buttons = Area.rounded(lens.width - 112.0, lens.height - 40.0, 104.0, 32.0)
+  room = Room {
+    canvas: Area.rounded(0.0, 0.0, lens.width, lens.height),
+    panels: [buttons.grown(2)],
+  }
+
   count = Tag { marsh: 0, kind: :stranded, text: "4,276 stranded" }
   place =
-    arrange([count.wish(ringed_area(marsh, lens), Lettering {})], [], room)[0] else return false
+    arrange([count.wish(marker_area(marsh, lens), Lettering {})], [], room)[0] else return false
   (x, y) = lens.pixel_of(point_of(marsh.spot))
   radius = F64(radius_of(marsh) / lens.km_per_pixel())
   -0.01 < x < lens.width + 0.01

@@ -4,14 +4,14 @@ import icons { Icon }
 import shading { vec2 }
 import extra/gestures { Motion }
 import extra/zoomable/buttons { Buttons }
-import ../arrangement { Area }
 import ../atlas/geography { point_of }
 import ../bounds { clamp_to_bounds }
 import ../exhibit
+import ../layout/area { Area }
 import ../rules/marsh { Marsh, MarshId }
 import ../scene/lens { most_zoom }
 import ../snapshot { Snapshot }
-import ../tags { PlacedTag, ringed_width }
+import ../tags { PlacedTag, marker_width }
 
 pub view FlywayMap() {
   var pointers = gestures.Pointers.new()
@@ -112,7 +112,7 @@ fn sort_out(tags: [PlacedTag], marsh_count: Size) -> List<List<PlacedTag>> {
 // button, but has a count while birds are stranded there.
 view Marker(id: MarshId, marsh: Marsh, is_threatened: Bool, tags: List<PlacedTag>) {
   (x, y) = exhibit.lens.pixel_of(point_of(marsh.spot))
-  width = ringed_width(marsh, exhibit.lens)
+  width = marker_width(marsh, exhibit.lens)
 
   if marsh.is_on_map() {
     <div

@@ -1,33 +1,8 @@
 // Finds each tag a place on the map that no other has. Everything here is in whole CSS pixels.
+import ./area { Area }
 
 // The space that's left between tags.
 const gap = 2
-
-pub data Area { x: Int, y: Int, width: Int, height: Int }
-
-pub fn Area.right(self) -> Int { @x + @width }
-
-pub fn Area.bottom(self) -> Int { @y + @height }
-
-pub fn Area.middle(self) -> Area {
-  Area { x: @x + @width / 2, y: @y + @height / 2, width: 1, height: 1 }
-}
-
-pub fn Area.grown(self, margin: Int) -> Area {
-  Area { x: @x - margin, y: @y - margin, width: @width + 2 * margin, height: @height + 2 * margin }
-}
-
-pub fn Area.overlaps(self, other: Area) -> Bool {
-  @x < other.right() and other.x < @right() and @y < other.bottom() and other.y < @bottom()
-}
-
-pub fn Area.holds(self, x: F64, y: F64) -> Bool {
-  F64(@x) <= x < F64(@right()) and F64(@y) <= y < F64(@bottom())
-}
-
-fn Area.encloses(self, other: Area) -> Bool {
-  @x <= other.x and other.right() <= @right() and @y <= other.y and other.bottom() <= @bottom()
-}
 
 // A tag of this size, for the marsh that's drawn in that area.
 pub data Wish { marsh: Area, width: Int, height: Int, gives_way: Bool }
