@@ -19,8 +19,10 @@ pub fn Area.middle(self) -> Area {
   Area { x: @x + @width / 2, y: @y + @height / 2, width: 1, height: 1 }
 }
 
-pub fn Area.grown(self, margin: Int) -> Area {
-  Area { x: @x - margin, y: @y - margin, width: @width + 2 * margin, height: @height + 2 * margin }
+pub fn Area.grown(self, margin: Int) -> Area { @grown_by(margin, margin) }
+
+pub fn Area.grown_by(self, across: Int, down: Int) -> Area {
+  Area { x: @x - across, y: @y - down, width: @width + 2 * across, height: @height + 2 * down }
 }
 
 pub fn Area.overlaps(self, other: Area) -> Bool {
