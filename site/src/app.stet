@@ -3,8 +3,10 @@ import widgets/shortcuts
 import widgets/toasts
 import widgets/tooltips
 import ./advice { advise }
-import ./exhibit
 import ./snapshot { Snapshot }
+import ./state/choices
+import ./state/shown
+import ./state/touches
 import ./views/commands { CommandButtons, obey }
 import ./views/help { Help, Legend }
 import ./views/map { FlywayMap }
@@ -18,14 +20,14 @@ view Page() {
 
   <main
     class="dark"
-    class.zoomed={exhibit.lens.zoom.scale > 1.0}
+    class.zoomed={choices.lens.zoom.scale > 1.0}
     on.keydown={if @keys.press(event, commands.shortcut_keys) is some(order) { obey(order) }}
   >
     <FlywayMap/>
-    if exhibit.snapshot is some(snapshot) {
+    if shown.snapshot is some(snapshot) {
       <div class="west">
         <Controls snapshot={snapshot}/>
-        <ReportPanel report={exhibit.report} on.close={exhibit.close_report()}/>
+        <ReportPanel report={shown.report} on.close={shown.close_report()}/>
       </div>
       <Board snapshot={snapshot}/>
     }
@@ -49,7 +51,7 @@ view Board(snapshot: Snapshot) {
     <header><h2>{snapshot.date.text()}</h2><CommandButtons/></header>
     <Scoreboard snapshot={snapshot}/>
     <Legend/>
-    if exhibit.pointed_at is some(:marsh(id)) and snapshot.marshes.get(id) is some(marsh) {
+    if touches.pointed_at is some(:marsh(id)) and snapshot.marshes.get(id) is some(marsh) {
       <MarshCard
         snapshot={marsh}
         flyway={snapshot.flyway}

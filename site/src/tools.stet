@@ -2,7 +2,7 @@
 import shading { Vec2 }
 import ./atlas/geography { point_of }
 import ./digging { Plot }
-import ./rules/flyway { Change, Flyway, Refusal, most_protected }
+import ./rules/flyway { Change, Flyway, Refusal }
 import ./rules/marsh { MarshId, Spot }
 
 pub table Tool | label: Str | hint: Str {
@@ -53,17 +53,5 @@ pub fn Tool.change(self, target: Target, flyway: Flyway) -> Change? {
     _ if self != :add => none
     :site(spot) => Plot.on_land(spot).dig(flyway)
     :ground(point) => Plot.at(point).dig(flyway)
-  }
-}
-
-pub fn explain(refusal: Refusal) -> Text {
-  match refusal {
-    :too_close => "That's too close to another marsh."
-    :map_full => "The map has no room for more marshes. Remove one of yours, or start over."
-    :is_protected => "That marsh is protected."
-    :is_refuge => "Breeding and wintering grounds are always protected."
-    :is_dry => "Refill that marsh before you protect it."
-    :no_protection_left => "Only {most_protected} marshes can be protected at once."
-    :not_dug => "Only a marsh that you dug can be removed."
   }
 }

@@ -2,6 +2,7 @@
 import icons { Icon }
 import widgets/shortcuts { Command }
 import ../exhibit
+import ../state/choices
 import ../tools { Tool }
 
 pub type Order = choose(Tool) | pause | hurry | help
@@ -21,19 +22,19 @@ pub var shows_help = false
 
 pub fn obey(order: Order) {
   match order {
-    :choose(tool) => exhibit.choose(tool)
-    :pause => exhibit.toggle_pace(:paused)
-    :hurry => exhibit.toggle_pace(:fast)
+    :choose(tool) => choices.choose(tool)
+    :pause => choices.toggle_pace(:paused)
+    :hurry => choices.toggle_pace(:fast)
     :help => @shows_help = not @shows_help
   }
 }
 
 pub view CommandButtons() {
   <div class="commands">
-    <IconButton label="Pause" aria-pressed={exhibit.pace == :paused} on.click={obey(:pause)}>
+    <IconButton label="Pause" aria-pressed={choices.pace == :paused} on.click={obey(:pause)}>
       <Icon name={icons.pause}/>
     </IconButton>
-    <IconButton label="Fast forward" aria-pressed={exhibit.pace == :fast} on.click={obey(:hurry)}>
+    <IconButton label="Fast forward" aria-pressed={choices.pace == :fast} on.click={obey(:hurry)}>
       <Icon name={icons.fast_forward}/>
     </IconButton>
     <IconButton label="Start over" on.click={exhibit.start_over()}>

@@ -6,47 +6,51 @@ import extra/gestures { Motion }
 import extra/zoomable/buttons { Buttons }
 import ../atlas/geography { point_of }
 import ../bounds { clamp_to_bounds }
-import ../exhibit
 import ../layout/area { Area }
 import ../rules/marsh { Marsh, MarshId }
 import ../scene/lens { most_zoom }
 import ../snapshot { Snapshot }
+import ../state/choices
+import ../state/screen
+import ../state/shown
+import ../state/tag_layout
+import ../state/touches
 import ../tags { PlacedTag, marker_width }
 
 pub view FlywayMap() {
   var pointers = gestures.Pointers.new()
 
-  <div class="map tool-{exhibit.tool.name}" class.on-marsh={exhibit.pointed_at is some(:marsh(_))}>
+  <div class="map tool-{choices.tool.name}" class.on-marsh={touches.pointed_at is some(:marsh(_))}>
     <canvas
       role="img"
       aria-label="A map of the Americas, with streams of birds between its wetlands"
-      on.mount={exhibit.draw_on(element)}
+      on.mount={screen.draw_on(element)}
       on.pointerdown={if event.button == 0 { @pointers.press(event) }}
       on.pointermove={match @pointers.move(event) {
-        some(motion) => exhibit.move_lens(motion)
-        none => exhibit.point_at_pixel(event.x, event.y)
+        some(motion) => choices.move_lens(motion)
+        none => touches.point_at_pixel(event.x, event.y)
       }}
       on.pointerup={
-        if @pointers.lift(event) { exhibit.touch_pixel(event.x, event.y, event.time_stamp) }
+        if @pointers.lift(event) { touches.touch_pixel(event.x, event.y, event.time_stamp) }
       }
       on.pointercancel={@pointers.cancel(event)}
-      on.pointerleave={if not event.touch { exhibit.point_at(none) }}
-      on.wheel.prevent={exhibit.move_lens(gestures.wheel(event, always_zooms: true))}
+      on.pointerleave={if not event.touch { touches.point_at(none) }}
+      on.wheel.prevent={choices.move_lens(gestures.wheel(event, always_zooms: true))}
     ></canvas>
     <Buttons
-      can_zoom_in={exhibit.lens.zoom.scale < most_zoom}
-      can_zoom_out={exhibit.lens.zoom.scale > 1.0}
-      on.zoom={exhibit.move_lens(Motion {
-        x: exhibit.lens.width / 2.0,
-        y: exhibit.lens.height / 2.0,
+      can_zoom_in={choices.lens.zoom.scale < most_zoom}
+      can_zoom_out={choices.lens.zoom.scale > 1.0}
+      on.zoom={choices.move_lens(Motion {
+        x: choices.lens.width / 2.0,
+        y: choices.lens.height / 2.0,
         scale: value,
       })}
     />
     <Crosshair/>
-    if exhibit.snapshot is some(snapshot) {
+    if shown.snapshot is some(snapshot) {
       <Markers snapshot={snapshot}/>
     }
-    if exhibit.has_gpu == false {
+    if screen.has_gpu == false {
       <p class="no-gpu">"The map needs a browser that has WebGPU."</p>
     }
   </div>
@@ -60,13 +64,13 @@ view Crosshair() {
 
   fn aim(across: F32 = 0, down: F32 = 0) {
     @point =
-      clamp_to_bounds(@point + vec2(across, down) * (exhibit.lens.km_per_pixel() * step_pixels))
-    exhibit.bring_into_view(@point)
-    (x, y) = exhibit.lens.pixel_of(@point)
-    exhibit.point_at_pixel(x, y)
+      clamp_to_bounds(@point + vec2(across, down) * (choices.lens.km_per_pixel() * step_pixels))
+    choices.bring_into_view(@point)
+    (x, y) = choices.lens.pixel_of(@point)
+    touches.point_at_pixel(x, y)
   }
 
-  (left, top) = exhibit.lens.pixel_of(@point)
+  (left, top) = choices.lens.pixel_of(@point)
 
   <button
     class="plain crosshair"
@@ -80,8 +84,8 @@ view Crosshair() {
     on.keydown.down.prevent={aim(down: 1)}
     on.click={
       aim()
-      (x, y) = exhibit.lens.pixel_of(@point)
-      exhibit.touch_pixel(x, y, event.time_stamp)
+      (x, y) = choices.lens.pixel_of(@point)
+      touches.touch_pixel(x, y, event.time_stamp)
     }
   >
     <Icon name={icons.crosshair}/>
@@ -89,7 +93,7 @@ view Crosshair() {
 }
 
 view Markers(snapshot: Snapshot) {
-  live by_marsh = sort_out(exhibit.placed_tags, snapshot.marshes.size)
+  live by_marsh = sort_out(tag_layout.placed_tags, snapshot.marshes.size)
 
   for row in snapshot.marshes {
     <Marker
@@ -111,8 +115,8 @@ fn sort_out(tags: [PlacedTag], marsh_count: Size) -> List<List<PlacedTag>> {
 // The button is for the keyboard. The pointer goes through it to the canvas. A removed marsh has no
 // button, but has a count while birds are stranded there.
 view Marker(id: MarshId, marsh: Marsh, is_threatened: Bool, tags: List<PlacedTag>) {
-  (x, y) = exhibit.lens.pixel_of(point_of(marsh.spot))
-  width = marker_width(marsh, exhibit.lens)
+  (x, y) = choices.lens.pixel_of(point_of(marsh.spot))
+  width = marker_width(marsh, choices.lens)
 
   if marsh.is_on_map() {
     <div
@@ -126,10 +130,10 @@ view Marker(id: MarshId, marsh: Marsh, is_threatened: Bool, tags: List<PlacedTag
         class="plain"
         aria-label={marsh.name}
         on.focus={
-          exhibit.bring_into_view(point_of(marsh.spot))
-          exhibit.point_at(:marsh(id))
+          choices.bring_into_view(point_of(marsh.spot))
+          touches.point_at(:marsh(id))
         }
-        on.click={exhibit.use_tool(:marsh(id))}
+        on.click={touches.use_tool(:marsh(id))}
       ></button>
     </div>
   }

@@ -1,10 +1,10 @@
 // The counts of birds, in all and for each species.
 import fields
 import extra/data_table
-import ../exhibit
 import ../rules/census { Tally }
 import ../rules/species { Species }
 import ../snapshot { Snapshot, SpeciesSnapshot }
+import ../state/choices
 
 pub view Scoreboard(snapshot: Snapshot) {
   <Counts birds={snapshot.birds}/>
@@ -69,10 +69,10 @@ view SpeciesTable(snapshots: List<SpeciesSnapshot>) {
 view FollowButton(species: Species) {
   <button
     class="plain species {species.name}"
-    aria-pressed={exhibit.followed == species}
+    aria-pressed={choices.followed == species}
     data-tip="Follow the {species.plural}"
     data-tip-side="left"
-    on.click={exhibit.toggle_following(species)}
+    on.click={choices.toggle_following(species)}
   >
     {species.title}
   </button>

@@ -1,12 +1,12 @@
 // The choice of what a touch does.
 import icons { Icon }
-import ../exhibit
+import ../state/choices
 import ../tools { Tool }
 
 pub view Toolbox(protections_left: Int) {
   <div class="segmented tools" role="group" aria-label="Tool">
     for tool in Tool.all {
-      <button aria-pressed={tool == exhibit.tool} on.click={exhibit.choose(tool)}>
+      <button aria-pressed={tool == choices.tool} on.click={choices.choose(tool)}>
         match tool {
           :look => <Icon name={icons.binoculars}/>
           :drain => <Icon name={icons.droplet_off}/>
@@ -19,15 +19,15 @@ pub view Toolbox(protections_left: Int) {
     }
   </div>
   <p class="hint">
-    "{exhibit.tool.hint}"
-    if exhibit.tool == :protect { " You have {protections_left} left." }
+    "{choices.tool.hint}"
+    if choices.tool == :protect { " You have {protections_left} left." }
   </p>
   <label class="droughts">
     <input
       type="checkbox"
       role="switch"
-      checked={exhibit.has_droughts}
-      on.change={exhibit.allow_droughts(checked)}
+      checked={choices.has_droughts}
+      on.change={choices.allow_droughts(checked)}
     />
     "Droughts"
   </label>
